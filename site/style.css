@@ -12,6 +12,9 @@
 .me > a { display: flex; align-items: center; gap: .6rem; min-width: 0; color: inherit; text-decoration: none }
 .me small { display: block; color: var(--muted-foreground) }
 .short-form { max-width: 30rem }
+.prose { white-space: pre-line; overflow-wrap: anywhere }
+.form-dialog { width: 34rem }
+.form-dialog > h2 { margin-bottom: 1rem }
 
 /* Signing in */
 .doorway { padding-top: 12vh }

@@ -48,7 +48,11 @@ fn set_up_users(name: Str) -> Customer {
   Customer {
     people: [user],
     staff: [copy admin, copy senior],
-    staff_only: ["/_calls/people/*"],
+    staff_only: [
+      "/_calls/people/*",
+      "/_calls/problems/rename",
+      "/_calls/recommendations/* except /_calls/recommendations/book",
+    ],
     refused: [(signed_out, only_signed_in), (leaver, only_signed_in), (senior, only_for_admins)],
   }
 }

@@ -1,6 +1,7 @@
 // The list of problems. Any adviser can add one, since a farmer may ring about something new.
-import calls
-import server/backend { Tx, User }
+import calls { Edit }
+import server/backend { Staff, Tx, User }
+import ./access
 import ./model/advice_book { Crop, Problem, ProblemName }
 import ./state { State }
 
@@ -22,6 +23,14 @@ export mutation add(_user: User, edit db: State, edit tx: Tx, topic: Topic) -> T
   check_is_distinct(db, id, problem)
   db.problems.insert(id, problem)
   id
+}
+
+export mutation rename(_: Staff, edit db: State, id: Text, change: Edit<Topic>) -> Topic {
+  topic = change.over(Topic(access.problem(db, id)))
+  problem = Problem { crop: topic.crop, name: topic.name }
+  check_is_distinct(db, id, problem)
+  db.problems.put(id, problem)
+  topic
 }
 
 fn check_is_distinct(db: State, id: Str, problem: Problem) {

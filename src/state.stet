@@ -3,7 +3,7 @@
 import server/members
 import server/saved_state
 import server/store
-import ./model/advice_book { Problem, ProblemIndexes }
+import ./model/advice_book { Problem, ProblemIndexes, Recommendation, RecommendationIndexes }
 import ./roles { Role }
 
 // A form shows the message that follows each `where`.
@@ -14,6 +14,8 @@ pub type State {
   // By user id. Show these to others, and not email addresses.
   pub names: store.Table<Text, UserName> = store.Table(),
   pub problems: store.Table<Text, Problem, store.InMemory, ProblemIndexes> = store.Table(),
+  pub recommendations: store.Table<Text, Recommendation, store.InMemory, RecommendationIndexes> =
+    store.Table(),
 }
 
 pub State is store.Tables
@@ -39,7 +41,7 @@ pub State is saved_state.Stored {
   // This runs after every change, and if a rule is broken, nothing is saved. Each `proved require`
   // also has `stet prove` show that no mutation can break that rule.
   fn rules(before: State, after: State, edit tx: saved_state.Tx) {
-    State { names, problems } = after
+    State { names, problems, recommendations } = after
     is_senior = tx.role >= Role.senior.rank()
 
     only_own_name = names.all_changes(before.names, (id, _, _) => id == tx.user_id)
@@ -48,5 +50,9 @@ pub State is saved_state.Stored {
     is_only_adding = problems.all_old_rows(before.problems, _ => false)
     kept_problems = tx.keeps_rule("only a senior can rename a problem", is_senior or is_only_adding)
     proved require kept_problems
+
+    is_book_unchanged = recommendations.all_changes(before.recommendations, (_, _, _) => false)
+    kept_book = tx.keeps_rule("only a senior can write advice", is_senior or is_book_unchanged)
+    proved require kept_book
   }
 }

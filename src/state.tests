@@ -1,5 +1,6 @@
 // These tests break each rule in `State.rules` on purpose. The mutations never do, so nothing else
 // would notice if a rule were weakened or removed.
+import ./model/advice_book { Guidance }
 
 fn sample_state() -> State {
   var sample = State {}
@@ -29,4 +30,12 @@ test "only a senior can rename a problem" {
   expect broken_rule("sam", :senior, db => db.problems.put("worm", striga)) is none
   expect broken_rule("ann", db => db.problems.put("worm", striga))
     == "only a senior can rename a problem"
+}
+
+test "only a senior can write advice" {
+  guidance = Guidance { title: "Hand-pick", instructions: "", wait_days: 3 }
+  picking = Recommendation { problem_id: "worm", guidance }
+  expect broken_rule("sam", :senior, db => db.recommendations.put("pick", picking)) is none
+  expect broken_rule("ann", db => db.recommendations.put("pick", picking))
+    == "only a senior can write advice"
 }

@@ -1,23 +1,110 @@
-// The advice book.
-import ../../src/problems
-import ./layout { Field, Shell }
+// The advice book. Every adviser can read it, and seniors also get the buttons that change it.
+import icons { Icon }
+import text_search
+import ../../src/account
+import ../../src/recommendations { Chapter, Listing }
+import ./book_forms { NewAdviceDialog, NewProblemDialog, RenameDialog, RewordDialog }
+import ./layout { Shell }
+import ./words
 
-view BookScreen() at "/" in Shell {
-  live listed = await Server.problems.list()
+view BookScreen(edit search: Text = "") at "/" in Shell {
+  live chapters = await Server.recommendations.book()
+  live me = await Server.account.me()
+  live shown = @chapters.filter(chapter => mentions(chapter, @search))
+  var is_adding = false
 
-  <h1>"Advice book"</h1>
-  <ul class="list">
-    for problem in @listed { <li>"{problem.topic.crop}: {problem.topic.name}"</li> }
-  </ul>
-  <form
-    class="card short-form"
-    on.submit={
-      _ = await Server.problems.add(form)
-      form.reset()
+  <title>"Advice book"</title>
+  <header>
+    <hgroup>
+      <h1>"Advice book"</h1>
+      <p>"The standard recommendations, and the days that each needs to show a result."</p>
+    </hgroup>
+    <button class="primary" on.click={@is_adding = true}>
+      <Icon name={icons.plus}/>"Add a problem"
+    </button>
+  </header>
+  if @chapters.is_empty() {
+    <p class="empty">
+      "The book is empty. Add a problem that farmers ring about, and a senior adviser can list advice for it."
+    </p>
+  } else {
+    <input
+      type="search"
+      aria-label="Search"
+      placeholder="Search by crop, problem or advice"
+      value={edit @search}
+    />
+    if @shown.is_empty() { <p class="empty">"Nothing in the book matches that."</p> }
+  }
+  for chapter in @shown {
+    <ChapterCard chapter={chapter} may_edit={@me.is_senior}/>
+  }
+  if @is_adding {
+    <NewProblemDialog on.close={@is_adding = false} on.add={@search = ""}/>
+  }
+}
+
+fn mentions(chapter: Chapter, search: Str) -> Bool {
+  titles = chapter.listings.map(listing => Text(listing.guidance.title)).join(" ")
+  search.words().all(word => text_search.contains("{words.topic(chapter.topic)} {titles}", word))
+}
+
+view ChapterCard(chapter: Chapter, may_edit: Bool) {
+  live name = words.topic(chapter.topic)
+  var is_adding = false
+  var is_renaming = false
+
+  <article class="card chapter">
+    <div class="row">
+      <h2>{@name}</h2>
+      if may_edit {
+        <button class="ghost small end" aria-label="Rename {@name}" on.click={@is_renaming = true}>
+          "Rename"
+        </button>
+        <button class="small" aria-label="Add advice for {@name}" on.click={@is_adding = true}>
+          "Add advice"
+        </button>
+      }
+    </div>
+    if chapter.listings.is_empty() { <p class="warning">"No advice is listed for this yet."</p> }
+    <ul class="list">
+      for listing in chapter.listings { <ListingRow listing={listing} may_edit={may_edit}/> }
+    </ul>
+    if @is_adding {
+      <NewAdviceDialog chapter={chapter} on.close={@is_adding = false}/>
     }
-  >
-    <Field label="Crop" name="crop" required/>
-    <Field label="Problem" name="name" required/>
-    <button class="primary">"Add a problem"</button>
-  </form>
+    if @is_renaming {
+      <RenameDialog chapter={chapter} on.close={@is_renaming = false}/>
+    }
+  </article>
+}
+
+view ListingRow(listing: Listing, may_edit: Bool) {
+  live title = listing.guidance.title
+  var is_editing = false
+
+  <li class.retired={listing.is_retired}>
+    <div>
+      <strong>{@title}</strong>
+      <small class="prose">{listing.guidance.instructions}</small>
+    </div>
+    if listing.is_retired { <span class="badge">"Retired"</span> }
+    <span class="badge primary">"Shows in {words.days(listing.guidance.wait_days)}"</span>
+    if may_edit {
+      verb = if listing.is_retired { "Restore" } else { "Retire" }
+      <button class="ghost small" aria-label="Edit {@title}" on.click={@is_editing = true}>
+        "Edit"
+      </button>
+      <button
+        class="ghost small"
+        aria-label="{verb} {@title}"
+        on.click={await Server.recommendations.set_retired(listing.id, not listing.is_retired)}
+      >
+        {verb}
+      </button>
+    }
+    if @is_editing {
+      <RewordDialog listing={listing} on.close={@is_editing = false}/>
+    }
+  </li>
 }

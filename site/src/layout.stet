@@ -70,3 +70,18 @@ pub view Shell(children: view()) in Layout {
 // An input and its label. If what's typed is refused, Stet puts the reason after the label, inside
 // the div.
 pub view Field(label: Str, ...input) {<div><label>{label} <input .../></label></div>}
+
+// A dialog with a heading, to hold a form.
+pub view FormDialog(heading: Str, on.close, children: view()) {
+  <dialog.AlertDialog class="form-dialog" aria-label={heading} on.close={on.close()}>
+    <h2>{heading}</h2>
+    children()
+  </dialog.AlertDialog>
+}
+
+pub view FormButtons(submit: Str, on.cancel) {
+  <footer>
+    <button class="primary">{submit}</button>
+    <button type="button" on.click={on.cancel()}>"Cancel"</button>
+  </footer>
+}

@@ -1,4 +1,5 @@
 // How the page words the server's values.
+import ../../src/problems { Topic }
 import ../../src/roles { Role }
 
 pub table role(of: Role) -> Str {
@@ -6,3 +7,7 @@ pub table role(of: Role) -> Str {
   :senior  => "Senior adviser"
   :admin   => "Admin"
 }
+
+pub fn topic(of: Topic) -> Text { "{of.crop}: {of.name}" }
+
+pub fn days(count: Int) -> Text { count.with_noun("day", "days") }

@@ -19,3 +19,30 @@ pub data ProblemIndexes { identity: store.Index<(Text, Text)> }
 pub ProblemIndexes is store.Indexes<Text, Problem> {
   fn add_keys(edit self, _id: Text, problem: Problem) { @identity.add_unique(problem.identity()) }
 }
+
+pub type Title = Text
+  where not it.is_blank() and it.char_count() <= 100, "Sum the advice up in up to 100 characters."
+
+pub type Instructions = Text
+  where it.char_count() <= 2_000, "Keep the instructions to 2,000 characters."
+
+pub type WaitDays = Int where 1 <= it <= 365, "Enter a number of days from 1 to 365."
+
+// What a farmer is told. `wait_days` is how long it needs to show a result, once they've acted.
+pub data Guidance { title: Title, instructions: Instructions, wait_days: WaitDays }
+
+// A retired recommendation is no longer suggested, but its results stay.
+pub data Recommendation { problem_id: Text, guidance: Guidance, is_retired: Bool = false }
+
+pub fn Recommendation.identity(self) -> (Text, Text) {
+  (@problem_id, unicode.name_key(@guidance.title))
+}
+
+pub data RecommendationIndexes { problem: store.Index<Text>, identity: store.Index<(Text, Text)> }
+
+pub RecommendationIndexes is store.Indexes<Text, Recommendation> {
+  fn add_keys(edit self, _id: Text, recommendation: Recommendation) {
+    @problem.add(recommendation.problem_id)
+    @identity.add_unique(recommendation.identity())
+  }
+}

@@ -1,0 +1,4 @@
+.chapter { display: grid; gap: .5rem }
+.chapter li { flex-wrap: wrap }
+.chapter li > div { flex: 1 1 20rem }
+.retired strong { color: var(--muted-foreground); text-decoration: line-through }

@@ -1,0 +1,61 @@
+// The standard recommendations, which every adviser reads and only seniors write.
+import calls { Edit }
+import server/backend { Staff, Tx, User }
+import ./access
+import ./model/advice_book { Guidance, Recommendation }
+import ./problems { Topic }
+import ./state { State }
+
+pub data Listing { key id: Text, guidance: Guidance, is_retired: Bool }
+
+// A problem, and its recommendations in the order that they were written.
+pub data Chapter { key problem_id: Text, topic: Topic, listings: List<Listing> }
+
+export query book(_user: User, db: State) -> List<Chapter> {
+  db.problems.all_by(it => it.identity).map(row => Chapter {
+    problem_id: row.key(),
+    topic: Topic(row.value()),
+    listings: listings_for(db, row.key()),
+  })
+}
+
+pub fn listings_for(db: State, problem_id: Str) -> List<Listing> {
+  db.recommendations.all_with_key(it => it.problem, problem_id).map(row => {
+    saved = row.value()
+    Listing { id: row.key(), guidance: saved.guidance, is_retired: saved.is_retired }
+  })
+}
+
+export mutation add(
+  _: Staff,
+  edit db: State,
+  edit tx: Tx,
+  problem_id: Text,
+  guidance: Guidance,
+) -> Text {
+  _ = access.problem(db, problem_id)
+  id = tx.new_id()
+  save(edit db, id, Recommendation { problem_id, guidance })
+  id
+}
+
+export mutation reword(_: Staff, edit db: State, id: Text, change: Edit<Guidance>) -> Guidance {
+  saved = access.recommendation(db, id)
+  guidance = change.over(saved.guidance)
+  save(edit db, id, Recommendation { ..saved, guidance })
+  guidance
+}
+
+export mutation set_retired(_: Staff, edit db: State, id: Text, is_retired: Bool) {
+  db.recommendations.put(id, Recommendation { ..access.recommendation(db, id), is_retired })
+}
+
+// A second copy of some advice would split its results, and bring it back in cases where it failed.
+fn save(edit db: State, id: Str, take recommendation: Recommendation) {
+  twin = db.recommendations.find(it => it.identity, recommendation.identity())
+  if twin is some((twin_id, _)) and twin_id != id {
+    fail calls.invalid("That advice is already listed for this problem.", field: "title")
+  }
+
+  db.recommendations.put(id, recommendation)
+}

@@ -1,0 +1,81 @@
+import test_tabs { css }
+import server/scenarios { TestClient }
+import ./account { joined }
+import ./main { play }
+import ./people { invited }
+
+// The ids of a problem, and of two recommendations for it.
+pub data SampleBook { worm: Text, neem: Text, ash: Text }
+
+pub fn guidance_for(title: Str, wait_days: Int) -> Guidance {
+  Guidance { title, instructions: "", wait_days }
+}
+
+// Neem needs 7 days, and ash needs 3.
+pub fn write_sample_book(senior: TestClient) -> SampleBook {
+  worm = senior.send(Server.problems.add(Topic { crop: "Maize", name: "Armyworm" }))
+  neem = senior.send(Server.recommendations.add(worm, guidance_for("Spray neem", 7)))
+  ash = senior.send(Server.recommendations.add(worm, guidance_for("Put ash in the whorl", 3)))
+  SampleBook { worm, neem, ash }
+}
+
+test "a senior writes, corrects and retires advice" with scenarios, test_tabs {
+  play(() => {
+    tab = invited("sam", :senior).0.open_tab("/")
+    tab.click("Add a problem")
+    tab.type("Crop", "Maize")
+    tab.type("Name of the problem", "Worm")
+    tab.click("Add the problem")
+    tab.click("Rename Maize: Worm")
+    tab.type("Name of the problem", "Armyworm")
+    tab.click("Save")
+
+    tab.click("Add advice for Maize: Armyworm")
+    tab.type("The advice, in a line", "Spray neem")
+    tab.type("Days until it shows a result", "0")
+    tab.click("Add the advice")
+    expect tab.is_visible("Enter a number of days from 1 to 365.")
+    tab.type("Days until it shows a result", "7")
+    tab.click("Add the advice")
+    expect tab.texts(css(".chapter .badge")) == ["Shows in 7 days"]
+
+    tab.click("Edit Spray neem")
+    tab.type("Days until it shows a result", "1")
+    tab.click("Save")
+    tab.click("Retire Spray neem")
+    expect tab.texts(css(".chapter .badge")) == ["Retired", "Shows in 1 day"]
+  })
+}
+
+test "a phone adviser can search the book, but can't change it" with scenarios, test_tabs {
+  play(() => {
+    (book, ann) = (write_sample_book(invited("sam", :senior).0), joined("ann"))
+    _ = ann.send(Server.problems.add(Topic { crop: "Beans", name: "Rust" }))
+    tab = ann.open_tab("/")
+    expect tab.texts(css(".chapter h2")) == ["Beans: Rust", "Maize: Armyworm"]
+    tab.type("Search", "NEEM maize")
+    expect tab.texts(css(".chapter h2")) == ["Maize: Armyworm"]
+
+    expect tab.count(css(".chapter button")) == 0
+    expect ann.send(Server.recommendations.add(book.worm, guidance_for("Wait", 1))) fails e
+      and e.kind is :forbidden
+    expect ann.send(Server.recommendations.set_retired(book.neem, true)) fails e
+      and e.kind is :forbidden
+  })
+}
+
+test "advice isn't listed twice, or edited from a screen that's behind" with scenarios {
+  play(() => {
+    (sam, _) = invited("sam", :senior)
+    (book, neem) = (write_sample_book(sam), guidance_for("Spray neem", 7))
+    expect sam.send(Server.recommendations.add(book.worm, guidance_for("spray NEEM ", 2))) fails e
+      and e.message == "That advice is already listed for this problem."
+
+    _ = sam.send(
+      Server.recommendations.reword(book.neem, Edit.of(neem, guidance_for("Spray neem", 9)))
+    )
+    late_edit = Edit.of(neem, guidance_for("Spray neem", 5))
+    expect sam.send(Server.recommendations.reword(book.neem, late_edit)) fails e
+      and e.code == "changed_elsewhere"
+  })
+}
