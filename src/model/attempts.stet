@@ -1,0 +1,36 @@
+// One piece of advice to one farmer, and what came of it.
+import time { Date, days_between }
+import ../../share/calendar { days_after }
+import ./advice_book { Guidance }
+
+// This has its own copy of the guidance, so editing the book can't change what a farmer was told.
+pub data Advice { recommendation_id: Text, guidance: Guidance, given_on: Date }
+
+// Why a farmer couldn't try some advice.
+pub type Barrier = cost | not_available | labor | weather | not_understood | not_convinced | other
+
+// A result can't be written without the day that the farmer acted, so untried advice can't have
+// one.
+pub type Outcome = helped(acted_on: Date) | failed(acted_on: Date) | not_tried(Barrier)
+
+pub data Attempt { advice: Advice, outcome: Outcome, recorded_on: Date }
+  where is_timely(advice, outcome, recorded_on)
+
+pub fn is_timely(advice: Advice, outcome: Outcome, recorded_on: Date) -> Bool {
+  match outcome {
+    :helped(acted_on) | :failed(acted_on) => days_between(advice.given_on, acted_on) >= 0
+      and days_between(acted_on, recorded_on) >= advice.guidance.wait_days
+    :not_tried(_) => true
+  }
+}
+
+// The first day on which a result can be recorded.
+pub fn Advice.result_day(self, acted_on: Date) -> Date { days_after(acted_on, @guidance.wait_days) }
+
+pub fn has_failed(attempts: [Attempt], recommendation_id: Str) -> Bool {
+  claim result == any attempt in attempts {
+    attempt.advice.recommendation_id == recommendation_id and attempt.outcome is :failed(_)
+  }
+
+  attempts.any(it => it.outcome is :failed(_) and it.advice.recommendation_id == recommendation_id)
+}

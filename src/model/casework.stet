@@ -1,0 +1,151 @@
+// A case follows one farmer's problem from call to call, until some advice helps. While it's open,
+// it has exactly one callback. These functions are pure, so each is told the day and who is asking.
+import time { Date, days_between }
+import ../../share/calendar { days_after }
+import ./attempts { Advice, Attempt, Outcome, has_failed }
+
+pub type Note = Text where it.char_count() <= 2_000, "Keep this to 2,000 characters."
+
+pub type Stage = needs_advice | advised(Advice) | acted(Advice, Date)
+
+pub type Closure = solved | unreachable | referred | no_longer_needed | mistake
+
+pub data Hold { adviser_id: Text, since: Moment }
+
+// `attempts` is the advice that has come to an end, and `stage` has any that's still being
+// followed.
+pub data Case {
+  farmer_id: Text,
+  problem_id: Text,
+  opened_on: Date,
+  due_on: Date,
+  stage: Stage = :needs_advice,
+  attempts: List<Attempt> = [],
+  missed_calls: Int = 0,
+  hold: Hold? = none,
+  closure: Closure? = none,
+}
+
+// What an adviser learns by ringing the farmer.
+pub type Report = no_answer | not_yet(call_on: Date) | acted(acted_on: Date) | ended(Outcome)
+
+pub type Refusal =
+  | already_advised
+  | failed_before
+  | no_advice
+  | already_tried
+  | bad_call_day
+  | acted_before_advice(given_on: Date)
+  | acted_in_future
+  | too_early(result_day: Date)
+
+// How long to leave a farmer who still can't tell, once the waiting days are over.
+const days_to_look_again = 3
+
+pub fn Stage.advice(self) -> Advice? {
+  match self {
+    :needs_advice => none
+    :advised(advice) | :acted(advice, _) => advice
+  }
+}
+
+pub fn Case.advise(edit self, advice: Advice, call_on: Date) {
+  // Only a failure bars advice, so what the farmer couldn't try can be given again.
+  claim succeeds
+    == (old @stage is :needs_advice
+      and not has_failed(old @attempts, advice.recommendation_id)
+      and 1 <= days_between(advice.given_on, call_on) <= 365)
+  claim if succeeds { @stage == :advised(advice) and @due_on == call_on }
+
+  if has_failed(@attempts, advice.recommendation_id) { fail Refusal.failed_before }
+  if @stage is not :needs_advice { fail Refusal.already_advised }
+  check_call_day(call_on, advice.given_on)
+  @move_to(:advised(advice), call_on)
+}
+
+// Takes back advice that was given by mistake. It isn't counted anywhere.
+pub fn Case.withdraw(edit self, today: Date) -> Advice {
+  advice = @stage.advice() else fail Refusal.no_advice
+  if @stage is :acted(_, _) { fail Refusal.already_tried }
+  @move_to(:needs_advice, today)
+  advice
+}
+
+pub fn Case.record(edit self, report: Report, today: Date) {
+  match report {
+    :no_answer => @miss_call(today)
+    :not_yet(call_on) => @put_off(call_on, today)
+    :acted(acted_on) => @start_waiting(acted_on, today)
+    :ended(outcome) => @end_attempt(outcome, today)
+  }
+}
+
+fn Case.miss_call(edit self, today: Date) {
+  @missed_calls += 1
+  if days_between(today, @due_on) < 1 { @due_on = days_after(today, 1) }
+}
+
+fn Case.put_off(edit self, call_on: Date, today: Date) {
+  advice = @stage.advice() else fail Refusal.no_advice
+  check_call_day(call_on, today)
+  @move_to(:advised(advice), call_on)
+}
+
+fn Case.start_waiting(edit self, acted_on: Date, today: Date) {
+  // While the waiting days run, the callback is due exactly that long after the farmer acted.
+  claim if succeeds
+      and (old @stage).advice() is some(told)
+      and days_between(acted_on, today) < told.guidance.wait_days {
+    days_between(acted_on, @due_on) == told.guidance.wait_days
+  }
+
+  advice = @stage.advice() else fail Refusal.no_advice
+  check_acted_day(advice, acted_on, today)
+  result_day = advice.result_day(acted_on)
+  is_waiting = days_between(today, result_day) > 0
+  due_on = if is_waiting { result_day } else { days_after(today, days_to_look_again) }
+  @move_to(:acted(advice, acted_on), due_on)
+}
+
+fn Case.end_attempt(edit self, outcome: Outcome, today: Date) {
+  // A result is accepted on the day that the wait ends, and not a day sooner.
+  claim if (old @stage).advice() is some(told) and outcome is :helped(day) | :failed(day) {
+    succeeds
+      == (days_between(told.given_on, day) >= 0
+        and days_between(day, today) >= told.guidance.wait_days)
+  }
+
+  // A farmer who couldn't try something never loses any advice by saying so.
+  claim if outcome is :not_tried(_) {
+    every id: Text { has_failed(@attempts, id) == has_failed(old @attempts, id) }
+  }
+
+  advice = @stage.advice() else fail Refusal.no_advice
+  if outcome is :helped(acted_on) | :failed(acted_on) {
+    check_acted_day(advice, acted_on, today)
+    result_day = advice.result_day(acted_on)
+    if days_between(today, result_day) > 0 { fail Refusal.too_early(result_day) }
+  }
+
+  @attempts.push(Attempt { advice, outcome, recorded_on: today })
+  @move_to(:needs_advice, today)
+  if outcome is :helped(_) { @closure = :solved }
+}
+
+// Each of these moves follows a talk with the farmer, so the count of missed calls starts again.
+fn Case.move_to(edit self, take stage: Stage, due_on: Date) {
+  @stage = stage
+  @due_on = due_on
+  @missed_calls = 0
+}
+
+fn check_call_day(call_on: Date, today: Date) {
+  if not (1 <= days_between(today, call_on) <= 365) { fail Refusal.bad_call_day }
+}
+
+fn check_acted_day(advice: Advice, acted_on: Date, today: Date) {
+  if days_between(today, acted_on) > 0 { fail Refusal.acted_in_future }
+  if days_between(advice.given_on, acted_on) < 0 {
+    fail Refusal.acted_before_advice(advice.given_on)
+  }
+}
