@@ -1,9 +1,11 @@
+import calls { Edit }
 import server/access_test { Customer }
 import server/scenarios { anonymous }
 import server/two_worlds
 import ./account { joined, signed_in }
 import ./main { play }
 import ./people { invited }
+import ./line
 
 // The whole line works on the same book, so this tests the roles. It finds each export by itself.
 test "each route refuses those who may not use it" with scenarios {
@@ -28,8 +30,8 @@ test "only a senior can tell what an adviser's email address is" with scenarios 
 
 // List what a lower role may use after `except`, so that a route that's added later is refused too.
 const only_for_admins = """
-  /_calls/people/* except /_calls/people/list /_calls/people/invite /_calls/people/withdraw
-  /_calls/people/set_disabled
+  /_calls/line/set_time_zone /_calls/people/* except /_calls/people/list /_calls/people/invite
+  /_calls/people/withdraw /_calls/people/set_disabled
   """
 
 const only_signed_in = """
@@ -45,10 +47,12 @@ fn set_up_users(name: Str) -> Customer {
   ((senior, _), (leaver, leaver_id)) =
     (invited("senior-{name}", :senior), invited("left-{name}", :senior))
   admin.send(Server.people.set_disabled(leaver_id, true))
+  _ = admin.send(Server.line.set_time_zone(Edit.of("UTC", "UTC")))
   Customer {
     people: [user],
     staff: [copy admin, copy senior],
     staff_only: [
+      "/_calls/line/*",
       "/_calls/people/*",
       "/_calls/problems/rename",
       "/_calls/recommendations/* except /_calls/recommendations/book",

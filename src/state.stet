@@ -1,5 +1,7 @@
 // What the server saves, and the rules that it follows. Rows are held in memory, and each change is
 // synced to a log on disk before the reply is sent.
+import time { Date }
+import tzdata
 import server/members
 import server/saved_state
 import server/store
@@ -16,9 +18,16 @@ pub type State {
   pub problems: store.Table<Text, Problem, store.InMemory, ProblemIndexes> = store.Table(),
   pub recommendations: store.Table<Text, Recommendation, store.InMemory, RecommendationIndexes> =
     store.Table(),
+  pub time_zone: Text = "UTC",
 }
 
 pub State is store.Tables
+
+// Waiting days are counted by the line's calendar, wherever the server or an adviser may be.
+pub fn State.day_at(self, now: Moment) -> Date {
+  zone = tzdata.load(@time_zone) else panic("only a known time zone is saved")
+  zone.to_local(now).date
+}
 
 pub const database = saved_state.Database<State>.new()
 
@@ -41,7 +50,7 @@ pub State is saved_state.Stored {
   // This runs after every change, and if a rule is broken, nothing is saved. Each `proved require`
   // also has `stet prove` show that no mutation can break that rule.
   fn rules(before: State, after: State, edit tx: saved_state.Tx) {
-    State { names, problems, recommendations } = after
+    State { names, problems, recommendations, time_zone } = after
     is_senior = tx.role >= Role.senior.rank()
 
     only_own_name = names.all_changes(before.names, (id, _, _) => id == tx.user_id)
@@ -54,5 +63,8 @@ pub State is saved_state.Stored {
     is_book_unchanged = recommendations.all_changes(before.recommendations, (_, _, _) => false)
     kept_book = tx.keeps_rule("only a senior can write advice", is_senior or is_book_unchanged)
     proved require kept_book
+
+    may_have_zone = time_zone == before.time_zone or tx.role >= Role.admin.rank()
+    tx.guard_rule("only an admin can set the time zone", may_have_zone)
   }
 }

@@ -39,3 +39,9 @@ test "only a senior can write advice" {
   expect broken_rule("ann", db => db.recommendations.put("pick", picking))
     == "only a senior can write advice"
 }
+
+test "only an admin can set the time zone" {
+  expect broken_rule("ada", :admin, db => { db.time_zone = "Asia/Dhaka" }) is none
+  expect broken_rule("sam", :senior, db => { db.time_zone = "Asia/Dhaka" })
+    == "only an admin can set the time zone"
+}

@@ -3,14 +3,17 @@ import icons { Icon }
 import extra/data_table
 import widgets/menus
 import ../../src/account
+import ../../src/line
 import ../../src/people { Person }
 import ../../src/roles { Role }
 import ./layout { Field, Shell }
+import ./time_zone_form { TimeZoneForm }
 import ./words
 
 view PeopleScreen() at "/people" in Shell {
   live everyone = await Server.people.list()
   live me = await Server.account.me()
+  live calendar = await Server.line.calendar()
   live columns = [
     data_table.column("name", "Name"),
     data_table.column("email", "Email"),
@@ -31,8 +34,12 @@ view PeopleScreen() at "/people" in Shell {
     }
   </data_table.Table>
   if @table.page_count > 1 { <data_table.Footer table={@table}/> }
-  <h2>"Invite someone"</h2>
-  <InviteForm is_admin={@me.is_admin}/>
+  <div class="columns">
+    <section><h2>"Invite someone"</h2><InviteForm is_admin={@me.is_admin}/></section>
+    if @me.is_admin {
+      <section><h2>"Where the line works"</h2><TimeZoneForm calendar={@calendar}/></section>
+    }
+  </div>
 }
 
 view RoleCell(person: Person) {
