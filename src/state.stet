@@ -6,6 +6,10 @@ import server/members
 import server/saved_state
 import server/store
 import ./model/advice_book { Problem, ProblemIndexes, Recommendation, RecommendationIndexes }
+import ./model/attempts { Advice }
+import ./model/case_rules
+import ./model/casework { Case, CaseIndexes }
+import ./model/history { Entry }
 import ./roles { Role }
 
 // A form shows the message that follows each `where`.
@@ -18,6 +22,8 @@ pub type State {
   pub problems: store.Table<Text, Problem, store.InMemory, ProblemIndexes> = store.Table(),
   pub recommendations: store.Table<Text, Recommendation, store.InMemory, RecommendationIndexes> =
     store.Table(),
+  pub cases: store.Table<Text, Case, store.InMemory, CaseIndexes> = store.Table(),
+  pub entries: store.Table<(Text, Text), Entry> = store.Table(),  // by case, in order
   pub time_zone: Text = "UTC",
 }
 
@@ -50,7 +56,7 @@ pub State is saved_state.Stored {
   // This runs after every change, and if a rule is broken, nothing is saved. Each `proved require`
   // also has `stet prove` show that no mutation can break that rule.
   fn rules(before: State, after: State, edit tx: saved_state.Tx) {
-    State { names, problems, recommendations, time_zone } = after
+    State { names, problems, recommendations, cases: _, entries, time_zone } = after
     is_senior = tx.role >= Role.senior.rank()
 
     only_own_name = names.all_changes(before.names, (id, _, _) => id == tx.user_id)
@@ -66,5 +72,65 @@ pub State is saved_state.Stored {
 
     may_have_zone = time_zone == before.time_zone or tx.role >= Role.admin.rank()
     tx.guard_rule("only an admin can set the time zone", may_have_zone)
+
+    is_history_true = entries.all_changes(
+      before.entries,
+      (_, was, entry) => was is none and entry?.adviser_id == tx.user_id,
+    )
+    kept_history = tx.keeps_rule("history is only added to, in one's own name", is_history_true)
+    proved require kept_history
+
+    today = before.day_at(tx.now)
+
+    has_one_holder = all_cases(
+      before,
+      after,
+      (was, case) => case_rules.holds_fairly(was, case, tx.user_id, is_senior, tx.now),
+    )
+    kept_holds = tx.keeps_rule("nobody takes a callback that another holds", has_one_holder)
+    proved require kept_holds
+
+    is_by_holder =
+      all_cases(before, after, (was, case) => case_rules.is_worked_by_holder(was, case, tx.user_id))
+    kept_holder = tx.keeps_rule("only its holder works on a case", is_by_holder)
+    proved require kept_holder
+
+    has_its_past = all_cases(before, after, case_rules.keeps_its_past)
+    kept_past = tx.keeps_rule("a case keeps what it has recorded", has_its_past)
+    proved require kept_past
+
+    is_dated_truly =
+      all_cases(before, after, (was, case) => case_rules.ends_advice_honestly(was, case, today))
+    kept_dates = tx.keeps_rule("no result is recorded early", is_dated_truly)
+    proved require kept_dates
+
+    is_timed = all_cases(before, after, (was, case) => case_rules.waits_for_result(was, case))
+    kept_timing = tx.keeps_rule("no callback is due before its result can show", is_timed)
+    proved require kept_timing
+
+    avoids_failures = all_cases(before, after, case_rules.avoids_failed_advice)
+    kept_failures = tx.keeps_rule("failed advice isn't given again", avoids_failures)
+    proved require kept_failures
+
+    is_from_book = all_cases(before, after, (was, case) => {
+      advice = case_rules.new_advice(was, case) else return true
+      advice.given_on == today and after.lists(advice, case.problem_id)
+    })
+
+    kept_advice = tx.keeps_rule("advice is given as the book has it", is_from_book)
+    proved require kept_advice
   }
+}
+
+// Tests each case that was added or edited. One that was removed never passes.
+fn all_cases(before: State, after: State, is_allowed: fn(Case?, Case) -> Bool) -> Bool {
+  after.cases.all_changes(
+    before.cases,
+    (_, was, saved) => saved is some(case) and is_allowed(was, case),
+  )
+}
+
+fn State.lists(self, advice: Advice, problem_id: Str) -> Bool {
+  listed = @recommendations.get(advice.recommendation_id) else return false
+  listed.problem_id == problem_id and listed.guidance == advice.guidance and not listed.is_retired
 }

@@ -1,6 +1,7 @@
 // A case follows one farmer's problem from call to call, until some advice helps. While it's open,
 // it has exactly one callback. These functions are pure, so each is told the day and who is asking.
 import time { Date, days_between }
+import server/store
 import ../../share/calendar { days_after }
 import ./attempts { Advice, Attempt, Outcome, has_failed }
 
@@ -24,6 +25,24 @@ pub data Case {
   missed_calls: Int = 0,
   hold: Hold? = none,
   closure: Closure? = none,
+}
+
+// `due` and `open` have only the open cases, and `open` is by farmer and problem.
+pub data CaseIndexes {
+  farmer: store.Index<Text>,
+  problem: store.Index<Text>,
+  due: store.Index<Date>,
+  open: store.Index<(Text, Text)>,
+}
+
+pub CaseIndexes is store.Indexes<Text, Case> {
+  fn add_keys(edit self, _id: Text, case: Case) {
+    @farmer.add(case.farmer_id)
+    @problem.add(case.problem_id)
+    if case.closure is not none { return }
+    @due.add(case.due_on)
+    @open.add_unique((case.farmer_id, case.problem_id))
+  }
 }
 
 // What an adviser learns by ringing the farmer.

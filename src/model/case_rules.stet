@@ -1,0 +1,76 @@
+// How a saved case may change. `State.rules` asks these of every change, with `was` as none for a
+// case that's new. They don't use the code in casework.stet, so that they can catch a slip in it.
+import time { Date, days_between }
+import ./attempts { Advice }
+import ./casework { Case }
+
+pub fn holds_fairly(was: Case?, case: Case, user_id: Str, is_senior: Bool, now: Moment) -> Bool {
+  if was?.hold == case.hold { return true }
+  is_theirs = was?.hold?.adviser_id == user_id
+  hold = case.hold else return is_theirs or is_senior
+  is_taken = was?.hold is some(old_hold) and now < old_hold.since + 1h
+  hold.adviser_id == user_id and hold.since == now and (is_theirs or not is_taken)
+}
+
+// Anyone may open a case or reopen one, since it has no callback until they do.
+pub fn is_worked_by_holder(was: Case?, case: Case, user_id: Str) -> Bool {
+  previous = was else return case.stage is :needs_advice and case.attempts.is_empty()
+  if previous.hold?.adviser_id == user_id { return true }
+  is_reopened = previous.closure is not none and case.closure is none
+  is_callback_same = case.closure == previous.closure
+    and case.due_on == previous.due_on
+    and case.missed_calls == previous.missed_calls
+  case.stage == previous.stage
+    and case.attempts == previous.attempts
+    and (is_reopened or is_callback_same)
+}
+
+pub fn keeps_its_past(was: Case?, case: Case) -> Bool {
+  previous = was else return true
+  case.farmer_id == previous.farmer_id
+    and case.problem_id == previous.problem_id
+    and case.attempts.size >= previous.attempts.size
+    and case.attempts[..previous.attempts.size] == previous.attempts
+}
+
+// An Attempt's type ties its result to the waiting days. This ties it to the real date, and to the
+// advice that the case was following.
+pub fn ends_advice_honestly(was: Case?, case: Case, today: Date) -> Bool {
+  known = was?.attempts.size else 0
+  if case.attempts.size <= known { return true }
+  newest = case.attempts[known]
+  case.attempts.size == known + 1 and newest.recorded_on == today and followed(was) == newest.advice
+}
+
+pub fn waits_for_result(was: Case?, case: Case) -> Bool {
+  // Putting a callback off can't make it early.
+  if was is some(previous)
+      and previous.stage == case.stage
+      and days_between(previous.due_on, case.due_on) >= 0 {
+    return true
+  }
+
+  :acted(advice, acted_on) = case.stage else return true
+  days_between(acted_on, case.due_on) >= advice.guidance.wait_days
+}
+
+// The advice that this change gives to the farmer, if it gives any.
+pub fn new_advice(was: Case?, case: Case) -> Advice? {
+  advice = try followed(case)
+  if followed(was) == advice and was?.attempts.size == case.attempts.size { none } else { advice }
+}
+
+pub fn avoids_failed_advice(was: Case?, case: Case) -> Bool {
+  advice = new_advice(was, case) else return true
+  case.attempts.all(attempt => {
+    attempt.advice.recommendation_id != advice.recommendation_id
+      or attempt.outcome is not :failed(_)
+  })
+}
+
+fn followed(case: Case?) -> Advice? {
+  match (try case).stage {
+    :needs_advice => none
+    :advised(advice) | :acted(advice, _) => advice
+  }
+}
