@@ -2,6 +2,7 @@
 import calls
 import server/backend { Password, Session, User }
 import ../share/joining { anyone_may_join }
+import ./access
 import ./account_mail
 import ./roles { Role }
 import ./state { database, State }
@@ -16,7 +17,7 @@ export query me(user: User, db: State) -> Me {
   Me {
     name: name_of(db, user.id),
     role: roles.with_rank(user.role),
-    is_senior: user.role >= Role.senior.rank(),
+    is_senior: access.is_senior(user),
     is_admin: user.role >= Role.admin.rank(),
   }
 }

@@ -3,6 +3,7 @@ import server/backend
 import server/http
 import ./account
 import ./account_mail
+import ./farmers
 import ./line
 import ./people
 import ./problems
@@ -20,6 +21,7 @@ pub fn config() -> http.Config {
 // A file's add_routes serves its queries and mutations.
 pub fn add(edit router: backend.Router) {
   account.add_routes(edit router)
+  farmers.add_routes(edit router)
   line.add_routes(edit router)
   people.add_routes(edit router)
   problems.add_routes(edit router)

@@ -3,12 +3,14 @@
 import time { Date }
 import tzdata
 import server/members
+import server/private_rows { Private }
 import server/saved_state
 import server/store
 import ./model/advice_book { Problem, ProblemIndexes, Recommendation, RecommendationIndexes }
 import ./model/attempts { Advice }
 import ./model/case_rules
 import ./model/casework { Case, CaseIndexes }
+import ./model/contacts { Farmer, PhoneNumber }
 import ./model/history { Entry }
 import ./roles { Role }
 
@@ -22,6 +24,8 @@ pub type State {
   pub problems: store.Table<Text, Problem, store.InMemory, ProblemIndexes> = store.Table(),
   pub recommendations: store.Table<Text, Recommendation, store.InMemory, RecommendationIndexes> =
     store.Table(),
+  pub farmers: store.Table<Text, Farmer> = store.Table(),
+  pub phones: store.Table<Text, Private<PhoneNumber>> = store.Table(),  // by farmer
   pub cases: store.Table<Text, Case, store.InMemory, CaseIndexes> = store.Table(),
   pub entries: store.Table<(Text, Text), Entry> = store.Table(),  // by case, in order
   pub time_zone: Text = "UTC",
@@ -56,7 +60,17 @@ pub State is saved_state.Stored {
   // This runs after every change, and if a rule is broken, nothing is saved. Each `proved require`
   // also has `stet prove` show that no mutation can break that rule.
   fn rules(before: State, after: State, edit tx: saved_state.Tx) {
-    State { names, problems, recommendations, cases: _, entries, time_zone } = after
+    State {
+      names,
+      problems,
+      recommendations,
+      farmers: _,
+      phones: _,
+      cases: _,
+      entries,
+      time_zone,
+    } = after
+
     is_senior = tx.role >= Role.senior.rank()
 
     only_own_name = names.all_changes(before.names, (id, _, _) => id == tx.user_id)

@@ -5,6 +5,8 @@ import site
 import ./layout { Doorway }
 import ./account_screen
 import ./book_screen
+import ./farmer_screen
+import ./farmers_screen
 import ./people_screen
 import ./reset_screens
 import ./sign_in { SignInForm }

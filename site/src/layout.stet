@@ -34,7 +34,6 @@ pub view Doorway(children: view()) in Layout {
 // Goes around the screens that need an account.
 pub view Shell(children: view()) in Layout {
   live me = await Server.account.me()
-  live section = Text(router.segments().first() else "")
 
   task live { await Server.follow_changes() }
 
@@ -42,13 +41,10 @@ pub view Shell(children: view()) in Layout {
     <header>
       <a class="brand" href="/"><Icon name={icons.sprout}/>"Did the Advice Work"</a>
       <nav>
-        <a href="/" aria-current={if @section == "" { "page" }}>
-          <Icon name={icons.book_open}/>"Advice"
-        </a>
+        <NavLink section="farmers"><Icon name={icons.tractor}/>"Farmers"</NavLink>
+        <NavLink section=""><Icon name={icons.book_open}/>"Advice"</NavLink>
         if @me.is_senior {
-          <a href="/people" aria-current={if @section == "people" { "page" }}>
-            <Icon name={icons.users}/>"People"
-          </a>
+          <NavLink section="people"><Icon name={icons.users}/>"People"</NavLink>
         }
       </nav>
       <div class="row me">
@@ -65,6 +61,14 @@ pub view Shell(children: view()) in Layout {
   </div>
   <dialog.ConfirmDialog/>
   <toasts.ToastList/>
+}
+
+view NavLink(section: Str, children: view()) {
+  live is_current = (router.segments().first() else "") == section
+
+  <a href="/{section}" aria-current={if @is_current { "page" }}>
+    children()
+  </a>
 }
 
 // An input and its label. If what's typed is refused, Stet puts the reason after the label, inside

@@ -1,0 +1,20 @@
+// Phone numbers are kept as they were typed, and compared by their digits.
+
+pub fn digits(number: Str) -> Text { number.bytes.filter(byte => byte.is_digit()).utf8_lossy() }
+
+pub fn is_valid(number: Str) -> Bool {
+  number.size <= 30
+    and 7 <= digits(number).size <= 15
+    and number.bytes.all(byte => byte is '0'..='9' | ' ' | '+' | '-' | '.' | '(' | ')')
+}
+
+// Only the last eight digits count, so a number matches with or without its country's code.
+pub fn are_same(first: Str, second: Str) -> Bool { ending(first) == ending(second) }
+
+fn ending(number: Str) -> List<u8> {
+  all_digits = digits(number)
+  all_digits.bytes[max(0, all_digits.size - 8)..]
+}
+
+expect is_valid("+254 (712) 345-678") and not is_valid("123456") and not is_valid("07123x45678")
+expect are_same("+254 712 345 678", "0712345678") and not are_same("0712345678", "0722345678")

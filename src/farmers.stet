@@ -1,0 +1,95 @@
+// Finding a caller, and keeping their details.
+import calls { Edit }
+import fields
+import text_search
+import unicode
+import extra/data_table { Query, ServerPage }
+import server/backend { Tx, User }
+import server/private_rows { Private }
+import ../share/phone_numbers
+import ./access
+import ./model/contacts { Farmer, FarmerName, PhoneNumber, Village }
+import ./state { State }
+
+pub data Details { name: FarmerName, village: Village, phone: PhoneNumber }
+
+// `phone` is none unless the user may see it.
+pub data Profile { id: Text, name: FarmerName, village: Village, phone: PhoneNumber? }
+
+pub data FarmerRow { key id: Text, name: Text, village: Text, case_count: Int }
+
+pub FarmerRow is fields.Fields
+
+// A search is for words in a name or a village, or else for a whole phone number.
+export query list(_user: User, db: State, query: Query) -> ServerPage<FarmerRow> {
+  (words, is_number) = (query.search_words(), phone_numbers.is_valid(query.search))
+  var found = List<FarmerRow>()
+  for row in db.farmers.all() {
+    (id, Farmer { name, village }) = (row.key(), row.value())
+    is_match = if is_number {
+      access.has_number(db, id, query.search)
+    } else {
+      words.all(word => text_search.contains("{name} {village}", word))
+    }
+
+    if is_match {
+      found.push(FarmerRow {
+        id,
+        name,
+        village,
+        case_count: db.cases.count_by(it => it.farmer, id),
+      })
+    }
+  }
+
+  order = query.order("name")
+  match order.field {
+    "village" => found.sort_by(farmer => text_search.fold(farmer.village))
+    "case_count" => found.sort_by(farmer => farmer.case_count)
+    else => found.sort_by(farmer => text_search.fold(farmer.name))
+  }
+
+  if order.is_descending { found.reverse() }
+  query.page_of(found)
+}
+
+export query profile(user: User, db: State, id: Text) -> Profile {
+  Farmer { name, village } = access.farmer(db, id)
+  Profile { id, name, village, phone: access.phone(db, user, id) }
+}
+
+export mutation add(_user: User, edit db: State, edit tx: Tx, details: Details) -> Text {
+  id = tx.new_id()
+  save(edit db, id, details)
+  id
+}
+
+export mutation correct(user: User, edit db: State, id: Text, change: Edit<Details>) -> Details {
+  Farmer { name, village } = access.farmer(db, id)
+  phone = access.phone(db, user, id) else fail calls.forbidden(
+    "Take one of this farmer's callbacks before you change their details."
+  )
+  details = change.over(Details { name, village, phone })
+  save(edit db, id, details)
+  details
+}
+
+// A household may share a phone, so two farmers are the same only if their names match too.
+fn save(edit db: State, id: Str, details: Details) {
+  name_key = unicode.name_key(details.name)
+  is_listed = db.farmers.all().keys().any(other_id => {
+    other_id != id
+      and access.has_number(db, other_id, details.phone)
+      and unicode.name_key(access.farmer(db, other_id).name) == name_key
+  })
+
+  if is_listed {
+    fail calls.invalid(
+      "That farmer is already in the book. Search for their number.",
+      field: "name",
+    )
+  }
+
+  db.farmers.put(id, Farmer { name: details.name, village: details.village })
+  db.phones.put(id, Private(id, details.phone))
+}

@@ -1,0 +1,62 @@
+import test_tabs { css }
+import server/scenarios { TestClient, wait }
+import ./account { joined, signed_in }
+import ./main { play }
+
+pub fn add_farmer(adviser: TestClient, name: Str, phone: Str = "0712 345 678") -> Text {
+  adviser.send(Server.farmers.add(Details { name, village: "Kitale", phone }))
+}
+
+test "a caller is found by name, village or whole number, and otherwise added"
+    with scenarios, test_tabs {
+  play(() => {
+    ann = joined("ann")
+    _ = (add_farmer(ann, "juma", "0733 000 111"), add_farmer(ann, "Rose"))
+    (tab, search) = (ann.open_tab("/farmers"), "Name, village or whole phone number")
+    expect tab.texts(css(".row-link")) == ["juma", "Rose"]
+    for typed in ["ros KITALE", "+254712345678"] {
+      tab.type(search, typed)
+      wait(1s)
+      expect tab.texts(css(".row-link")) == ["Rose"]
+    }
+
+    for typed in ["345678", "0700 111 222"] {
+      tab.type(search, typed)
+      wait(1s)
+      expect tab.count(css(".row-link")) == 0
+    }
+
+    tab.click("New farmer")
+    expect tab.value("Their phone") == "0700 111 222"
+    tab.type("Their name", "Grace")
+    tab.click("Add the farmer")
+    expect tab.texts(css("h1")) == ["Grace"]
+  })
+}
+
+test "a household can share a phone, but nobody is added twice" with scenarios {
+  play(() => {
+    ann = joined("ann")
+    _ = (add_farmer(ann, "Grace"), add_farmer(ann, "Juma"))
+    expect add_farmer(ann, "grace", "+254712345678") fails e
+      and e.message.contains("already in the book")
+  })
+}
+
+test "a senior can correct a number that an adviser with no callback can't see"
+    with scenarios, test_tabs {
+  play(() => {
+    ann = joined("ann")
+    grace = add_farmer(ann, "Grace")
+    expect ann.send(Server.farmers.profile(grace)).phone is none
+    details = Details { name: "Grace", village: "Kitale", phone: "0712 345 678" }
+    expect ann.send(Server.farmers.correct(grace, Edit.of(details, details))) fails e
+      and e.kind is :forbidden
+
+    tab = signed_in("admin").open_tab("/farmers/{grace}")
+    tab.click("Edit details")
+    tab.type("Their phone", "0799 999 999")
+    tab.click("Save")
+    expect tab.is_visible("0799 999 999")
+  })
+}
