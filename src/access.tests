@@ -52,6 +52,7 @@ fn set_up_users(name: Str) -> Customer {
     people: [user],
     staff: [copy admin, copy senior],
     staff_only: [
+      "/_calls/callbacks/free",
       "/_calls/line/*",
       "/_calls/people/*",
       "/_calls/problems/rename",

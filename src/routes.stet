@@ -3,6 +3,8 @@ import server/backend
 import server/http
 import ./account
 import ./account_mail
+import ./callbacks
+import ./cases
 import ./farmers
 import ./line
 import ./people
@@ -21,6 +23,8 @@ pub fn config() -> http.Config {
 // A file's add_routes serves its queries and mutations.
 pub fn add(edit router: backend.Router) {
   account.add_routes(edit router)
+  callbacks.add_routes(edit router)
+  cases.add_routes(edit router)
   farmers.add_routes(edit router)
   line.add_routes(edit router)
   people.add_routes(edit router)

@@ -134,6 +134,17 @@ pub State is saved_state.Stored {
     kept_advice = tx.keeps_rule("advice is given as the book has it", is_from_book)
     proved require kept_advice
   }
+
+  fn invariants(before: State, after: State, edit checks: saved_state.Checks) {
+    State { problems, farmers, cases, .. } = after
+    are_there = cases.all_new_values(before.cases, case => case.farmer_id, id => farmers.has(id))
+      and cases.all_new_values(before.cases, case => case.problem_id, id => problems.has(id))
+    checks.guard_rule("a case's farmer and problem exist", are_there)
+
+    are_kept = farmers.all_changes(before.farmers, (_, _, farmer) => farmer is not none)
+      and problems.all_changes(before.problems, (_, _, problem) => problem is not none)
+    checks.guard_rule("no farmer or problem is removed", are_kept)
+  }
 }
 
 // Tests each case that was added or edited. One that was removed never passes.

@@ -20,6 +20,10 @@ fn sample_state() -> State {
   var failed = Case { ..advised, farmer_id: "juma" }
   failed.record(:ended(:failed(march(1))), march(8))
   left = Case { ..advised, farmer_id: "rose", hold: Hold { adviser_id: "ann", since: noon() - 1h } }
+  for name in ["grace", "juma", "rose"] {
+    sample.farmers.insert(name, Farmer { name, village: "" })
+  }
+
   sample.cases.insert("advised", advised)
   sample.cases.insert("failed", failed)
   sample.cases.insert("left", left)
@@ -136,4 +140,11 @@ test "history is only added to, in one's own name" {
   expect broken_rule("bo", db => db.entries.put(("advised", "2"), entry_by("bo"))) is none
   expect broken_rule("bo", db => db.entries.put(("advised", "2"), entry_by("ann"))) == rule
   expect broken_rule("bo", db => db.entries.put(("advised", "1"), entry_by("bo"))) == rule
+}
+
+test "a case always has its farmer" {
+  orphan = Case { farmer_id: "nobody", problem_id: "worm", opened_on: march(9), due_on: march(9) }
+  expect broken_rule("ann", db => db.cases.put("new", orphan))
+    == "a case's farmer and problem exist"
+  expect broken_rule("ann", db => db.farmers.remove("grace")) == "no farmer or problem is removed"
 }

@@ -12,6 +12,7 @@ pub view NewFarmerDialog(searched: Str, on.close) {
   <FormDialog heading="Add a farmer" on.close={on.close()}>
     <form
       on.submit={
+        // allow(unchecked-edit): the fields start from the search, and replace nothing.
         id = await Server.farmers.add(form)
         router.push("/farmers/{id}")
       }

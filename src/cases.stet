@@ -1,0 +1,100 @@
+// Reading cases. The mutations that change them are in callbacks.stet.
+import time { Date }
+import server/backend { Now, User }
+import ./access
+import ./access { Holding }
+import ./account
+import ./model/casework { Case, Stage }
+import ./model/history { Event }
+import ./state { State }
+
+pub type Status = needs_advice | advised | acted | solved | closed
+
+// `advice` is the title of what's being followed, or of what solved the case.
+pub data CaseRow {
+  key id: Text,
+  farmer: Text,
+  village: Text,
+  problem: Text,
+  status: Status,
+  advice: Text,
+  opened_on: Date,
+  due_on: Date?,
+  missed_calls: Int,
+  holding: Holding,
+}
+
+pub data HistoryLine { day: Date, adviser: Text, event: Event, note: Text }
+
+// The page sends `revision` back with what it records, so that a screen that's behind is refused.
+pub data CaseFile {
+  summary: CaseRow,
+  farmer_id: Text,
+  phone: Text?,
+  stage: Stage,
+  history: List<HistoryLine>,
+  revision: Int,
+  may_free: Bool,
+  today: Date,
+}
+
+export query file(user: User, db: State, now: Now, id: Text) -> CaseFile {
+  case = access.case(db, id)
+  CaseFile {
+    summary: summarize(db, user, now, id, case),
+    farmer_id: case.farmer_id,
+    phone: access.phone(db, user, case.farmer_id),
+    stage: case.stage,
+    history: history_of(db, id),
+    revision: revision_of(db, id),
+    may_free: access.is_senior(user),
+    today: db.day_at(now),
+  }
+}
+
+// Gives the newest first.
+export query of_farmer(user: User, db: State, now: Now, farmer_id: Text) -> List<CaseRow> {
+  theirs = db.cases.all_with_key(it => it.farmer, farmer_id).reversed()
+  theirs.map(row => summarize(db, user, now, row.key(), row.value()))
+}
+
+pub fn summarize(db: State, user: User, now: Moment, id: Str, case: Case) -> CaseRow {
+  farmer = db.farmers.get(case.farmer_id) else panic("a case's farmer exists")
+  problem = db.problems.get(case.problem_id) else panic("a case's problem exists")
+  advice = if case.closure == :solved { case.attempts.last()?.advice } else { case.stage.advice() }
+  CaseRow {
+    id,
+    farmer: farmer.name,
+    village: farmer.village,
+    problem: "{problem.crop}: {problem.name}",
+    status: status_of(case),
+    advice: advice?.guidance.title else "",
+    opened_on: case.opened_on,
+    due_on: if case.closure is none { case.due_on } else { none },
+    missed_calls: case.missed_calls,
+    holding: access.holding(db, case, user.id, now),
+  }
+}
+
+fn status_of(case: Case) -> Status {
+  if case.closure is some(closure) {
+    return if closure is :solved { :solved } else { :closed }
+  }
+
+  match case.stage {
+    :needs_advice => :needs_advice
+    :advised(_) => :advised
+    :acted(_, _) => :acted
+  }
+}
+
+pub fn revision_of(db: State, id: Str) -> Int { db.entries.count_under(id) }
+
+fn history_of(db: State, id: Str) -> List<HistoryLine> {
+  db.entries.all().under(id).values().map(entry => HistoryLine {
+    day: entry.day,
+    adviser: account.name_of(db, entry.adviser_id),
+    event: entry.event,
+    note: entry.note,
+  })
+}
