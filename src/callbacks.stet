@@ -1,9 +1,14 @@
 // Everything that an adviser does to a case.
-import calls
+import calls { Seen }
+import time { Date }
 import server/backend { Staff, Tx }
 import ./access
-import ./model/casework { Case, Hold, Note }
+import ./cases { Revision }
+import ./model/attempts { Advice }
+import ./model/casework { Case, Closure, Hold, Note, Report }
 import ./model/history { Entry, Event }
+import ./recommendations { Listing }
+import ./refusals
 import ./state { State }
 
 // The farmer is on the phone, so whoever opens the case holds its callback.
@@ -38,6 +43,90 @@ export mutation free(_: Staff, edit db: State, id: Text, holder_id: Text) {
   case = access.case(db, id)
   if case.hold?.adviser_id != holder_id { fail calls.invalid("They no longer hold this callback.") }
   db.cases.put(id, Case { ..case, hold: none })
+}
+
+// `seen` is the advice as the adviser read it out. Giving it ends the call, and so the hold.
+export mutation advise(edit db: State, edit tx: Tx, id: Text, seen: Seen<Listing>, call_on: Date) {
+  var case = access.held_case(db, tx, id)
+  recommendation_id = seen.value.id
+  listed = access.recommendation(db, recommendation_id)
+  if listed.problem_id != case.problem_id {
+    fail calls.invalid("That advice is for another problem.")
+  }
+
+  if listed.is_retired {
+    fail calls.invalid("A senior adviser has retired that advice.")
+  }
+
+  seen.check_unchanged(Listing(recommendation_id, listed))
+
+  advice = Advice { recommendation_id, guidance: listed.guidance, given_on: db.day_at(tx.now) }
+  case.advise(advice, call_on) catch refusal { fail refusals.explain(refusal) }
+  case.hold = none
+  db.cases.put(id, case)
+  add_entry(edit db, edit tx, id, :advised(advice))
+}
+
+export mutation withdraw(edit db: State, edit tx: Tx, seen: Seen<Revision>) {
+  var case = case_as_seen(db, tx, seen)
+  advice = case.withdraw(db.day_at(tx.now)) catch refusal { fail refusals.explain(refusal) }
+  db.cases.put(seen.value.id, case)
+  add_entry(edit db, edit tx, seen.value.id, :withdrawn(advice))
+}
+
+export mutation record(
+  edit db: State,
+  edit tx: Tx,
+  seen: Seen<Revision>,
+  report: Report,
+  note: Note,
+) {
+  var case = case_as_seen(db, tx, seen)
+  case.record(report, db.day_at(tx.now)) catch refusal { fail refusals.explain(refusal) }
+
+  // A farmer who now needs other advice is still on the phone, so the adviser keeps the callback.
+  is_still_talking = report is :ended(_) and case.closure is none
+  case.hold = if is_still_talking { new_hold(tx) } else { none }
+  db.cases.put(seen.value.id, case)
+  add_entry(edit db, edit tx, seen.value.id, :called(report), note)
+}
+
+// Any advice that was being followed stays with the case, and goes on if it's reopened.
+export mutation close(
+  edit db: State,
+  edit tx: Tx,
+  seen: Seen<Revision>,
+  closure: Closure,
+  note: Note,
+) {
+  var case = case_as_seen(db, tx, seen)
+  if closure is :solved {
+    fail calls.invalid("To solve a case, record that its advice helped.")
+  }
+
+  case.close(closure)
+  db.cases.put(seen.value.id, case)
+  add_entry(edit db, edit tx, seen.value.id, :closed(closure), note)
+}
+
+export mutation reopen(edit db: State, edit tx: Tx, id: Text) {
+  var case = access.case(db, id)
+  if case.closure is none { fail calls.invalid("This case is already open.") }
+  if case.closure == :solved {
+    fail calls.invalid("This case was solved. If the problem is back, open a new one.")
+  }
+
+  check_none_is_open(db, case)
+  case.reopen(db.day_at(tx.now))
+  case.hold = new_hold(tx)
+  db.cases.put(id, case)
+  add_entry(edit db, edit tx, id, :reopened)
+}
+
+fn case_as_seen(db: State, tx: Tx, seen: Seen<Revision>) -> Case {
+  case = access.held_case(db, tx, seen.value.id)
+  seen.check_unchanged(Revision(db, seen.value.id))
+  case
 }
 
 fn new_hold(tx: Tx) -> Hold { Hold { adviser_id: tx.user_id, since: tx.now } }

@@ -1,12 +1,17 @@
 // These scenes call the server directly, as anyone who is signed in could.
+import calls { Edit }
 import tasks
 import server/scenarios { TestClient, anonymous, kill, start, wait }
-import ./account { joined }
+import ../share/calendar { days_after }
+import ./account { joined, signed_in }
 import ./cases { CaseFile }
 import ./farmers { add_farmer }
 import ./main { play }
+import ./model/casework { march }
 import ./people { invited }
-import ./recommendations { SampleBook, write_sample_book }
+import ./problems { Topic }
+import ./recommendations { SampleBook, guidance_for, write_sample_book }
+import ./line
 
 // Sam is a senior. Ann has just opened a case for Grace, so she holds its callback.
 pub data Office {
@@ -27,6 +32,29 @@ pub fn Office.new() -> Office {
 }
 
 pub fn file_for(adviser: TestClient, id: Str) -> CaseFile { adviser.send(Server.cases.file(id)) }
+
+fn listing(adviser: TestClient, id: Str) -> Listing {
+  listings = adviser.send(Server.recommendations.book()).flat_map(chapter => chapter.listings)
+  listings.first_where(it => it.id == id) else panic("it isn't listed")
+}
+
+// Takes the callback and gives some advice, with a callback in three days.
+pub fn give(adviser: TestClient, id: Str, recommendation_id: Str) {
+  adviser.send(Server.callbacks.pick_up(id))
+  call_on = days_after(file_for(adviser, id).today, 3)
+  adviser.send(Server.callbacks.advise(id, Seen.of(listing(adviser, recommendation_id)), call_on))
+}
+
+// Takes the callback and records what the farmer said.
+pub fn ring(adviser: TestClient, id: Str, report: Report, note: Note = "") {
+  adviser.send(Server.callbacks.pick_up(id))
+  adviser.send(Server.callbacks.record(Seen.of(file_for(adviser, id).revision), report, note))
+}
+
+pub fn give_up(adviser: TestClient, id: Str, closure: Closure) {
+  adviser.send(Server.callbacks.pick_up(id))
+  adviser.send(Server.callbacks.close(Seen.of(file_for(adviser, id).revision), closure, ""))
+}
 
 test "four advisers race for a callback, and exactly one gets it" with scenarios {
   play(() => {
@@ -87,5 +115,118 @@ test "a farmer has one open case for a problem" with scenarios {
       and e.message.contains("already has an open case")
     expect bo.send(Server.callbacks.open(grace, "unlisted", "")) fails e and e.kind is :not_found
     expect bo.send(Server.cases.of_farmer(grace)).size == 1
+  })
+}
+
+test "nobody but its holder records anything in a case, not even a senior" with scenarios {
+  play(() => {
+    Office { sam, ann, book, case_id, .. } = take Office()
+    seen = Seen.of(file_for(sam, case_id).revision)
+    attempts = [
+      Server.callbacks.advise(case_id, Seen.of(listing(sam, book.neem)), march(4)),
+      Server.callbacks.record(seen, :no_answer, ""),
+      Server.callbacks.withdraw(seen),
+      Server.callbacks.close(seen, :mistake, ""),
+    ]
+
+    for call in attempts {
+      expect sam.send(call) fails e and e.message == "ann is holding this callback."
+    }
+
+    ann.send(Server.callbacks.put_back(case_id))
+    for call in attempts {
+      expect sam.send(call) fails e and e.message == "Take this callback first."
+    }
+  })
+}
+
+test "the waiting days end at the line's midnight, whatever the book says by then" with scenarios {
+  play(() => {
+    Office { sam, ann, book, case_id, .. } = take Office()
+    _ = signed_in("admin").send(Server.line.set_time_zone(Edit.of("UTC", "Africa/Nairobi")))
+    give(ann, case_id, book.neem)
+    shorter = Edit.of(guidance_for("Spray neem", 7), guidance_for("Spray neem", 1))
+    _ = sam.send(Server.recommendations.reword(book.neem, shorter))
+
+    // It was noon on the 1st in Nairobi, so this is a minute before the 10th.
+    wait(24h * 8 + 11h + 59m)
+    expect ring(ann, case_id, :ended(:helped(march(3)))) fails e
+      and e.message == "It's too early for a result. The waiting days end on March 10."
+    wait(1m)
+    ring(ann, case_id, :ended(:helped(march(3))))
+    expect file_for(ann, case_id).summary.status is :solved
+    expect ann.send(Server.callbacks.pick_up(case_id)) fails e
+      and e.message == "This case has been closed."
+    expect ann.send(Server.callbacks.reopen(case_id)) fails e and e.message.contains("was solved")
+  })
+}
+
+test "failed advice stays barred after it's reworded, and its case closed and reopened"
+    with scenarios {
+  play(() => {
+    Office { sam, ann, bo, book, case_id, .. } = take Office()
+    give(ann, case_id, book.neem)
+    wait(24h * 7)
+    ring(ann, case_id, :ended(:failed(march(1))))
+    expect give_up(ann, case_id, :solved) fails e
+      and e.message.contains("record that its advice helped")
+    give_up(ann, case_id, :unreachable)
+    bo.send(Server.callbacks.reopen(case_id))
+    renaming = Edit.of(guidance_for("Spray neem", 7), guidance_for("Use neem oil", 7))
+    _ = sam.send(Server.recommendations.reword(book.neem, renaming))
+    expect give(bo, case_id, book.neem) fails e and e.message.contains("already failed")
+    give(bo, case_id, book.ash)
+  })
+}
+
+test "a case isn't reopened beside a newer one" with scenarios {
+  play(() => {
+    Office { ann, book, grace, case_id, .. } = take Office()
+    give_up(ann, case_id, :unreachable)
+    _ = ann.send(Server.callbacks.open(grace, book.worm, ""))
+    expect ann.send(Server.callbacks.reopen(case_id)) fails e
+      and e.message.contains("already has an open case")
+  })
+}
+
+test "advice is refused if it has changed, been retired, or is for another problem" with scenarios {
+  play(() => {
+    Office { sam, ann, book, case_id, .. } = take Office()
+    as_read_out = Server.callbacks.advise(case_id, Seen.of(listing(ann, book.neem)), march(4))
+    longer = Edit.of(guidance_for("Spray neem", 7), guidance_for("Spray neem", 9))
+    _ = sam.send(Server.recommendations.reword(book.neem, longer))
+    expect ann.send(as_read_out) fails e and e.code == "changed_elsewhere"
+
+    sam.send(Server.recommendations.set_retired(book.ash, true))
+    expect give(ann, case_id, book.ash) fails e and e.message.contains("retired")
+
+    rust = sam.send(Server.problems.add(Topic { crop: "Beans", name: "Rust" }))
+    copper = sam.send(Server.recommendations.add(rust, guidance_for("Spray copper", 5)))
+    expect give(ann, case_id, copper) fails e and e.message.contains("another problem")
+  })
+}
+
+test "an answer from an old screen isn't pinned on newer advice" with scenarios {
+  play(() => {
+    Office { ann, book, case_id, .. } = take Office()
+    give(ann, case_id, book.neem)
+    about_neem = Seen.of(file_for(ann, case_id).revision)
+    ring(ann, case_id, :ended(:not_tried(:cost)))
+    give(ann, case_id, book.ash)
+    ann.send(Server.callbacks.pick_up(case_id))
+    expect ann.send(Server.callbacks.record(about_neem, :ended(:not_tried(:cost)), "")) fails e
+      and e.code == "changed_elsewhere"
+  })
+}
+
+test "a call is recorded once, even if the server crashes or its disk fails" with scenarios {
+  play(() => {
+    Office { ann, case_id, .. } = take Office()
+    recording = Server.callbacks.record(Seen.of(file_for(ann, case_id).revision), :no_answer, "")
+    same_call = ann.with_header("idempotency-key", "first-call")
+    _ = simulate(() => same_call.post_call(recording))
+    same_call.send(recording)
+    file = file_for(ann, case_id)
+    expect file.summary.missed_calls == 1 and file.history.size == 2
   })
 }

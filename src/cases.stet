@@ -26,14 +26,20 @@ pub data CaseRow {
 
 pub data HistoryLine { day: Date, adviser: Text, event: Event, note: Text }
 
-// The page sends `revision` back with what it records, so that a screen that's behind is refused.
+// The page sends this back with what it records, so that a screen that's behind is refused.
+pub data Revision { id: Text, entry_count: Int }
+
+pub fn Revision.new(db: State, id: Str) -> Revision {
+  Revision { id, entry_count: db.entries.count_under(id) }
+}
+
 pub data CaseFile {
   summary: CaseRow,
   farmer_id: Text,
   phone: Text?,
   stage: Stage,
   history: List<HistoryLine>,
-  revision: Int,
+  revision: Revision,
   may_free: Bool,
   today: Date,
 }
@@ -46,7 +52,7 @@ export query file(user: User, db: State, now: Now, id: Text) -> CaseFile {
     phone: access.phone(db, user, case.farmer_id),
     stage: case.stage,
     history: history_of(db, id),
-    revision: revision_of(db, id),
+    revision: Revision(db, id),
     may_free: access.is_senior(user),
     today: db.day_at(now),
   }
@@ -87,8 +93,6 @@ fn status_of(case: Case) -> Status {
     :acted(_, _) => :acted
   }
 }
-
-pub fn revision_of(db: State, id: Str) -> Int { db.entries.count_under(id) }
 
 fn history_of(db: State, id: Str) -> List<HistoryLine> {
   db.entries.all().under(id).values().map(entry => HistoryLine {

@@ -8,6 +8,10 @@ import ./state { State }
 
 pub data Listing { key id: Text, guidance: Guidance, is_retired: Bool }
 
+pub fn Listing.new(id: Str, saved: Recommendation) -> Listing {
+  Listing { id, guidance: saved.guidance, is_retired: saved.is_retired }
+}
+
 // A problem, and its recommendations in the order that they were written.
 pub data Chapter { key problem_id: Text, topic: Topic, listings: List<Listing> }
 
@@ -20,10 +24,9 @@ export query book(_user: User, db: State) -> List<Chapter> {
 }
 
 pub fn listings_for(db: State, problem_id: Str) -> List<Listing> {
-  db.recommendations.all_with_key(it => it.problem, problem_id).map(row => {
-    saved = row.value()
-    Listing { id: row.key(), guidance: saved.guidance, is_retired: saved.is_retired }
-  })
+  db.recommendations
+    .all_with_key(it => it.problem, problem_id)
+    .map(row => Listing(row.key(), row.value()))
 }
 
 export mutation add(

@@ -25,7 +25,7 @@ pub data Case {
   missed_calls: Int = 0,
   hold: Hold? = none,
   closure: Closure? = none,
-}
+} where closure is none or hold is none
 
 // `due` and `open` have only the open cases, and `open` is by farmer and problem.
 pub data CaseIndexes {
@@ -99,6 +99,17 @@ pub fn Case.record(edit self, report: Report, today: Date) {
   }
 }
 
+pub fn Case.close(edit self, closure: Closure) {
+  @hold = none
+  @closure = closure
+}
+
+pub fn Case.reopen(edit self, today: Date) {
+  @closure = none
+  @missed_calls = 0
+  if days_between(today, @due_on) < 0 { @due_on = today }
+}
+
 fn Case.miss_call(edit self, today: Date) {
   @missed_calls += 1
   if days_between(today, @due_on) < 1 { @due_on = days_after(today, 1) }
@@ -148,7 +159,7 @@ fn Case.end_attempt(edit self, outcome: Outcome, today: Date) {
 
   @attempts.push(Attempt { advice, outcome, recorded_on: today })
   @move_to(:needs_advice, today)
-  if outcome is :helped(_) { @closure = :solved }
+  if outcome is :helped(_) { @close(:solved) }
 }
 
 // Each of these moves follows a talk with the farmer, so the count of missed calls starts again.

@@ -1,0 +1,22 @@
+// What an adviser is told when a case refuses something.
+import calls { CallError }
+import time { Date }
+import ./model/casework { Refusal }
+
+pub fn explain(refusal: Refusal) -> CallError {
+  message: Text = match refusal {
+    :already_advised => "The farmer already has advice. Record what came of that first."
+    :failed_before => "That advice has already failed in this case, so it can't be given again."
+    :no_advice => "This case isn't following any advice yet."
+    :already_tried => "The farmer has tried this advice, so it can't be taken back."
+    :bad_call_day => "Choose a day to call back, from tomorrow to a year ahead."
+    :acted_before_advice(day) =>
+      "The advice was given on {spelled(day)}, so they can't have acted on it sooner."
+    :acted_in_future => "That day hasn't come. If they only plan to act, choose “Not yet”."
+    :too_early(day) => "It's too early for a result. The waiting days end on {spelled(day)}."
+  }
+
+  calls.invalid(message)
+}
+
+fn spelled(day: Date) -> Text { "{time.month_names[day.month - 1]} {day.day}" }
