@@ -1,11 +1,15 @@
 // Phone numbers are kept as they were typed, and compared by their digits.
 
-pub fn digits(number: Str) -> Text { number.bytes.filter(byte => byte.is_digit()).utf8_lossy() }
+fn digits(number: Str) -> Text { number.bytes.filter(byte => byte.is_digit()).utf8_lossy() }
 
 pub fn is_valid(number: Str) -> Bool {
   number.size <= 30
     and 7 <= digits(number).size <= 15
     and number.bytes.all(byte => byte is '0'..='9' | ' ' | '+' | '-' | '.' | '(' | ')')
+}
+
+pub fn dial_link(number: Str) -> Href {
+  if number.has('+') { "tel:+{digits(number)}" } else { "tel:{digits(number)}" }
 }
 
 // Only the last eight digits count, so a number matches with or without its country's code.

@@ -30,3 +30,17 @@
 .sign-in-again > .row { order: -1 }
 .sign-in-again::backdrop { background: var(--background) }
 fieldset[name=code] { display: contents }
+
+/* Large radio buttons, for choosing quickly while on the phone */
+.choices { display: grid; gap: .5rem; grid-template-columns: repeat(auto-fit, minmax(var(--choice-width, 9.5rem), 1fr)); border: 0; padding: 0 }
+.choices > legend { margin-bottom: .5rem; padding: 0; font-weight: 600 }
+.choices > label { display: flex; align-items: start; gap: .6rem; padding: .7rem .8rem; border: 1px solid var(--border); border-radius: var(--radius); background: var(--card); cursor: pointer }
+.choices > label:hover { border-color: var(--primary) }
+.choices > label:has(:checked) { border-color: var(--primary); background: color-mix(in oklab, var(--primary) 9%, var(--card)) }
+.choices input { flex: none; margin-top: .15em }
+.chips { display: inline-flex; flex-wrap: wrap; align-items: center; gap: .3rem }
+
+/* Each outcome has one color, wherever it's drawn. */
+.helped { --outcome: light-dark(#3f7d2c, #79bd60) }
+.failed { --outcome: light-dark(#b5472f, #e58a74) }
+.untried { --outcome: light-dark(#d9a521, #e0b84e) }

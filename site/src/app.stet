@@ -5,6 +5,7 @@ import site
 import ./layout { Doorway }
 import ./account_screen
 import ./book_screen
+import ./case_screen
 import ./farmer_screen
 import ./farmers_screen
 import ./people_screen

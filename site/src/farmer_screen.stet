@@ -1,10 +1,17 @@
 // One farmer, and their cases.
+import locale
+import ../../src/cases
 import ../../src/farmers { Details }
+import ../../src/problems
+import ./badges { StatusBadge }
 import ./farmer_forms { CorrectFarmerDialog }
 import ./layout { Shell }
+import ./new_case_form { NewCaseForm }
 
 view FarmerScreen(id: Text) at "/farmers/{id}" in Shell {
   live farmer = await Server.farmers.profile(id)
+  live their_cases = await Server.cases.of_farmer(id)
+  live known_problems = await Server.problems.list()
   var is_editing = false
 
   <title>{@farmer.name}</title>
@@ -31,4 +38,28 @@ view FarmerScreen(id: Text) at "/farmers/{id}" in Shell {
       }
     }
   </header>
+  <div class="columns">
+    <section>
+      <h2>"What are they ringing about?"</h2>
+      <NewCaseForm farmer_id={id} known_problems={@known_problems}/>
+    </section>
+    <section>
+      <h2>"Their cases"</h2>
+      if @their_cases.is_empty() { <p class="empty">"This is their first call."</p> }
+      <ul class="list">
+        for case in @their_cases {
+          <li>
+            <div>
+              <a href="/cases/{case.id}">{case.problem}</a>
+              <small class="facts">
+                <span>{locale.date(case.opened_on)}</span>
+                if not case.advice.is_empty() { <span>{case.advice}</span> }
+              </small>
+            </div>
+            <StatusBadge status={case.status}/>
+          </li>
+        }
+      </ul>
+    </section>
+  </div>
 }

@@ -1,0 +1,23 @@
+// Small labels that several screens share.
+import ../../src/cases { Status }
+import ../../src/model/tallies { BarrierCount }
+import ./words
+
+table tone(status: Status) -> Literal {
+  :needs_advice       => "warning"
+  :acted              => "hue-2"
+  :solved             => "success"
+  :advised or :closed => ""
+}
+
+pub view StatusBadge(status: Status) {
+  <span class="badge {tone(status)}">{words.status(status)}</span>
+}
+
+pub view BarrierBadges(barriers: [BarrierCount]) {
+  <span class="chips">
+    for met in barriers {
+      <span class="badge warning">"{words.barrier(met.barrier)} × {met.count}"</span>
+    }
+  </span>
+}

@@ -1,0 +1,46 @@
+// Records a farmer's problem, and goes on to the case, where the advice is chosen.
+import router
+import text_search
+import widgets/combobox { Option }
+import ../../src/callbacks
+import ../../src/problems { ListedProblem }
+import ./book_forms { NewProblemDialog }
+import ./words
+
+pub view NewCaseForm(farmer_id: Str, known_problems: [ListedProblem]) {
+  var search = ""
+  var is_adding = false
+  var added_id = ""
+  live options = known_problems.map(it => Option { value: it.id, label: words.topic(it.topic) })
+  live matches =
+    @options.filter(it => @search.words().all(word => text_search.contains(it.label, word)))
+
+  <form
+    class="card"
+    on.submit={
+      id = await Server.callbacks.open(farmer_id, form)
+      router.push("/cases/{id}")
+    }
+  >
+    <label>
+      "Problem"
+      <combobox.SearchableSelect
+        name="problem_id"
+        aria-label="Problem"
+        placeholder="Type a crop or a pest"
+        required
+        options={@matches}
+        initial={@options.first_where(it => it.value == @added_id)}
+        on.search={@search = value}
+      />
+    </label>
+    <label>"What the farmer sees" <textarea name="note"></textarea></label>
+    <footer>
+      <button class="primary">"Open the case"</button>
+      <button type="button" class="ghost" on.click={@is_adding = true}>"It isn't listed"</button>
+    </footer>
+  </form>
+  if @is_adding {
+    <NewProblemDialog on.add={@added_id = value} on.close={@is_adding = false}/>
+  }
+}
