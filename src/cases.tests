@@ -1,7 +1,7 @@
 // A case's screen, as the advisers use it.
 import test_tabs { css }
 import server/scenarios { becomes_true, wait }
-import ./callbacks { Office }
+import ./callbacks { Office, give }
 import ./farmers { add_farmer }
 import ./main { play }
 
@@ -61,5 +61,99 @@ test "each adviser's screen follows who holds the callback" with scenarios, test
     bos.click("Take the callback")
     expect becomes_true(5s, () => anns.is_visible("bo holds this callback"))
     expect bos.is_visible("0712 345 678") and not anns.is_visible("0712 345 678")
+  })
+}
+
+test "a result is asked for only once the wait is over, and a failure rules the advice out"
+    with scenarios, test_tabs {
+  play(() => {
+    Office { ann, bo, book, case_id, .. } = take Office()
+    give(ann, case_id, book.neem)
+    wait(24h * 8)
+    tab = bo.open_tab("/cases/{case_id}")
+    tab.click("Take the callback")
+    tab.click("Yes")
+    tab.type("On which day?", "2027-03-03")
+    expect tab.is_visible("It's too early for a result. The next callback will be due on Mar 10.")
+    expect not tab.is_visible("It helped")
+    tab.click("Record the call")
+    expect tab.texts(css(".track b")) == ["Mar 1", "Mar 3", "Mar 10"]
+      and tab.count(css(".track .done")) == 2
+    expect tab.is_visible("Due tomorrow")
+    tab.close()
+
+    wait(24h)
+    later = ann.open_tab("/cases/{case_id}")
+    later.click("Take the callback")
+    later.click("Record the call")
+    expect later.is_visible("Say whether it helped.")
+    later.click("It didn't help")
+    later.click("Record the call")
+    expect later.is_visible("It didn't help, after trying it on Mar 3")
+    expect later.texts(css(".offer strong")) == ["Put ash in the whorl"]
+    expect later.is_visible("Ruled out, as it failed here: Spray neem")
+    expect later.is_visible("You hold this callback")
+  })
+}
+
+test "advice that helped solves the case, once, whatever the network does"
+    with scenarios, test_tabs {
+  play(() => {
+    Office { ann, book, case_id, .. } = take Office()
+    give(ann, case_id, book.ash)
+    wait(24h * 5)
+    tab = ann.open_tab("/cases/{case_id}")
+    tab.click("Take the callback")
+    tab.click("Yes")
+    tab.type("On which day?", "2027-03-02")
+    tab.click("It helped")
+    tab.set_network(each(:ok, :lost_request(1), :lost_reply(1), :repeat(5s)))
+    tab.click("Record the call")
+    wait(45s)
+    expect tab.is_visible("Solved by “Put ash in the whorl”")
+    expect tab.texts(css(".history strong"))[2..] == ["It helped, after trying it on Mar 2"]
+  })
+}
+
+test "a farmer puts advice off, and then can't afford it" with scenarios, test_tabs {
+  play(() => {
+    Office { ann, book, case_id, .. } = take Office()
+    give(ann, case_id, book.neem)
+    tab = ann.open_tab("/cases/{case_id}")
+    tab.click("Take the callback")
+    tab.click("Not yet")
+    tab.type("Ask again on", "2027-03-20")
+    tab.click("Record the call")
+    expect tab.is_visible("Due Mar 20")
+
+    tab.click("Take the callback")
+    tab.click("They couldn't")
+    tab.click("Cost")
+    tab.click("Record the call")
+    expect tab.texts(css(".offer strong")) == ["Put ash in the whorl", "Spray neem"]
+    expect tab.texts(css(".offer .facts > :first-child")) == ["No results yet", "No results yet"]
+    expect tab.is_visible("Cost × 1")
+      and tab.is_visible("This farmer couldn't try it before: cost.")
+  })
+}
+
+test "a closed case reopens where it was, and wrong advice can be taken back"
+    with scenarios, test_tabs {
+  play(() => {
+    Office { ann, book, case_id, .. } = take Office()
+    give(ann, case_id, book.neem)
+    wait(24h * 5)
+    tab = ann.open_tab("/cases/{case_id}")
+    tab.click("Take the callback")
+    tab.click("Close without a result")
+    tab.click("Close the case")
+    expect tab.is_visible("Closed: The farmer can't be reached")
+    tab.click("Reopen the case")
+    expect tab.is_visible("Due today")
+      and tab.texts(css(".track b")) == ["Mar 1", "Not yet", "7 days later"]
+
+    tab.click("Wrong advice was recorded")
+    tab.click("Take it back")
+    expect tab.texts(css(".offer strong")) == ["Spray neem", "Put ash in the whorl"]
   })
 }

@@ -6,7 +6,9 @@ import ../../src/cases { CaseFile }
 import ../../src/suggestions
 import ./advice_form { NextAdvice }
 import ./badges { StatusBadge }
+import ./case_actions { CaseActions }
 import ./case_history { CaseHistory }
+import ./followed_advice { FollowedAdvice }
 import ./layout { Shell }
 import ./words
 
@@ -28,9 +30,16 @@ view CaseScreen(id: Text) at "/cases/{id}" in Shell {
   </header>
   <CallbackBar file={@file}/>
   <div class="columns">
-    <div class="wide stack">
-      if @summary.status is :needs_advice { <NextAdvice file={@file} suggested={@suggested}/> }
-    </div>
+    if @summary.due_on is not none {
+      <div class="wide stack">
+        match @file.stage {
+          :needs_advice => <NextAdvice file={@file} suggested={@suggested}/>
+          :advised(advice) => <FollowedAdvice file={@file} advice={advice} acted_on={none}/>
+          :acted(advice, day) => <FollowedAdvice file={@file} advice={advice} acted_on={day}/>
+        }
+        if @summary.holding is :mine { <CaseActions file={@file}/> }
+      </div>
+    }
     <CaseHistory lines={@file.history} today={@file.today}/>
   </div>
 }

@@ -1,0 +1,1 @@
+.answers { --choice-width: 8.5rem }

@@ -1,0 +1,53 @@
+// The less usual things that a callback's holder can do.
+import calls { Seen }
+import widgets/dialog
+import ../../src/callbacks
+import ../../src/cases { CaseFile }
+import ../../src/model/casework { Closure }
+import ./layout { FormButtons, FormDialog }
+import ./words
+
+pub view CaseActions(file: CaseFile) {
+  var is_closing = false
+
+  fn withdraw() {
+    seen = Seen.of(file.revision)
+    detail = "Do this if it was chosen by mistake. It won't be counted in any result."
+    if await dialog.confirm("Take back this advice?", detail: detail, accept: "Take it back") {
+      await Server.callbacks.withdraw(seen)
+    }
+  }
+
+  <div class="row">
+    if file.summary.status is :advised {
+      <button class="ghost" on.click={await withdraw()}>"Wrong advice was recorded"</button>
+    } else if file.summary.status is :needs_advice {
+      <button
+        class="ghost"
+        on.click={await Server.callbacks.record(Seen.of(file.revision), :no_answer, "")}
+      >
+        "No answer"
+      </button>
+    }
+    <button class="ghost end" on.click={@is_closing = true}>"Close without a result"</button>
+  </div>
+  if @is_closing {
+    <FormDialog heading="Close this case" on.close={@is_closing = false}>
+      <form on.submit={await Server.callbacks.close(Seen.of(file.revision), form)}>
+        <label>
+          "Why?"
+          <select name="closure">
+            for closure in Closure.all if closure is not :solved {
+              <option value={closure.name}>{words.closure(closure)}</option>
+            }
+          </select>
+        </label>
+        <label>"Closing note" <textarea name="note"></textarea></label>
+        <small class="muted">
+          "This doesn't count against any advice, and the case can be reopened."
+        </small>
+        <FormButtons submit="Close the case" on.cancel={@is_closing = false}/>
+      </form>
+    </FormDialog>
+  }
+}
