@@ -7,8 +7,9 @@ import ./account
 import ./model/casework { Case, Stage }
 import ./model/history { Event }
 import ./state { State }
+import ./suggestions
 
-pub type Status = needs_advice | advised | acted | solved | closed
+pub type Status = needs_advice | out_of_advice | advised | acted | solved | closed
 
 // `advice` is the title of what's being followed, or of what solved the case.
 pub data CaseRow {
@@ -47,7 +48,7 @@ pub data CaseFile {
 export query file(user: User, db: State, now: Now, id: Text) -> CaseFile {
   case = access.case(db, id)
   CaseFile {
-    summary: summarize(db, user, now, id, case),
+    summary: summarize(db, user, now, id),
     farmer_id: case.farmer_id,
     phone: access.phone(db, user, case.farmer_id),
     stage: case.stage,
@@ -61,19 +62,19 @@ export query file(user: User, db: State, now: Now, id: Text) -> CaseFile {
 // Gives the newest first.
 export query of_farmer(user: User, db: State, now: Now, farmer_id: Text) -> List<CaseRow> {
   theirs = db.cases.all_with_key(it => it.farmer, farmer_id).reversed()
-  theirs.map(row => summarize(db, user, now, row.key(), row.value()))
+  theirs.keys().map(id => summarize(db, user, now, id))
 }
 
-pub fn summarize(db: State, user: User, now: Moment, id: Str, case: Case) -> CaseRow {
-  farmer = db.farmers.get(case.farmer_id) else panic("a case's farmer exists")
-  problem = db.problems.get(case.problem_id) else panic("a case's problem exists")
+pub fn summarize(db: State, user: User, now: Moment, id: Str) -> CaseRow {
+  case = access.case(db, id)
+  (farmer, problem) = (access.farmer(db, case.farmer_id), access.problem(db, case.problem_id))
   advice = if case.closure == :solved { case.attempts.last()?.advice } else { case.stage.advice() }
   CaseRow {
     id,
     farmer: farmer.name,
     village: farmer.village,
     problem: "{problem.crop}: {problem.name}",
-    status: status_of(case),
+    status: status_of(db, case),
     advice: advice?.guidance.title else "",
     opened_on: case.opened_on,
     due_on: if case.closure is none { case.due_on } else { none },
@@ -82,13 +83,13 @@ pub fn summarize(db: State, user: User, now: Moment, id: Str, case: Case) -> Cas
   }
 }
 
-fn status_of(case: Case) -> Status {
+pub fn status_of(db: State, case: Case) -> Status {
   if case.closure is some(closure) {
     return if closure is :solved { :solved } else { :closed }
   }
 
   match case.stage {
-    :needs_advice => :needs_advice
+    :needs_advice => if suggestions.has_any(db, case) { :needs_advice } else { :out_of_advice }
     :advised(_) => :advised
     :acted(_, _) => :acted
   }

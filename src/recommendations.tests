@@ -21,7 +21,7 @@ pub fn write_sample_book(senior: TestClient) -> SampleBook {
 
 test "a senior writes, corrects and retires advice" with scenarios, test_tabs {
   play(() => {
-    tab = invited("sam", :senior).0.open_tab("/")
+    tab = invited("sam", :senior).0.open_tab("/advice")
     tab.click("Add a problem")
     tab.type("Crop", "Maize")
     tab.type("Name of the problem", "Worm")
@@ -51,7 +51,7 @@ test "a phone adviser can search the book, but can't change it" with scenarios, 
   play(() => {
     (book, ann) = (write_sample_book(invited("sam", :senior).0), joined("ann"))
     _ = ann.send(Server.problems.add(Topic { crop: "Beans", name: "Rust" }))
-    tab = ann.open_tab("/")
+    tab = ann.open_tab("/advice")
     expect tab.texts(css(".chapter h2")) == ["Beans: Rust", "Maize: Armyworm"]
     tab.type("Search", "NEEM maize")
     expect tab.texts(css(".chapter h2")) == ["Maize: Armyworm"]

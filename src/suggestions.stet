@@ -34,6 +34,14 @@ export query for_case(_user: User, db: State, id: Text) -> Suggestions {
   }
 }
 
+pub fn has_any(db: State, case: Case) -> Bool {
+  listings_for(db, case.problem_id).any(listing => is_usable(listing, case.attempts))
+}
+
+fn is_usable(listing: Listing, past: [Attempt]) -> Bool {
+  not listing.is_retired and not has_failed(past, listing.id)
+}
+
 fn shortlist(candidates: [Suggestion], past: [Attempt]) -> List<Suggestion> {
   // Nothing that has failed in the case is offered.
   claim every offer in result { not has_failed(past, offer.listing.id) }
@@ -43,8 +51,7 @@ fn shortlist(candidates: [Suggestion], past: [Attempt]) -> List<Suggestion> {
     candidate.listing.is_retired or has_failed(past, candidate.listing.id) or result.has(candidate)
   }
 
-  usable =
-    candidates.filter(it => not it.listing.is_retired and not has_failed(past, it.listing.id))
+  usable = candidates.filter(it => is_usable(it.listing, past))
   usable.sorted_by(it => (it.caution is not none, -it.tally.promise()))
 }
 

@@ -5,6 +5,7 @@ import ./words
 
 table tone(status: Status) -> Literal {
   :needs_advice       => "warning"
+  :out_of_advice      => "danger"
   :acted              => "hue-2"
   :solved             => "success"
   :advised or :closed => ""

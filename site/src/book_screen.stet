@@ -7,7 +7,7 @@ import ./book_forms { NewAdviceDialog, NewProblemDialog, RenameDialog, RewordDia
 import ./layout { Shell }
 import ./words
 
-view BookScreen(edit search: Text = "") at "/" in Shell {
+view BookScreen(edit search: Text = "") at "/advice" in Shell {
   live chapters = await Server.recommendations.book()
   live me = await Server.account.me()
   live shown = @chapters.filter(chapter => mentions(chapter, @search))

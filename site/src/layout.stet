@@ -37,12 +37,21 @@ pub view Shell(children: view()) in Layout {
 
   task live { await Server.follow_changes() }
 
+  // Callbacks fall due and holds lapse without anyone saving anything.
+  task follow_the_clock {
+    loop {
+      await sleep(1m)
+      Server.refresh()
+    }
+  }
+
   <div class="shell side">
     <header>
       <a class="brand" href="/"><Icon name={icons.sprout}/>"Did the Advice Work"</a>
       <nav>
+        <NavLink section=""><Icon name={icons.phone_call}/>"Callbacks"</NavLink>
         <NavLink section="farmers"><Icon name={icons.tractor}/>"Farmers"</NavLink>
-        <NavLink section=""><Icon name={icons.book_open}/>"Advice"</NavLink>
+        <NavLink section="advice"><Icon name={icons.book_open}/>"Advice"</NavLink>
         if @me.is_senior {
           <NavLink section="people"><Icon name={icons.users}/>"People"</NavLink>
         }

@@ -38,11 +38,12 @@ pub fn success(tally: Tally) -> Text {
 }
 
 pub table status(of: Status) -> Str {
-  :needs_advice => "Needs advice"
-  :advised      => "Not tried yet"
-  :acted        => "Awaiting result"
-  :solved       => "Solved"
-  :closed       => "Closed"
+  :needs_advice  => "Needs advice"
+  :out_of_advice => "Out of advice"
+  :advised       => "Not tried yet"
+  :acted         => "Awaiting result"
+  :solved        => "Solved"
+  :closed        => "Closed"
 }
 
 pub table barrier(of: Barrier) -> Str {

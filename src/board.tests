@@ -1,0 +1,108 @@
+import test_tabs { css }
+import server/scenarios { becomes_true, wait }
+import ./account { joined }
+import ./callbacks { Office, give, give_up, ring }
+import ./farmers { add_farmer }
+import ./main { play }
+import ./model/casework { march }
+import ./recommendations { guidance_for }
+
+// Plays March 1 to 11, for the screens that list and count cases. Ann still holds Grace's callback.
+pub fn busy_office() -> Office {
+  office = Office()
+  Office { ann, bo, book, .. } = office
+  [juma, rose, omar, lila, paul, zuri, tess, noor] = [
+    "Juma", "Rose", "Omar", "Lila", "Paul", "Zuri", "Tess", "Noor",
+  ].map(name => {
+    id = ann.send(Server.callbacks.open(add_farmer(ann, name), book.worm, ""))
+    give(ann, id, book.neem)
+    id
+  }) else panic("there are eight")
+
+  ring(bo, omar, :ended(:not_tried(:cost)), "It's 900 a bottle")
+  ring(bo, lila, :ended(:not_tried(:cost)))
+  ring(bo, tess, :ended(:not_tried(:weather)))
+  for id in [omar, lila, tess] { give(bo, id, book.ash) }
+  wait(24h * 7)
+  ring(bo, juma, :ended(:helped(march(1))))
+  ring(bo, rose, :ended(:failed(march(1))))
+  give(bo, rose, book.ash)
+  ring(bo, omar, :ended(:helped(march(2))))
+  ring(bo, lila, :ended(:helped(march(2))))
+  ring(bo, paul, :acted(march(5)))
+  ring(bo, zuri, :acted(march(4)))
+  ring(bo, tess, :no_answer)
+  give_up(bo, noor, :unreachable)
+  wait(24h * 3)
+  ring(bo, rose, :ended(:failed(march(8))))
+  bo.send(Server.callbacks.put_back(rose))
+  office
+}
+
+test "each callback is in one queue, the most overdue first" with scenarios, test_tabs {
+  play(() => {
+    Office { sam, ann, book, .. } = take busy_office()
+    tab = ann.open_tab("/")
+    expect tab.texts(css(".mine .who a")) == ["Grace"]
+    expect tab.texts(css("[role=tab]")) == ["Due (2)", "Coming up (1)", "Out of advice (1)"]
+    expect tab.texts(css(".queue .who a, .queue small span, .queue .due")) == [
+      "Tess",
+      "Have they tried “Put ash in the whorl”?",
+      "1 unanswered call",
+      "2 days overdue",
+      "Zuri",
+      "Did “Spray neem” help?",
+      "Due today",
+    ]
+    tab.click("Coming up (1)")
+    expect tab.texts(css(".queue .who a, .queue .due")) == ["Paul", "Due tomorrow"]
+    tab.click("Out of advice (1)")
+    expect tab.texts(css(".queue .who a")) == ["Rose"]
+
+    // New advice puts Rose back among those to ring.
+    _ = sam.send(Server.recommendations.add(book.worm, guidance_for("Hand-pick", 2)))
+    expect becomes_true(5s, () => tab.is_visible("Due (3)"))
+  })
+}
+
+test "a screen that's left open notices that a hold has lapsed" with scenarios, test_tabs {
+  play(() => {
+    tab = Office().bo.open_tab("/")
+    expect tab.is_visible("With ann")
+    wait(62m)
+    tab.click("Take over from ann")
+    expect tab.is_visible("You hold this callback")
+  })
+}
+
+test "of two advisers who press Take, the slower is told who has it" with scenarios, test_tabs {
+  play(() => {
+    Office { ann, bo, case_id, .. } = take Office()
+    ann.send(Server.callbacks.put_back(case_id))
+    (anns, bos) = (ann.open_tab("/"), bo.open_tab("/"))
+    anns.set_network(:late_request(2s))
+    anns.click("Take Grace, Maize: Armyworm")
+    bos.click("Take Grace, Maize: Armyworm")
+    expect bos.is_visible("You hold this callback")
+    expect becomes_true(10s, () => anns.is_visible("bo is holding this callback."))
+    expect anns.address() == "/"
+  })
+}
+
+test "a long queue goes on to a second page" with scenarios, test_tabs {
+  play(() => {
+    Office { ann, bo, book, .. } = take Office()
+    for number in 2..=26 {
+      _ = ann.send(Server.callbacks.open(add_farmer(ann, "Farmer {number}"), book.worm, ""))
+    }
+
+    expect bo.open_tab("/").count(css(".queue .who")) == 25
+    expect bo.open_tab("/?page=2").texts(css(".queue .who a")) == ["Farmer 26"]
+  })
+}
+
+test "a new line has nobody to ring" with scenarios, test_tabs {
+  play(() => {
+    expect joined("ann").open_tab("/").is_visible("Nobody is waiting for a call today.")
+  })
+}
