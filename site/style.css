@@ -12,6 +12,7 @@
 .me > a { display: flex; align-items: center; gap: .6rem; min-width: 0; color: inherit; text-decoration: none }
 .me small { display: block; color: var(--muted-foreground) }
 .short-form { max-width: 30rem }
+.under { display: block; color: var(--muted-foreground); font-weight: 400 }
 .full-width { width: 100%; max-width: none }
 .facts > * + *::before { content: "·"; margin-inline: .45em; display: inline-block }
 .prose { white-space: pre-line; overflow-wrap: anywhere }

@@ -12,6 +12,7 @@ import ./people
 import ./problems
 import ./recommendations
 import ./reset
+import ./results
 import ./state { database }
 import ./suggestions
 
@@ -34,6 +35,7 @@ pub fn add(edit router: backend.Router) {
   problems.add_routes(edit router)
   recommendations.add_routes(edit router)
   reset.add_routes(edit router)
+  results.add_routes(edit router)
   suggestions.add_routes(edit router)
   backend.add_sign_out(edit router, database)
   router.background(() => account_mail.send_codes(database))

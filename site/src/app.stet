@@ -11,6 +11,7 @@ import ./farmer_screen
 import ./farmers_screen
 import ./people_screen
 import ./reset_screens
+import ./results_screens
 import ./sign_in { SignInForm }
 
 // The page's settings, which an ordinary app leaves as they are.

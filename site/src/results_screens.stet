@@ -1,0 +1,97 @@
+// Each recommendation's successes, beside the reasons that farmers couldn't follow it.
+import locale
+import extra/data_table { DataTable }
+import ../../src/model/attempts { Outcome }
+import ../../src/results { ResultRow }
+import ./badges { BarrierBadges }
+import ./layout { Shell }
+import ./score_views { ScoreCards, SuccessBar }
+import ./words
+
+view ResultsScreen() at "/results" in Shell {
+  live overview = await Server.results.overview()
+  live columns = [
+    data_table.column("title", "Recommendation", cell_class: "wrap", also_shows: ["problem"]),
+    data_table.column("crop", "Crop", filter: true),
+    data_table.column("score.tally.helped", "Helped"),
+    data_table.column("score.tally.untried", "Couldn't try", cell_class: "wrap"),
+    data_table.column("score.pending", "Following"),
+  ]
+  live table = data_table.table(@overview.rows, row => row.id, @columns)
+
+  <title>"Results"</title>
+  <hgroup>
+    <h1>"Did the advice work?"</h1>
+    <p>"Advice is judged only by the farmers who tried it."</p>
+  </hgroup>
+  <ScoreCards score={@overview.total}/>
+  <DataTable
+    table={@table}
+    label="Results by recommendation"
+    empty="The advice book is still empty."
+    cell={ResultCell}
+  />
+}
+
+view ResultCell(row: ResultRow, field: Text) {
+  live tally = row.score.tally
+
+  match field {
+    "title" => {
+      <a class="row-link" href="/results/{row.id}">{row.title}</a>
+      <small class="under">
+        {row.problem} if row.is_retired { " (retired advice)" }
+      </small>
+    }
+    "crop" => "{row.crop}"
+    "score.tally.helped" => if @tally.helped + @tally.failed == 0 {
+      <span class="muted">"No results yet"</span>
+    } else {
+      <span class="helped-cell">
+        <SuccessBar tally={@tally}/>"{@tally.helped} of {@tally.helped + @tally.failed}"
+      </span>
+    }
+    "score.tally.untried" => if @tally.untried == 0 {
+      <span class="muted">"None"</span>
+    } else {
+      <BarrierBadges barriers={row.score.barriers}/>
+    }
+    else => "{row.score.pending}"
+  }
+}
+
+view ResultScreen(id: Text) at "/results/{id}" in Shell {
+  live detail = await Server.results.detail(id)
+
+  <title>{@detail.row.title}</title>
+  <hgroup><h1>{@detail.row.title}</h1><p>"{@detail.row.crop}: {@detail.row.problem}"</p></hgroup>
+  <ScoreCards score={@detail.row.score}/>
+  <h2>"Latest from the field"</h2>
+  if @detail.latest.is_empty() {
+    <p class="empty">"No farmer has reported back on this yet."</p>
+  }
+  <ul class="list">
+    for i, report in @detail.latest key i {
+      <li>
+        <div>
+          <p class="facts">
+            <span><a href="/cases/{report.case_id}">{report.farmer}</a></span>
+            <span class="muted">{locale.date(report.day)}</span>
+          </p>
+          if not report.note.is_blank() { <q class="prose">{report.note}</q> }
+        </div>
+        <OutcomeBadge outcome={report.outcome}/>
+      </li>
+    }
+  </ul>
+}
+
+view OutcomeBadge(outcome: Outcome) {
+  match outcome {
+    :helped(_) => <span class="badge success">"Helped"</span>
+    :failed(_) => <span class="badge danger">"Didn't help"</span>
+    :not_tried(barrier) => <span class="badge warning">
+      "Couldn't try: {words.barrier(barrier)}"
+    </span>
+  }
+}

@@ -1,0 +1,60 @@
+// In `busy_office`, neem helped Juma and failed Rose. Omar and Lila couldn't afford it, and the
+// weather stopped Tess. Paul and Zuri are still waiting on it, and Noor's case was closed.
+// Ash helped Omar and Lila and failed Rose, and Tess hasn't said.
+import test_tabs { css }
+import server/scenarios
+import ./board { busy_office }
+import ./callbacks { Office }
+import ./main { play }
+
+test "successes are counted only among those who tried, beside what stopped the rest"
+    with scenarios, test_tabs {
+  play(() => {
+    tab = busy_office().bo.open_tab("/results")
+    expect tab.texts(css(".figures dd")) == ["3", "2", "60%", "3"]
+    expect tab.is_visible("Still following 3 cases.")
+    expect tab.texts(css(".barriers > *")) == ["Cost", "2", "Weather", "1"]
+    expect tab.texts(css("tbody .row-link")) == ["Spray neem", "Put ash in the whorl"]
+    expect tab.texts(css(".helped-cell")) == ["1 of 2", "2 of 3"]
+    expect tab.texts(css("tbody .badge, tbody .muted")) == ["Cost × 2", "Weather × 1", "None"]
+    expect tab.texts(css("tbody td:last-child")) == ["2", "1"]
+
+    expect tab.attribute(css(".score .success-bar .helped"), "style") == "flex-grow: 3;"
+    expect tab.attribute(css(".score .success-bar .failed"), "style") == "flex-grow: 2;"
+    expect tab.attribute(css(".barriers dd:last-child span"), "style") == "width: 33%;"
+  })
+}
+
+test "a recommendation's page has its own figures, and what each farmer said"
+    with scenarios, test_tabs {
+  play(() => {
+    tab = busy_office().bo.open_tab("/results")
+    tab.click("Spray neem")
+    expect tab.texts(css(".figures dd")) == ["1", "1", "50%", "3"]
+    expect tab.texts(css(".list a, .list q, .list .badge")) == [
+      "Rose",
+      "Didn't help",
+      "Juma",
+      "Helped",
+      "Tess",
+      "Couldn't try: Weather",
+      "Lila",
+      "Couldn't try: Cost",
+      "Omar",
+      "It's 900 a bottle",
+      "Couldn't try: Cost",
+    ]
+
+    tab.back()
+    tab.click("Put ash in the whorl")
+    expect tab.texts(css(".list a, .list q, .list .badge"))
+      == ["Rose", "Didn't help", "Lila", "Helped", "Omar", "Helped"]
+  })
+}
+
+test "advice that nobody has tried has no success rate" with scenarios, test_tabs {
+  play(() => {
+    tab = Office().bo.open_tab("/results")
+    expect tab.texts(css(".figures dd")) == ["0", "0", "–", "0"]
+  })
+}
