@@ -1,5 +1,8 @@
 // Reading cases. The mutations that change them are in callbacks.stet.
+import fields
+import text_search
 import time { Date }
+import extra/data_table { Query, ServerPage }
 import server/backend { Now, User }
 import ./access
 import ./access { Holding }
@@ -24,6 +27,8 @@ pub data CaseRow {
   missed_calls: Int,
   holding: Holding,
 }
+
+pub CaseRow is fields.Fields
 
 pub data HistoryLine { day: Date, adviser: Text, event: Event, note: Text }
 
@@ -57,6 +62,29 @@ export query file(user: User, db: State, now: Now, id: Text) -> CaseFile {
     may_free: access.is_senior(user),
     today: db.day_at(now),
   }
+}
+
+export query list(user: User, db: State, now: Now, query: Query) -> ServerPage<CaseRow> {
+  (words, statuses) = (query.search_words(), query.filter_values("status"))
+  var found = db.cases.all().keys().map(id => summarize(db, user, now, id))
+  found.retain(row => statuses.is_empty() or statuses.has(row.status.name))
+  found.retain(row => words.all(word => row.mentions(word)))
+
+  // They start in the order that they were opened.
+  order = query.order("-opened_on")
+  match order.field {
+    "farmer" => found.sort_by(row => text_search.fold(row.farmer))
+    "problem" => found.sort_by(row => text_search.fold(row.problem))
+    "status" => found.sort_by(row => Int(row.status))
+    else => {}
+  }
+
+  if order.is_descending { found.reverse() }
+  query.page_of(found)
+}
+
+fn CaseRow.mentions(self, word: Str) -> Bool {
+  text_search.contains("{@farmer} {@village} {@problem} {@advice}", word)
 }
 
 // Gives the newest first.

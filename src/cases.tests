@@ -1,6 +1,7 @@
 // A case's screen, as the advisers use it.
 import test_tabs { css }
 import server/scenarios { becomes_true, wait }
+import ./board { busy_office }
 import ./callbacks { Office, give }
 import ./farmers { add_farmer }
 import ./main { play }
@@ -155,5 +156,28 @@ test "a closed case reopens where it was, and wrong advice can be taken back"
     tab.click("Wrong advice was recorded")
     tab.click("Take it back")
     expect tab.texts(css(".offer strong")) == ["Spray neem", "Put ash in the whorl"]
+  })
+}
+
+test "every case is listed, newest first, and can be searched, filtered and sorted"
+    with scenarios, test_tabs {
+  play(() => {
+    tab = busy_office().bo.open_tab("/cases")
+    expect tab.texts(css(".row-link, tbody .badge")).chunks(2).map(pair => pair.join(": ")) == [
+      "Noor: Closed",
+      "Tess: Not tried yet",
+      "Zuri: Awaiting result",
+      "Paul: Awaiting result",
+      "Lila: Solved",
+      "Omar: Solved",
+      "Rose: Out of advice",
+      "Juma: Solved",
+      "Grace: Needs advice",
+    ]
+
+    tab.visit("/cases?filter=status:solved&sort=farmer")
+    expect tab.texts(css(".row-link")) == ["Juma", "Lila", "Omar"]
+    tab.visit("/cases?search=kitale+WHORL")
+    expect tab.texts(css(".row-link")) == ["Tess", "Lila", "Omar"]
   })
 }

@@ -7,6 +7,7 @@ import ./account_screen
 import ./board_screen
 import ./book_screen
 import ./case_screen
+import ./cases_screen
 import ./farmer_screen
 import ./farmers_screen
 import ./people_screen

@@ -51,6 +51,7 @@ pub view Shell(children: view()) in Layout {
       <nav>
         <NavLink section=""><Icon name={icons.phone_call}/>"Callbacks"</NavLink>
         <NavLink section="farmers"><Icon name={icons.tractor}/>"Farmers"</NavLink>
+        <NavLink section="cases"><Icon name={icons.folder_open}/>"Cases"</NavLink>
         <NavLink section="advice"><Icon name={icons.book_open}/>"Advice"</NavLink>
         <NavLink section="results"><Icon name={icons.chart_bar}/>"Results"</NavLink>
         if @me.is_senior {
