@@ -4,6 +4,7 @@
 
 :root {
   --font-heading: "Iowan Old Style", "Palatino Linotype", Charter, Georgia, serif;
+  --font-size: 15px;
   --radius: 10px;
 }
 
@@ -11,6 +12,10 @@
 .me { flex-wrap: nowrap; justify-content: space-between }
 .me > a { display: flex; align-items: center; gap: .6rem; min-width: 0; color: inherit; text-decoration: none }
 .me small { display: block; color: var(--muted-foreground) }
+
+/* Shared parts */
+input[type=date] { max-width: 14rem }
+input[role=combobox] { width: 100% }
 .short-form { max-width: 30rem }
 .under { display: block; color: var(--muted-foreground); font-weight: 400 }
 .full-width { width: 100%; max-width: none }
@@ -45,3 +50,7 @@ fieldset[name=code] { display: contents }
 .helped { --outcome: light-dark(#3f7d2c, #79bd60) }
 .failed { --outcome: light-dark(#b5472f, #e58a74) }
 .untried { --outcome: light-dark(#d9a521, #e0b84e) }
+
+/* Whatever this adviser is holding */
+.mine { background: color-mix(in oklab, var(--primary) 13%, var(--background)) }
+.mine :is(button, .button, .badge:not(.danger)) { background: var(--card) }

@@ -19,6 +19,7 @@ pub data Board {
   due_count: Size,
   later_count: Size,
   stuck_count: Size,
+  is_book_empty: Bool,
 }
 
 const page_size = 25
@@ -45,6 +46,7 @@ export query show(user: User, db: State, now: Now, queue: Queue, page: Int) -> B
     due_count: queued.count(it => it.0 is :due),
     later_count: queued.count(it => it.0 is :later),
     stuck_count: queued.count(it => it.0 is :stuck),
+    is_book_empty: db.recommendations.size() == 0,
   }
 }
 

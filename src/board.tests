@@ -101,8 +101,11 @@ test "a long queue goes on to a second page" with scenarios, test_tabs {
   })
 }
 
-test "a new line has nobody to ring" with scenarios, test_tabs {
+test "a new line has nobody to ring, and is pointed to the advice book" with scenarios, test_tabs {
   play(() => {
-    expect joined("ann").open_tab("/").is_visible("Nobody is waiting for a call today.")
+    tab = joined("ann").open_tab("/")
+    expect tab.is_visible("Nobody is waiting for a call today.")
+    tab.click("the advice book")
+    expect tab.address() == "/advice"
   })
 }

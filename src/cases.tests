@@ -30,7 +30,7 @@ test "an adviser records a problem and the advice that they gave" with scenarios
 
     tab.click("Juma")
     expect tab.texts(css(".list a, .list span"))
-      == ["Maize: Armyworm", "Mar 1, 2027", "Put ash in the whorl", "Not tried yet"]
+      == ["Maize: Armyworm", "Mar 1, 2027", "Put ash in the whorl", "Advice given"]
   })
 }
 
@@ -38,7 +38,7 @@ test "a problem that isn't listed can be added during the call" with scenarios, 
   play(() => {
     Office { bo, grace, .. } = take Office()
     tab = bo.open_tab("/farmers/{grace}")
-    tab.click("It isn't listed")
+    tab.click("Add an unlisted problem")
     tab.type("Crop", "Beans")
     tab.type("Name of the problem", "Rust")
     tab.click("Add the problem")
@@ -151,7 +151,7 @@ test "a closed case reopens where it was, and wrong advice can be taken back"
     expect tab.is_visible("Closed: The farmer can't be reached")
     tab.click("Reopen the case")
     expect tab.is_visible("Due today")
-      and tab.texts(css(".track b")) == ["Mar 1", "Not yet", "7 days later"]
+      and tab.texts(css(".track b")) == ["Mar 1", "No word yet", "7 days later"]
 
     tab.click("Wrong advice was recorded")
     tab.click("Take it back")
@@ -165,7 +165,7 @@ test "every case is listed, newest first, and can be searched, filtered and sort
     tab = busy_office().bo.open_tab("/cases")
     expect tab.texts(css(".row-link, tbody .badge")).chunks(2).map(pair => pair.join(": ")) == [
       "Noor: Closed",
-      "Tess: Not tried yet",
+      "Tess: Advice given",
       "Zuri: Awaiting result",
       "Paul: Awaiting result",
       "Lila: Solved",

@@ -17,19 +17,20 @@ pub const usual_days_to_act = 3
 pub view NextAdvice(file: CaseFile, suggested: Suggestions) {
   <div class="card stack">
     <h2>"What to advise"</h2>
+    for i, title in suggested.ruled_out key i {
+      <p class="ruled-out muted"><Icon name={icons.ban}/>"Ruled out, as it failed here: {title}"</p>
+    }
     if suggested.offered.is_empty() {
       <p class="alert warning">
         "The book has no more advice for this problem. A senior adviser can add some, or the case can be closed."
       </p>
+      <a href="/advice?search={file.summary.problem}">"See this problem in the advice book"</a>
     } else if file.summary.holding is :mine {
       <AdviceForm file={file} offered={suggested.offered}/>
     } else {
       <ul class="list">
         for offer in suggested.offered key offer.listing.id { <li><Offer offer={offer}/></li> }
       </ul>
-    }
-    for i, title in suggested.ruled_out key i {
-      <p class="ruled-out muted"><Icon name={icons.ban}/>"Ruled out, as it failed here: {title}"</p>
     }
   </div>
 }
@@ -57,7 +58,7 @@ view AdviceForm(file: CaseFile, offered: [Suggestion]) {
       }
     </fieldset>
     <Field
-      label="Ask if they've tried it on"
+      label="When to ask if they've tried it"
       name="call_on"
       type="date"
       value="{days_after(file.today, usual_days_to_act)}"

@@ -21,6 +21,14 @@ view BoardScreen(edit queue: Queue = :due, edit page: Int = 1) at "/" in Shell {
       <Icon name={icons.phone_incoming}/>"A farmer is calling"
     </a>
   </header>
+  if @shown.is_book_empty {
+    <p class="alert">
+      <span>
+        "There's no advice to give yet. A senior adviser lists it in "
+        <a href="/advice">"the advice book"</a> "."
+      </span>
+    </p>
+  }
   if not @shown.mine.is_empty() {
     <div class="mine">
       <h2>"You're holding"</h2>

@@ -30,6 +30,7 @@ view BookScreen(edit search: Text = "") at "/advice" in Shell {
   } else {
     <input
       type="search"
+      class="full-width"
       aria-label="Search"
       placeholder="Search by crop, problem or advice"
       value={edit @search}

@@ -20,16 +20,16 @@ pub view CaseActions(file: CaseFile) {
 
   <div class="row">
     if file.summary.status is :advised {
-      <button class="ghost" on.click={await withdraw()}>"Wrong advice was recorded"</button>
+      <button class="small" on.click={await withdraw()}>"Wrong advice was recorded"</button>
     } else if file.summary.status is :needs_advice {
       <button
-        class="ghost"
+        class="small"
         on.click={await Server.callbacks.record(Seen.of(file.revision), :no_answer, "")}
       >
         "No answer"
       </button>
     }
-    <button class="ghost end" on.click={@is_closing = true}>"Close without a result"</button>
+    <button class="small" on.click={@is_closing = true}>"Close without a result"</button>
   </div>
   if @is_closing {
     <FormDialog heading="Close this case" on.close={@is_closing = false}>

@@ -18,7 +18,7 @@ pub view FollowedAdvice(file: CaseFile, advice: Advice, acted_on: Date?) {
       <li class.done={acted_on is not none}>
         <small>"Farmer acted"</small>
         <b>
-          if acted_on is some(day) { {words.day(day, file.today)} } else { "Not yet" }
+          if acted_on is some(day) { {words.day(day, file.today)} } else { "No word yet" }
         </b>
       </li>
       <li class.done={@result_day is some(day) and day <= file.today}>

@@ -37,7 +37,9 @@ pub view NewCaseForm(farmer_id: Str, known_problems: [ListedProblem]) {
     <label>"What the farmer sees" <textarea name="note"></textarea></label>
     <footer>
       <button class="primary">"Open the case"</button>
-      <button type="button" class="ghost" on.click={@is_adding = true}>"It isn't listed"</button>
+      <button type="button" class="ghost" on.click={@is_adding = true}>
+        "Add an unlisted problem"
+      </button>
     </footer>
   </form>
   if @is_adding {

@@ -30,6 +30,8 @@ pub view SignInForm() {
       <button on.click={@is_joining = not @is_joining}>
         if @is_joining { "Back" } else { "Create an account" }
       </button>
+    } else {
+      <small class="muted">"New to the line? Ask a senior adviser to invite you."</small>
     }
   </div>
 }

@@ -40,7 +40,7 @@ pub fn success(tally: Tally) -> Text {
 pub table status(of: Status) -> Str {
   :needs_advice  => "Needs advice"
   :out_of_advice => "Out of advice"
-  :advised       => "Not tried yet"
+  :advised       => "Advice given"
   :acted         => "Awaiting result"
   :solved        => "Solved"
   :closed        => "Closed"
