@@ -19,6 +19,7 @@ input[role=combobox] { width: 100% }
 .short-form { max-width: 30rem }
 .under { display: block; color: var(--muted-foreground); font-weight: 400 }
 .full-width { width: 100%; max-width: none }
+.facts { white-space: normal }
 .facts > * + *::before { content: "·"; margin-inline: .45em; display: inline-block }
 .prose { white-space: pre-line; overflow-wrap: anywhere }
 .form-dialog { width: 34rem }

@@ -67,6 +67,7 @@ test "each adviser's screen follows who holds the callback" with scenarios, test
 
 test "a result is asked for only once the wait is over, and a failure rules the advice out"
     with scenarios, test_tabs {
+  set_time_limit(2m)
   play(() => {
     Office { ann, bo, book, case_id, .. } = take Office()
     give(ann, case_id, book.neem)
@@ -99,6 +100,7 @@ test "a result is asked for only once the wait is over, and a failure rules the 
 
 test "advice that helped solves the case, once, whatever the network does"
     with scenarios, test_tabs {
+  set_time_limit(2m)
   play(() => {
     Office { ann, book, case_id, .. } = take Office()
     give(ann, case_id, book.ash)

@@ -6,7 +6,7 @@ import ./words
 table tone(status: Status) -> Literal {
   :needs_advice       => "warning"
   :out_of_advice      => "danger"
-  :acted              => "hue-2"
+  :acted              => "hue-1"
   :solved             => "success"
   :advised or :closed => ""
 }

@@ -2,6 +2,5 @@
 .list > li { flex-wrap: wrap; align-items: center }
 .list .who { flex: 1 1 18rem }
 .who a { font-weight: 600; text-decoration: none }
-.who small { white-space: normal }
 .queue { margin-top: 0; padding-top: .5rem }
 .holding { min-width: 8.5rem; margin-inline-start: auto; text-align: end }

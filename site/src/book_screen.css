@@ -4,3 +4,5 @@
 .retired strong { color: var(--muted-foreground); text-decoration: line-through }
 .chapter > :is(p, ul) { margin: 0 }
 .chapter > ul:not(:has(li)) { display: none }
+.chapter > .row { flex-wrap: nowrap; margin: 0 }
+.chapter > .row > button { flex: none }

@@ -1,4 +1,5 @@
 // Every case, open or closed.
+import locale
 import extra/data_table { DataTable, FilterOption, Query }
 import ../../src/cases { Status }
 import ./badges { StatusBadge }
@@ -57,7 +58,7 @@ view CasesScreen(
         }
         "problem" => <span>{case.problem}<small class="under">{case.advice}</small></span>
         "status" => <StatusBadge status={case.status}/>
-        else => "{@table.cell_text(case, field)}"
+        else => "{locale.date(case.opened_on)}"
       }
     }
   </DataTable>
