@@ -1,10 +1,17 @@
 import calls { Edit }
 import server/access_test { Customer }
-import server/scenarios { anonymous }
+import server/scenarios { TestClient, anonymous }
 import server/two_worlds
 import ./account { joined, signed_in }
 import ./main { play }
+import ./model/casework { march }
 import ./people { invited }
+import ./problems { Topic }
+import ./recommendations { guidance_for, write_sample_book }
+import ./results
+import ./suggestions
+import ./callbacks { give, give_up, ring }
+import ./farmers { Details, add_farmer }
 import ./line
 
 // The whole line works on the same book, so this tests the roles. It finds each export by itself.
@@ -21,11 +28,44 @@ test "only a senior can tell what an adviser's email address is" with scenarios 
     (admin, (bo, _)) = (signed_in("admin"), invited("bo"))
     _ = worlds.secretly_either(
       owner: admin,
-      outsiders: [bo, anonymous()],
+      outsiders: [copy bo, anonymous()],
       () => admin.post_call(Server.people.invite("Ann", "ann@example.com", :adviser)),
       () => admin.post_call(Server.people.invite("Ann", "amy@example.com", :adviser)),
     )
+
+    for outsider in [bo, anonymous()] { try_other_writes(outsider, "farmer", "case", "holder") }
   })
+}
+
+// An adviser who already knows a whole number is meant to find its farmer. So the two numbers here
+// differ only in the part that a search ignores, and any route that showed one would give it away.
+test "nothing shows a farmer's number to an adviser who doesn't hold their callback"
+    with scenarios {
+  set_time_limit(5m)
+  two_worlds.run(play, worlds => {
+    (admin, (ann, ann_id), bo) = (signed_in("admin"), invited("ann"), joined("bo"))
+    (book, grace) = (write_sample_book(admin), add_farmer(admin, "Grace"))
+    case_id = ann.send(Server.callbacks.open(grace, book.worm, ""))
+    saved = Details { name: "Grace", village: "Kitale", phone: "0712 345 678" }
+    (one, other) =
+      (Details { ..saved, phone: "0700111222" }, Details { ..saved, phone: "+254700111222" })
+    _ = worlds.secretly_either(
+      owner: ann,
+      outsiders: [copy bo, anonymous()],
+      () => ann.post_call(Server.farmers.correct(grace, Edit.of(saved, one))),
+      () => ann.post_call(Server.farmers.correct(grace, Edit.of(saved, other))),
+    )
+
+    for outsider in [bo, anonymous()] { try_other_writes(outsider, grace, case_id, ann_id) }
+  })
+}
+
+// `two_worlds` can't make up arguments for these.
+fn try_other_writes(outsider: TestClient, farmer_id: Str, case_id: Str, holder_id: Str) {
+  guess = Details { name: "Grace", village: "Kitale", phone: "0700111222" }
+  _ = outsider.post_call(Server.farmers.correct(farmer_id, Edit.of(guess, guess)))
+  _ = outsider.post_call(Server.callbacks.free(case_id, holder_id))
+  _ = outsider.post_call(Server.callbacks.reopen(case_id))
 }
 
 // List what a lower role may use after `except`, so that a route that's added later is refused too.
@@ -48,6 +88,7 @@ fn set_up_users(name: Str) -> Customer {
     (invited("senior-{name}", :senior), invited("left-{name}", :senior))
   admin.send(Server.people.set_disabled(leaver_id, true))
   _ = admin.send(Server.line.set_time_zone(Edit.of("UTC", "UTC")))
+  work_a_case(admin, user, name)
   Customer {
     people: [user],
     staff: [copy admin, copy senior],
@@ -60,4 +101,19 @@ fn set_up_users(name: Str) -> Customer {
     ],
     refused: [(signed_out, only_signed_in), (leaver, only_signed_in), (senior, only_for_admins)],
   }
+}
+
+// Shows the access test a call that works for each export that it can't find one for.
+fn work_a_case(admin: TestClient, adviser: TestClient, name: Str) {
+  problem_id = admin.send(Server.problems.add(Topic { crop: "Maize", name }))
+  advice_id = admin.send(Server.recommendations.add(problem_id, guidance_for("Ask {name}", 3)))
+  case_id = adviser.send(Server.callbacks.open(add_farmer(adviser, name), problem_id, ""))
+  _ = adviser.send(Server.suggestions.for_case(case_id))
+  give(adviser, case_id, advice_id)
+  ring(adviser, case_id, :not_yet(march(5)))
+  ring(adviser, case_id, :acted(march(1)))
+  ring(adviser, case_id, :ended(:not_tried(:cost)))
+  give_up(adviser, case_id, :unreachable)
+  adviser.send(Server.callbacks.reopen(case_id))
+  _ = adviser.send(Server.results.detail(advice_id))
 }
