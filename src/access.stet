@@ -86,11 +86,7 @@ pub fn phone(db: State, user: User, farmer_id: Str) -> PhoneNumber? {
     }
   }
 
-  their_cases = db.cases.all_with_key(it => it.farmer, farmer_id).values()
-  if not is_senior(user) and not their_cases.any(it => it.hold?.adviser_id == user.id) {
-    return none
-  }
-
+  if not is_senior(user) and not db.is_calling(user.id, farmer_id) { return none }
   stored = try db.phones.get(farmer_id)
   stored.read(private_rows.read_as(farmer_id))
 }

@@ -60,16 +60,8 @@ pub State is saved_state.Stored {
   // This runs after every change, and if a rule is broken, nothing is saved. Each `proved require`
   // also has `stet prove` show that no mutation can break that rule.
   fn rules(before: State, after: State, edit tx: saved_state.Tx) {
-    State {
-      names,
-      problems,
-      recommendations,
-      farmers: _,
-      phones: _,
-      cases: _,
-      entries,
-      time_zone,
-    } = after
+    State { names, problems, recommendations, farmers, phones, cases: _, entries, time_zone } =
+      after
 
     is_senior = tx.role >= Role.senior.rank()
 
@@ -86,6 +78,16 @@ pub State is saved_state.Stored {
 
     may_have_zone = time_zone == before.time_zone or tx.role >= Role.admin.rank()
     tx.guard_rule("only an admin can set the time zone", may_have_zone)
+
+    are_own_farmers = farmers.all_changes(
+      before.farmers,
+      (id, was, _) => was is none or before.is_calling(tx.user_id, id),
+    )
+      and phones.all_changes(
+        before.phones,
+        (id, was, _) => was is none or before.is_calling(tx.user_id, id),
+      )
+    tx.guard_rule("only a senior or a holder corrects a farmer", is_senior or are_own_farmers)
 
     is_history_true = entries.all_changes(
       before.entries,
@@ -153,6 +155,12 @@ fn all_cases(before: State, after: State, is_allowed: fn(Case?, Case) -> Bool) -
     before.cases,
     (_, was, saved) => saved is some(case) and is_allowed(was, case),
   )
+}
+
+// Whether the adviser holds one of the farmer's callbacks.
+pub fn State.is_calling(self, adviser_id: Str, farmer_id: Str) -> Bool {
+  their_cases = @cases.all_with_key(it => it.farmer, farmer_id).values()
+  their_cases.any(case => case.hold?.adviser_id == adviser_id)
 }
 
 fn State.lists(self, advice: Advice, problem_id: Str) -> Bool {

@@ -22,6 +22,7 @@ fn sample_state() -> State {
   left = Case { ..advised, farmer_id: "rose", hold: Hold { adviser_id: "ann", since: noon() - 1h } }
   for name in ["grace", "juma", "rose"] {
     sample.farmers.insert(name, Farmer { name, village: "" })
+    sample.phones.insert(name, Private(name, "0712345678"))
   }
 
   sample.cases.insert("advised", advised)
@@ -147,4 +148,12 @@ test "a case always has its farmer" {
   expect broken_rule("ann", db => db.cases.put("new", orphan))
     == "a case's farmer and problem exist"
   expect broken_rule("ann", db => db.farmers.remove("grace")) == "no farmer or problem is removed"
+}
+
+test "only a senior or a holder corrects a farmer" {
+  rule = "only a senior or a holder corrects a farmer"
+  moved = Farmer { name: "grace", village: "Saboti" }
+  expect broken_rule("ann", db => db.farmers.put("grace", moved)) is none
+  expect broken_rule("bo", db => db.farmers.put("grace", moved)) == rule
+  expect broken_rule("bo", db => db.phones.put("grace", Private("grace", "0700000000"))) == rule
 }

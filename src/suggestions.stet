@@ -22,6 +22,10 @@ pub data Suggestions { offered: List<Suggestion> = [], ruled_out: List<Text> = [
 
 // Offers the most promising advice first, and any that has a caution last.
 export query for_case(_user: User, db: State, id: Text) -> Suggestions {
+  claim if succeeds and db.cases.row(id) is some(saved) {
+    every offer in result.offered { not has_failed(saved.attempts, offer.listing.id) }
+  }
+
   case = access.case(db, id)
   if case.stage is not :needs_advice or case.closure is not none { return Suggestions {} }
 
