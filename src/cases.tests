@@ -1,10 +1,12 @@
 // A case's screen, as the advisers use it.
+import calls { Edit }
 import test_tabs { css }
 import server/scenarios { becomes_true, wait }
 import ./board { busy_office }
 import ./callbacks { Office, give }
 import ./farmers { add_farmer }
 import ./main { play }
+import ./recommendations { guidance_for }
 
 test "an adviser records a problem and the advice that they gave" with scenarios, test_tabs {
   play(() => {
@@ -15,8 +17,7 @@ test "an adviser records a problem and the advice that they gave" with scenarios
     tab.click("Open the case")
     expect tab.attribute("+254 733 000 111", "href") == "tel:+254733000111"
 
-    tab.click("Give this advice")
-    expect tab.is_visible("Choose the advice that you gave.")
+    expect not tab.is_visible("Give this advice")
     tab.click(css("label", showing: "Put ash in the whorl"))
     tab.click("Give this advice")
     expect tab.texts(css(".callback-bar p > *")) == ["Nobody holds this callback", "Due Mar 4"]
@@ -31,6 +32,21 @@ test "an adviser records a problem and the advice that they gave" with scenarios
     tab.click("Juma")
     expect tab.texts(css(".list a, .list span"))
       == ["Maize: Armyworm", "Mar 1, 2027", "Put ash in the whorl", "Advice given"]
+  })
+}
+
+test "an adviser is told if the advice is edited while they read it out" with scenarios, test_tabs {
+  play(() => {
+    Office { sam, ann, book, case_id, .. } = take Office()
+    tab = ann.open_tab("/cases/{case_id}")
+    tab.click(css("label", showing: "Spray neem"))
+    change = Edit.of(guidance_for("Spray neem", 7), guidance_for("Spray neem twice", 7))
+    _ = sam.send(Server.recommendations.reword(book.neem, change))
+    wait(5s)
+    tab.click("Give this advice")
+    expect tab.has_text(css("body"), "has changed since") and tab.is_visible("Needs advice")
+    tab.click("Give this advice")
+    expect tab.is_visible("Advised: Spray neem twice")
   })
 }
 

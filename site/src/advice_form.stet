@@ -1,11 +1,11 @@
 // Choosing the next advice for a case.
-import calls { Seen }
+import calls
 import icons { Icon }
-import time { Date }
 import widgets/toasts
 import ../../share/calendar { days_after }
 import ../../src/callbacks
 import ../../src/cases { CaseFile }
+import ../../src/recommendations { Listing }
 import ../../src/suggestions { Caution, Suggestion, Suggestions }
 import ./badges { BarrierBadges }
 import ./layout { Field }
@@ -26,7 +26,7 @@ pub view NextAdvice(file: CaseFile, suggested: Suggestions) {
       </p>
       <a href="/advice?search={file.summary.problem}">"See this problem in the advice book"</a>
     } else if file.summary.holding is :mine {
-      <AdviceForm file={file} offered={suggested.offered}/>
+      <AdviceChoices file={file} offered={suggested.offered}/>
     } else {
       <ul class="list">
         for offer in suggested.offered key offer.listing.id { <li><Offer offer={offer}/></li> }
@@ -35,28 +35,40 @@ pub view NextAdvice(file: CaseFile, suggested: Suggestions) {
   </div>
 }
 
-view AdviceForm(file: CaseFile, offered: [Suggestion]) {
-  fn give(recommendation_id: Text?, call_on: Date) {
-    offer = offered.first_where(it => it.listing.id == recommendation_id)
-      else fail calls.invalid("Choose the advice that you gave.")
-    await Server.callbacks.advise(file.summary.id, Seen.of(offer.listing), call_on)
-    toasts.show("The advice is recorded, and the callback is booked.", kind: :success)
-  }
+view AdviceChoices(file: CaseFile, offered: [Suggestion]) {
+  var chosen_id = ""
 
-  <form on.submit={await give(form)}>
-    <fieldset class="choices offers" aria-label="Advice">
-      for offer in offered key offer.listing.id {
-        <label>
-          <input
-            type="radio"
-            name="recommendation_id"
-            value={offer.listing.id}
-            aria-label={offer.listing.guidance.title}
-          />
-          <Offer offer={offer}/>
-        </label>
-      }
-    </fieldset>
+  <fieldset class="choices offers">
+    <legend>"Choose the advice that you're giving"</legend>
+    for offer in offered key offer.listing.id {
+      <label>
+        <input
+          type="radio"
+          name="advice"
+          value={offer.listing.id}
+          checked={@chosen_id == offer.listing.id}
+          on.change={@chosen_id = offer.listing.id}
+        />
+        <Offer offer={offer}/>
+      </label>
+    }
+  </fieldset>
+  if offered.first_where(it => it.listing.id == @chosen_id) is some(chosen) {
+    <GiveForm key={@chosen_id} file={file} listing={chosen.listing}/>
+  }
+}
+
+// If a senior edits the advice while it's being read out, the next press is stopped to say so.
+view GiveForm(file: CaseFile, listing: Listing) {
+  live decision = calls.deciding_on(listing)
+
+  <form
+    on.submit={
+      // allow(unchecked-edit): the date is only a suggestion, and replaces nothing.
+      await Server.callbacks.advise(file.summary.id, @decision.seen, form)
+      toasts.show("The advice is recorded, and the callback is booked.", kind: :success)
+    }
+  >
     <Field
       label="When to ask if they've tried it"
       name="call_on"

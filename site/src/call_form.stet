@@ -1,5 +1,5 @@
 // The questions of a callback, in the order that they're asked. Each answer brings up the next.
-import calls { Seen }
+import calls
 import time { Date }
 import widgets/toasts
 import ../../share/calendar { days_after }
@@ -31,15 +31,17 @@ data FollowUp { call_on: Date?, barrier: Barrier?, verdict: Verdict?, note: Note
 pub view CallForm(file: CaseFile, advice: Advice, known_day: Date?) {
   var answer: Answer? = if known_day is none { none } else { Answer.tried }
   var acted_on = known_day
+  live decision = calls.deciding_on(file.revision)
   live result_day = @acted_on?.plus_days(advice.guidance.wait_days)
   live has_waited = @result_day is some(day) and day <= file.today
 
   fn record(follow_up: FollowUp) {
     report = report_for(@answer, @acted_on, @has_waited, follow_up)
-    await Server.callbacks.record(Seen.of(file.revision), report, follow_up.note)
+    await Server.callbacks.record(@decision.seen, report, follow_up.note)
     toasts.show("The call is recorded.", kind: :success)
   }
 
+  // allow(unchecked-edit): a call adds to the case, and its revision catches any change.
   <form class="card" on.submit={await record(form)}>
     <fieldset class="choices answers">
       <legend>"Have they tried it?"</legend>

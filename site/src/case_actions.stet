@@ -1,5 +1,5 @@
 // The less usual things that a callback's holder can do.
-import calls { Seen }
+import calls
 import widgets/dialog
 import ../../src/callbacks
 import ../../src/cases { CaseFile }
@@ -8,13 +8,13 @@ import ./layout { FormButtons, FormDialog }
 import ./words
 
 pub view CaseActions(file: CaseFile) {
+  live decision = calls.deciding_on(file.revision)
   var is_closing = false
 
   fn withdraw() {
-    seen = Seen.of(file.revision)
     detail = "Do this if it was chosen by mistake. It won't be counted in any result."
     if await dialog.confirm("Take back this advice?", detail: detail, accept: "Take it back") {
-      await Server.callbacks.withdraw(seen)
+      await Server.callbacks.withdraw(@decision.seen)
     }
   }
 
@@ -24,7 +24,7 @@ pub view CaseActions(file: CaseFile) {
     } else if file.summary.status is :needs_advice {
       <button
         class="small"
-        on.click={await Server.callbacks.record(Seen.of(file.revision), :no_answer, "")}
+        on.click={await Server.callbacks.record(@decision.seen, :no_answer, "")}
       >
         "No answer"
       </button>
@@ -33,7 +33,7 @@ pub view CaseActions(file: CaseFile) {
   </div>
   if @is_closing {
     <FormDialog heading="Close this case" on.close={@is_closing = false}>
-      <form on.submit={await Server.callbacks.close(Seen.of(file.revision), form)}>
+      <form on.submit={await Server.callbacks.close(@decision.seen, form)}>
         <label>
           "Why?"
           <select name="closure">

@@ -18,6 +18,7 @@ pub view NewCaseForm(farmer_id: Str, known_problems: [ListedProblem]) {
   <form
     class="card"
     on.submit={
+      // allow(unchecked-edit): this opens a new case, and replaces nothing.
       id = await Server.callbacks.open(farmer_id, form)
       router.push("/cases/{id}")
     }
