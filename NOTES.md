@@ -5,6 +5,7 @@
 - **Can a result that was recorded by mistake be taken back?** Today it can't, since that would let failed advice be suggested again. The form says so before it's saved.
 - **Does a failure bar advice in the same farmer's later cases?** The spec says "in a case", so it doesn't. A later case suggests it last, with a warning.
 - **Is there a result between "helped" and "didn't help"?** Today there isn't. The adviser chooses one, and can say more in the call's note.
+- **Should a farmer be erased if they ask?** Today nothing is deleted. A senior adviser can overwrite their name, village and number, but not the notes of calls.
 
 ## Rules that must always hold
 Who may do what:
@@ -18,9 +19,25 @@ Advice:
 1. Advice that the farmer didn't try never counts as a failure.
 2. A result can't be recorded until the advice's waiting days have passed, counted from the day the farmer acted.
 3. The callback for a result is timed from the day the farmer acted, and never falls due before the result can show.
-4. Only one adviser holds a callback at a time, and only they can record anything in its case.
+4. Only one adviser holds a callback at a time, and only they can record anything in its case while it's open.
 5. Advice that failed in a case is never suggested or given in that case again.
 6. What a case has recorded is never rewritten or removed.
 7. A farmer has at most one open case for each problem.
 
 ## Other rules
+- Whoever opens or reopens a case holds its callback. Giving advice or recording a call ends the hold, unless the advice failed or couldn't be tried, when the adviser keeps it to give the next.
+- After an hour, anyone may take a callback over. Until someone does, its holder can still record the call.
+- A callback can be taken before it's due, since the farmer may ring first.
+- The adviser chooses when to ask whether advice was tried, from tomorrow to a year ahead. The form suggests three days.
+- The day that a farmer acted is between the day of the advice and today. A later call can correct it, or say that they hadn't tried it after all, and the history shows both calls.
+- An unanswered callback is due again tomorrow, unless it was already due later.
+- If the farmer can't tell once the waiting days are over, the callback is due again in three days.
+- Advice that helps solves its case for good. A case that was closed for another reason can be reopened, and goes on where it was.
+- Advice that was recorded by mistake can be taken back until it's been tried. It counts nowhere, and nor does advice that a closed case was still following.
+- Results count each time that advice was given, so a farmer who twice couldn't afford it counts twice.
+- Suggestions are ranked by (helped + 1) / (tried + 2). Advice that this farmer couldn't try in this case comes last, with the reason.
+- Retired advice isn't suggested or given, but cases that already have it go on, and its results stay.
+- A case with no advice left waits under "Out of advice" until a senior adds some.
+- Two problems can't have the same crop and name, and two recommendations for a problem can't have the same title.
+- Phone numbers match by their last eight digits. Farmers may share a number, but not a number and a name.
+- A farmer's details can be corrected by whoever may see their number.
