@@ -24,7 +24,7 @@ That needs Node 22.15 or later. Open http://127.0.0.1:8081 and sign in. Under Pe
 | No result comes before its waiting days | A case accepts a result exactly when the farmer acted on or after the day of the advice, and the days have passed since. No mutation can save a result under another date, or with a shorter wait than the book gave | Working out today in the line's time zone |
 | Callbacks are timed from the day the farmer acted | Recording that day during the wait sets the callback for the wait's end, and no mutation makes it due sooner while that day stands | Which queue a callback is listed in |
 | One adviser holds a callback | No mutation hands over a callback that another took within the hour, or lets anyone but its holder change the case's advice or results. Only its holder, a senior or an admin can free it | That a race has one winner, and that a hold outlasts a restart |
-| Failed advice isn't suggested in its case again | The query for suggestions never returns it, no mutation gives it again, and none erases a failure | The order of the suggestions |
+| Failed advice isn't suggested in its case again | The query for suggestions never offers it, no mutation gives it again, and none erases a failure | The order of the suggestions |
 | Only seniors and admins write advice | For every mutation | The rest of what each role may do |
 | A phone adviser sees a number only with the callback | The one function that returns a saved number gives it only to a holder, a senior or an admin | That no route shows it in another way |
 

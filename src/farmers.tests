@@ -1,6 +1,7 @@
 import test_tabs { css }
 import server/scenarios { TestClient, wait }
 import ./account { joined, signed_in }
+import ./callbacks { Office, give_up }
 import ./main { play }
 
 pub fn add_farmer(adviser: TestClient, name: Str, phone: Str = "0712 345 678") -> Text {
@@ -58,5 +59,15 @@ test "a senior can correct a number that an adviser with no callback can't see"
     tab.type("Their phone", "0799 999 999")
     tab.click("Save")
     expect tab.is_visible("0799 999 999")
+  })
+}
+
+test "each farmer's cases are counted, whether open or closed" with scenarios, test_tabs {
+  play(() => {
+    Office { ann, book, grace, case_id, .. } = take Office()
+    give_up(ann, case_id, :unreachable)
+    _ = (ann.send(Server.callbacks.open(grace, book.worm, "")), add_farmer(ann, "Abdi"))
+    expect ann.open_tab("/farmers?sort=-case_count").texts(css("tbody td"))
+      == ["Grace", "Kitale", "2", "Abdi", "Kitale", "0"]
   })
 }

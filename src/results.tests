@@ -58,3 +58,14 @@ test "advice that nobody has tried has no success rate" with scenarios, test_tab
     expect tab.texts(css(".figures dd")) == ["0", "0", "–", "0"]
   })
 }
+
+test "a suggestion shows the same record as the results do" with scenarios, test_tabs {
+  play(() => {
+    Office { ann, case_id, .. } = take busy_office()
+    tab = ann.open_tab("/cases/{case_id}")
+    expect tab.texts(css(".offer strong, .offer .facts span, .offer .badge")) == [
+      "Put ash in the whorl", "Helped 2 of 3 who tried it", "Shows in 3 days",
+      "Spray neem", "Helped 1 of 2 who tried it", "Shows in 7 days", "Cost × 2", "Weather × 1",
+    ]
+  })
+}
