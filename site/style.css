@@ -28,6 +28,7 @@ input[role=combobox] { width: 100% }
 /* Signing in */
 .doorway { padding-top: 12vh }
 .doorway > hgroup { text-align: center }
+.doorway > hgroup > p { margin-inline: auto }
 .doorway .wordmark { font: 600 1.9rem var(--font-heading); color: var(--primary-text) }
 .wordmark svg { display: block; width: 3rem; height: 3rem; margin: 0 auto .5rem }
 .sign-in { width: 100%; max-width: 24rem; margin-inline: auto }

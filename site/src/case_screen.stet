@@ -47,9 +47,14 @@ view CaseScreen(id: Text) at "/cases/{id}" in Shell {
 // Says who has the callback, and offers whatever this adviser can do about that.
 view CallbackBar(file: CaseFile) {
   live id = file.summary.id
+  live icon = match file.summary.status {
+    :solved => icons.sprout
+    :closed => icons.phone_off
+    else => icons.phone_call
+  }
 
   <div class="callback-bar" class.mine={file.summary.holding is :mine}>
-    <Icon name={if file.summary.due_on is none { icons.phone_off } else { icons.phone_call }}/>
+    <Icon name={@icon}/>
     <p>
       <strong>{headline(file)}</strong>
       if file.summary.due_on is some(due_on) { <small>{words.due(due_on, file.today)}</small> }
