@@ -120,6 +120,15 @@ pub State is saved_state.Stored {
     kept_dates = tx.keeps_rule("no result is recorded early", is_dated_truly)
     proved require kept_dates
 
+    is_solved_truly = all_cases(before, after, case_rules.is_solved_by_help)
+    kept_solved = tx.keeps_rule("only advice that helps solves a case, for good", is_solved_truly)
+    proved require kept_solved
+
+    acts_in_time =
+      all_cases(before, after, (was, case) => case_rules.acts_after_advice(was, case, today))
+    kept_acting = tx.keeps_rule("a farmer acts between the advice and today", acts_in_time)
+    proved require kept_acting
+
     is_timed = all_cases(before, after, (was, case) => case_rules.waits_for_result(was, case))
     kept_timing = tx.keeps_rule("no callback is due before its result can show", is_timed)
     proved require kept_timing

@@ -2,12 +2,12 @@
 // would notice if a rule were weakened or removed.
 import ./model/advice_book { Guidance }
 import ./model/attempts { Attempt }
-import ./model/casework { Hold, advised_case, march, neem_on }
+import ./model/casework { Hold, Report, advised_case, march, neem_on }
 
 fn noon() -> Moment { march(9).start_of_day() + 12h }
 
 // It's noon on March 9. Ann holds the callbacks of three cases: "advised" is following neem, neem
-// has failed in "failed", and she took "left" an hour ago.
+// has failed in "failed", and she took "left" an hour ago. Neem has helped in "solved".
 fn sample_state() -> State {
   var sample = State {}
   sample.problems.insert("worm", Problem { crop: "Maize", name: "Armyworm" })
@@ -20,6 +20,8 @@ fn sample_state() -> State {
   var failed = Case { ..advised, farmer_id: "juma" }
   failed.record(:ended(:failed(march(1))), march(8))
   left = Case { ..advised, farmer_id: "rose", hold: Hold { adviser_id: "ann", since: noon() - 1h } }
+  var solved = copy advised
+  solved.record(:ended(:helped(march(1))), march(8))
   for name in ["grace", "juma", "rose"] {
     sample.farmers.insert(name, Farmer { name, village: "" })
     sample.phones.insert(name, Private(name, "0712345678"))
@@ -28,6 +30,7 @@ fn sample_state() -> State {
   sample.cases.insert("advised", advised)
   sample.cases.insert("failed", failed)
   sample.cases.insert("left", left)
+  sample.cases.insert("solved", solved)
   sample.entries.insert(("advised", "1"), entry_by("ann"))
   sample
 }
@@ -94,7 +97,7 @@ test "nobody takes a callback that another holds" {
 }
 
 test "only its holder works on a case" {
-  report = each(casework.Report.no_answer, casework.Report.acted(march(8)))
+  report = each(Report.no_answer, Report.acted(march(8)))
   expect broken_case_rule("ann", "advised", case => case.record(report, march(9))) is none
   expect broken_case_rule("sam", "advised", :senior, case => case.record(report, march(9)))
     == "only its holder works on a case"
@@ -102,6 +105,8 @@ test "only its holder works on a case" {
 
 test "a case keeps what it has recorded" {
   expect broken_case_rule("ann", "failed", case => case.attempts.clear())
+    == "a case keeps what it has recorded"
+  expect broken_case_rule("ann", "failed", case => { case.opened_on = march(2) })
     == "a case keeps what it has recorded"
   expect broken_rule("ann", :admin, db => db.cases.remove("failed")) is not none
 }
@@ -113,6 +118,37 @@ test "no result is recorded early, by a false date or by shortening the wait" {
   attempt = Attempt { advice, outcome: :helped(march(3)), recorded_on }
   expect broken_case_rule("ann", "advised", case => case.attempts.push(attempt))
     == "no result is recorded early"
+}
+
+test "only advice that helps solves a case, for good" {
+  rule = "only advice that helps solves a case, for good"
+  helped = Report.ended(:helped(march(2)))
+  expect broken_case_rule("ann", "advised", case => case.record(helped, march(9))) is none
+  expect broken_case_rule("ann", each("advised", "failed"), case => case.close(:solved)) == rule
+  expect broken_case_rule("ann", "advised", case => {
+    case.record(:ended(:failed(march(2))), march(9))
+    case.close(:solved)
+  }) == rule
+
+  expect broken_case_rule("ann", "advised", case => {
+    case.record(helped, march(9))
+    case.closure = none
+  }) == rule
+
+  expect broken_case_rule("ada", "solved", :admin, case => case.reopen(march(9))) == rule
+}
+
+test "a farmer acts between the advice and today" {
+  expect broken_case_rule(
+    "ann",
+    "advised",
+    case => case.record(:acted(march(each(1, 9))), march(9)),
+  ) is none
+  day = each(0, 10)
+  expect broken_case_rule("ann", "advised", case => {
+    case.stage = :acted(neem_on(1), march(day))
+    case.due_on = march(day + 7)
+  }) == "a farmer acts between the advice and today"
 }
 
 test "no callback is due before its result can show" {

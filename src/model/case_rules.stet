@@ -1,7 +1,7 @@
 // How a saved case may change. `State.rules` asks these of every change, with `was` as none for a
 // case that's new. They don't use the code in casework.stet, so that they can catch a slip in it.
 import time { Date, days_between }
-import ./attempts { Advice }
+import ./attempts { Advice, Outcome }
 import ./casework { Case }
 
 pub fn holds_fairly(was: Case?, case: Case, user_id: Str, is_senior: Bool, now: Moment) -> Bool {
@@ -29,6 +29,7 @@ pub fn keeps_its_past(was: Case?, case: Case) -> Bool {
   previous = was else return true
   case.farmer_id == previous.farmer_id
     and case.problem_id == previous.problem_id
+    and case.opened_on == previous.opened_on
     and case.attempts.size >= previous.attempts.size
     and case.attempts[..previous.attempts.size] == previous.attempts
 }
@@ -40,6 +41,19 @@ pub fn ends_advice_honestly(was: Case?, case: Case, today: Date) -> Bool {
   if case.attempts.size <= known { return true }
   newest = case.attempts[known]
   case.attempts.size == known + 1 and newest.recorded_on == today and followed(was) == newest.advice
+}
+
+// A case is solved by the change that records advice helping, and after that it never changes.
+pub fn is_solved_by_help(was: Case?, case: Case) -> Bool {
+  if was?.closure == :solved { return was == case }
+  (case.closure == :solved) == (new_outcome(was, case) is some(:helped(_)))
+}
+
+// An Attempt's type does the same for advice that has ended.
+pub fn acts_after_advice(was: Case?, case: Case, today: Date) -> Bool {
+  if was?.stage == case.stage { return true }
+  :acted(advice, acted_on) = case.stage else return true
+  days_between(advice.given_on, acted_on) >= 0 and days_between(acted_on, today) >= 0
 }
 
 pub fn waits_for_result(was: Case?, case: Case) -> Bool {
@@ -66,6 +80,11 @@ pub fn avoids_failed_advice(was: Case?, case: Case) -> Bool {
     attempt.advice.recommendation_id != advice.recommendation_id
       or attempt.outcome is not :failed(_)
   })
+}
+
+// What came of the advice that this change ends, if it ends any.
+fn new_outcome(was: Case?, case: Case) -> Outcome? {
+  case.attempts.get(was?.attempts.size else 0)?.outcome
 }
 
 fn followed(case: Case?) -> Advice? {
