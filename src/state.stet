@@ -12,6 +12,7 @@ import ./model/case_rules
 import ./model/casework { Case, CaseIndexes }
 import ./model/contacts { Farmer, PhoneNumber }
 import ./model/history { Entry }
+import ./model/history_rules
 import ./roles { Role }
 
 // A form shows the message that follows each `where`.
@@ -144,10 +145,44 @@ pub State is saved_state.Stored {
 
     kept_advice = tx.keeps_rule("advice is given as the book has it", is_from_book)
     proved require kept_advice
+
+    // With one entry for each change, the rules below tie a case's history to the case itself.
+    is_one_for_one = after.cases.all_changes(before.cases, (id, was, saved) => {
+      saved is some(case)
+        and (not history_rules.needs_entry(was, case) or adds_one_entry(before, after, id))
+    }) and entries.all_changes(before.entries, ((id, _), _, _) => adds_one_entry(before, after, id))
+
+    kept_count =
+      tx.keeps_rule("each change to a case adds one entry to its history", is_one_for_one)
+    proved require kept_count
+
+    is_holders_entry = all_entries(before, after, (entry, was, case) => {
+      history_rules.is_by_holder(entry.event, was, case, tx.user_id)
+    })
+
+    kept_author = tx.keeps_rule("only its holder adds to a case's history", is_holders_entry)
+    proved require kept_author
+
+    is_as_told = all_entries(
+      before,
+      after,
+      (entry, was, case) => history_rules.tells_outcome(entry.event, was, case),
+    )
+    kept_outcomes = tx.keeps_rule("advice ends just as the farmer's call says", is_as_told)
+    proved require kept_outcomes
+
+    is_what_happened = all_entries(before, after, (entry, was, case) => {
+      entry.day == today
+        and history_rules.tells_stage(entry.event, was, case)
+        and history_rules.tells_closure(entry.event, was, case)
+    })
+
+    kept_story = tx.keeps_rule("history tells what happened today", is_what_happened)
+    proved require kept_story
   }
 
   fn invariants(before: State, after: State, edit checks: saved_state.Checks) {
-    State { problems, farmers, cases, .. } = after
+    State { problems, farmers, cases, entries, .. } = after
     are_there = cases.all_new_values(before.cases, case => case.farmer_id, id => farmers.has(id))
       and cases.all_new_values(before.cases, case => case.problem_id, id => problems.has(id))
     checks.guard_rule("a case's farmer and problem exist", are_there)
@@ -155,6 +190,16 @@ pub State is saved_state.Stored {
     are_kept = farmers.all_changes(before.farmers, (_, _, farmer) => farmer is not none)
       and problems.all_changes(before.problems, (_, _, problem) => problem is not none)
     checks.guard_rule("no farmer or problem is removed", are_kept)
+
+    are_in_step = cases.all_changes(before.cases, (id, was, case) => {
+      was?.attempts == case?.attempts or after.has_call_for_each_attempt(id)
+    })
+      and entries.all_changes(before.entries, ((id, _), _, saved) => {
+        entry = saved else return false
+        history_rules.outcome_told(entry.event) is none or after.has_call_for_each_attempt(id)
+      })
+
+    checks.guard_rule("a case's calls match its attempts, in order", are_in_step)
   }
 }
 
@@ -166,10 +211,28 @@ fn all_cases(before: State, after: State, is_allowed: fn(Case?, Case) -> Bool) -
   )
 }
 
+// Tests each new entry, with its case as it was and as it is now.
+fn all_entries(before: State, after: State, is_allowed: fn(Entry, Case?, Case) -> Bool) -> Bool {
+  after.entries.all_changes(before.entries, ((id, _), _, saved) => {
+    saved is some(entry)
+      and after.cases.get(id) is some(case)
+      and is_allowed(entry, before.cases.get(id), case)
+  })
+}
+
+fn adds_one_entry(before: State, after: State, case_id: Str) -> Bool {
+  after.entries.count_under(case_id) == before.entries.count_under(case_id) + 1
+}
+
 // Whether the adviser holds one of the farmer's callbacks.
 pub fn State.is_calling(self, adviser_id: Str, farmer_id: Str) -> Bool {
   their_cases = @cases.all_with_key(it => it.farmer, farmer_id).values()
   their_cases.any(case => case.hold?.adviser_id == adviser_id)
+}
+
+fn State.has_call_for_each_attempt(self, case_id: Str) -> Bool {
+  case = @cases.get(case_id) else return false
+  history_rules.matches_attempts(@entries.all().under(case_id).values(), case.attempts)
 }
 
 fn State.lists(self, advice: Advice, problem_id: Str) -> Bool {

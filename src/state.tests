@@ -1,13 +1,15 @@
 // These tests break each rule in `State.rules` on purpose. The mutations never do, so nothing else
 // would notice if a rule were weakened or removed.
 import ./model/advice_book { Guidance }
-import ./model/attempts { Attempt }
+import ./model/attempts { Attempt, Outcome }
 import ./model/casework { Hold, Report, advised_case, march, neem_on }
+import ./model/history { Event }
 
 fn noon() -> Moment { march(9).start_of_day() + 12h }
 
-// It's noon on March 9. Ann holds the callbacks of three cases: "advised" is following neem, neem
-// has failed in "failed", and she took "left" an hour ago. Neem has helped in "solved".
+// It's noon on March 9. Ann holds the callbacks of four cases: "advised" is following neem, neem
+// has failed in "failed", Omar couldn't afford it in "untried", and she took "left" an hour ago.
+// Neem has helped in "solved", and "closed" was still following it when Noor couldn't be reached.
 fn sample_state() -> State {
   var sample = State {}
   sample.problems.insert("worm", Problem { crop: "Maize", name: "Armyworm" })
@@ -22,7 +24,11 @@ fn sample_state() -> State {
   left = Case { ..advised, farmer_id: "rose", hold: Hold { adviser_id: "ann", since: noon() - 1h } }
   var solved = copy advised
   solved.record(:ended(:helped(march(1))), march(8))
-  for name in ["grace", "juma", "rose"] {
+  var untried = Case { ..advised, farmer_id: "omar" }
+  untried.record(:ended(:not_tried(:cost)), march(8))
+  var closed = Case { ..advised, farmer_id: "noor" }
+  closed.close(:unreachable)
+  for name in ["grace", "juma", "rose", "omar", "noor"] {
     sample.farmers.insert(name, Farmer { name, village: "" })
     sample.phones.insert(name, Private(name, "0712345678"))
   }
@@ -31,17 +37,28 @@ fn sample_state() -> State {
   sample.cases.insert("failed", failed)
   sample.cases.insert("left", left)
   sample.cases.insert("solved", solved)
-  sample.entries.insert(("advised", "1"), entry_by("ann"))
+  sample.cases.insert("untried", untried)
+  sample.cases.insert("closed", closed)
+  for (id, case) in sample.cases.all().to_list() {
+    sample.entries.insert((id, "1"), entry_by("ann", :opened, day: 1))
+    if case.attempts.last() is some(attempt) {
+      sample.entries.insert((id, "2"), entry_by("ann", :called(:ended(attempt.outcome)), day: 8))
+    }
+  }
+
   sample
 }
 
-fn entry_by(adviser_id: Str) -> Entry {
-  Entry { day: march(1), adviser_id, event: :opened, note: "" }
+fn entry_by(adviser_id: Str, event: Event, day: Int = 9) -> Entry {
+  Entry { day: march(day), adviser_id, event, note: "" }
 }
 
 // Returns the name of the rule that refuses this edit, or none if it's allowed.
 fn broken_rule(user_id: Str, role: Role = :adviser, make_edit: fn(edit State)) -> Text? {
-  before = sample_state()
+  broken_rule_from(sample_state(), user_id, role, make_edit)
+}
+
+fn broken_rule_from(before: State, user_id: Str, role: Role, make_edit: fn(edit State)) -> Text? {
   var after = copy before, tx = saved_state.fake_tx(user_id, noon(), role.rank())
   make_edit(edit after)
   saved_state.run_rules(before, after, edit tx)
@@ -49,11 +66,36 @@ fn broken_rule(user_id: Str, role: Role = :adviser, make_edit: fn(edit State)) -
 }
 
 fn broken_case_rule(user_id: Str, id: Str, role: Role = :adviser, change: fn(edit Case)) -> Text? {
-  broken_rule(user_id, role, db => {
-    var case = db.cases.get(id) else panic("it's in the sample")
-    change(edit case)
-    db.cases.put(id, case)
+  broken_rule(user_id, role, db => change_case(edit db, id, change))
+}
+
+// The same, for a change that also adds `event` to the case's history.
+fn broken_step_rule(user_id: Str, id: Str, event: Event, change: fn(edit Case)) -> Text? {
+  broken_rule(user_id, db => {
+    change_case(edit db, id, change)
+    db.entries.insert((id, "3"), entry_by(user_id, event))
   })
+}
+
+// The case records `report`, and its history says `told`.
+fn broken_call_rule(id: Str, report: Report, told: Report) -> Text? {
+  broken_step_rule("ann", id, :called(told), case => case.record(report, march(9)))
+}
+
+fn change_case(edit db: State, id: Str, change: fn(edit Case)) {
+  var case = db.cases.get(id) else panic("it's in the sample")
+  change(edit case)
+  db.cases.put(id, case)
+}
+
+fn open_for(adviser_id: Str, edit db: State, case: Case) {
+  db.cases.insert("new", Case { ..case, hold: Hold { adviser_id, since: noon() } })
+  db.entries.insert(("new", "1"), entry_by(adviser_id, :opened))
+}
+
+fn reopen_for(adviser_id: Str, edit case: Case) {
+  case.reopen(march(9))
+  case.hold = Hold { adviser_id, since: noon() }
 }
 
 test "only a senior can set someone else's name" {
@@ -98,7 +140,7 @@ test "nobody takes a callback that another holds" {
 
 test "only its holder works on a case" {
   report = each(Report.no_answer, Report.acted(march(8)))
-  expect broken_case_rule("ann", "advised", case => case.record(report, march(9))) is none
+  expect broken_call_rule("advised", report, told: report) is none
   expect broken_case_rule("sam", "advised", :senior, case => case.record(report, march(9)))
     == "only its holder works on a case"
 }
@@ -123,7 +165,7 @@ test "no result is recorded early, by a false date or by shortening the wait" {
 test "only advice that helps solves a case, for good" {
   rule = "only advice that helps solves a case, for good"
   helped = Report.ended(:helped(march(2)))
-  expect broken_case_rule("ann", "advised", case => case.record(helped, march(9))) is none
+  expect broken_call_rule("advised", helped, told: helped) is none
   expect broken_case_rule("ann", each("advised", "failed"), case => case.close(:solved)) == rule
   expect broken_case_rule("ann", "advised", case => {
     case.record(:ended(:failed(march(2))), march(9))
@@ -139,11 +181,8 @@ test "only advice that helps solves a case, for good" {
 }
 
 test "a farmer acts between the advice and today" {
-  expect broken_case_rule(
-    "ann",
-    "advised",
-    case => case.record(:acted(march(each(1, 9))), march(9)),
-  ) is none
+  fair = Report.acted(march(each(1, 9)))
+  expect broken_call_rule("advised", fair, told: fair) is none
   day = each(0, 10)
   expect broken_case_rule("ann", "advised", case => {
     case.stage = :acted(neem_on(1), march(day))
@@ -167,21 +206,99 @@ test "advice is given as the book has it" {
   var shortened = neem_on(9)
   shortened.guidance.wait_days = 1
   wrong = each(shortened, neem_on(2), Advice { ..neem_on(9), recommendation_id: "unlisted" })
-  expect broken_case_rule("ann", "advised", case => { case.stage = :advised(neem_on(9)) }) is none
+  expect broken_step_rule(
+    "ann",
+    "untried",
+    :advised(neem_on(9)),
+    case => case.advise(neem_on(9), march(12)),
+  ) is none
   expect broken_case_rule("ann", "advised", case => { case.stage = :advised(wrong) })
     == "advice is given as the book has it"
 }
 
 test "history is only added to, in one's own name" {
   rule = "history is only added to, in one's own name"
-  expect broken_rule("bo", db => db.entries.put(("advised", "2"), entry_by("bo"))) is none
-  expect broken_rule("bo", db => db.entries.put(("advised", "2"), entry_by("ann"))) == rule
-  expect broken_rule("bo", db => db.entries.put(("advised", "1"), entry_by("bo"))) == rule
+  (anns, bos) = (entry_by("ann", :opened), entry_by("bo", :opened))
+  expect broken_rule("bo", db => db.entries.put(("advised", "2"), anns)) == rule
+  expect broken_rule("bo", db => db.entries.put(("advised", "1"), bos)) == rule
+  expect broken_rule("ann", db => db.entries.remove(("advised", "1"))) == rule
+}
+
+test "each change to a case adds one entry to its history" {
+  rule = "each change to a case adds one entry to its history"
+  report = each(Report.no_answer, Report.acted(march(8)), Report.ended(:failed(march(1))))
+  expect broken_case_rule("ann", "advised", case => case.record(report, march(9))) == rule
+  expect broken_case_rule("ann", "advised", case => case.close(:referred)) == rule
+  expect broken_case_rule("ann", "advised", case => { case.stage = :advised(neem_on(9)) }) == rule
+  expect broken_rule("ann", db => {
+    change_case(edit db, "advised", case => case.record(report, march(9)))
+    for key in ["3", "4"] {
+      db.entries.insert(("advised", key), entry_by("ann", :called(report)))
+    }
+  }) == rule
+}
+
+test "only its holder adds to a case's history" {
+  rule = "only its holder adds to a case's history"
+  report = each(Report.no_answer, Report.ended(:helped(march(1))))
+  id = each("advised", "left", "closed", "solved")
+  expect broken_step_rule("bo", id, :called(report), _ => {}) == rule
+  expect broken_step_rule("bo", "closed", :reopened, case => reopen_for("bo", edit case)) is none
+  expect broken_step_rule("bo", "closed", :reopened, case => case.reopen(march(9))) == rule
+  expect broken_rule("bo", db => db.entries.insert(("no case", "1"), entry_by("bo", :opened)))
+    == rule
+}
+
+test "a failure is saved only with a call that reports it" {
+  rule = "advice ends just as the farmer's call says"
+  failed = Report.ended(:failed(march(1)))
+  other = each(Report.no_answer, Report.ended(:not_tried(:cost)), Report.ended(:failed(march(2))))
+  expect broken_call_rule("advised", failed, told: failed) is none
+  expect broken_call_rule("advised", failed, told: other) == rule
+  expect broken_call_rule("advised", other, told: failed) == rule
+  expect broken_step_rule("ann", "advised", :closed(:unreachable), case => {
+    case.record(failed, march(9))
+    case.close(:unreachable)
+  }) == rule
+}
+
+test "history tells what happened today" {
+  rule = "history tells what happened today"
+  expect broken_step_rule("ann", "advised", :closed(:referred), case => case.close(:referred))
+    is none
+  expect broken_step_rule("ann", "advised", :closed(:mistake), case => case.close(:referred))
+    == rule
+  expect broken_step_rule("ann", "advised", :called(:no_answer), case => case.close(:referred))
+    == rule
+  expect broken_call_rule("advised", :acted(march(8)), told: :acted(march(7))) == rule
+  expect broken_call_rule("advised", :acted(march(8)), told: :no_answer) == rule
+  expect broken_call_rule("advised", :acted(march(8)), told: :not_yet(march(15))) == rule
+  expect broken_rule("ann", db => {
+    change_case(edit db, "advised", case => case.record(:no_answer, march(9)))
+    db.entries.insert(("advised", "3"), entry_by("ann", :called(:no_answer), day: 8))
+  }) == rule
+}
+
+test "history tells of nothing that didn't happen" {
+  event = each(Event.opened, Event.reopened, Event.advised(neem_on(1)), Event.withdrawn(neem_on(1)))
+  expect broken_step_rule("ann", "advised", event, _ => {}) == "history tells what happened today"
+}
+
+test "a case's calls match its attempts, in order" {
+  outcome = Outcome.not_tried(:weather)
+  var again = sample_state()
+  change_case(edit again, "untried", case => case.advise(neem_on(9), march(12)))
+  for (key, broken) in [("3", none), ("0", some("a case's calls match its attempts, in order"))] {
+    expect broken_rule_from(again, "ann", :adviser, db => {
+      change_case(edit db, "untried", case => case.record(:ended(outcome), march(9)))
+      db.entries.insert(("untried", key), entry_by("ann", :called(:ended(outcome))))
+    }) == broken
+  }
 }
 
 test "a case always has its farmer" {
   orphan = Case { farmer_id: "nobody", problem_id: "worm", opened_on: march(9), due_on: march(9) }
-  expect broken_rule("ann", db => db.cases.put("new", orphan))
+  expect broken_rule("ann", db => open_for("ann", edit db, orphan))
     == "a case's farmer and problem exist"
   expect broken_rule("ann", db => db.farmers.remove("grace")) == "no farmer or problem is removed"
 }

@@ -83,11 +83,11 @@ pub fn avoids_failed_advice(was: Case?, case: Case) -> Bool {
 }
 
 // What came of the advice that this change ends, if it ends any.
-fn new_outcome(was: Case?, case: Case) -> Outcome? {
+pub fn new_outcome(was: Case?, case: Case) -> Outcome? {
   case.attempts.get(was?.attempts.size else 0)?.outcome
 }
 
-fn followed(case: Case?) -> Advice? {
+pub fn followed(case: Case?) -> Advice? {
   match (try case).stage {
     :needs_advice => none
     :advised(advice) | :acted(advice, _) => advice

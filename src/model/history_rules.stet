@@ -1,0 +1,56 @@
+// How a case's history has to agree with the case. `State.rules` asks these of every change, with
+// `was` as none for a case that's new. Like case_rules.stet, they don't use casework.stet's code.
+import ./attempts { Attempt, Outcome }
+import ./case_rules { followed, new_outcome }
+import ./casework { Case }
+import ./history { Entry, Event }
+
+// Taking a callback or putting it back is the only change that a case's history leaves out.
+pub fn needs_entry(was: Case?, case: Case) -> Bool {
+  previous = was else return true
+  Case { ..previous, hold: none } != Case { ..case, hold: none }
+}
+
+// Whoever opens or reopens a case takes its callback in the same change.
+pub fn is_by_holder(event: Event, was: Case?, case: Case, user_id: Str) -> Bool {
+  hold = if event is :opened | :reopened { case.hold } else { was?.hold }
+  hold?.adviser_id == user_id
+}
+
+// So a failure is saved only with a call in which the farmer said that they tried it and it failed.
+pub fn tells_outcome(event: Event, was: Case?, case: Case) -> Bool {
+  new_outcome(was, case) == outcome_told(event)
+}
+
+pub fn tells_stage(event: Event, was: Case?, case: Case) -> Bool {
+  previous = was else return event is :opened
+  match event {
+    :opened => false
+    :advised(advice) => previous.stage is :needs_advice and case.stage == :advised(advice)
+    :withdrawn(advice) => previous.stage == :advised(advice) and case.stage is :needs_advice
+    :called(:not_yet(_)) => followed(was) is some(advice) and case.stage == :advised(advice)
+    :called(:acted(day)) => followed(was) is some(advice) and case.stage == :acted(advice, day)
+    :called(:ended(_)) => case.stage is :needs_advice
+    :called(:no_answer) | :closed(_) | :reopened => case.stage == previous.stage
+  }
+}
+
+pub fn tells_closure(event: Event, was: Case?, case: Case) -> Bool {
+  if (was?.closure is not none) != (event is :reopened) { return false }
+  match event {
+    :closed(closure) => case.closure == closure
+    :called(:ended(:helped(_))) => case.closure == :solved
+    else => case.closure is none
+  }
+}
+
+// Results finds the call behind each attempt by its position, so their order matters too.
+pub fn matches_attempts(history: [Entry], attempts: [Attempt]) -> Bool {
+  told = history.filter_map(entry => outcome_told(entry.event).map(outcome => (outcome, entry.day)))
+  told == attempts.map(attempt => (attempt.outcome, attempt.recorded_on))
+}
+
+pub fn outcome_told(event: Event) -> Outcome? {
+  :called(:ended(outcome)) = event else return none
+  outcome
+}
