@@ -1,6 +1,6 @@
 // Everything that an adviser does to a case.
 import calls { Seen }
-import time { Date }
+import time { Date, days_between }
 import server/backend { Staff, Tx }
 import ./access
 import ./cases { Revision }
@@ -47,6 +47,13 @@ export mutation free(_: Staff, edit db: State, id: Text, holder_id: Text) {
 
 // `seen` is the advice as the adviser read it out. Giving it ends the call, and so the hold.
 export mutation advise(edit db: State, edit tx: Tx, id: Text, seen: Seen<Listing>, call_on: Date) {
+  // The rules can't see which advice and which day the adviser chose.
+  claim if succeeds {
+    db.cases.row(id) is some(saved)
+      and saved.stage.advice()?.recommendation_id == seen.value.id
+      and saved.due_on == call_on
+  }
+
   var case = access.held_case(db, tx, id)
   recommendation_id = seen.value.id
   listed = access.recommendation(db, recommendation_id)
@@ -81,6 +88,37 @@ export mutation record(
   report: Report,
   note: Note,
 ) {
+  spec id = seen.value.id
+
+  // The rules tie a case to its history, but can't see a request. This ties the history to that.
+  claim if succeeds { has_new_entry(old db, db, id, :called(report)) }
+
+  // Unless the farmer says that the advice failed, the case has no more failures than it had.
+  claim if succeeds and report is not :ended(:failed(_)) {
+    failures_in(db, id) == failures_in(old db, id)
+  }
+
+  // While the waiting days run, the callback is saved for the day that they end.
+  claim if succeeds
+      and report is :acted(acted_on)
+      and (old db).cases.row(id)?.stage.advice() is some(told)
+      and days_between(acted_on, db.day_at(tx.now)) < told.guidance.wait_days {
+    db.cases.row(id) is some(saved) and days_between(acted_on, saved.due_on) == told.guidance.wait_days
+  }
+
+  // Refusing every result would keep the rules too, so this says exactly when one is accepted.
+  claim if report is :ended(:helped(acted_on) | :failed(acted_on)) {
+    succeeds == (is_at_work(old db, tx.user_id, seen)
+      and (old db).cases.row(id)?.stage.advice() is some(told)
+      and days_between(told.given_on, acted_on) >= 0
+      and days_between(acted_on, (old db).day_at(tx.now)) >= told.guidance.wait_days)
+  }
+
+  // A farmer can say that they couldn't try advice on any day.
+  claim if report is :ended(:not_tried(_)) {
+    succeeds == (is_at_work(old db, tx.user_id, seen) and (old db).cases.row(id)?.stage.advice() is not none)
+  }
+
   var case = case_as_seen(db, tx, seen)
   case.record(report, db.day_at(tx.now)) catch refusal { fail refusals.explain(refusal) }
 
@@ -143,4 +181,24 @@ fn check_none_is_open(db: State, case: Case) {
 fn add_entry(edit db: State, edit tx: Tx, id: Str, take event: Event, note: Note = "") {
   entry = Entry { day: db.day_at(tx.now), adviser_id: tx.user_id, event, note }
   db.entries.insert((id, tx.new_id()), entry)
+}
+
+// ## For the claims
+
+// Whether the adviser holds the case's callback, and their screen is up to date.
+spec fn is_at_work(db: State, adviser_id: Str, seen: Seen<Revision>) -> Bool {
+  db.cases.row(seen.value.id)?.hold?.adviser_id == adviser_id
+    and seen.value.entry_count == db.entries.count_under(seen.value.id)
+}
+
+spec fn has_new_entry(before: State, after: State, case_id: Str, event: Event) -> Bool {
+  any entry_id: Text {
+    before.entries.row((case_id, entry_id)) is none
+      and after.entries.row((case_id, entry_id))?.event == event
+  }
+}
+
+spec fn failures_in(db: State, case_id: Str) -> Int {
+  case = db.cases.row(case_id) else return 0
+  case.attempts.count(attempt => attempt.outcome is :failed(_))
 }

@@ -134,6 +134,10 @@ pub State is saved_state.Stored {
     kept_timing = tx.keeps_rule("no callback is due before its result can show", is_timed)
     proved require kept_timing
 
+    is_prompt = all_cases(before, after, (was, case) => case_rules.rings_promptly(was, case, today))
+    kept_prompt = tx.keeps_rule("no callback is put off long after its result can show", is_prompt)
+    proved require kept_prompt
+
     avoids_failures = all_cases(before, after, case_rules.avoids_failed_advice)
     kept_failures = tx.keeps_rule("failed advice isn't given again", avoids_failures)
     proved require kept_failures
@@ -179,6 +183,13 @@ pub State is saved_state.Stored {
 
     kept_story = tx.keeps_rule("history tells what happened today", is_what_happened)
     proved require kept_story
+
+    is_on_its_day = all_entries(before, after, (entry, was, case) => {
+      history_rules.times_callback(entry.event, was, case, today)
+    })
+
+    kept_day = tx.keeps_rule("a callback is due on the day that its last call sets", is_on_its_day)
+    proved require kept_day
   }
 
   fn invariants(before: State, after: State, edit checks: saved_state.Checks) {

@@ -5,6 +5,8 @@ import ./model/attempts { Attempt, Outcome }
 import ./model/casework { Hold, Report, advised_case, march, neem_on }
 import ./model/history { Event }
 
+const due_day_rule = "a callback is due on the day that its last call sets"
+
 fn noon() -> Moment { march(9).start_of_day() + 12h }
 
 // It's noon on March 9. Ann holds the callbacks of four cases: "advised" is following neem, neem
@@ -195,6 +197,50 @@ test "no callback is due before its result can show" {
     case.record(:acted(march(8)), march(9))
     case.due_on = march(14)
   }) == "no callback is due before its result can show"
+}
+
+test "no callback is put off long after its result can show" {
+  (acted_on, too_late) = each((8, 16), (8, 200), (1, 13))
+  expect broken_case_rule("ann", "advised", case => {
+    case.record(:acted(march(acted_on)), march(9))
+    case.due_on = march(too_late)
+  }) == "no callback is put off long after its result can show"
+}
+
+test "a callback is due on the day that its last call sets" {
+  (report, right_day, wrong_day) = each(
+    (Report.acted(march(3)), 10, 11),
+    (Report.acted(march(2)), 12, 9),
+    (Report.no_answer, 10, 11),
+    (Report.not_yet(march(20)), 20, 19),
+    (Report.ended(:not_tried(:cost)), 9, 10),
+  )
+
+  for day in [right_day, wrong_day] {
+    broken = broken_step_rule("ann", "advised", :called(report), case => {
+      case.record(report, march(9))
+      case.due_on = march(day)
+    })
+
+    expect broken == if day == wrong_day { some(due_day_rule) } else { none }
+  }
+}
+
+test "closing, reopening or advising can't move a callback out of sight" {
+  expect broken_step_rule("ann", "advised", :closed(:referred), case => {
+    case.close(:referred)
+    case.due_on = march(90)
+  }) == due_day_rule
+
+  expect broken_step_rule("bo", "closed", :reopened, case => {
+    reopen_for("bo", edit case)
+    case.due_on = march(90)
+  }) == due_day_rule
+
+  expect broken_step_rule("ann", "untried", :advised(neem_on(9)), case => {
+    case.advise(neem_on(9), march(12))
+    case.due_on = march(each(9, 375))
+  }) == due_day_rule
 }
 
 test "failed advice isn't given again" {

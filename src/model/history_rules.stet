@@ -1,5 +1,6 @@
 // How a case's history has to agree with the case. `State.rules` asks these of every change, with
 // `was` as none for a case that's new. Like case_rules.stet, they don't use casework.stet's code.
+import time { Date, days_between }
 import ./attempts { Attempt, Outcome }
 import ./case_rules { followed, new_outcome }
 import ./casework { Case }
@@ -41,6 +42,25 @@ pub fn tells_closure(event: Event, was: Case?, case: Case) -> Bool {
     :closed(closure) => case.closure == closure
     :called(:ended(:helped(_))) => case.closure == :solved
     else => case.closure is none
+  }
+}
+
+// Each kind of entry fixes the day of the next callback, or for new advice, its limits.
+pub fn times_callback(event: Event, was: Case?, case: Case, today: Date) -> Bool {
+  days_ahead = days_between(today, case.due_on)
+  days_ahead_before = days_between(today, was?.due_on else today)
+  match event {
+    :opened | :withdrawn(_) | :called(:ended(_)) => days_ahead == 0
+    :advised(_) => 1 <= days_ahead <= 365
+    :called(:not_yet(call_on)) => 1 <= days_ahead <= 365 and case.due_on == call_on
+    :called(:acted(acted_on)) => {
+      advice = followed(was) else return false
+      days_left = advice.guidance.wait_days - days_between(acted_on, today)
+      days_ahead == if days_left > 0 { days_left } else { 3 }
+    }
+    :called(:no_answer) => days_ahead == max(1, days_ahead_before)
+    :closed(_) => days_ahead == days_ahead_before
+    :reopened => days_ahead == max(0, days_ahead_before)
   }
 }
 
