@@ -103,20 +103,24 @@ export mutation record(
       and report is :acted(acted_on)
       and (old db).cases.row(id)?.stage.advice() is some(told)
       and days_between(acted_on, db.day_at(tx.now)) < told.guidance.wait_days {
-    db.cases.row(id) is some(saved) and days_between(acted_on, saved.due_on) == told.guidance.wait_days
+    db.cases.row(id) is some(saved)
+      and days_between(acted_on, saved.due_on) == told.guidance.wait_days
   }
 
   // Refusing every result would keep the rules too, so this says exactly when one is accepted.
   claim if report is :ended(:helped(acted_on) | :failed(acted_on)) {
-    succeeds == (is_at_work(old db, tx.user_id, seen)
-      and (old db).cases.row(id)?.stage.advice() is some(told)
-      and days_between(told.given_on, acted_on) >= 0
-      and days_between(acted_on, (old db).day_at(tx.now)) >= told.guidance.wait_days)
+    succeeds
+      == (is_at_work(old db, tx.user_id, seen)
+        and (old db).cases.row(id)?.stage.advice() is some(told)
+        and days_between(told.given_on, acted_on) >= 0
+        and days_between(acted_on, (old db).day_at(tx.now)) >= told.guidance.wait_days)
   }
 
   // A farmer can say that they couldn't try advice on any day.
   claim if report is :ended(:not_tried(_)) {
-    succeeds == (is_at_work(old db, tx.user_id, seen) and (old db).cases.row(id)?.stage.advice() is not none)
+    succeeds
+      == (is_at_work(old db, tx.user_id, seen)
+        and (old db).cases.row(id)?.stage.advice() is not none)
   }
 
   var case = case_as_seen(db, tx, seen)
@@ -171,6 +175,13 @@ fn new_hold(tx: Tx) -> Hold { Hold { adviser_id: tx.user_id, since: tx.now } }
 
 // A second case wouldn't know what had failed in the first.
 fn check_none_is_open(db: State, case: Case) {
+  claim fails == any id: Text {
+    db.cases.row(id) is some(other)
+      and other.closure is none
+      and other.farmer_id == case.farmer_id
+      and other.problem_id == case.problem_id
+  }
+
   if db.cases.count_by(it => it.open, (case.farmer_id, case.problem_id)) > 0 {
     fail calls.invalid(
       "This farmer already has an open case for that problem. Carry on with that one."

@@ -118,6 +118,23 @@ test "a farmer has one open case for a problem" with scenarios {
   })
 }
 
+test "advisers race to open and reopen a farmer's case, and one ends up open" with scenarios {
+  play(() => {
+    Office { sam, ann, bo, book, grace, case_id, .. } = take Office()
+    give_up(ann, case_id, :unreachable)
+    simulate(only: [], () => {
+      statuses = tasks.map_index(3, i => match i {
+        0 => sam.post_call(Server.callbacks.reopen(case_id)).status()
+        1 => ann.post_call(Server.callbacks.open(grace, book.worm, "")).status()
+        else => bo.post_call(Server.callbacks.open(grace, book.worm, "")).status()
+      })
+
+      expect statuses.sorted() == [200, 400, 400]
+      expect bo.send(Server.cases.of_farmer(grace)).count(row => row.due_on is not none) == 1
+    })
+  })
+}
+
 test "nobody but its holder records anything in a case, not even a senior" with scenarios {
   play(() => {
     Office { sam, ann, book, case_id, .. } = take Office()

@@ -37,15 +37,18 @@ export mutation add(
   guidance: Guidance,
 ) -> Text {
   _ = access.problem(db, problem_id)
-  id = tx.new_id()
-  save(edit db, id, Recommendation { problem_id, guidance })
+  (id, recommendation) = (tx.new_id(), Recommendation { problem_id, guidance })
+  check_is_distinct(db, id, recommendation)
+  db.recommendations.insert(id, recommendation)
   id
 }
 
 export mutation reword(_: Staff, edit db: State, id: Text, change: Edit<Guidance>) -> Guidance {
   saved = access.recommendation(db, id)
   guidance = change.over(saved.guidance)
-  save(edit db, id, Recommendation { ..saved, guidance })
+  reworded = Recommendation { ..saved, guidance }
+  check_is_distinct(db, id, reworded)
+  db.recommendations.put(id, reworded)
   guidance
 }
 
@@ -54,11 +57,9 @@ export mutation set_retired(_: Staff, edit db: State, id: Text, is_retired: Bool
 }
 
 // A second copy of some advice would split its results, and bring it back in cases where it failed.
-fn save(edit db: State, id: Str, take recommendation: Recommendation) {
+fn check_is_distinct(db: State, id: Str, recommendation: Recommendation) {
   twin = db.recommendations.find(it => it.identity, recommendation.identity())
   if twin is some((twin_id, _)) and twin_id != id {
     fail calls.invalid("That advice is already listed for this problem.", field: "title")
   }
-
-  db.recommendations.put(id, recommendation)
 }

@@ -77,6 +77,14 @@ pub State is saved_state.Stored {
     kept_book = tx.keeps_rule("only a senior can write advice", is_senior or is_book_unchanged)
     proved require kept_book
 
+    // A case knows its advice by id, so moving or removing that would lose its results.
+    stays_in_place = recommendations.all_changes(before.recommendations, (_, was, saved) => {
+      was is none or was?.problem_id == saved?.problem_id
+    })
+
+    kept_place = tx.keeps_rule("advice stays in the book, under its problem", stays_in_place)
+    proved require kept_place
+
     may_have_zone = time_zone == before.time_zone or tx.role >= Role.admin.rank()
     tx.guard_rule("only an admin can set the time zone", may_have_zone)
 
@@ -98,6 +106,14 @@ pub State is saved_state.Stored {
     proved require kept_history
 
     today = before.day_at(tx.now)
+
+    is_only_one = after.cases.all_changes(before.cases, (id, was, saved) => {
+      saved is some(case)
+        and (not case_rules.is_opened(was, case) or after.is_only_open_case(id, case))
+    })
+
+    kept_one = tx.keeps_rule("a farmer has one open case for a problem", is_only_one)
+    proved require kept_one
 
     has_one_holder = all_cases(
       before,
@@ -239,6 +255,20 @@ fn adds_one_entry(before: State, after: State, case_id: Str) -> Bool {
 pub fn State.is_calling(self, adviser_id: Str, farmer_id: Str) -> Bool {
   their_cases = @cases.all_with_key(it => it.farmer, farmer_id).values()
   their_cases.any(case => case.hold?.adviser_id == adviser_id)
+}
+
+// This doesn't use the index of open cases, so that it can catch a slip in that.
+fn State.is_only_open_case(self, id: Str, case: Case) -> Bool {
+  claim result == every other_id: Text {
+    if other_id != id and @cases.row(other_id) is some(other) and other.closure is none {
+      other.farmer_id != case.farmer_id or other.problem_id != case.problem_id
+    }
+  }
+
+  @cases.all_with_key(it => it.farmer, case.farmer_id).keys().all(other_id => {
+    other = @cases.get(other_id) else return true
+    other_id == id or other.closure is not none or other.problem_id != case.problem_id
+  })
 }
 
 fn State.has_call_for_each_attempt(self, case_id: Str) -> Bool {

@@ -24,13 +24,13 @@ fn sample_state() -> State {
   var failed = Case { ..advised, farmer_id: "juma" }
   failed.record(:ended(:failed(march(1))), march(8))
   left = Case { ..advised, farmer_id: "rose", hold: Hold { adviser_id: "ann", since: noon() - 1h } }
-  var solved = copy advised
+  var solved = Case { ..advised, farmer_id: "lila" }
   solved.record(:ended(:helped(march(1))), march(8))
   var untried = Case { ..advised, farmer_id: "omar" }
   untried.record(:ended(:not_tried(:cost)), march(8))
   var closed = Case { ..advised, farmer_id: "noor" }
   closed.close(:unreachable)
-  for name in ["grace", "juma", "rose", "omar", "noor"] {
+  for name in ["grace", "juma", "rose", "lila", "omar", "noor"] {
     sample.farmers.insert(name, Farmer { name, village: "" })
     sample.phones.insert(name, Private(name, "0712345678"))
   }
@@ -123,10 +123,38 @@ test "only a senior can write advice" {
     == "only a senior can write advice"
 }
 
+test "advice stays in the book, under its problem" {
+  rule = "advice stays in the book, under its problem"
+  neem = Recommendation { problem_id: "worm", guidance: neem_on(1).guidance }
+  (retired, moved) =
+    (Recommendation { ..neem, is_retired: true }, Recommendation { ..neem, problem_id: "rust" })
+  expect broken_rule("sam", :senior, db => db.recommendations.put("neem", retired)) is none
+  expect broken_rule("sam", :senior, db => db.recommendations.put("neem", moved)) == rule
+  expect broken_rule("ada", :admin, db => db.recommendations.remove("neem")) == rule
+}
+
 test "only an admin can set the time zone" {
   expect broken_rule("ada", :admin, db => { db.time_zone = "Asia/Dhaka" }) is none
   expect broken_rule("sam", :senior, db => { db.time_zone = "Asia/Dhaka" })
     == "only an admin can set the time zone"
+}
+
+test "a farmer has one open case for a problem" {
+  rule = "a farmer has one open case for a problem"
+  graces = Case { farmer_id: "grace", problem_id: "worm", opened_on: march(9), due_on: march(9) }
+  expect broken_rule("bo", db => open_for("bo", edit db, graces)) == rule
+  expect broken_rule("bo", db => {
+    db.problems.insert("rust", Problem { crop: "Beans", name: "Rust" })
+    open_for("bo", edit db, Case { ..graces, problem_id: "rust" })
+  }) is none
+
+  // Noor's case is closed, so she can have another, but then the first can't be reopened.
+  noors = Case { ..graces, farmer_id: "noor" }
+  expect broken_rule("bo", db => open_for("bo", edit db, noors)) is none
+  expect broken_rule("bo", db => {
+    open_for("bo", edit db, noors)
+    change_case(edit db, "closed", case => reopen_for("bo", edit case))
+  }) == rule
 }
 
 test "nobody takes a callback that another holds" {

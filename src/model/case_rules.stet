@@ -12,6 +12,11 @@ pub fn holds_fairly(was: Case?, case: Case, user_id: Str, is_senior: Bool, now: 
   hold.adviser_id == user_id and hold.since == now and (is_theirs or not is_taken)
 }
 
+// Whether this change opens or reopens the case.
+pub fn is_opened(was: Case?, case: Case) -> Bool {
+  case.closure is none and (was is none or was?.closure is not none)
+}
+
 // Anyone may open a case or reopen one, since it has no callback until they do.
 pub fn is_worked_by_holder(was: Case?, case: Case, user_id: Str) -> Bool {
   previous = was else return case.stage is :needs_advice and case.attempts.is_empty()
