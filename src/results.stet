@@ -3,12 +3,10 @@ import fields
 import time { Date }
 import server/backend { User }
 import ./access
+import ./figures { Figure, counted }
 import ./model/attempts { Outcome }
-import ./model/tallies { BarrierCount, Tally, count_barriers }
+import ./scores { Findings, Score, findings_for }
 import ./state { State }
-
-// `pending` counts the open cases that are still following the advice.
-pub data Score { tally: Tally, barriers: List<BarrierCount>, pending: Int }
 
 pub data ResultRow {
   key id: Text,
@@ -30,15 +28,45 @@ pub data Detail { row: ResultRow, latest: List<FieldReport> }
 
 const max_reports = 50
 
-data Findings { outcomes: List<Outcome> = [], pending: Int = 0 }
-
 export query overview(_user: User, db: State) -> Overview {
+  claim if succeeds {
+    every row in result.rows { is_counted_truly(db, row) }
+  }
+
+  claim if succeeds {
+    every figure: Figure {
+      result.total.figure(figure) == result.rows.sum(row => row.score.figure(figure))
+    }
+  }
+
+  // No recommendation is left out, even one that's retired or has never been given.
+  claim if succeeds {
+    every id: Text {
+      if db.recommendations.row(id) is some(listed) and db.problems.has(listed.problem_id) {
+        has_row(result.rows, id)
+      }
+    }
+  }
+
   var rows = List<ResultRow>(), total = Findings {}
-  for problem_id in db.problems.all_by(it => it.identity).keys() {
-    for id, findings in findings_for(db, problem_id) {
+  problem_ids = db.problems.all_by(it => it.identity).keys()
+  for done, problem_id in problem_ids {
+    invariant adds_up(total, rows) and every row in rows { is_counted_truly(db, row) }
+    invariant every id: Text {
+      if is_under(db, id, problem_ids[..done]) { has_row(rows, id) }
+    }
+
+    found = findings_for(db, problem_id)
+    for id, findings in found {
+      invariant adds_up(total, rows) and every row in rows { is_counted_truly(db, row) }
+      invariant every other: Text {
+        if is_under(db, other, problem_ids[..done]) or (found.has(other) and not _rest.has(other)) {
+          has_row(rows, other)
+        }
+      }
+
       rows.push(result_row(db, id, findings))
-      total.outcomes.extend(findings.outcomes)
-      total.pending += findings.pending
+      total.add(findings)
     }
   }
 
@@ -46,31 +74,11 @@ export query overview(_user: User, db: State) -> Overview {
 }
 
 export query detail(_user: User, db: State, id: Text) -> Detail {
+  claim if succeeds { result.row.id == id and is_counted_truly(db, result.row) }
+
   problem_id = access.recommendation(db, id).problem_id
   row = result_row(db, id, findings_for(db, problem_id)[id])
   Detail { row, latest: latest_reports(db, problem_id, id) }
-}
-
-// Has an entry for each of the problem's recommendations, even one that has never been given.
-fn findings_for(db: State, problem_id: Str) -> Map<Text, Findings> {
-  ids = db.recommendations.all_with_key(it => it.problem, problem_id).keys()
-  var found = Map.of(ids, id => (id, Findings {}))
-  for row in db.cases.all_with_key(it => it.problem, problem_id) {
-    case = row.value()
-    for attempt in case.attempts {
-      found[attempt.advice.recommendation_id].outcomes.push(attempt.outcome)
-    }
-
-    if case.closure is none and case.stage.advice() is some(advice) {
-      found[advice.recommendation_id].pending += 1
-    }
-  }
-
-  found
-}
-
-fn Findings.score(self) -> Score {
-  Score { tally: Tally.of(@outcomes), barriers: count_barriers(@outcomes), pending: @pending }
 }
 
 fn result_row(db: State, id: Str, findings: Findings) -> ResultRow {
@@ -109,4 +117,22 @@ fn reports_in(db: State, case_id: Str) -> List<FieldReport> {
     :called(:ended(outcome)) = entry.event else return none
     FieldReport { case_id, farmer, outcome, day: entry.day, note: entry.note }
   })
+}
+
+// ## For the claims
+
+spec fn is_counted_truly(db: State, row: ResultRow) -> Bool {
+  every figure: Figure { row.score.figure(figure) == counted(db, row.id, figure) }
+}
+
+spec fn adds_up(total: Findings, rows: [ResultRow]) -> Bool {
+  every figure: Figure {
+    total.figure(figure) == rows.sum(row => row.score.figure(figure))
+  }
+}
+
+spec fn has_row(rows: [ResultRow], id: Str) -> Bool { rows.count(row => row.id == id) > 0 }
+
+spec fn is_under(db: State, id: Str, problem_ids: [Text]) -> Bool {
+  db.recommendations.row(id) is some(listed) and problem_ids.has(listed.problem_id)
 }

@@ -1,10 +1,12 @@
 // What to advise next in a case.
 import server/backend { User }
 import ./access
-import ./model/attempts { Attempt, Barrier, Outcome, has_failed }
+import ./figures { Figure, counted, shown_by }
+import ./model/attempts { Attempt, Barrier, has_failed }
 import ./model/casework { Case }
-import ./model/tallies { BarrierCount, Tally, count_barriers }
+import ./model/tallies { BarrierCount, Tally }
 import ./recommendations { Listing, listings_for }
+import ./scores { Findings, Score, findings_for }
 import ./state { State }
 
 // A reason to think twice about some advice for this farmer.
@@ -26,11 +28,23 @@ export query for_case(_user: User, db: State, id: Text) -> Suggestions {
     every offer in result.offered { not has_failed(saved.attempts, offer.listing.id) }
   }
 
+  // Each has the same figures as on Results.
+  claim if succeeds {
+    every offer in result.offered {
+      every figure: Figure {
+        figure is :pending
+          or shown_by(offer.tally, offer.barriers, figure) == counted(db, offer.listing.id, figure)
+      }
+    }
+  }
+
   case = access.case(db, id)
   if case.stage is not :needs_advice or case.closure is not none { return Suggestions {} }
 
-  similar = db.cases.all_with_key(it => it.problem, case.problem_id).values()
-  candidates = listings_for(db, case.problem_id).map(listing => weigh(listing, case, similar))
+  found = findings_for(db, case.problem_id)
+  theirs = db.cases.all_with_key(it => it.farmer, case.farmer_id).values()
+  candidates = listings_for(db, case.problem_id)
+    .map(listing => weigh(listing, found[listing.id], case, theirs))
   failures = case.attempts.filter(attempt => attempt.outcome is :failed(_))
   Suggestions {
     offered: shortlist(candidates, case.attempts),
@@ -59,35 +73,14 @@ fn shortlist(candidates: [Suggestion], past: [Attempt]) -> List<Suggestion> {
   usable.sorted_by(it => (it.caution is not none, -it.tally.promise()))
 }
 
-// `similar` is every case of the same problem, including this one.
-fn weigh(listing: Listing, case: Case, similar: [Case]) -> Suggestion {
-  outcomes = similar.flat_map(other => outcomes_of(listing, other))
-  Suggestion {
-    listing,
-    tally: Tally.of(outcomes),
-    barriers: count_barriers(outcomes),
-    caution: caution_for(listing, case, similar),
-  }
+// `theirs` is every case of the same farmer, including this one.
+fn weigh(listing: Listing, findings: Findings, case: Case, theirs: [Case]) -> Suggestion {
+  Score { tally, barriers, .. } = take findings.score()
+  Suggestion { listing, tally, barriers, caution: caution_for(listing.id, case, theirs) }
 }
 
-fn caution_for(listing: Listing, case: Case, similar: [Case]) -> Caution? {
-  if similar.any(
-    other => other.farmer_id == case.farmer_id and has_failed(other.attempts, listing.id)
-  ) {
-    return :failed_in_another_case
-  }
-
-  if outcomes_of(listing, case).last() is some(:not_tried(barrier)) {
-    :could_not_try(barrier)
-  } else {
-    none
-  }
-}
-
-fn outcomes_of(listing: Listing, case: Case) -> List<Outcome> {
-  case.attempts.filter_map(it => if it.advice.recommendation_id == listing.id {
-    it.outcome
-  } else {
-    none
-  })
+fn caution_for(id: Str, case: Case, theirs: [Case]) -> Caution? {
+  if theirs.any(other => has_failed(other.attempts, id)) { return :failed_in_another_case }
+  latest = try case.attempts.last_where(attempt => attempt.advice.recommendation_id == id)
+  if latest.outcome is :not_tried(barrier) { :could_not_try(barrier) } else { none }
 }

@@ -1,7 +1,7 @@
 // The figures and bars that show how advice has done.
 import locale
 import ../../src/model/tallies { BarrierCount, Tally }
-import ../../src/results { Score }
+import ../../src/scores { Score }
 import ./words
 
 // Keeps the farmers who tried the advice apart from those who couldn't.

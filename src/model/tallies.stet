@@ -31,10 +31,26 @@ pub fn Tally.promise(self) -> F64 { F64(@helped + 1) / F64(@helped + @failed + 2
 
 // Gives the barriers that anyone met, the commonest first.
 pub fn count_barriers(outcomes: [Outcome]) -> List<BarrierCount> {
+  claim every barrier: Barrier {
+    count_for(result, barrier) == outcomes.count(it => it == :not_tried(barrier))
+  }
+
   counts = Barrier.all.map(barrier => BarrierCount {
     barrier,
     count: outcomes.count(it => it == :not_tried(barrier)),
   })
 
-  counts.filter(it => it.count > 0).sorted_by(it => -it.count)
+  met = counts.filter(it => it.count > 0)
+  prove every barrier: Barrier {
+    count_for(counts, barrier) == outcomes.count(it => it == :not_tried(barrier))
+  } by {
+    cases barrier
+  }
+
+  prove every barrier: Barrier { count_for(met, barrier) == count_for(counts, barrier) }
+  met.sorted_by(it => -it.count)
+}
+
+pub spec fn count_for(counts: [BarrierCount], barrier: Barrier) -> Int {
+  counts.sum(it => if it.barrier == barrier { it.count } else { 0 })
 }
