@@ -7,6 +7,7 @@ import ./cases { Revision }
 import ./model/attempts { Advice }
 import ./model/casework { Case, Closure, Hold, Note, Report }
 import ./model/history { Entry, Event }
+import ./ranking { adds_only_untried }
 import ./recommendations { Listing }
 import ./refusals
 import ./state { State }
@@ -97,6 +98,9 @@ export mutation record(
   claim if succeeds and report is not :ended(:failed(_)) {
     failures_in(db, id) == failures_in(old db, id)
   }
+
+  // ranking.stet shows that such a change leaves every other case's suggestions in their order.
+  claim if succeeds and report is :ended(:not_tried(_)) { adds_only_untried(old db, db, id) }
 
   // While the waiting days run, the callback is saved for the day that they end.
   claim if succeeds

@@ -54,3 +54,28 @@ pub spec fn shown_by(tally: Tally, barriers: [BarrierCount], figure: Figure) -> 
     :pending => 0
   }
 }
+
+// Two books of cases have the same figure if each case adds as much to it in both.
+pub proof fn same_cases_count_alike(
+  one: SpecMap<Text, Case>,
+  other: SpecMap<Text, Case>,
+  problem_id: Str,
+  id: Str,
+  figure: Figure,
+) {
+  require every key: Text {
+    one.get(key)?.problem_id == other.get(key)?.problem_id
+      and if one.get(key) is some(first) and other.get(key) is some(second) {
+        figure_in(first, id, figure) == figure_in(second, id, figure)
+      }
+  }
+
+  decreases one.size()
+  claim counted_in(one, problem_id, id, figure) == counted_in(other, problem_id, id, figure)
+
+  if one.keys().first() is some(key) {
+    same_cases_count_alike(one.without(key), other.without(key), problem_id, id, figure)
+  } else if other.keys().first() is some(key) {
+    prove one.get(key) is not none
+  }
+}

@@ -24,6 +24,17 @@ export query book(_user: User, db: State) -> List<Chapter> {
 }
 
 pub fn listings_for(db: State, problem_id: Str) -> List<Listing> {
+  claim every listing in result {
+    db.recommendations.row(listing.id) is some(saved)
+      and saved.problem_id == problem_id
+      and saved.guidance == listing.guidance
+      and saved.is_retired == listing.is_retired
+  }
+
+  claim every id: Text {
+    if db.recommendations.row(id)?.problem_id == problem_id { result.any(it => it.id == id) }
+  }
+
   db.recommendations
     .all_with_key(it => it.problem, problem_id)
     .map(row => Listing(row.key(), row.value()))

@@ -5,6 +5,7 @@ import ./figures { Figure, counted, shown_by }
 import ./model/attempts { Attempt, Barrier, has_failed }
 import ./model/casework { Case }
 import ./model/tallies { BarrierCount, Tally }
+import ./ranking { chance, goes_before, is_doubtful, may_offer }
 import ./recommendations { Listing, listings_for }
 import ./scores { Findings, Score, findings_for }
 import ./state { State }
@@ -38,18 +39,38 @@ export query for_case(_user: User, db: State, id: Text) -> Suggestions {
     }
   }
 
+  // Offering nothing would keep the first claim too, so this says just what's offered.
+  claim if db.cases.row(id) is some(saved)
+      and saved.stage is :needs_advice
+      and saved.closure is none {
+    succeeds and every advice_id: Text {
+      result.offered.any(offer => offer.listing.id == advice_id) == may_offer(db, saved, advice_id)
+    }
+  }
+
+  claim if succeeds and db.cases.row(id) is some(saved) {
+    every j in 0..result.offered.size {
+      every i in 0..j {
+        goes_before(db, saved, result.offered[i].listing.id, result.offered[j].listing.id)
+      }
+    }
+  }
+
   case = access.case(db, id)
   if case.stage is not :needs_advice or case.closure is not none { return Suggestions {} }
 
-  found = findings_for(db, case.problem_id)
-  theirs = db.cases.all_with_key(it => it.farmer, case.farmer_id).values()
-  candidates = listings_for(db, case.problem_id)
-    .map(listing => weigh(listing, found[listing.id], case, theirs))
-  failures = case.attempts.filter(attempt => attempt.outcome is :failed(_))
-  Suggestions {
-    offered: shortlist(candidates, case.attempts),
-    ruled_out: failures.map(attempt => Text(attempt.advice.guidance.title)),
+  offered = shortlist(candidates_for(db, case), case.attempts)
+  prove every offer in offered { is_weighed_truly(db, case, offer) }
+  prove every j in 0..offered.size {
+    every i in 0..j {
+      goes_before(db, case, offered[i].listing.id, offered[j].listing.id)
+    }
+  } by {
+    follows_the_ranking(db, case, offered[i], offered[j])
   }
+
+  failures = case.attempts.filter(attempt => attempt.outcome is :failed(_))
+  Suggestions { offered, ruled_out: failures.map(attempt => Text(attempt.advice.guidance.title)) }
 }
 
 pub fn has_any(db: State, case: Case) -> Bool {
@@ -69,18 +90,71 @@ fn shortlist(candidates: [Suggestion], past: [Attempt]) -> List<Suggestion> {
     candidate.listing.is_retired or has_failed(past, candidate.listing.id) or result.has(candidate)
   }
 
+  claim every offer in result { candidates.has(offer) and not offer.listing.is_retired }
+  claim every j in 0..result.size {
+    every i in 0..j { is_in_order(result[i], result[j]) }
+  }
+
   usable = candidates.filter(it => is_usable(it.listing, past))
-  usable.sorted_by(it => (it.caution is not none, -it.tally.promise()))
+  usable.sorted_by(it => (it.caution is not none, -it.tally.promise(), it.listing.id[..]))
 }
 
-// `theirs` is every case of the same farmer, including this one.
-fn weigh(listing: Listing, findings: Findings, case: Case, theirs: [Case]) -> Suggestion {
+// Gives all of the problem's advice, with its record.
+fn candidates_for(db: State, case: Case) -> List<Suggestion> {
+  claim every candidate in result { is_weighed_truly(db, case, candidate) }
+  claim every id: Text {
+    if db.recommendations.row(id)?.problem_id == case.problem_id {
+      result.any(it => it.listing.id == id)
+    }
+  }
+
+  found = findings_for(db, case.problem_id)
+  listings_for(db, case.problem_id).map(listing => weigh(db, case, listing, found[listing.id]))
+}
+
+fn weigh(db: State, case: Case, listing: Listing, findings: Findings) -> Suggestion {
   Score { tally, barriers, .. } = take findings.score()
-  Suggestion { listing, tally, barriers, caution: caution_for(listing.id, case, theirs) }
+  Suggestion { listing, tally, barriers, caution: caution_for(db, case, listing.id) }
 }
 
-fn caution_for(id: Str, case: Case, theirs: [Case]) -> Caution? {
+fn caution_for(db: State, case: Case, id: Str) -> Caution? {
+  claim (result is not none) == is_doubtful(db, case, id)
+
+  theirs = db.cases.all_with_key(it => it.farmer, case.farmer_id).values()
   if theirs.any(other => has_failed(other.attempts, id)) { return :failed_in_another_case }
   latest = try case.attempts.last_where(attempt => attempt.advice.recommendation_id == id)
   if latest.outcome is :not_tried(barrier) { :could_not_try(barrier) } else { none }
+}
+
+// ## For the claims
+
+spec fn is_weighed_truly(db: State, case: Case, offer: Suggestion) -> Bool {
+  id = offer.listing.id
+  db.recommendations.row(id) is some(listed)
+    and listed.problem_id == case.problem_id
+    and listed.is_retired == offer.listing.is_retired
+    and (offer.caution is not none) == is_doubtful(db, case, id)
+    and every figure: Figure {
+      figure is :pending or shown_by(offer.tally, offer.barriers, figure) == counted(db, id, figure)
+    }
+}
+
+spec fn is_in_order(first: Suggestion, second: Suggestion) -> Bool {
+  if (first.caution is none) != (second.caution is none) { return first.caution is none }
+  first.tally.promise() > second.tally.promise()
+    or (first.tally.promise() == second.tally.promise() and first.listing.id <= second.listing.id)
+}
+
+proof fn follows_the_ranking(db: State, case: Case, first: Suggestion, second: Suggestion) {
+  require is_weighed_truly(db, case, first), is_weighed_truly(db, case, second)
+  require is_in_order(first, second)
+  claim goes_before(db, case, first.listing.id, second.listing.id)
+
+  prove every it in [first, second] {
+    it.tally.helped == counted(db, it.listing.id, :helped)
+      and it.tally.failed == counted(db, it.listing.id, :failed)
+  }
+
+  prove identical(first.tally.promise(), chance(db, first.listing.id))
+  prove identical(second.tally.promise(), chance(db, second.listing.id))
 }
