@@ -33,7 +33,7 @@ pub fn Office.new() -> Office {
 
 pub fn file_for(adviser: TestClient, id: Str) -> CaseFile { adviser.send(Server.cases.file(id)) }
 
-fn listing(adviser: TestClient, id: Str) -> Listing {
+pub fn listing(adviser: TestClient, id: Str) -> Listing {
   listings = adviser.send(Server.recommendations.book()).flat_map(chapter => chapter.listings)
   listings.first_where(it => it.id == id) else panic("it isn't listed")
 }

@@ -1,0 +1,368 @@
+// Three advisers take long runs of drawn steps, fair and unfair, on the real server and on the
+// plain model. After each step, the two have to agree on whether it was accepted, and on what's
+// shown.
+import calls { Edit, Seen }
+import random { Rng }
+import server/scenarios { TestClient, kill, start, wait }
+import ./account { signed_in }
+import ./board { Queue }
+import ./callbacks { file_for, listing }
+import ./cases { Status }
+import ./farmers { add_farmer }
+import ./main { play }
+import ./model/attempts { Barrier, Outcome }
+import ./model/casework { Closure, Report, march }
+import ./model/tallies { BarrierCount, Tally }
+import ./people { invited }
+import ./plain_line {
+  Adviser, Caller, Ending, Pest, PlainCase, PlainLine, Remedy, Said, Step, Work,
+}
+import ./problems { Topic }
+import ./recommendations { guidance_for }
+import ./results
+import ./scores { Score }
+import ./suggestions { Caution }
+
+test "the server accepts and shows just what a plain model of the line does" (seed: u32)
+    with scenarios {
+  set_time_limit(5m)
+  play(() => { _ = compare_run(seed, step_count: 100) })
+}
+
+test "a long run has every kind of step accepted, and every kind that can be, refused"
+    with scenarios {
+  set_time_limit(5m)
+  play(() => {
+    answers = compare_run(1, step_count: 600)
+    expect Kind.all.filter(kind => not answers.has((kind, true))) == []
+    expect Kind.all.filter(kind => not answers.has((kind, false))) == [:minutes, :days, :restart]
+  })
+}
+
+// Returns each kind of step that was taken, with whether it was accepted.
+fn compare_run(seed: Int, step_count: Int) -> Set<(Kind, Bool)> {
+  var rng = random.new(seed)
+  var server = RealLine()
+  var model = PlainLine {}
+  var answers = Set<(Kind, Bool)>()
+  for _ in 0..step_count {
+    (who, kind, step) = draw_step(edit rng, model)
+    is_accepted = server.accepts(who, step)
+    expect (who, step, is_accepted) == (who, step, model.accepts(who, step))
+    answers.add((kind, is_accepted))
+
+    reader = one_of(edit rng, Adviser.all)
+    if step is :work(index, _) { server.expect_case(model, reader, index) }
+    if not model.cases.is_empty() {
+      server.expect_case(model, reader, rng.below(model.cases.size))
+    }
+
+    server.expect_board(model, reader, one_of(edit rng, Queue.all))
+    server.expect_results(model, reader, one_of(edit rng, Remedy.all))
+  }
+
+  answers
+}
+
+// ## Drawing steps
+
+table Kind    | weight: F64 {
+  open        | 5.0
+  pick_up     | 3.0
+  put_back    | 1.0
+  free        | 2.0
+  advise      | 2.0
+  withdraw    | 3.0
+  no_answer   | 3.0
+  not_yet     | 3.0
+  tried       | 6.0
+  helped      | 4.0
+  failed      | 8.0
+  could_not   | 4.0
+  close       | 2.0
+  reopen      | 3.0
+  set_retired | 2.0
+  set_wait    | 2.0
+  minutes     | 4.0
+  days        | 7.0
+  restart     | 2.0
+}
+
+fn one_of<T: Copy>(edit rng: Rng, choices: [T]) -> T { choices[rng.below(choices.size)] }
+
+// Wholly random steps would nearly all be refused, so most are what an open case needs next, by its
+// holder, with days that are at or near the limits.
+fn draw_step(edit rng: Rng, model: PlainLine) -> (Adviser, Kind, Step) {
+  anyone = one_of(edit rng, Adviser.all)
+  opening = Step.open(one_of(edit rng, Caller.all), one_of(edit rng, Pest.all))
+  if model.cases.is_empty() { return (anyone, :open, opening) }
+
+  var kind = Kind.all[rng.weighted(Kind.all.map(it => it.weight)) else panic("there are weights")]
+  indexes = List.filled_by(model.cases.size, index => index)
+  likely = indexes.filter(index => (model.cases[index].closure is none) != (kind is :reopen))
+  index = one_of(edit rng, if likely.is_empty() or rng.chance(0.1) { indexes } else { likely })
+  (case, today) = (model.cases[index], model.today())
+  if case.closure is none and rng.chance(0.6) { kind = one_of(edit rng, next_moves(model, case)) }
+
+  fitting = Remedy.all.filter(it => it.pest == case.pest)
+  remedy = one_of(edit rng, if rng.chance(0.9) { fitting[..] } else { Remedy.all[..] })
+  call_on = today + one_of(edit rng, [0, 1, 1, 2, 3, 3, 9, 365, 366])
+  (given_on, ripe_day) =
+    (case.following?.given_on else today, today - (case.following?.wait else 0))
+  day = one_of(edit rng, [
+    given_on - 1,
+    given_on,
+    given_on,
+    ripe_day,
+    ripe_day,
+    ripe_day + 1,
+    today,
+    today + 1,
+  ])
+  step: Step = match kind {
+    :open => opening
+    :pick_up => :work(index, :pick_up)
+    :put_back => :work(index, :put_back)
+    :free => :work(index, :free(one_of(edit rng, [case.holder else anyone, anyone])))
+    :advise => :work(index, :advise(remedy, call_on))
+    :withdraw => :work(index, :withdraw)
+    :no_answer => :work(index, :record(:nothing))
+    :not_yet => :work(index, :record(:not_yet(call_on)))
+    :tried => :work(index, :record(:tried(day)))
+    :helped => :work(index, :record(:ended(:helped(day))))
+    :failed => :work(index, :record(:ended(:failed(day))))
+    :could_not => :work(index, :record(:ended(:could_not(one_of(edit rng, Barrier.all[..3])))))
+    :close => :work(index, :close(one_of(edit rng, Closure.all)))
+    :reopen => :work(index, :reopen)
+    :set_retired => :set_retired(remedy, rng.chance(0.4))
+    :set_wait => :set_wait(remedy, 1 + rng.below(4))
+    :minutes => :pass(one_of(edit rng, [1, 30, 59, 60]))
+    :days => :pass(24 * 60 * one_of(edit rng, [1, 1, 2, 3, 7]))
+    :restart => :restart
+  }
+
+  if kind is :free | :set_retired | :set_wait and rng.chance(0.5) { return (:sam, kind, step) }
+  is_for_anyone = kind is :pick_up | :free | :set_retired | :set_wait or rng.chance(0.2)
+  (if is_for_anyone { anyone } else { case.holder else anyone }, kind, step)
+}
+
+fn next_moves(model: PlainLine, case: PlainCase) -> List<Kind> {
+  if case.holder is none { return [:pick_up] }
+  advice = case.following
+    else return if model.usable(case).is_empty() { [:close, :put_back] } else { [:advise] }
+  if advice.given_on + advice.wait > model.today() {
+    [:days, :days, :days, :tried, :could_not, :not_yet, :withdraw]
+  } else {
+    [:helped, :helped, :failed, :failed, :tried]
+  }
+}
+
+// ## The real server
+
+// Each list is in the order of the model's type, or of its cases.
+data RealLine {
+  advisers: List<(TestClient, Text)>,
+  farmer_ids: List<Text>,
+  problem_ids: List<Text>,
+  advice_ids: List<Text>,
+  case_ids: List<Text> = [],
+}
+
+fn RealLine.new() -> RealLine {
+  advisers = Adviser.all.map(it => invited(it.name, if it is :sam { :senior } else { :adviser }))
+  sam = advisers[Int(Adviser.sam)].0
+  problem_ids =
+    Pest.all.map(it => sam.send(Server.problems.add(Topic { crop: "Maize", name: it.name })))
+  advice_ids = Remedy.all.map(it => {
+    sam.send(
+      Server.recommendations.add(problem_ids[Int(it.pest)], guidance_for(it.name, it.first_wait))
+    )
+  })
+
+  RealLine {
+    advisers,
+    farmer_ids: Caller.all.map(it => add_farmer(sam, it.name)),
+    problem_ids,
+    advice_ids,
+  }
+}
+
+fn RealLine.client(self, who: Adviser) -> read TestClient { @advisers[Int(who)].0 }
+fn RealLine.id_of(self, remedy: Remedy) -> Text { @advice_ids[Int(remedy)] }
+
+// A refusal has to be one that's worded for the adviser, and not a broken rule or a panic.
+fn RealLine.accepts(edit self, who: Adviser, step: Step) -> Bool {
+  @take_step(copy @client(who), step) catch refusal {
+    expect refusal.kind is :invalid | :forbidden
+    return false
+  }
+
+  true
+}
+
+fn RealLine.take_step(edit self, client: TestClient, step: Step) {
+  match step {
+    :open(caller, pest) => {
+      opening = Server.callbacks.open(@farmer_ids[Int(caller)], @problem_ids[Int(pest)], "")
+      @case_ids.push(client.send(opening))
+    }
+    :work(index, work) => @do_work(client, @case_ids[index], work)
+    :set_retired(remedy, is_retired) =>
+      client.send(Server.recommendations.set_retired(@id_of(remedy), is_retired))
+    :set_wait(remedy, days) => {
+      change = Edit.of(listing(client, @id_of(remedy)).guidance, guidance_for(remedy.name, days))
+      _ = client.send(Server.recommendations.reword(@id_of(remedy), change))
+    }
+    :pass(minutes) => {
+      wait(1m * minutes, jumps: 1)
+
+      // A long run outlasts a session, so everyone signs in on each new day.
+      if minutes > 60 {
+        for who in Adviser.all { @advisers[Int(who)].0 = signed_in(who.name) }
+      }
+    }
+    :restart => {
+      kill()
+      start([])
+    }
+  }
+}
+
+fn RealLine.do_work(self, client: TestClient, id: Str, work: Work) {
+  seen = Seen.of(file_for(client, id).revision)
+  client.send(match work {
+    :pick_up => Server.callbacks.pick_up(id)
+    :put_back => Server.callbacks.put_back(id)
+    :free(holder) => Server.callbacks.free(id, @advisers[Int(holder)].1)
+    :advise(remedy, call_on) =>
+      Server.callbacks.advise(id, Seen.of(listing(client, @id_of(remedy))), march(call_on))
+    :withdraw => Server.callbacks.withdraw(seen)
+    :record(said) => Server.callbacks.record(seen, report_of(said), "")
+    :close(closure) => Server.callbacks.close(seen, closure, "")
+    :reopen => Server.callbacks.reopen(id)
+  })
+}
+
+table report_of(said: Said) -> Report {
+  :nothing          => :no_answer
+  :not_yet(call_on) => :not_yet(march(call_on))
+  :tried(day)       => :acted(march(day))
+  :ended(ending)    => :ended(outcome_of(ending))
+}
+
+table outcome_of(ending: Ending) -> Outcome {
+  :helped(day)        => :helped(march(day))
+  :failed(day)        => :failed(march(day))
+  :could_not(barrier) => :not_tried(barrier)
+}
+
+// ## Reading it back
+
+fn RealLine.expect_case(self, model: PlainLine, reader: Adviser, index: Int) {
+  (case, file) = (model.cases[index], file_for(@client(reader), @case_ids[index]))
+  expect file.summary.status == status_in(model, case)
+  expect file.summary.due_on == if case.closure is none { some(march(case.due_on)) } else { none }
+  expect (file.summary.missed_calls, file.history.size) == (case.missed_calls, case.history_size)
+  expect file.stage.advice()
+      .map(it => (it.recommendation_id, Int(it.guidance.wait_days), it.given_on))
+    == case.following.map(it => (@id_of(it.remedy), it.wait, march(it.given_on)))
+  expect (if file.stage is :acted(_, day) { some(day) } else { none })
+    == case.following?.acted_on.map(march)
+
+  expect match file.summary.holding {
+    :free => case.holder is none
+    :mine => case.holder == reader
+    :theirs(holder) => case.holder?.name == holder.name and not model.has_lapsed(case)
+    :lapsed(holder) => case.holder?.name == holder.name and model.has_lapsed(case)
+  }
+
+  is_calling = model.cases.any(it => it.caller == case.caller and it.holder == reader)
+  expect (file.phone is not none) == (reader is :sam or is_calling)
+
+  offered = @client(reader).send(Server.suggestions.for_case(@case_ids[index])).offered
+  expect offered.map(it => (it.listing.id, it.tally, it.barriers, it.caution))
+    == model.suggested(case).map(it => {
+      endings = model.endings_of(it)
+      (@id_of(it), tally_of(endings), barriers_of(endings), caution_in(model, case, it))
+    })
+}
+
+fn RealLine.expect_board(self, model: PlainLine, reader: Adviser, queue: Queue) {
+  by_day = List
+    .filled_by(model.cases.size, index => (model.cases[index], @case_ids[index]))
+    .filter(it => it.0.closure is none)
+    .sorted_by(it => it.0.due_on)
+  board = @client(reader).send(Server.board.show(queue, 1))
+  expect board.today == march(model.today())
+  expect board.mine.map(row => row.id) == by_day.filter(it => it.0.holder == reader).map(it => it.1)
+  expect board.rows.map(row => row.id)
+    == by_day.filter(it => it.0.holder != reader and queue_in(model, it.0) == queue).map(it => it.1)
+}
+
+fn RealLine.expect_results(self, model: PlainLine, reader: Adviser, remedy: Remedy) {
+  overview = @client(reader).send(Server.results.overview())
+  expect overview.rows.map(row => (row.title, row.score)).sorted_by(it => it.0[..])
+    == Remedy.all.map(it => (Text(it.name), score_of(model, [it]))).sorted_by(it => it.0[..])
+  expect overview.total == score_of(model, Remedy.all)
+
+  // This finds each attempt's call in the history. No run gets past the 50 that it lists.
+  detail = @client(reader).send(Server.results.detail(@id_of(remedy)))
+  expect detail.row.score == score_of(model, [remedy])
+  for index, case in model.cases {
+    expect detail.latest
+        .filter(it => it.case_id == @case_ids[index])
+        .map(it => it.outcome)
+        .reversed()
+      == case.endings_of(remedy).map(outcome_of)
+  }
+}
+
+fn status_in(model: PlainLine, case: PlainCase) -> Status {
+  if case.closure is some(closure) {
+    return if closure is :solved { :solved } else { :closed }
+  }
+
+  if case.following is some(advice) {
+    return if advice.acted_on is none { :advised } else { :acted }
+  }
+
+  if model.usable(case).is_empty() { :out_of_advice } else { :needs_advice }
+}
+
+fn queue_in(model: PlainLine, case: PlainCase) -> Queue {
+  if status_in(model, case) is :out_of_advice { return :stuck }
+  if case.due_on > model.today() { :later } else { :due }
+}
+
+fn caution_in(model: PlainLine, case: PlainCase, remedy: Remedy) -> Caution? {
+  if model.has_failed_for(case.caller, remedy) { return :failed_in_another_case }
+  :could_not(barrier) = try case.endings_of(remedy).last() else return none
+  :could_not_try(barrier)
+}
+
+fn score_of(model: PlainLine, remedies: [Remedy]) -> Score {
+  endings = remedies.flat_map(it => model.endings_of(it))
+  pending = model.cases.count(it => {
+    it.closure is none and it.following is some(advice) and remedies.has(advice.remedy)
+  })
+
+  Score { tally: tally_of(endings), barriers: barriers_of(endings), pending }
+}
+
+fn tally_of(endings: [Ending]) -> Tally {
+  Tally {
+    helped: endings.count(it => it is :helped(_)),
+    failed: endings.count(it => it is :failed(_)),
+    untried: endings.count(it => it is :could_not(_)),
+  }
+}
+
+fn barriers_of(endings: [Ending]) -> List<BarrierCount> {
+  met = Barrier.all.filter(it => endings.has(:could_not(it)))
+  counts = met.map(barrier => BarrierCount {
+    barrier,
+    count: endings.count(it => it == :could_not(barrier)),
+  })
+
+  counts.sorted_by(it => -it.count)
+}
