@@ -13,12 +13,19 @@ import server/http
 import server/private_rows
 import server/saved_state
 import ./access
+import ./cases
+import ./farmers
 import ./people
+import ./privacy
 import ./routes
 import ./state { database }
 
 // Nothing else can look at a farmer's saved number.
 claim never uses private_rows.read_as except [access.phone, access.has_number]
+
+// Only these exports get a number, and only those can ask whose a whole number is.
+claim never uses access.phone except [cases.file, farmers.profile, farmers.correct]
+claim never uses access.has_number except [farmers.list, farmers.add, farmers.correct]
 
 fn main() {
   system.private_file_modes()  // so that this machine's other users can't read what it saves

@@ -9,10 +9,10 @@ pub type Pest = worm | rust
 
 // They're written in the book in this order.
 pub table Remedy | pest: Pest | first_wait: Int {
-  neem   | :worm | 7
-  ash    | :worm | 3
-  soap   | :worm | 1
-  copper | :rust | 2
+  neem           | :worm      | 7
+  ash            | :worm      | 3
+  soap           | :worm      | 1
+  copper         | :rust      | 2
 }
 
 pub type Ending = helped(day: Int) | failed(day: Int) | could_not(Barrier)
@@ -119,7 +119,10 @@ fn PlainLine.after_work(self, take case: PlainCase, who: Adviser, work: Work) ->
     :close(:solved) => none
     :close(closure) => PlainCase { ..case, closure, holder: none }
     :reopen => {
-      if case.closure is none | some(:solved) or @has_open_case(case.caller, case.pest) { return none }
+      if case.closure is none | some(:solved) or @has_open_case(case.caller, case.pest) {
+        return none
+      }
+
       due_on = max(case.due_on, today)
       PlainCase { ..case, closure: none, due_on, missed_calls: 0, holder: who, held_since: @minute }
     }
@@ -147,7 +150,8 @@ fn PlainLine.after_call(self, case: PlainCase, said: Said) -> PlainCase? {
     }
     :ended(ending) => {
       advice = try case.following
-      if ending is :helped(day) | :failed(day) and (day < advice.given_on or day + advice.wait > today) {
+      if ending is :helped(day) | :failed(day)
+          and (day < advice.given_on or day + advice.wait > today) {
         return none
       }
 
@@ -168,7 +172,9 @@ pub fn PlainCase.endings_of(self, remedy: Remedy) -> List<Ending> {
   @ended.filter(it => it.0 == remedy).map(it => it.1)
 }
 
-fn PlainCase.has_failed(self, remedy: Remedy) -> Bool { @endings_of(remedy).any(it => it is :failed(_)) }
+fn PlainCase.has_failed(self, remedy: Remedy) -> Bool {
+  @endings_of(remedy).any(it => it is :failed(_))
+}
 
 pub fn PlainLine.endings_of(self, remedy: Remedy) -> List<Ending> {
   @cases.flat_map(case => case.endings_of(remedy))
