@@ -145,6 +145,13 @@ export mutation close(
   closure: Closure,
   note: Note,
 ) {
+  // Giving up on a farmer says nothing about the advice that they had.
+  claim if succeeds {
+    failures_in(db, seen.value.id) == failures_in(old db, seen.value.id)
+  }
+
+  claim if succeeds { db.cases.row(seen.value.id)?.closure == closure }
+
   var case = case_as_seen(db, tx, seen)
   if closure is :solved {
     fail calls.invalid("To solve a case, record that its advice helped.")

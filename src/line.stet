@@ -2,7 +2,7 @@
 import calls { Edit }
 import time { Date }
 import tzdata
-import server/backend { Now, Staff }
+import server/backend { Now, Staff, Tx }
 import ./roles
 import ./state { State }
 
@@ -12,8 +12,8 @@ export query calendar(_: Staff, db: State, now: Now) -> Calendar {
   Calendar { time_zone: db.time_zone, today: db.day_at(now), known_zones: tzdata.names() }
 }
 
-export mutation set_time_zone(staff: Staff, edit db: State, change: Edit<Text>) -> Text {
-  roles.check_at_least(staff.role, :admin)
+export mutation set_time_zone(_: Staff, edit db: State, edit tx: Tx, change: Edit<Text>) -> Text {
+  roles.check_at_least(tx.role, :admin)
   name = change.over(db.time_zone)
   if tzdata.load(name) is none { fail calls.invalid("Choose one of the listed time zones.") }
   db.time_zone = name

@@ -86,7 +86,8 @@ pub State is saved_state.Stored {
     proved require kept_place
 
     may_have_zone = time_zone == before.time_zone or tx.role >= Role.admin.rank()
-    tx.guard_rule("only an admin can set the time zone", may_have_zone)
+    kept_zone = tx.keeps_rule("only an admin can set the time zone", may_have_zone)
+    proved require kept_zone
 
     are_own_farmers = farmers.all_changes(
       before.farmers,
@@ -212,11 +213,13 @@ pub State is saved_state.Stored {
     State { problems, farmers, cases, entries, .. } = after
     are_there = cases.all_new_values(before.cases, case => case.farmer_id, id => farmers.has(id))
       and cases.all_new_values(before.cases, case => case.problem_id, id => problems.has(id))
-    checks.guard_rule("a case's farmer and problem exist", are_there)
+    kept_there = checks.keeps_rule("a case's farmer and problem exist", are_there)
+    proved require kept_there
 
     are_kept = farmers.all_changes(before.farmers, (_, _, farmer) => farmer is not none)
       and problems.all_changes(before.problems, (_, _, problem) => problem is not none)
-    checks.guard_rule("no farmer or problem is removed", are_kept)
+    kept_rows = checks.keeps_rule("no farmer or problem is removed", are_kept)
+    proved require kept_rows
 
     are_in_step = cases.all_changes(before.cases, (id, was, case) => {
       was?.attempts == case?.attempts or after.has_call_for_each_attempt(id)

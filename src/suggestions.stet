@@ -48,6 +48,7 @@ export query for_case(_user: User, db: State, id: Text) -> Suggestions {
     }
   }
 
+  // The order depends on successes, failures and this farmer's past, and on nothing else.
   claim if succeeds and db.cases.row(id) is some(saved) {
     every j in 0..result.offered.size {
       every i in 0..j {
