@@ -18,23 +18,36 @@ That needs Node 22.15 or later. Open http://127.0.0.1:8081 and sign in. Under Pe
 
 ## What's proved, and what's only tested
 
+The numbers are those of the rules in NOTES.md. "No mutation" covers any that's added later, and the server also tests each of those rules before it saves a change.
+
 | Rule | Proved | Only tested |
 |-|-|-|
-| Untried advice never counts as a failure | An untried outcome adds to neither the successes nor the failures, and bars no advice | Gathering each recommendation's outcomes, and the counts of reasons |
-| No result comes before its waiting days | A case accepts a result exactly when the farmer acted on or after the day of the advice, and the days have passed since. No mutation can save a result under another date, or with a shorter wait than the book gave | Working out today in the line's time zone |
-| Callbacks are timed from the day the farmer acted | Recording that day during the wait sets the callback for the wait's end, and no mutation makes it due sooner while that day stands | Which queue a callback is listed in |
-| One adviser holds a callback | No mutation hands over a callback that another took within the hour, or lets anyone but its holder change the case's advice or results. Only its holder, a senior or an admin can free it | That a race has one winner, and that a hold outlasts a restart |
-| Failed advice isn't suggested in its case again | The query for suggestions never offers it, no mutation gives it again, and none erases a failure | The order of the suggestions |
-| Only seniors and admins write advice | For every mutation | The rest of what each role may do |
-| A phone adviser sees a number only with the callback | The one function that returns a saved number gives it only to a holder, a senior or an admin | That no route shows it in another way |
+| 1. Untried advice never counts as a failure | No mutation saves an outcome unless it also adds a call with that outcome to the history. Recording a call saves the answer that was sent, and closing a case adds no failure. Recording that advice wasn't tried adds no success or failure, bars no advice, and leaves every other case's suggestions in their order | That the form sends the answer that the adviser chose |
+| 2. No result comes before its waiting days | A holder whose screen is up to date has a result accepted exactly when the farmer acted on or after the day of the advice, and the days have passed since. No mutation saves a result under another date or with a shorter wait than the book gave, or says that a farmer acted before the advice or after today | Working out today in the line's time zone, which the rules and the mutations share |
+| 3. Callbacks are timed from the day the farmer acted | A call that gives that day sets the callback for exactly the wait's end, or for three days on if the wait is over. While that day stands, no mutation makes it due before the wait's end, or puts it off further than that call would. Unanswered calls, putting off, closing and reopening each leave it on the day that NOTES.md gives | Which queue a callback is listed in, and the count of unanswered calls |
+| 4. One adviser holds a callback | No mutation hands over a callback that another took within the hour. None lets anyone but its holder change an open case's advice, results or due day, or add to its history. Only its holder, a senior or an admin can free it | That a race has one winner, that a hold outlasts a restart, and which steps end a hold |
+| 5. Failed advice isn't suggested in its case again | A case that needs advice is offered just its problem's advice that isn't retired and hasn't failed in it, in the order that NOTES.md gives. No mutation gives failed advice again | Which warning a suggestion has, and the list of what's ruled out |
+| 6. What a case has recorded stays | No mutation removes a case, changes its farmer, problem or opening day, or edits or removes an outcome or a line of its history. Every change to a case, other than to its hold, adds exactly one line, in the caller's name and dated today, which says what happened. None removes a farmer, a problem or a recommendation, or moves advice to another problem | That a case's screen shows those lines in order, with their notes |
+| 7. A farmer has one open case for a problem | No mutation opens or reopens a second | That one is accepted when there's no other, and that a race leaves one open |
+| 8. Only advice that helps solves a case | A case is solved by the change that records advice helping, and by no other. No mutation changes it after that | |
+| The figures are right | Each count of successes, failures, untried advice and reasons that Results or a suggestion sends equals a count over the saved cases of that problem. So does Results' count of cases that are still following advice. Results leaves no recommendation out, and its totals are the sums of its rows | That no row comes twice, the order of the rows and reasons, and the list of what each farmer said |
+| Who may do what | No mutation lets a phone adviser write advice or rename a problem, or anyone but an admin set the time zone | The rest of what each role may do, and that a visitor sees nothing |
+| A phone adviser sees a number only with the callback | Only a case's file, a farmer's profile and correcting a farmer can fetch a saved number. For a phone adviser who holds none of a farmer's callbacks, that farmer's number makes no difference to any file or profile, or to the refusal to correct them | That a holder is shown it, that saving a number copies it nowhere else, and that a search or the check for duplicates tells no more than whose a whole number is |
 
-The day that a farmer acted is the adviser's word. Any adviser can get a number by taking a callback or opening a case, and can find a farmer by a whole number that they already know.
+Three rules are checked on every change, and aren't proved: that a case's calls are in the same order as its outcomes, that only a senior, an admin or a holder corrects a farmer, and that only a senior or an admin sets someone else's name. The first is also checked on the saved cases when a release with different checks starts.
 
-Nothing about the page is proved. Its tests read back the figures and lists, and try lost replies, screens that are out of date, and a crash.
+Where the proofs stop:
+- They take Stet's store and its other libraries at their word, and say nothing of a call that panics. The rules are about changes, so they don't vouch for rows that another release saved.
+- The rules can't see a request. A new mutation that made up both a call and its outcome, as the holder, would pass them.
+- The day that a farmer acted is the adviser's word. Advice is known by its entry in the book, so the same words under a new entry are new advice.
+- Any adviser can get a number by taking a callback or opening a case, and can find a farmer by a whole number that they already know.
+- Nothing about the page is proved. Its tests read back the figures and lists, and try lost replies, screens that are out of date, and a crash.
+
+src/state.tests breaks each rule on purpose, to see that it's refused. src/drawn_runs.tests has three advisers take long runs of drawn steps, with holds, unanswered calls, withdrawing, closing, reopening, retiring and restarts. After each step it compares what was accepted, and a sample of the due days, queues, suggestions and results, with a plain model.
 
 ## The code
 
-src/model/ has the saved types and the pure steps of a case, src/state.stet has the rules that every change has to pass, and src/access.stet says who may do what. The other files in src/ export what the screens in site/src/ call. NOTES.md has the open questions and the smaller rules.
+src/model/ has the saved types and the pure steps of a case, src/state.stet has the rules that every change has to pass, and src/access.stet says who may do what. src/scores.stet gathers the figures. src/figures.stet, src/ranking.stet and src/privacy.stet are only for proofs. The other files in src/ export what the screens in site/src/ call. NOTES.md has the open questions and the smaller rules.
 
 Lists and results are worked out from the cases each time. With 20,000 cases, the slowest query that we timed took about 35 ms.
 
