@@ -24,7 +24,7 @@ The numbers are those of the rules in NOTES.md. "No mutation" covers any that's 
 |-|-|-|
 | 1. Untried advice never counts as a failure | No mutation saves an outcome unless it also adds a call with that outcome to the history. Recording a call saves the answer that was sent, and closing a case adds no failure. Recording that advice wasn't tried adds no success or failure, bars no advice, and leaves every other case's suggestions in their order | That the form sends the answer that the adviser chose |
 | 2. No result comes before its waiting days | A holder whose screen is up to date has a result accepted exactly when the farmer acted on or after the day of the advice, and the days have passed since. No mutation saves a result under another date or with a shorter wait than the book gave, or says that a farmer acted before the advice or after today | Working out today in the line's time zone, which the rules and the mutations share |
-| 3. Callbacks are timed from the day the farmer acted | A call that gives that day sets the callback for exactly the wait's end, or for three days on if the wait is over. While that day stands, no mutation makes it due before the wait's end, or puts it off further than that call would. Unanswered calls, putting off, closing and reopening each leave it on the day that NOTES.md gives | Which queue a callback is listed in, and the count of unanswered calls |
+| 3. Callbacks are timed from the day the farmer acted | A call that gives that day, and no result yet, sets the callback for exactly the wait's end, or for three days on if the wait is over. While that day stands, no mutation makes it due before the wait's end, or moves it past both the wait's end and three days from today. Unanswered calls, putting off, closing and reopening each leave it on the day that NOTES.md gives | Which queue a callback is listed in, and the count of unanswered calls |
 | 4. One adviser holds a callback | No mutation hands over a callback that another took within the hour. None lets anyone but its holder change an open case's advice, results or due day, or add to its history. Only its holder, a senior or an admin can free it | That a race has one winner, that a hold outlasts a restart, and which steps end a hold |
 | 5. Failed advice isn't suggested in its case again | A case that needs advice is offered just its problem's advice that isn't retired and hasn't failed in it, in the order that NOTES.md gives. No mutation gives failed advice again | Which warning a suggestion has, and the list of what's ruled out |
 | 6. What a case has recorded stays | No mutation removes a case, changes its farmer, problem or opening day, or edits or removes an outcome or a line of its history. Every change to a case, other than to its hold, adds exactly one line, in the caller's name and dated today, which says what happened. None removes a farmer, a problem or a recommendation, or moves advice to another problem | That a case's screen shows those lines in order, with their notes |
