@@ -1,6 +1,9 @@
+// Names that read the same are the same, however they were typed or pasted.
+import calls { Edit }
+import unicode
 import server/scenarios
 import ./callbacks { Office }
-import ./farmers { add_farmer }
+import ./farmers { Details, add_farmer }
 import ./main { play }
 import ./problems { Topic }
 import ./recommendations { guidance_for }
@@ -17,5 +20,77 @@ test "a second space doesn't make new advice, a new problem or a new farmer" wit
 
     _ = add_farmer(ann, "Rose Auma")
     expect add_farmer(ann, "Rose  Auma") fails e and e.message.contains("already in the book")
+  })
+}
+
+// ## Any two spellings
+
+table Word | text: Str {
+  leaf     | "leaf"
+  rust     | "rust"
+  leafrust | "leafrust"
+  cafe     | "caf\u{e9}"
+}
+
+table Gap     | text: Str {
+  space       | " "
+  two_spaces  | "  "
+  tab         | "\t"
+  no_break    | "\u{a0}"
+  hidden_mark | " \u{200e} "
+}
+
+type Style = plain | capitals | split_accents | zero_width_space | soft_hyphen | padded
+
+data Spelling { gap: Gap, style: Style }
+
+fn Spelling.of(self, words: [Word]) -> Text {
+  plain = words.map(word => Text(word.text)).join(@gap.text)
+  match @style {
+    :plain => plain
+    :capitals => unicode.upper(plain)
+    :split_accents => unicode.nfd(plain)
+    :zero_width_space => "{plain}\u{200b}"
+    :soft_hyphen => plain.replace("a", "a\u{ad}")
+    :padded => "{@gap.text}{plain}{@gap.text}"
+  }
+}
+
+test "a name is refused just when one with the same words is listed" (
+  word: Word,
+  first: Spelling,
+  second: Spelling,
+) with scenarios {
+  set_time_limit(2m)
+  play(() => {
+    Office { sam, book, grace, .. } = take Office()
+    words = [Word.leaf, Word.rust, word]
+    name = first.of(words)
+    _ = sam.send(Server.recommendations.add(book.worm, guidance_for(name, 7)))
+    _ = sam.send(Server.problems.add(Topic { crop: name, name }))
+    _ = add_farmer(sam, name)
+
+    ash = guidance_for("Put ash in the whorl", 3)
+    worm = Topic { crop: "Maize", name: "Armyworm" }
+    details = Details { name: "Grace", village: "Kitale", phone: "0712 345 678" }
+    twin = second.of(words)
+    renamed =
+      (guidance_for(twin, 3), Topic { crop: twin, name: twin }, Details { ..details, name: twin })
+    statuses = [
+      sam.post_call(Server.recommendations.reword(book.ash, Edit.of(ash, renamed.0))).status(),
+      sam.post_call(Server.problems.rename(book.worm, Edit.of(worm, renamed.1))).status(),
+      sam.post_call(Server.farmers.correct(grace, Edit.of(details, renamed.2))).status(),
+    ]
+    expect statuses == [400, 400, 400]
+
+    for tried in [words[..], words[..2], [Word.leafrust, word][..]] {
+      other = second.of(tried)
+      status = if tried == words { 400 } else { 200 }
+      expect [
+        sam.post_call(Server.recommendations.add(book.worm, guidance_for(other, 7))).status(),
+        sam.post_call(Server.problems.add(Topic { crop: other, name: other })).status(),
+        sam.post_call(Server.farmers.add(Details { ..details, name: other })).status(),
+      ] == [status, status, status]
+    }
   })
 }
