@@ -43,5 +43,6 @@ Advice:
 - Retired advice isn't suggested or given, but cases that already have it go on, and its results stay.
 - A case with no advice left waits under "Out of advice" until a senior adds some.
 - Two problems can't have the same crop and name, and two recommendations for a problem can't have the same title.
+- Names and titles are compared without regard to capitals, extra spaces or characters that can't be seen.
 - Phone numbers match by their last eight digits. Farmers may share a number, but not a number and a name.
 - A farmer's details can be corrected by whoever may see their number.

@@ -34,7 +34,7 @@ The numbers are those of the rules in NOTES.md. "No mutation" covers any that's 
 | Who may do what | No mutation lets a phone adviser write advice or rename a problem, or anyone but an admin set the time zone | The rest of what each role may do, and that a visitor sees nothing |
 | A phone adviser sees a number only with the callback | Only a case's file, a farmer's profile and correcting a farmer can fetch a saved number. For a phone adviser who holds none of a farmer's callbacks, that farmer's number makes no difference to any file or profile, or to the refusal to correct them | That a holder is shown it, that saving a number copies it nowhere else, and that a search or the check for duplicates tells no more than whose a whole number is |
 
-Three rules are checked on every change, and aren't proved: that a case's calls are in the same order as its outcomes, that only a senior, an admin or a holder corrects a farmer, and that only a senior or an admin sets someone else's name. The first is also checked on the saved cases when a release with different checks starts.
+Four rules are checked on every change, and aren't proved: that a case's calls are in the same order as its outcomes, that no problem or advice is listed twice, that only a senior, an admin or a holder corrects a farmer, and that only a senior or an admin sets someone else's name. The first is also checked on the saved cases when a release with different checks starts.
 
 Where the proofs stop:
 - They take Stet's store and its other libraries at their word, and say nothing of a call that panics. The rules are about changes, so they don't vouch for rows that another release saved.

@@ -2,13 +2,13 @@
 import calls { Edit }
 import fields
 import text_search
-import unicode
 import extra/data_table { Query, ServerPage }
 import server/backend { Tx, User }
 import server/private_rows { Private }
 import ../share/phone_numbers
 import ./access
 import ./model/contacts { Farmer, FarmerName, PhoneNumber, Village }
+import ./model/names
 import ./state { State }
 
 pub data Details { name: FarmerName, village: Village, phone: PhoneNumber }
@@ -59,6 +59,7 @@ export query profile(user: User, db: State, id: Text) -> Profile {
 }
 
 export mutation add(_user: User, edit db: State, edit tx: Tx, details: Details) -> Text {
+  check_is_unlisted(db, details)
   id = tx.new_id()
   save(edit db, id, details)
   id
@@ -70,17 +71,18 @@ export mutation correct(user: User, edit db: State, id: Text, change: Edit<Detai
     "Take one of this farmer's callbacks before you change their details."
   )
   details = change.over(Details { name, village, phone })
+  is_same_farmer =
+    names.key(details.name) == names.key(name) and phone_numbers.are_same(details.phone, phone)
+  if not is_same_farmer { check_is_unlisted(db, details) }
   save(edit db, id, details)
   details
 }
 
 // A household may share a phone, so two farmers are the same only if their names match too.
-fn save(edit db: State, id: Str, details: Details) {
-  name_key = unicode.name_key(details.name)
-  is_listed = db.farmers.all().keys().any(other_id => {
-    other_id != id
-      and access.has_number(db, other_id, details.phone)
-      and unicode.name_key(access.farmer(db, other_id).name) == name_key
+fn check_is_unlisted(db: State, details: Details) {
+  name_key = names.key(details.name)
+  is_listed = db.farmers.all().keys().any(id => {
+    access.has_number(db, id, details.phone) and names.key(access.farmer(db, id).name) == name_key
   })
 
   if is_listed {
@@ -89,7 +91,9 @@ fn save(edit db: State, id: Str, details: Details) {
       field: "name",
     )
   }
+}
 
+fn save(edit db: State, id: Str, details: Details) {
   db.farmers.put(id, Farmer { name: details.name, village: details.village })
   db.phones.put(id, Private(id, details.phone))
 }

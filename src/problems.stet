@@ -20,22 +20,22 @@ export query list(_user: User, db: State) -> List<ListedProblem> {
 
 export mutation add(_user: User, edit db: State, edit tx: Tx, topic: Topic) -> Text {
   (id, problem) = (tx.new_id(), Problem { crop: topic.crop, name: topic.name })
-  check_is_distinct(db, id, problem)
+  check_is_unlisted(db, problem)
   db.problems.insert(id, problem)
   id
 }
 
 export mutation rename(_: Staff, edit db: State, id: Text, change: Edit<Topic>) -> Topic {
-  topic = change.over(Topic(access.problem(db, id)))
+  saved = access.problem(db, id)
+  topic = change.over(Topic(saved))
   problem = Problem { crop: topic.crop, name: topic.name }
-  check_is_distinct(db, id, problem)
+  if problem.identity() != saved.identity() { check_is_unlisted(db, problem) }
   db.problems.put(id, problem)
   topic
 }
 
-fn check_is_distinct(db: State, id: Str, problem: Problem) {
-  (other_id, _) = db.problems.find(it => it.identity, problem.identity()) else return
-  if other_id != id {
+fn check_is_unlisted(db: State, problem: Problem) {
+  if db.problems.count_by(it => it.identity, problem.identity()) > 0 {
     fail calls.invalid("That problem is already listed.", field: "name")
   }
 }

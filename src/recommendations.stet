@@ -49,7 +49,7 @@ export mutation add(
 ) -> Text {
   _ = access.problem(db, problem_id)
   (id, recommendation) = (tx.new_id(), Recommendation { problem_id, guidance })
-  check_is_distinct(db, id, recommendation)
+  check_is_unlisted(db, recommendation)
   db.recommendations.insert(id, recommendation)
   id
 }
@@ -58,7 +58,7 @@ export mutation reword(_: Staff, edit db: State, id: Text, change: Edit<Guidance
   saved = access.recommendation(db, id)
   guidance = change.over(saved.guidance)
   reworded = Recommendation { ..saved, guidance }
-  check_is_distinct(db, id, reworded)
+  if reworded.identity() != saved.identity() { check_is_unlisted(db, reworded) }
   db.recommendations.put(id, reworded)
   guidance
 }
@@ -68,9 +68,8 @@ export mutation set_retired(_: Staff, edit db: State, id: Text, is_retired: Bool
 }
 
 // A second copy of some advice would split its results, and bring it back in cases where it failed.
-fn check_is_distinct(db: State, id: Str, recommendation: Recommendation) {
-  twin = db.recommendations.find(it => it.identity, recommendation.identity())
-  if twin is some((twin_id, _)) and twin_id != id {
+fn check_is_unlisted(db: State, recommendation: Recommendation) {
+  if db.recommendations.count_by(it => it.identity, recommendation.identity()) > 0 {
     fail calls.invalid("That advice is already listed for this problem.", field: "title")
   }
 }

@@ -85,6 +85,19 @@ pub State is saved_state.Stored {
     kept_place = tx.keeps_rule("advice stays in the book, under its problem", stays_in_place)
     proved require kept_place
 
+    has_no_new_twin = problems.all_new_values(
+      before.problems,
+      problem => problem.identity(),
+      identity => problems.count_by(it => it.identity, identity) == 1,
+    )
+      and recommendations.all_new_values(
+        before.recommendations,
+        recommendation => recommendation.identity(),
+        identity => recommendations.count_by(it => it.identity, identity) == 1,
+      )
+
+    tx.guard_rule("no problem or advice is listed twice", has_no_new_twin)
+
     may_have_zone = time_zone == before.time_zone or tx.role >= Role.admin.rank()
     kept_zone = tx.keeps_rule("only an admin can set the time zone", may_have_zone)
     proved require kept_zone

@@ -133,6 +133,24 @@ test "advice stays in the book, under its problem" {
   expect broken_rule("ada", :admin, db => db.recommendations.remove("neem")) == rule
 }
 
+test "no problem or advice is listed twice, though twins that were saved before can be edited" {
+  rule = "no problem or advice is listed twice"
+  worm = Problem { crop: "maize", name: "Armyworm\u{200b}" }
+  neem = Recommendation {
+    problem_id: "worm",
+    guidance: Guidance { title: "Spray  neem", instructions: "", wait_days: 7 },
+  }
+
+  expect broken_rule("sam", :senior, db => db.problems.put("twin", worm)) == rule
+  expect broken_rule("sam", :senior, db => db.recommendations.put("twin", neem)) == rule
+
+  var with_twin = sample_state()
+  with_twin.recommendations.put("twin", neem)
+  retired = Recommendation { ..neem, is_retired: true }
+  expect broken_rule_from(with_twin, "sam", :senior, db => db.recommendations.put("twin", retired))
+    is none
+}
+
 test "only an admin can set the time zone" {
   expect broken_rule("ada", :admin, db => { db.time_zone = "Asia/Dhaka" }) is none
   expect broken_rule("sam", :senior, db => { db.time_zone = "Asia/Dhaka" })

@@ -1,6 +1,6 @@
 // The advice book: the problems that farmers ring about, and the standard advice for each.
-import unicode
 import server/store
+import ./names
 
 // A form shows the message that follows each `where`.
 pub type Crop = Text
@@ -11,13 +11,14 @@ pub type ProblemName = Text
 
 pub data Problem { crop: Crop, name: ProblemName }
 
-// Two problems are the same if they differ only in capitals, or in the spaces around them.
-pub fn Problem.identity(self) -> (Text, Text) { (unicode.name_key(@crop), unicode.name_key(@name)) }
+pub fn Problem.identity(self) -> (Text, Text) { (names.key(@crop), names.key(@name)) }
 
+// `State.rules` refuses a second row with the same identity, here and for a recommendation. A unique
+// index would stop the server from starting on twins that an earlier release let in.
 pub data ProblemIndexes { identity: store.Index<(Text, Text)> }
 
 pub ProblemIndexes is store.Indexes<Text, Problem> {
-  fn add_keys(edit self, _id: Text, problem: Problem) { @identity.add_unique(problem.identity()) }
+  fn add_keys(edit self, _id: Text, problem: Problem) { @identity.add(problem.identity()) }
 }
 
 pub type Title = Text
@@ -35,7 +36,7 @@ pub data Guidance { title: Title, instructions: Instructions, wait_days: WaitDay
 pub data Recommendation { problem_id: Text, guidance: Guidance, is_retired: Bool = false }
 
 pub fn Recommendation.identity(self) -> (Text, Text) {
-  (@problem_id, unicode.name_key(@guidance.title))
+  (@problem_id, names.key(@guidance.title))
 }
 
 pub data RecommendationIndexes { problem: store.Index<Text>, identity: store.Index<(Text, Text)> }
@@ -43,6 +44,6 @@ pub data RecommendationIndexes { problem: store.Index<Text>, identity: store.Ind
 pub RecommendationIndexes is store.Indexes<Text, Recommendation> {
   fn add_keys(edit self, _id: Text, recommendation: Recommendation) {
     @problem.add(recommendation.problem_id)
-    @identity.add_unique(recommendation.identity())
+    @identity.add(recommendation.identity())
   }
 }
