@@ -1,9 +1,10 @@
-import calls
+import calls { Edit }
 import server/scenarios { TestClient, wait }
 import ./callbacks { Office, give, give_up, ring }
 import ./farmers { add_farmer }
 import ./main { play }
 import ./model/casework { Report, march }
+import ./recommendations { guidance_for }
 import ./results
 
 fn offers(adviser: TestClient, id: Str) -> List<(Text, Caution?)> {
@@ -41,6 +42,25 @@ test "failed advice is ruled out in its case, and ranks lower in others" with sc
     give_up(ann, case_id, :no_longer_needed)
     later_id = ann.send(Server.callbacks.open(grace, book.worm, ""))
     expect offers(ann, later_id) == [(book.ash, none), (book.neem, :failed_in_another_case)]
+  })
+}
+
+test "failed advice doesn't come back under a new entry in the book" with scenarios {
+  play(() => {
+    Office { sam, ann, book, grace, case_id, .. } = take Office()
+    give(ann, case_id, book.neem)
+    wait(24h * 7)
+    ring(ann, case_id, :ended(:failed(march(1))))
+    retitling = Edit.of(guidance_for("Spray neem", 7), guidance_for("Spray neem (old)", 7))
+    _ = sam.send(Server.recommendations.reword(book.neem, retitling))
+    sam.send(Server.recommendations.set_retired(book.neem, true))
+    new_neem = sam.send(Server.recommendations.add(book.worm, guidance_for("Spray Neem", 7)))
+    expect offers(ann, case_id) == [(book.ash, none)]
+    expect give(ann, case_id, new_neem) fails e and e.message.contains("already failed")
+
+    give_up(ann, case_id, :no_longer_needed)
+    later_id = ann.send(Server.callbacks.open(grace, book.worm, ""))
+    expect offers(ann, later_id) == [(book.ash, none), (new_neem, :failed_in_another_case)]
   })
 }
 
