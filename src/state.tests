@@ -289,8 +289,11 @@ test "closing, reopening or advising can't move a callback out of sight" {
   }) == due_day_rule
 }
 
-test "failed advice isn't given again" {
-  expect broken_case_rule("ann", "failed", case => { case.stage = :advised(neem_on(9)) })
+test "failed advice isn't given again, under a new title or a new entry" {
+  var retitled = neem_on(9)
+  retitled.guidance.title = "Use neem oil"
+  again = each(neem_on(9), retitled, Advice { ..neem_on(9), recommendation_id: "new entry" })
+  expect broken_case_rule("ann", "failed", case => { case.stage = :advised(again) })
     == "failed advice isn't given again"
 }
 

@@ -4,6 +4,7 @@ import ./access
 import ./figures { Figure, counted, shown_by }
 import ./model/attempts { Attempt, Barrier, has_failed }
 import ./model/casework { Case }
+import ./model/names
 import ./model/tallies { BarrierCount, Tally }
 import ./ranking { chance, goes_before, is_doubtful, may_offer }
 import ./recommendations { Listing, listings_for }
@@ -25,8 +26,16 @@ pub data Suggestions { offered: List<Suggestion> = [], ruled_out: List<Text> = [
 
 // Offers the most promising advice first, and any that has a caution last.
 export query for_case(_user: User, db: State, id: Text) -> Suggestions {
+  // The farmer hears a title and not an id, so neither may be that of advice that has failed here.
   claim if succeeds and db.cases.row(id) is some(saved) {
-    every offer in result.offered { not has_failed(saved.attempts, offer.listing.id) }
+    every offer in result.offered {
+      every attempt in saved.attempts {
+        if attempt.outcome is :failed(_) {
+          offer.listing.id != attempt.advice.recommendation_id
+            and names.key(offer.listing.guidance.title) != names.key(attempt.advice.guidance.title)
+        }
+      }
+    }
   }
 
   // Each has the same figures as on Results.

@@ -3,6 +3,7 @@
 import time { Date, days_between }
 import ./attempts { Advice, Outcome }
 import ./casework { Case }
+import ./names
 
 pub fn holds_fairly(was: Case?, case: Case, user_id: Str, is_senior: Bool, now: Moment) -> Bool {
   if was?.hold == case.hold { return true }
@@ -88,11 +89,13 @@ pub fn new_advice(was: Case?, case: Case) -> Advice? {
   if followed(was) == advice and was?.attempts.size == case.attempts.size { none } else { advice }
 }
 
+// The farmer hears a title and not an id, so neither may be that of advice that has failed.
 pub fn avoids_failed_advice(was: Case?, case: Case) -> Bool {
   advice = new_advice(was, case) else return true
   case.attempts.all(attempt => {
-    attempt.advice.recommendation_id != advice.recommendation_id
-      or attempt.outcome is not :failed(_)
+    attempt.outcome is not :failed(_)
+      or (attempt.advice.recommendation_id != advice.recommendation_id
+        and names.key(attempt.advice.guidance.title) != names.key(advice.guidance.title))
   })
 }
 
