@@ -4,7 +4,7 @@
 - **If a senior adviser changes the waiting days, should advice that's already out follow?** Today it doesn't. A case keeps the words and the days that the farmer was told.
 - **Can a result that was recorded by mistake be taken back?** Today it can't, since that would let failed advice be suggested again. The form says so before it's saved.
 - **Does a failure bar advice in the same farmer's later cases?** The spec says "in a case", so it doesn't. A later case suggests it last, with a warning.
-- **Is advice that's written again under a new entry the same advice?** Today it isn't. If a senior retitles advice and then adds its old words as a new recommendation, that can be suggested in a case where the first one failed.
+- **Is advice that's written again under a new title and a new entry the same advice?** Today it isn't, even with the same instructions, so it can be suggested in a case where the first one failed.
 - **Is there a result between "helped" and "didn't help"?** Today there isn't. The adviser chooses one, and can say more in the call's note.
 - **Should a farmer be erased if they ask?** Today nothing is deleted. A senior adviser can overwrite their name, village and number, but not the notes of calls.
 
@@ -38,8 +38,9 @@ Advice:
 - A case that needs advice is due on the day that it was opened, or that its last advice ended or was taken back.
 - Advice that was recorded by mistake can be taken back until it's been tried. It counts nowhere, and nor does advice that a closed case was still following.
 - Results count each time that advice was given, so a farmer who twice couldn't afford it counts twice.
-- Suggestions are ranked by (helped + 1) / (tried + 2). Advice that this farmer couldn't try in this case comes last, with the reason, and so does advice that failed in another of their cases. A tie goes to the advice that was written first.
+- Suggestions are ranked by (helped + 1) / (tried + 2). Advice that this farmer couldn't try in this case comes last, with the reason, and so does advice that failed in another of their cases for that problem. A tie goes to the advice that was written first.
 - Changing the line's time zone can change today's date, and so end a wait sooner or later.
+- In a case, advice is the same if it has the same entry in the book, or the title that the farmer was told. So a new entry with the title of failed advice is ruled out too, though its results start afresh.
 - Retired advice isn't suggested or given, but cases that already have it go on, and its results stay.
 - A case with no advice left waits under "Out of advice" until a senior adds some.
 - Two problems can't have the same crop and name, and two recommendations for a problem can't have the same title.

@@ -26,7 +26,7 @@ The numbers are those of the rules in NOTES.md. "No mutation" covers any that's 
 | 2. No result comes before its waiting days | A holder whose screen is up to date has a result accepted exactly when the farmer acted on or after the day of the advice, and the days have passed since. No mutation saves a result under another date or with a shorter wait than the book gave, or says that a farmer acted before the advice or after today | Working out today in the line's time zone, which the rules and the mutations share |
 | 3. Callbacks are timed from the day the farmer acted | A call that gives that day, and no result yet, sets the callback for exactly the wait's end, or for three days on if the wait is over. While that day stands, no mutation makes it due before the wait's end, or moves it past both the wait's end and three days from today. Unanswered calls, putting off, closing and reopening each leave it on the day that NOTES.md gives | Which queue a callback is listed in, and the count of unanswered calls |
 | 4. One adviser holds a callback | No mutation hands over a callback that another took within the hour. None lets anyone but its holder change an open case's advice, results or due day, or add to its history. Only its holder, a senior or an admin can free it | That a race has one winner, that a hold outlasts a restart, and which steps end a hold |
-| 5. Failed advice isn't suggested in its case again | A case that needs advice is offered just its problem's advice that isn't retired and hasn't failed in it, in the order that NOTES.md gives. No mutation gives failed advice again | Which warning a suggestion has, and the list of what's ruled out |
+| 5. Failed advice isn't suggested in its case again | A case that needs advice is offered just its problem's advice that isn't retired and hasn't failed in it, in the order that NOTES.md gives. No mutation gives failed advice again. Both hold if it's retitled, or if another entry is given the title that failed | Which spellings are the same title, which warning a suggestion has, and the list of what's ruled out |
 | 6. What a case has recorded stays | No mutation removes a case, changes its farmer, problem or opening day, or edits or removes an outcome or a line of its history. Every change to a case, other than to its hold, adds exactly one line, in the caller's name and dated today, which says what happened. None removes a farmer, a problem or a recommendation, or moves advice to another problem | That a case's screen shows those lines in order, with their notes |
 | 7. A farmer has one open case for a problem | No mutation opens or reopens a second | That one is accepted when there's no other, and that a race leaves one open |
 | 8. Only advice that helps solves a case | A case is solved by the change that records advice helping, and by no other. No mutation changes it after that | |
@@ -39,7 +39,7 @@ Four rules are checked on every change, and aren't proved: that a case's calls a
 Where the proofs stop:
 - They take Stet's store and its other libraries at their word, and say nothing of a call that panics. The rules are about changes, so they don't vouch for rows that another release saved.
 - The rules can't see a request. A new mutation that made up both a call and its outcome, as the holder, would pass them.
-- The day that a farmer acted is the adviser's word. Advice is known by its entry in the book, so the same words under a new entry are new advice.
+- The day that a farmer acted is the adviser's word. Advice is known by its entry in the book and by the title that the farmer was told, so a new entry with another title is new advice.
 - Any adviser can get a number by taking a callback or opening a case, and can find a farmer by a whole number that they already know.
 - Nothing about the page is proved. Its tests read back the figures and lists, and try lost replies, screens that are out of date, and a crash.
 

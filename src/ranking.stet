@@ -1,14 +1,16 @@
 // Which advice a case is offered, and in what order, for the claims about the suggestions. None of
 // this is run, and it shares no code with suggestions.stet, which it checks.
 import ./figures { counted }
+import ./model/attempts { Attempt }
 import ./model/casework { Case }
+import ./model/names
 import ./state { State }
 
 pub spec fn may_offer(db: State, case: Case, id: Str) -> Bool {
   db.recommendations.row(id) is some(listed)
     and listed.problem_id == case.problem_id
     and not listed.is_retired
-    and not has_failed_in(case, id)
+    and not has_failed_in(case, id, listed.guidance.title)
 }
 
 // Ids sort in the order that advice was written, which settles a tie.
@@ -28,20 +30,25 @@ pub spec fn chance(db: State, id: Str) -> F64 {
   F64(helped + 1) / F64(helped + failed + 2)
 }
 
-// Whether it has failed for this farmer, or they couldn't try it when this case last gave it.
+// Whether it has failed for this farmer's problem, or they couldn't try it when this case last gave it.
 pub spec fn is_doubtful(db: State, case: Case, id: Str) -> Bool {
-  case.attempts.last_where(it => it.advice.recommendation_id == id)?.outcome is some(:not_tried(_))
+  listed = db.recommendations.row(id) else return false
+  title = listed.guidance.title
+  case.attempts.last_where(it => is_of(it, id, title))?.outcome is some(:not_tried(_))
     or any case_id: Text {
       db.cases.row(case_id) is some(other)
         and other.farmer_id == case.farmer_id
-        and has_failed_in(other, id)
+        and other.problem_id == case.problem_id
+        and has_failed_in(other, id, title)
     }
 }
 
-spec fn has_failed_in(case: Case, id: Str) -> Bool {
-  any it in case.attempts {
-    it.advice.recommendation_id == id and it.outcome is :failed(_)
-  }
+spec fn has_failed_in(case: Case, id: Str, title: Str) -> Bool {
+  any it in case.attempts { is_of(it, id, title) and it.outcome is :failed(_) }
+}
+
+spec fn is_of(attempt: Attempt, id: Str, title: Str) -> Bool {
+  attempt.advice.recommendation_id == id or names.key(attempt.advice.guidance.title) == names.key(title)
 }
 
 // ## Untried advice

@@ -88,16 +88,20 @@ pub fn has_any(db: State, case: Case) -> Bool {
 }
 
 fn is_usable(listing: Listing, past: [Attempt]) -> Bool {
-  not listing.is_retired and not has_failed(past, listing.id)
+  not listing.is_retired and not is_ruled_out(listing, past)
+}
+
+fn is_ruled_out(listing: Listing, past: [Attempt]) -> Bool {
+  has_failed(past, listing.id, listing.guidance.title)
 }
 
 fn shortlist(candidates: [Suggestion], past: [Attempt]) -> List<Suggestion> {
   // Nothing that has failed in the case is offered.
-  claim every offer in result { not has_failed(past, offer.listing.id) }
+  claim every offer in result { not is_ruled_out(offer.listing, past) }
 
   // Everything else is, unless it's been retired.
   claim every candidate in candidates {
-    candidate.listing.is_retired or has_failed(past, candidate.listing.id) or result.has(candidate)
+    candidate.listing.is_retired or is_ruled_out(candidate.listing, past) or result.has(candidate)
   }
 
   claim every offer in result { candidates.has(offer) and not offer.listing.is_retired }
@@ -124,15 +128,21 @@ fn candidates_for(db: State, case: Case) -> List<Suggestion> {
 
 fn weigh(db: State, case: Case, listing: Listing, findings: Findings) -> Suggestion {
   Score { tally, barriers, .. } = take findings.score()
-  Suggestion { listing, tally, barriers, caution: caution_for(db, case, listing.id) }
+  Suggestion { listing, tally, barriers, caution: caution_for(db, case, listing) }
 }
 
-fn caution_for(db: State, case: Case, id: Str) -> Caution? {
-  claim (result is not none) == is_doubtful(db, case, id)
+fn caution_for(db: State, case: Case, listing: Listing) -> Caution? {
+  claim if db.recommendations.row(listing.id)?.guidance == listing.guidance {
+    (result is not none) == is_doubtful(db, case, listing.id)
+  }
 
   theirs = db.cases.all_with_key(it => it.farmer, case.farmer_id).values()
-  if theirs.any(other => has_failed(other.attempts, id)) { return :failed_in_another_case }
-  latest = try case.attempts.last_where(attempt => attempt.advice.recommendation_id == id)
+  if theirs.any(it => it.problem_id == case.problem_id and is_ruled_out(listing, it.attempts)) {
+    return :failed_in_another_case
+  }
+
+  latest =
+    try case.attempts.last_where(it => it.advice.is_same_as(listing.id, listing.guidance.title))
   if latest.outcome is :not_tried(barrier) { :could_not_try(barrier) } else { none }
 }
 
@@ -142,6 +152,7 @@ spec fn is_weighed_truly(db: State, case: Case, offer: Suggestion) -> Bool {
   id = offer.listing.id
   db.recommendations.row(id) is some(listed)
     and listed.problem_id == case.problem_id
+    and listed.guidance == offer.listing.guidance
     and listed.is_retired == offer.listing.is_retired
     and (offer.caution is not none) == is_doubtful(db, case, id)
     and every figure: Figure {

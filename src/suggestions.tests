@@ -4,6 +4,7 @@ import ./callbacks { Office, give, give_up, ring }
 import ./farmers { add_farmer }
 import ./main { play }
 import ./model/casework { Report, march }
+import ./problems { Topic }
 import ./recommendations { guidance_for }
 import ./results
 
@@ -61,6 +62,11 @@ test "failed advice doesn't come back under a new entry in the book" with scenar
     give_up(ann, case_id, :no_longer_needed)
     later_id = ann.send(Server.callbacks.open(grace, book.worm, ""))
     expect offers(ann, later_id) == [(book.ash, none), (new_neem, :failed_in_another_case)]
+
+    // The same title under another problem is other advice.
+    aphids = sam.send(Server.problems.add(Topic { crop: "Beans", name: "Aphids" }))
+    for_aphids = sam.send(Server.recommendations.add(aphids, guidance_for("Spray neem", 7)))
+    expect offers(ann, ann.send(Server.callbacks.open(grace, aphids, ""))) == [(for_aphids, none)]
   })
 }
 

@@ -2,6 +2,7 @@
 import time { Date, days_between }
 import ../../share/calendar { days_after }
 import ./advice_book { Guidance }
+import ./names
 
 // This has its own copy of the guidance, so editing the book can't change what a farmer was told.
 pub data Advice { recommendation_id: Text, guidance: Guidance, given_on: Date }
@@ -27,10 +28,15 @@ pub fn is_timely(advice: Advice, outcome: Outcome, recorded_on: Date) -> Bool {
 // The first day on which a result can be recorded.
 pub fn Advice.result_day(self, acted_on: Date) -> Date { days_after(acted_on, @guidance.wait_days) }
 
-pub fn has_failed(attempts: [Attempt], recommendation_id: Str) -> Bool {
+// A senior can retitle an entry in the book and give its title to another. Both are then this advice.
+pub fn Advice.is_same_as(self, recommendation_id: Str, title: Str) -> Bool {
+  @recommendation_id == recommendation_id or names.key(@guidance.title) == names.key(title)
+}
+
+pub fn has_failed(attempts: [Attempt], recommendation_id: Str, title: Str) -> Bool {
   claim result == any attempt in attempts {
-    attempt.advice.recommendation_id == recommendation_id and attempt.outcome is :failed(_)
+    attempt.advice.is_same_as(recommendation_id, title) and attempt.outcome is :failed(_)
   }
 
-  attempts.any(it => it.outcome is :failed(_) and it.advice.recommendation_id == recommendation_id)
+  attempts.any(it => it.outcome is :failed(_) and it.advice.is_same_as(recommendation_id, title))
 }

@@ -72,11 +72,14 @@ pub fn Case.advise(edit self, advice: Advice, call_on: Date) {
   // Only a failure bars advice, so what the farmer couldn't try can be given again.
   claim succeeds
     == (old @stage is :needs_advice
-      and not has_failed(old @attempts, advice.recommendation_id)
+      and not has_failed(old @attempts, advice.recommendation_id, advice.guidance.title)
       and 1 <= days_between(advice.given_on, call_on) <= 365)
   claim if succeeds { @stage == :advised(advice) and @due_on == call_on }
 
-  if has_failed(@attempts, advice.recommendation_id) { fail Refusal.failed_before }
+  if has_failed(@attempts, advice.recommendation_id, advice.guidance.title) {
+    fail Refusal.failed_before
+  }
+
   if @stage is not :needs_advice { fail Refusal.already_advised }
   check_call_day(call_on, advice.given_on)
   @move_to(:advised(advice), call_on)
@@ -147,7 +150,11 @@ fn Case.end_attempt(edit self, outcome: Outcome, today: Date) {
 
   // A farmer who couldn't try something never loses any advice by saying so.
   claim if outcome is :not_tried(_) {
-    every id: Text { has_failed(@attempts, id) == has_failed(old @attempts, id) }
+    every id: Text {
+      every title: Text {
+        has_failed(@attempts, id, title) == has_failed(old @attempts, id, title)
+      }
+    }
   }
 
   advice = @stage.advice() else fail Refusal.no_advice
