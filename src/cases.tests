@@ -64,6 +64,23 @@ test "a problem that isn't listed can be added during the call" with scenarios, 
   })
 }
 
+test "a problem that's added takes the place of one that was chosen first"
+    with scenarios, test_tabs {
+  set_time_limit(2m)
+  play(() => {
+    Office { bo, .. } = take Office()
+    tab = bo.open_tab("/farmers/{add_farmer(bo, "Juma")}")
+    tab.type("Problem", "Maize: Armyworm")
+    tab.type("What the farmer sees", "Orange spots")
+    tab.click("Add an unlisted problem")
+    tab.type("Crop", "Beans")
+    tab.type("Name of the problem", "Rust")
+    tab.click("Add the problem")
+    tab.click("Open the case")
+    expect tab.texts(css("h1, .history q")) == ["Beans: Rust", "Orange spots"]
+  })
+}
+
 test "each adviser's screen follows who holds the callback" with scenarios, test_tabs {
   play(() => {
     Office { sam, ann, bo, case_id, .. } = take Office()
