@@ -64,18 +64,23 @@ test "a problem that isn't listed can be added during the call" with scenarios, 
   })
 }
 
-test "a problem that's added takes the place of one that was chosen first"
-    with scenarios, test_tabs {
+test "a problem that's added takes the place of whatever the field had" with scenarios, test_tabs {
   set_time_limit(2m)
   play(() => {
     Office { bo, .. } = take Office()
     tab = bo.open_tab("/farmers/{add_farmer(bo, "Juma")}")
-    tab.type("Problem", "Maize: Armyworm")
     tab.type("What the farmer sees", "Orange spots")
-    tab.click("Add an unlisted problem")
-    tab.type("Crop", "Beans")
-    tab.type("Name of the problem", "Rust")
-    tab.click("Add the problem")
+    typed = each("Maize: Armyworm", "rust", "orange spots")
+    for name in ["Blight", "Rust"] {
+      tab.type("Problem", typed)
+      tab.press("tab")
+      tab.click("Add an unlisted problem")
+      tab.type("Crop", "Beans")
+      tab.type("Name of the problem", name)
+      tab.click("Add the problem")
+      expect tab.value("Problem") == "Beans: {name}"
+    }
+
     tab.click("Open the case")
     expect tab.texts(css("h1, .history q")) == ["Beans: Rust", "Orange spots"]
   })
