@@ -25,7 +25,9 @@ pub view NewCaseForm(farmer_id: Str, known_problems: [ListedProblem]) {
   >
     <label>
       "Problem"
+      // The key starts it afresh, since `initial` doesn't replace what has been typed.
       <combobox.SearchableSelect
+        key={@added_id}
         name="problem_id"
         aria-label="Problem"
         placeholder="Type a crop or a pest"
@@ -44,6 +46,6 @@ pub view NewCaseForm(farmer_id: Str, known_problems: [ListedProblem]) {
     </footer>
   </form>
   if @is_adding {
-    <NewProblemDialog on.add={@added_id = value} on.close={@is_adding = false}/>
+    <NewProblemDialog on.add={(@added_id, @search) = (value, "")} on.close={@is_adding = false}/>
   }
 }
