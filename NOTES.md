@@ -46,4 +46,5 @@ Advice:
 - Two problems can't have the same crop and name, and two recommendations for a problem can't have the same title.
 - Names and titles are compared without regard to capitals, extra spaces or characters that can't be seen.
 - Phone numbers match by their last eight digits. Farmers may share a number, but not a number and a name.
+- The link that rings a farmer leaves out a "(0)" that follows a country's code.
 - A farmer's details can be corrected by whoever may see their number.

@@ -8,8 +8,16 @@ pub fn is_valid(number: Str) -> Bool {
     and number.bytes.all(byte => byte is '0'..='9' | ' ' | '+' | '-' | '.' | '(' | ')')
 }
 
+// In "+254 (0) 712 345 678", the 0 is only dialed in place of the country's code.
 pub fn dial_link(number: Str) -> Href {
-  if number.has('+') { "tel:+{digits(number)}" } else { "tel:{digits(number)}" }
+  (code, rest) = number.cut_text("(0)")
+  dialed = if digits(code).is_empty() {
+    digits(number)
+  } else {
+    digits(code) + digits(rest else "")
+  }
+
+  if number.has('+') { "tel:+{dialed}" } else { "tel:{dialed}" }
 }
 
 // Only the last eight digits count, so a number matches with or without its country's code.
