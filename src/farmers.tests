@@ -35,6 +35,21 @@ test "a caller is found by name, village or whole number, and otherwise added"
   })
 }
 
+test "a number that's pasted from a phone finds its farmer" with scenarios, test_tabs {
+  play(() => {
+    ann = joined("ann")
+    _ = add_farmer(ann, "Rose")
+    tab = ann.open_tab("/farmers")
+    tab.type("Name, village or whole phone number", "\u{202a}+254\u{a0}712\u{a0}345678\u{202c}")
+    wait(1s)
+    expect tab.texts(css(".row-link")) == ["Rose"]
+
+    // It may be someone else in her household.
+    tab.click("New farmer")
+    expect (tab.value("Their name"), tab.value("Their phone")) == ("", "+254 712 345678")
+  })
+}
+
 test "a household can share a phone, but nobody is added twice" with scenarios {
   play(() => {
     ann = joined("ann")
