@@ -50,6 +50,37 @@ test "a number that's pasted from a phone finds its farmer" with scenarios, test
   })
 }
 
+// Each of these reads as nothing, a space or a dash.
+table Filler      | text: Str {
+  space           | " "
+  tab             | "\t"
+  no_break_space  | "\u{a0}"
+  narrow_space    | "\u{202f}"
+  dash            | "-"
+  no_break_hyphen | "\u{2011}"
+  en_dash         | "\u{2013}"
+  direction_mark  | "\u{200e}"
+  isolate         | "\u{2066}"
+  zero_width      | "\u{200b}"
+}
+
+test "a whole number finds its farmer whatever is between its digits, and part of one doesn't" (
+  around: Filler,
+) with scenarios {
+  play(() => {
+    ann = joined("ann")
+    _ = (add_farmer(ann, "Juma", "0733 000 111"), add_farmer(ann, "Rose"))
+    for between in Filler.all {
+      found = ["+254 712 345 678", "0712 345 678", "345 678"].map(number => {
+        search = "{around.text}{number.replace(" ", between.text)}{around.text}"
+        ann.send(Server.farmers.list(Query { search })).rows.map(row => row.name).join(", ")
+      })
+
+      expect (between, found) == (between, ["Rose", "Rose", ""])
+    }
+  })
+}
+
 test "a household can share a phone, but nobody is added twice" with scenarios {
   play(() => {
     ann = joined("ann")
