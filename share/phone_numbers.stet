@@ -1,4 +1,5 @@
 // Phone numbers are kept as they were typed, and compared by their digits.
+import unicode
 
 fn digits(number: Str) -> Text { number.bytes.filter(byte => byte.is_digit()).utf8_lossy() }
 
@@ -6,6 +7,18 @@ pub fn is_valid(number: Str) -> Bool {
   number.size <= 30
     and 7 <= digits(number).size <= 15
     and number.bytes.all(byte => byte is '0'..='9' | ' ' | '+' | '-' | '.' | '(' | ')')
+}
+
+// Gives the number, if that's what was searched for. One that's pasted may have other kinds of
+// spaces and dashes, and marks that can't be seen.
+pub fn from_search(search: Str) -> Text? {
+  var plain = ""
+  for character in unicode.words(search).join(" ").chars {
+    if unicode.is_default_ignorable(character) { continue }
+    plain.push_char(if character is '\u{2010}'..='\u{2015}' { '-' } else { character })
+  }
+
+  if is_valid(plain) { plain } else { none }
 }
 
 // In "+254 (0) 712 345 678", the 0 is only dialed in place of the country's code.

@@ -22,12 +22,12 @@ pub FarmerRow is fields.Fields
 
 // A search is for words in a name or a village, or else for a whole phone number.
 export query list(_user: User, db: State, query: Query) -> ServerPage<FarmerRow> {
-  (words, is_number) = (query.search_words(), phone_numbers.is_valid(query.search))
+  (words, number) = (query.search_words(), phone_numbers.from_search(query.search))
   var found = List<FarmerRow>()
   for row in db.farmers.all() {
     (id, Farmer { name, village }) = (row.key(), row.value())
-    is_match = if is_number {
-      access.has_number(db, id, query.search)
+    is_match = if number is some(whole) {
+      access.has_number(db, id, whole)
     } else {
       words.all(word => text_search.contains("{name} {village}", word))
     }

@@ -7,7 +7,7 @@ import ./layout { Field, FormButtons, FormDialog }
 
 // What was `searched` for fills in the number or the name, so that it needn't be typed twice.
 pub view NewFarmerDialog(searched: Str, on.close) {
-  live is_number = phone_numbers.is_valid(searched)
+  live number = phone_numbers.from_search(searched)
 
   <FormDialog heading="Add a farmer" on.close={on.close()}>
     <form
@@ -20,7 +20,7 @@ pub view NewFarmerDialog(searched: Str, on.close) {
       <Field
         label="Their name"
         name="name"
-        value={if @is_number { "" } else { searched }}
+        value={if @number is none { searched } else { "" }}
         required
         autocomplete="off"
       />
@@ -28,7 +28,7 @@ pub view NewFarmerDialog(searched: Str, on.close) {
         label="Their phone"
         name="phone"
         type="tel"
-        value={if @is_number { searched } else { "" }}
+        value={@number else ""}
         required
         autocomplete="off"
       />
