@@ -5,6 +5,11 @@
 - **Can a result that was recorded by mistake be taken back?** Today it can't, since that would let failed advice be suggested again. The form says so before it's saved.
 - **Does a failure bar advice in the same farmer's later cases?** The spec says "in a case", so it doesn't. A later case suggests it last, with a warning.
 - **Is advice that's written again under a new title and a new entry the same advice?** Today it isn't, even with the same instructions, so it can be suggested in a case where the first one failed.
+- **Can a farmer have acted before the advice was recorded?** Today they can't. If the wrong advice is taken back on the 4th and the right one recorded, a farmer who followed it on the 1st has to be put down as acting on the 4th. Their callback and result come three days late. The same goes for one who couldn't afford advice, and later bought it unprompted.
+- **Should it take more than an adviser's word to move the day that a farmer acted earlier?** Today it doesn't, so a result can be recorded at once by giving an earlier day than the last call did. The history shows both days.
+- **Should changing the time zone be able to shorten a wait?** Today an admin who moves it east can make it tomorrow, and so allow a result sooner.
+- **Should seeing or correcting a farmer's details leave a trace?** Today it doesn't. Any adviser can take a callback, read the number, overwrite it and the name, and put the callback back. The case's history shows none of that, and the old details are gone. One who never puts it back can do so until someone takes it over.
+- **Which country's phone numbers does the line have?** Today they match by their last eight digits. So 0712 345 678 matches 0112 345 678, and a seven-digit number doesn't match itself with its country's code.
 - **Is there a result between "helped" and "didn't help"?** Today there isn't. The adviser chooses one, and can say more in the call's note.
 - **Should a farmer be erased if they ask?** Today nothing is deleted. A senior adviser can overwrite their name, village and number, but not the notes of calls.
 
@@ -39,12 +44,11 @@ Advice:
 - Advice that was recorded by mistake can be taken back until it's been tried. It counts nowhere, and nor does advice that a closed case was still following.
 - Results count each time that advice was given, so a farmer who twice couldn't afford it counts twice.
 - Suggestions are ranked by (helped + 1) / (tried + 2). Advice that this farmer couldn't try in this case comes last, with the reason, and so does advice that failed in another of their cases for that problem. A tie goes to the advice that was written first.
-- Changing the line's time zone can change today's date, and so end a wait sooner or later.
 - In a case, advice is the same if it has the same entry in the book, or the title that the farmer was told. So a new entry with the title of failed advice is ruled out too, though its results start afresh.
 - Retired advice isn't suggested or given, but cases that already have it go on, and its results stay.
 - A case with no advice left waits under "Out of advice" until a senior adds some.
 - Two problems can't have the same crop and name, and two recommendations for a problem can't have the same title.
 - Names and titles are compared without regard to capitals, extra spaces or characters that can't be seen.
-- Phone numbers match by their last eight digits. Farmers may share a number, but not a number and a name.
+- Farmers may share a number, but not a number and a name.
 - The link that rings a farmer leaves out a "(0)" that follows a country's code.
 - A farmer's details can be corrected by whoever may see their number.

@@ -38,8 +38,10 @@ Four rules are checked on every change, and aren't proved: that a case's calls a
 
 Where the proofs stop:
 - They take Stet's store and its other libraries at their word, and say nothing of a call that panics. The rules are about changes, so they don't vouch for rows that another release saved.
+- They mostly say what's refused. That a fair step is accepted is proved for who may take a callback and for recording an outcome, and is otherwise only tested.
 - The rules can't see a request. A new mutation that made up both a call and its outcome, as the holder, would pass them.
-- The day that a farmer acted is the adviser's word. Advice is known by its entry in the book and by the title that the farmer was told, so a new entry with another title is new advice.
+- A farmer or a problem that's listed again under another name is a new one, so it can have a second open case.
+- The day that a farmer acted is the adviser's word, and an admin can move today by changing the time zone. Advice is known by its entry in the book and by the title that the farmer was told, so a new entry with another title is new advice.
 - Any adviser can get a number by taking a callback or opening a case, and can find a farmer by a whole number that they already know.
 - Nothing about the page is proved. Its tests read back the figures and lists, and try lost replies, screens that are out of date, and a crash.
 
@@ -49,7 +51,7 @@ src/state.tests breaks each rule on purpose, to see that it's refused. src/drawn
 
 src/model/ has the saved types and the pure steps of a case, src/state.stet has the rules that every change has to pass, and src/access.stet says who may do what. src/scores.stet gathers the figures. src/figures.stet, src/ranking.stet and src/privacy.stet are only for proofs. The other files in src/ export what the screens in site/src/ call. NOTES.md has the open questions and the smaller rules.
 
-Lists and results are worked out from the cases each time. With 20,000 cases, the slowest query that we timed took about 35 ms.
+Lists and results are worked out from the cases each time. With 20,000 cases, sorting or searching all of them takes up to 0.2 s, and Results and the suggestions take under 20 ms.
 
 The page uses Stet's look, data table, tabs, dialogs, toasts, menus and comboboxes. The callback queue and the advice book are lists and not data tables, since each has one fixed order and its rows are sentences. Tooltips and shortcuts are left out: the controls that an adviser uses on a call all have visible labels, and many advisers will be on a phone.
 
