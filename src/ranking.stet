@@ -30,7 +30,8 @@ pub spec fn chance(db: State, id: Str) -> F64 {
   F64(helped + 1) / F64(helped + failed + 2)
 }
 
-// Whether it has failed for this farmer's problem, or they couldn't try it when this case last gave it.
+// Whether it has failed for this farmer's problem, or they couldn't try it when this case last
+// gave it.
 pub spec fn is_doubtful(db: State, case: Case, id: Str) -> Bool {
   listed = db.recommendations.row(id) else return false
   title = listed.guidance.title
@@ -48,7 +49,8 @@ spec fn has_failed_in(case: Case, id: Str, title: Str) -> Bool {
 }
 
 spec fn is_of(attempt: Attempt, id: Str, title: Str) -> Bool {
-  attempt.advice.recommendation_id == id or names.key(attempt.advice.guidance.title) == names.key(title)
+  attempt.advice.recommendation_id == id
+    or names.key(attempt.advice.guidance.title) == names.key(title)
 }
 
 // ## Untried advice

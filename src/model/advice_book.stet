@@ -13,8 +13,8 @@ pub data Problem { crop: Crop, name: ProblemName }
 
 pub fn Problem.identity(self) -> (Text, Text) { (names.key(@crop), names.key(@name)) }
 
-// `State.rules` refuses a second row with the same identity, here and for a recommendation. A unique
-// index would stop the server from starting on twins that an earlier release let in.
+// `State.rules` refuses a second row with the same identity, here and for a recommendation. A
+// unique index would stop the server from starting on twins that an earlier release let in.
 pub data ProblemIndexes { identity: store.Index<(Text, Text)> }
 
 pub ProblemIndexes is store.Indexes<Text, Problem> {
@@ -35,9 +35,7 @@ pub data Guidance { title: Title, instructions: Instructions, wait_days: WaitDay
 // A retired recommendation is no longer suggested, but its results stay.
 pub data Recommendation { problem_id: Text, guidance: Guidance, is_retired: Bool = false }
 
-pub fn Recommendation.identity(self) -> (Text, Text) {
-  (@problem_id, names.key(@guidance.title))
-}
+pub fn Recommendation.identity(self) -> (Text, Text) { (@problem_id, names.key(@guidance.title)) }
 
 pub data RecommendationIndexes { problem: store.Index<Text>, identity: store.Index<(Text, Text)> }
 

@@ -28,7 +28,7 @@ pub fn is_timely(advice: Advice, outcome: Outcome, recorded_on: Date) -> Bool {
 // The first day on which a result can be recorded.
 pub fn Advice.result_day(self, acted_on: Date) -> Date { days_after(acted_on, @guidance.wait_days) }
 
-// A senior can retitle an entry in the book and give its title to another. Both are then this advice.
+// A senior can retitle an entry and give its title to another. Both are then this advice.
 pub fn Advice.is_same_as(self, recommendation_id: Str, title: Str) -> Bool {
   @recommendation_id == recommendation_id or names.key(@guidance.title) == names.key(title)
 }
