@@ -11,6 +11,7 @@ import ./model/attempts { Advice }
 import ./model/case_rules
 import ./model/casework { Case, CaseIndexes }
 import ./model/contacts { Farmer, PhoneNumber }
+import ./model/corrections { Contact, Correction }
 import ./model/history { Entry }
 import ./model/history_rules
 import ./roles { Role }
@@ -26,7 +27,8 @@ pub type State {
   pub recommendations: store.Table<Text, Recommendation, store.InMemory, RecommendationIndexes> =
     store.Table(),
   pub farmers: store.Table<Text, Farmer> = store.Table(),
-  pub phones: store.Table<Text, Private<PhoneNumber>> = store.Table(),  // by farmer
+  pub phones: store.Table<Text, Private<PhoneNumber>> = store.Table(),     // by farmer
+  pub corrections: store.Table<(Text, Text), Correction> = store.Table(),  // by farmer, in order
   pub cases: store.Table<Text, Case, store.InMemory, CaseIndexes> = store.Table(),
   pub entries: store.Table<(Text, Text), Entry> = store.Table(),  // by case, in order
   pub time_zone: Text = "UTC",
@@ -61,8 +63,17 @@ pub State is saved_state.Stored {
   // This runs after every change, and if a rule is broken, nothing is saved. Each `proved require`
   // also has `stet prove` show that no mutation can break that rule.
   fn rules(before: State, after: State, edit tx: saved_state.Tx) {
-    State { names, problems, recommendations, farmers, phones, cases: _, entries, time_zone } =
-      after
+    State {
+      names,
+      problems,
+      recommendations,
+      farmers,
+      phones,
+      corrections,
+      cases: _,
+      entries,
+      time_zone,
+    } = after
 
     is_senior = tx.role >= Role.senior.rank()
 
@@ -120,6 +131,34 @@ pub State is saved_state.Stored {
     proved require kept_history
 
     today = before.day_at(tx.now)
+
+    are_accounted_for = farmers.all_changes(
+      before.farmers,
+      (id, was, _) => was is none or adds_one_correction(before, after, id),
+    )
+      and phones.all_changes(
+        before.phones,
+        (id, was, _) => was is none or adds_one_correction(before, after, id),
+      )
+    kept_details = tx.keeps_rule("each change to a farmer adds one correction", are_accounted_for)
+    proved require kept_details
+
+    are_signed = corrections.all_changes(before.corrections, (_, was, saved) => {
+      was is none and saved?.adviser_id == tx.user_id and saved?.day == today
+    })
+
+    kept_signed = tx.keeps_rule("corrections are only added, today, in one's own name", are_signed)
+    proved require kept_signed
+
+    are_faithful = corrections.all_changes(before.corrections, ((id, _), _, saved) => {
+      saved is some(correction)
+        and before.has_contact(id, correction.before)
+        and after.has_contact(id, correction.after)
+        and correction.before != correction.after
+    })
+
+    kept_faithful = tx.keeps_rule("a correction has the details that it changed", are_faithful)
+    proved require kept_faithful
 
     is_only_one = after.cases.all_changes(before.cases, (id, was, saved) => {
       saved is some(case)
@@ -265,6 +304,14 @@ fn all_entries(before: State, after: State, is_allowed: fn(Entry, Case?, Case) -
 
 fn adds_one_entry(before: State, after: State, case_id: Str) -> Bool {
   after.entries.count_under(case_id) == before.entries.count_under(case_id) + 1
+}
+
+fn adds_one_correction(before: State, after: State, farmer_id: Str) -> Bool {
+  after.corrections.count_under(farmer_id) == before.corrections.count_under(farmer_id) + 1
+}
+
+fn State.has_contact(self, farmer_id: Str, contact: Contact) -> Bool {
+  @farmers.get(farmer_id) == contact.farmer and @phones.get(farmer_id) == contact.phone
 }
 
 // Whether the adviser holds one of the farmer's callbacks.

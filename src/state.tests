@@ -395,13 +395,66 @@ test "a case always has its farmer" {
   orphan = Case { farmer_id: "nobody", problem_id: "worm", opened_on: march(9), due_on: march(9) }
   expect broken_rule("ann", db => open_for("ann", edit db, orphan))
     == "a case's farmer and problem exist"
-  expect broken_rule("ann", db => db.farmers.remove("grace")) == "no farmer or problem is removed"
+  expect broken_rule("ann", db => db.farmers.remove("grace"))
+    == "each change to a farmer adds one correction"
+  expect broken_rule("sam", :senior, db => db.problems.remove("worm"))
+    == "no farmer or problem is removed"
+}
+
+// ## Correcting a farmer
+
+fn contact_of(village: Str, phone: Str) -> Contact {
+  Contact { farmer: Farmer { name: "grace", village }, phone: Private("grace", phone) }
+}
+
+// Today, the adviser changes Grace's details from those in the sample to these.
+fn correction_by(adviser_id: Str, village: Str = "", phone: Str = "0712345678") -> Correction {
+  (before, after) = (contact_of("", "0712345678"), contact_of(village, phone))
+  Correction { day: march(9), adviser_id, before, after }
+}
+
+// Grace's details become `saved`, and her corrections gain `told`.
+fn broken_farmer_rule(user_id: Str, saved: Contact, told: [Correction]) -> Text? {
+  broken_rule(user_id, db => {
+    db.farmers.put("grace", saved.farmer)
+    db.phones.put("grace", saved.phone)
+    for i, correction in told { db.corrections.insert(("grace", "{i}"), correction) }
+  })
 }
 
 test "only a senior or a holder corrects a farmer" {
-  rule = "only a senior or a holder corrects a farmer"
-  moved = Farmer { name: "grace", village: "Saboti" }
-  expect broken_rule("ann", db => db.farmers.put("grace", moved)) is none
-  expect broken_rule("bo", db => db.farmers.put("grace", moved)) == rule
-  expect broken_rule("bo", db => db.phones.put("grace", Private("grace", "0700000000"))) == rule
+  (village, phone) = each(("Saboti", "0712345678"), ("", "0700000000"))
+  (anns, bos) = (correction_by("ann", village, phone), correction_by("bo", village, phone))
+  expect broken_farmer_rule("ann", anns.after, [anns]) is none
+  expect broken_farmer_rule("bo", bos.after, [bos]) == "only a senior or a holder corrects a farmer"
+}
+
+test "each change to a farmer adds one correction" {
+  rule = "each change to a farmer adds one correction"
+  made = each(correction_by("ann", village: "Saboti"), correction_by("ann", phone: "0712 345678"))
+  expect broken_farmer_rule("ann", made.after, []) == rule
+  expect broken_farmer_rule("ann", made.after, [made, made]) == rule
+  expect broken_rule("ada", :admin, db => db.phones.remove("grace")) == rule
+}
+
+test "corrections are only added, today, in one's own name" {
+  rule = "corrections are only added, today, in one's own name"
+  made = correction_by("ann", village: "Saboti")
+  expect broken_farmer_rule("ann", made.after, [Correction { ..made, adviser_id: "bo" }]) == rule
+  expect broken_farmer_rule("ann", made.after, [Correction { ..made, day: march(8) }]) == rule
+
+  var corrected = sample_state()
+  key = ("grace", "0")
+  corrected.corrections.insert(key, correction_by("bo", village: "Saboti"))
+  expect broken_rule_from(corrected, "ann", :admin, db => db.corrections.put(key, made)) == rule
+  expect broken_rule_from(corrected, "ann", :admin, db => db.corrections.remove(key)) == rule
+}
+
+test "a correction has the details that it changed" {
+  rule = "a correction has the details that it changed"
+  made = correction_by("ann", village: "Saboti", phone: "0700000000")
+  wrong = each(contact_of("Saboti", "0712345678"), contact_of("", "0700000000"))
+  expect broken_farmer_rule("ann", made.after, [Correction { ..made, before: wrong }]) == rule
+  expect broken_farmer_rule("ann", made.after, [Correction { ..made, after: wrong }]) == rule
+  expect broken_farmer_rule("ann", made.before, [correction_by("ann")]) == rule
 }
