@@ -8,10 +8,8 @@
 - **Can a farmer have acted before the advice was recorded?** Today they can't. If the wrong advice is taken back on the 4th and the right one recorded, a farmer who followed it on the 1st has to be put down as acting on the 4th. Their callback and result come three days late. The same goes for one who couldn't afford advice, and later bought it unprompted.
 - **Should it take more than an adviser's word to move the day that a farmer acted earlier?** Today it doesn't, so a result can be recorded at once by giving an earlier day than the last call did. The history shows both days.
 - **Should changing the time zone be able to shorten a wait?** Today an admin who moves it east can make it tomorrow, and so allow a result sooner.
-- **Should seeing or correcting a farmer's details leave a trace?** Today it doesn't. Any adviser can take a callback, read the number, overwrite it and the name, and put the callback back. The case's history shows none of that, and the old details are gone. One who never puts it back can do so until someone takes it over.
 - **Which country's phone numbers does the line have?** Today they match by their last eight digits. So 0712 345 678 matches 0112 345 678, and a seven-digit number doesn't match itself with its country's code.
 - **Is there a result between "helped" and "didn't help"?** Today there isn't. The adviser chooses one, and can say more in the call's note.
-- **Should a farmer be erased if they ask?** Today nothing is deleted. A senior adviser can overwrite their name, village and number, but not the notes of calls.
 
 ## Rules that must always hold
 Who may do what:
@@ -19,7 +17,7 @@ Who may do what:
 - A **phone adviser** sees every farmer, case, recommendation and result. They add farmers and problems, open cases, take callbacks, give advice and record calls.
 - A **senior adviser** can do all that. Only seniors and admins write or retire a recommendation, rename a problem, free someone else's callback, or invite and disable phone advisers.
 - An **admin** can do all that. Only admins give out roles and set the line's time zone.
-- A phone adviser is shown a farmer's phone number only while they hold one of that farmer's callbacks.
+- A phone adviser who holds none of a farmer's callbacks is sent none of their numbers, old or new.
 
 Advice:
 1. Advice that the farmer didn't try never counts as a failure.
@@ -30,6 +28,10 @@ Advice:
 6. What a case has recorded is never rewritten or removed.
 7. A farmer has at most one open case for each problem.
 8. A case is solved only by advice that helped, and then stays solved.
+
+Farmers:
+
+9. A farmer's earlier details are never lost, and each correction says who made it.
 
 ## Other rules
 - Whoever opens or reopens a case holds its callback. Giving advice or recording a call ends the hold, unless the advice failed or couldn't be tried, when the adviser keeps it to give the next.
@@ -52,3 +54,8 @@ Advice:
 - Farmers may share a number, but not a number and a name.
 - The link that rings a farmer leaves out a "(0)" that follows a country's code.
 - A farmer's details can be corrected by whoever may see their number.
+- The farmer's page lists every correction, newest first, with its day, who made it, and the old and new value of each detail that changed. Someone who may not see the number reads only that it changed.
+- Any change to what was typed is a correction, even to a number's spacing. A save that changes nothing isn't one.
+- Searching and the check for duplicates use only a farmer's current details.
+- Looking at a number leaves no trace, and nor does taking a callback and putting it back.
+- Nothing is erased, even if a farmer asks. Details that are overwritten stay among their corrections.

@@ -30,9 +30,10 @@ The numbers are those of the rules in NOTES.md. "No mutation" covers any that's 
 | 6. What a case has recorded stays | No mutation removes a case, changes its farmer, problem or opening day, or edits or removes an outcome or a line of its history. Every change to a case, other than to its hold, adds exactly one line, in the caller's name and dated today, which says what happened. None removes a farmer, a problem or a recommendation, or moves advice to another problem | That a case's screen shows those lines in order, with their notes |
 | 7. A farmer has one open case for a problem | No mutation opens or reopens a second | That one is accepted when there's no other, and that a race leaves one open |
 | 8. Only advice that helps solves a case | A case is solved by the change that records advice helping, and by no other. No mutation changes it after that | |
+| 9. A farmer's earlier details are kept | No mutation changes a farmer's name, village or number without adding exactly one correction, in the caller's name and dated today, which has all three as they were and as they are. None edits or removes a correction, or adds one when nothing changed | That the farmer's page lists them all, newest first, with the right values and names |
 | The figures are right | Each count of successes, failures, untried advice and reasons that Results or a suggestion sends equals a count over the saved cases of that problem. So does Results' count of cases that are still following advice. Results leaves no recommendation out, and its totals are the sums of its rows | That no row comes twice, the order of the rows and reasons, and the list of what each farmer said |
 | Who may do what | No mutation lets a phone adviser write advice or rename a problem, or anyone but an admin set the time zone | The rest of what each role may do, and that a visitor sees nothing |
-| A phone adviser sees a number only with the callback | Only a case's file, a farmer's profile and correcting a farmer can fetch a saved number. For a phone adviser who holds none of a farmer's callbacks, that farmer's number makes no difference to any file or profile, or to the refusal to correct them | That a holder is shown it, that saving a number copies it nowhere else, and that a search or the check for duplicates tells no more than whose a whole number is |
+| A phone adviser sees a number only with the callback | Only a case's file, a farmer's profile and correcting a farmer can fetch a saved number. For a phone adviser who holds none of a farmer's callbacks, that farmer's number makes no difference to any file or profile, or to the refusal to correct them. Only a profile can fetch a correction's numbers. It sends that adviser none of them, and a correction's line tells them only whether the two differ | That a holder is shown them, that saving a number copies it nowhere but into its correction, and that a search or the check for duplicates tells no more than whose a whole number is |
 
 Four rules are checked on every change, and aren't proved: that a case's calls are in the same order as its outcomes, that no problem or advice is listed twice, that only a senior, an admin or a holder corrects a farmer, and that only a senior or an admin sets someone else's name. The first is also checked on the saved cases when a release with different checks starts.
 

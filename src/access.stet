@@ -8,6 +8,8 @@ import ./account
 import ./model/advice_book { Problem, Recommendation }
 import ./model/casework { Case }
 import ./model/contacts { Farmer, PhoneNumber }
+import ./model/corrections { Correction }
+import ./privacy
 import ./roles { Role }
 import ./state { State }
 
@@ -77,6 +79,12 @@ pub fn held_case(db: State, tx: Tx, id: Str) -> Case {
 pub fn is_senior(user: User) -> Bool { user.role >= Role.senior.rank() }
 
 // A phone adviser gets a number only with the callback, so two of them don't ring about one case.
+fn may_see_numbers(db: State, user: User, farmer_id: Str) -> Bool {
+  claim result == privacy.may_see_number(db, user, farmer_id)
+
+  is_senior(user) or db.is_calling(user.id, farmer_id)
+}
+
 pub fn phone(db: State, user: User, farmer_id: Str) -> PhoneNumber? {
   claim if result is not none {
     user.role >= Role.senior.rank() or any case_id: Text {
@@ -86,9 +94,21 @@ pub fn phone(db: State, user: User, farmer_id: Str) -> PhoneNumber? {
     }
   }
 
-  if not is_senior(user) and not db.is_calling(user.id, farmer_id) { return none }
+  if not may_see_numbers(db, user, farmer_id) { return none }
   stored = try db.phones.get(farmer_id)
   stored.read(private_rows.read_as(farmer_id))
+}
+
+// A correction's old and new numbers go only to someone who may see the farmer's number now.
+pub fn corrected_numbers(
+  db: State,
+  user: User,
+  farmer_id: Str,
+  correction: Correction,
+) -> (PhoneNumber, PhoneNumber)? {
+  if not may_see_numbers(db, user, farmer_id) { return none }
+  reader = private_rows.read_as(farmer_id)
+  (try correction.before.phone.read(reader), try correction.after.phone.read(reader))
 }
 
 // Any adviser can ask whose a whole number is, since that's how they find a farmer who rings in.

@@ -1,6 +1,6 @@
 import calls { Edit }
 import server/access_test { Customer }
-import server/scenarios { TestClient, anonymous }
+import server/scenarios { Reply, TestClient, anonymous }
 import server/two_worlds
 import ./account { joined, signed_in }
 import ./main { play }
@@ -58,6 +58,30 @@ test "nothing shows a farmer's number to an adviser who doesn't hold their callb
 
     for outsider in [bo, anonymous()] { try_other_writes(outsider, grace, case_id, ann_id) }
   })
+}
+
+test "nothing shows a number that a farmer used to have, either" with scenarios {
+  set_time_limit(5m)
+  two_worlds.run(play, worlds => {
+    (admin, (ann, ann_id), bo) = (signed_in("admin"), invited("ann"), joined("bo"))
+    (book, grace) = (write_sample_book(admin), add_farmer(admin, "Grace"))
+    case_id = ann.send(Server.callbacks.open(grace, book.worm, ""))
+    _ = worlds.secretly_either(
+      owner: ann,
+      outsiders: [copy bo, anonymous()],
+      () => mistype_and_mend(ann, grace, "0700111222"),
+      () => mistype_and_mend(ann, grace, "0733444555"),
+    )
+
+    for outsider in [bo, anonymous()] { try_other_writes(outsider, grace, case_id, ann_id) }
+  })
+}
+
+fn mistype_and_mend(holder: TestClient, farmer_id: Str, phone: Str) -> Reply {
+  saved = Details { name: "Grace", village: "Kitale", phone: "0712 345 678" }
+  mistyped = Details { ..saved, phone }
+  _ = holder.send(Server.farmers.correct(farmer_id, Edit.of(saved, mistyped)))
+  holder.post_call(Server.farmers.correct(farmer_id, Edit.of(mistyped, saved)))
 }
 
 // `two_worlds` can't make up arguments for these.

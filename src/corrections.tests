@@ -1,10 +1,11 @@
 // What's kept when a farmer's details are corrected, and who may read it.
 import calls { Edit }
+import tasks
 import test_tabs { css }
 import extra/data_table { Query }
 import server/scenarios { TestClient, becomes_true, kill, start, wait }
 import ./callbacks { Office, file_for }
-import ./farmers { Details }
+import ./farmers { Details, add_farmer }
 import ./main { play }
 
 const as_grace = Details { name: "Grace", village: "Kitale", phone: "0712 345 678" }
@@ -74,5 +75,49 @@ test "corrections are listed newest first, and a save that changes nothing adds 
     start([])
     expect lines_for(sam, grace) == sams_lines + bos_lines
     expect file_for(sam, case_id).history.size == 1
+  })
+}
+
+test "a correction lists just the details that changed, on that farmer's page alone"
+    with scenarios, test_tabs {
+  play(() => {
+    Office { ann, grace, .. } = take Office()
+    juma = add_farmer(ann, "Juma")
+    tab = ann.open_tab("/farmers/{grace}")
+    for village in ["", "Saboti"] {
+      tab.click("Edit details")
+      tab.type("Their village", village)
+      tab.click("Save")
+    }
+
+    expect tab.texts(css(".corrections p"))
+      == ["Village changed from nothing to “Saboti”", "Village changed from “Kitale” to nothing"]
+    tab.visit("/farmers/{juma}")
+    expect not tab.is_visible("Corrections to their details")
+
+    // The check for duplicates has forgotten her old details.
+    _ = ann.send(
+      Server.farmers.correct(grace, Edit.of(Details { ..as_grace, village: "Saboti" }, as_rose))
+    )
+    _ = add_farmer(ann, "Grace")
+  })
+}
+
+test "of two who correct a farmer at once, only the one who is saved is listed" with scenarios {
+  play(() => {
+    Office { sam, ann, grace, .. } = take Office()
+    editors = [("sam", sam), ("ann", ann)]
+    simulate(only: [], () => {
+      statuses = tasks.map_index(2, i => {
+        change = Edit.of(as_grace, Details { ..as_grace, village: editors[i].0 })
+        editors[i].1.post_call(Server.farmers.correct(grace, change)).status()
+      })
+
+      winner = editors[statuses.find(200) else panic("one is saved")].0
+      profile = editors[0].1.send(Server.farmers.profile(grace))
+      expect statuses.count(it => it == 200) == 1 and profile.village == winner
+      [line] = profile.corrections else panic("there's one correction")
+      expect line.adviser == winner and line.village is some(("Kitale", now)) and now == winner
+    })
   })
 }

@@ -2,19 +2,39 @@
 import calls { Edit }
 import fields
 import text_search
+import time { Date }
 import extra/data_table { Query, ServerPage }
 import server/backend { Tx, User }
 import server/private_rows { Private }
 import ../share/phone_numbers
 import ./access
+import ./account
 import ./model/contacts { Farmer, FarmerName, PhoneNumber, Village }
+import ./model/corrections { Contact, Correction }
 import ./model/names
 import ./state { State }
 
 pub data Details { name: FarmerName, village: Village, phone: PhoneNumber }
 
-// `phone` is none unless the user may see it.
-pub data Profile { id: Text, name: FarmerName, village: Village, phone: PhoneNumber? }
+pub type NumberChange = unchanged | hidden | shown(was: Text, now: Text)
+
+// `name` and `village` have the old value and the new, if they changed.
+pub data CorrectionLine {
+  day: Date,
+  adviser: Text,
+  name: (Text, Text)?,
+  village: (Text, Text)?,
+  phone: NumberChange,
+}
+
+// `phone` is none unless the user may see it. The newest correction is first.
+pub data Profile {
+  id: Text,
+  name: FarmerName,
+  village: Village,
+  phone: PhoneNumber?,
+  corrections: List<CorrectionLine>,
+}
 
 pub data FarmerRow { key id: Text, name: Text, village: Text, case_count: Int }
 
@@ -55,26 +75,67 @@ export query list(_user: User, db: State, query: Query) -> ServerPage<FarmerRow>
 
 export query profile(user: User, db: State, id: Text) -> Profile {
   Farmer { name, village } = access.farmer(db, id)
-  Profile { id, name, village, phone: access.phone(db, user, id) }
+  saved = db.corrections.all().under(id).reversed().values()
+  corrections = saved.map(correction => correction_line(db, user, id, correction))
+  Profile { id, name, village, phone: access.phone(db, user, id), corrections }
+}
+
+pub fn correction_line(db: State, user: User, id: Str, correction: Correction) -> CorrectionLine {
+  Correction { day, adviser_id, before, after } = correction
+  phone: NumberChange = if before.phone == after.phone {
+    :unchanged
+  } else if access.corrected_numbers(db, user, id, correction) is some((was, now)) {
+    :shown(was, now)
+  } else {
+    :hidden
+  }
+
+  CorrectionLine {
+    day,
+    adviser: account.name_of(db, adviser_id),
+    name: if_changed(before.farmer.name, after.farmer.name),
+    village: if_changed(before.farmer.village, after.farmer.village),
+    phone,
+  }
+}
+
+fn if_changed(was: Str, now: Str) -> (Text, Text)? {
+  if was == now { none } else { (was, now) }
 }
 
 export mutation add(_user: User, edit db: State, edit tx: Tx, details: Details) -> Text {
   check_is_unlisted(db, details)
   id = tx.new_id()
-  save(edit db, id, details)
+  Contact { farmer, phone } = details.to_contact(id)
+  db.farmers.insert(id, farmer)
+  db.phones.insert(id, phone)
   id
 }
 
-export mutation correct(user: User, edit db: State, id: Text, change: Edit<Details>) -> Details {
+export mutation correct(
+  user: User,
+  edit db: State,
+  edit tx: Tx,
+  id: Text,
+  change: Edit<Details>,
+) -> Details {
   Farmer { name, village } = access.farmer(db, id)
   phone = access.phone(db, user, id) else fail calls.forbidden(
     "Take one of this farmer's callbacks before you change their details."
   )
-  details = change.over(Details { name, village, phone })
+  saved = Details { name, village, phone }
+  details = change.over(saved)
+  if details == saved { return details }
+
   is_same_farmer =
     names.key(details.name) == names.key(name) and phone_numbers.are_same(details.phone, phone)
   if not is_same_farmer { check_is_unlisted(db, details) }
-  save(edit db, id, details)
+
+  (before, after) = (saved.to_contact(id), details.to_contact(id))
+  db.farmers.put(id, after.farmer)
+  db.phones.put(id, after.phone)
+  correction = Correction { day: db.day_at(tx.now), adviser_id: tx.user_id, before, after }
+  db.corrections.insert((id, tx.new_id()), correction)
   details
 }
 
@@ -93,7 +154,6 @@ fn check_is_unlisted(db: State, details: Details) {
   }
 }
 
-fn save(edit db: State, id: Str, details: Details) {
-  db.farmers.put(id, Farmer { name: details.name, village: details.village })
-  db.phones.put(id, Private(id, details.phone))
+fn Details.to_contact(self, id: Str) -> Contact {
+  Contact { farmer: Farmer { name: @name, village: @village }, phone: Private(id, @phone) }
 }

@@ -20,11 +20,16 @@ import ./privacy
 import ./routes
 import ./state { database }
 
-// Nothing else can look at a farmer's saved number.
-claim never uses private_rows.read_as except [access.phone, access.has_number]
+// Nothing else can look at a farmer's saved numbers, old or new.
+claim never uses private_rows.read_as except [
+  access.phone,
+  access.corrected_numbers,
+  access.has_number,
+]
 
 // Only these exports get a number, and only those can ask whose a whole number is.
 claim never uses access.phone except [cases.file, farmers.profile, farmers.correct]
+claim never uses access.corrected_numbers except [farmers.profile]
 claim never uses access.has_number except [farmers.list, farmers.add, farmers.correct]
 
 fn main() {

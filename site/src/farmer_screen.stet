@@ -1,9 +1,10 @@
-// One farmer, and their cases.
+// One farmer, their cases, and the corrections to their details.
 import locale
 import ../../src/cases
 import ../../src/farmers { Details }
 import ../../src/problems
 import ./badges { StatusBadge }
+import ./farmer_corrections { FarmerCorrections }
 import ./farmer_forms { CorrectFarmerDialog }
 import ./layout { Shell }
 import ./new_case_form { NewCaseForm }
@@ -62,4 +63,5 @@ view FarmerScreen(id: Text) at "/farmers/{id}" in Shell {
       </ul>
     </section>
   </div>
+  if not @farmer.corrections.is_empty() { <FarmerCorrections lines={@farmer.corrections}/> }
 }
