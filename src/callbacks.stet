@@ -5,6 +5,7 @@ import server/backend { Staff, Tx }
 import ./access
 import ./cases { Revision }
 import ./model/attempts { Advice }
+import ./model/case_rules { may_have_acted_on }
 import ./model/casework { Case, Closure, Hold, Note, Report }
 import ./model/history { Entry, Event }
 import ./ranking { adds_only_untried }
@@ -116,8 +117,16 @@ export mutation record(
     succeeds
       == (is_at_work(old db, tx.user_id, seen)
         and (old db).cases.row(id)?.stage.advice() is some(told)
-        and days_between(told.given_on, acted_on) >= 0
+        and may_have_acted_on((old db).cases.row(id), acted_on)
         and days_between(acted_on, (old db).day_at(tx.now)) >= told.guidance.wait_days)
+  }
+
+  // The same for the day that they acted, when there's no result yet.
+  claim if report is :acted(acted_on) {
+    succeeds
+      == (is_at_work(old db, tx.user_id, seen)
+        and may_have_acted_on((old db).cases.row(id), acted_on)
+        and days_between(acted_on, (old db).day_at(tx.now)) >= 0)
   }
 
   // A farmer can say that they couldn't try advice on any day.

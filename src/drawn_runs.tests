@@ -110,6 +110,8 @@ fn draw_step(edit rng: Rng, model: PlainLine) -> (Adviser, Kind, Step) {
   (given_on, ripe_day) =
     (case.following?.given_on else today, today - (case.following?.wait else 0))
   day = one_of(edit rng, [
+    case.earliest_day - 1,
+    case.earliest_day,
     given_on - 1,
     given_on,
     given_on,

@@ -43,6 +43,7 @@ pub data PlainCase {
   caller: Caller,
   pest: Pest,
   due_on: Int,
+  earliest_day: Int,  // on which the farmer can have acted
   holder: Adviser?,
   held_since: Int,
   following: Following? = none,
@@ -67,7 +68,7 @@ pub fn PlainLine.accepts(edit self, who: Adviser, step: Step) -> Bool {
   match step {
     :open(caller, pest) => {
       if @has_open_case(caller, pest) { return false }
-      @cases.push(PlainCase { caller, pest, due_on: @today(), holder: who, held_since: @minute })
+      @cases.push(PlainCase { caller, pest, due_on: @today(), earliest_day: @today(), holder: who, held_since: @minute })
     }
     :work(index, work) => @cases[index] = @after_work(@cases[index], who, work) else return false
     :set_retired(_, _) | :set_wait(_, _) if who is not :sam => return false
@@ -144,20 +145,21 @@ fn PlainLine.after_call(self, case: PlainCase, said: Said) -> PlainCase? {
     }
     :tried(day) => {
       advice = try case.following
-      if day < advice.given_on or day > today { return none }
+      if day < case.earliest_day or day > today { return none }
       next.following = Following { ..advice, acted_on: day }
       next.due_on = if day + advice.wait > today { day + advice.wait } else { today + 3 }
     }
     :ended(ending) => {
       advice = try case.following
       if ending is :helped(day) | :failed(day)
-          and (day < advice.given_on or day + advice.wait > today) {
+          and (day < case.earliest_day or day + advice.wait > today) {
         return none
       }
 
       next.ended.push((advice.remedy, ending))
       next.following = none
       next.due_on = today
+      next.earliest_day = today
       next.held_since = @minute
       if ending is :helped(_) { next.closure = :solved } else { next.holder = case.holder }
     }

@@ -55,6 +55,13 @@ pub fn is_solved_by_help(was: Case?, case: Case) -> Bool {
   (case.closure == :solved) == (new_outcome(was, case) is some(:helped(_)))
 }
 
+// Whether `day` is late enough for the farmer to have acted on the advice that the case follows.
+pub fn may_have_acted_on(case: Case?, day: Date) -> Bool {
+  advice = followed(case) else return false
+  since = case?.attempts.last()?.recorded_on else (case?.opened_on else return false)
+  days_between(since, day) >= 0 or days_between(advice.given_on, day) >= 0
+}
+
 // An Attempt's type does the same for advice that has ended.
 pub fn acts_after_advice(was: Case?, case: Case, today: Date) -> Bool {
   if was?.stage == case.stage { return true }
