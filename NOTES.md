@@ -5,7 +5,6 @@
 - **Can a result that was recorded by mistake be taken back?** Today it can't, since that would let failed advice be suggested again. The form says so before it's saved.
 - **Does a failure bar advice in the same farmer's later cases?** The spec says "in a case", so it doesn't. A later case suggests it last, with a warning.
 - **Is advice that's written again under a new title and a new entry the same advice?** Today it isn't, even with the same instructions, so it can be suggested in a case where the first one failed.
-- **Can a farmer have acted before the advice was recorded?** Today they can't. If the wrong advice is taken back on the 4th and the right one recorded, a farmer who followed it on the 1st has to be put down as acting on the 4th. Their callback and result come three days late. The same goes for one who couldn't afford advice, and later bought it unprompted.
 - **Should it take more than an adviser's word to move the day that a farmer acted earlier?** Today it doesn't, so a result can be recorded at once by giving an earlier day than the last call did. The history shows both days.
 - **Should changing the time zone be able to shorten a wait?** Today an admin who moves it east can make it tomorrow, and so allow a result sooner.
 - **Which country's phone numbers does the line have?** Today they match by their last eight digits. So 0712 345 678 matches 0112 345 678, and a seven-digit number doesn't match itself with its country's code.
@@ -38,7 +37,10 @@ Farmers:
 - After an hour, anyone may take a callback over. Until someone does, its holder can still record the call.
 - A callback can be taken before it's due, since the farmer may ring first.
 - The adviser chooses when to ask whether advice was tried, from tomorrow to a year ahead. The form suggests three days.
-- The day that a farmer acted is between the day of the advice and today. A later call can correct it, or say that they hadn't tried it after all, and the history shows both calls.
+- The earliest day that a farmer can have acted is the day that the case last recorded advice failing or not being tried, or else the day that it was opened. The latest is today. The form offers that range, and a refusal names the earliest day.
+- Advice that was taken back doesn't move the earliest day, and nor does "Not yet", or closing and reopening. If a change of time zone dates the advice before that day, the day of the advice is accepted too.
+- So a result may be recorded on the day that its advice is entered. The history still shows when that was.
+- A later call can correct the day acted, or say that they hadn't tried it after all, and the history shows both calls.
 - An unanswered callback is due again tomorrow, unless it was already due later.
 - If the farmer can't tell once the waiting days are over, the callback is due again in three days.
 - A case that was closed without being solved can be reopened, and goes on where it was. Its callback keeps its day, or is due today if that has passed.

@@ -23,7 +23,7 @@ The numbers are those of the rules in NOTES.md. "No mutation" covers any that's 
 | Rule | Proved | Only tested |
 |-|-|-|
 | 1. Untried advice never counts as a failure | No mutation saves an outcome unless it also adds a call with that outcome to the history. Recording a call saves the answer that was sent, and closing a case adds no failure. Recording that advice wasn't tried adds no success or failure, bars no advice, and leaves every other case's suggestions in their order | That the form sends the answer that the adviser chose |
-| 2. No result comes before its waiting days | A holder whose screen is up to date has a result accepted exactly when the farmer acted on or after the day of the advice, and the days have passed since. No mutation saves a result under another date or with a shorter wait than the book gave, or says that a farmer acted before the advice or after today | Working out today in the line's time zone, which the rules and the mutations share |
+| 2. No result comes before its waiting days | A holder whose screen is up to date has a result accepted exactly when the farmer acted on or after the earliest day that NOTES.md gives, and the days have passed since. A day acted with no result is accepted exactly when it's between that day and today. No mutation saves a result under another date or with a shorter wait than the book gave, or says that a farmer acted before the earliest day or after today | Working out today in the line's time zone, which the rules and the mutations share, and the earliest day that the form offers and a refusal names |
 | 3. Callbacks are timed from the day the farmer acted | A call that gives that day, and no result yet, sets the callback for exactly the wait's end, or for three days on if the wait is over. While that day stands, no mutation makes it due before the wait's end, or moves it past both the wait's end and three days from today. Unanswered calls, putting off, closing and reopening each leave it on the day that NOTES.md gives | Which queue a callback is listed in, and the count of unanswered calls |
 | 4. One adviser holds a callback | No mutation hands over a callback that another took within the hour. None lets anyone but its holder change an open case's advice, results or due day, or add to its history. Only its holder, a senior or an admin can free it | That a race has one winner, that a hold outlasts a restart, and which steps end a hold |
 | 5. Failed advice isn't suggested in its case again | A case that needs advice is offered just its problem's advice that isn't retired and hasn't failed in it, in the order that NOTES.md gives. No mutation gives failed advice again. Both hold if it's retitled, or if another entry is given the title that failed | Which spellings are the same title, which warning a suggestion has, and the list of what's ruled out |
@@ -39,7 +39,7 @@ Four rules are checked on every change, and aren't proved: that a case's calls a
 
 Where the proofs stop:
 - They take Stet's store and its other libraries at their word, and say nothing of a call that panics. The rules are about changes, so they don't vouch for rows that another release saved.
-- They mostly say what's refused. That a fair step is accepted is proved for who may take a callback and for recording an outcome, and is otherwise only tested.
+- They mostly say what's refused. That a fair step is accepted is proved for who may take a callback and for recording an outcome or a day acted, and is otherwise only tested.
 - The rules can't see a request. A new mutation that made up both a call and its outcome, as the holder, would pass them.
 - A farmer or a problem that's listed again under another name is a new one, so it can have a second open case.
 - The day that a farmer acted is the adviser's word, and an admin can move today by changing the time zone. Advice is known by its entry in the book and by the title that the farmer was told, so a new entry with another title is new advice.

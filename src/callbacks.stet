@@ -137,6 +137,10 @@ export mutation record(
   }
 
   var case = case_as_seen(db, tx, seen)
+  prove every day: Date {
+    may_have_acted_on(db.cases.row(id), day) == may_have_acted_on(case, day)
+  }
+
   case.record(report, db.day_at(tx.now)) catch refusal { fail refusals.explain(refusal) }
 
   // A farmer who now needs other advice is still on the phone, so the adviser keeps the callback.

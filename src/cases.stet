@@ -44,6 +44,7 @@ pub data CaseFile {
   farmer_id: Text,
   phone: Text?,
   stage: Stage,
+  earliest_day_acted: Date,
   history: List<HistoryLine>,
   revision: Revision,
   may_free: Bool,
@@ -57,6 +58,7 @@ export query file(user: User, db: State, now: Now, id: Text) -> CaseFile {
     farmer_id: case.farmer_id,
     phone: access.phone(db, user, case.farmer_id),
     stage: case.stage,
+    earliest_day_acted: case.earliest_day_acted(),
     history: history_of(db, id),
     revision: Revision(db, id),
     may_free: access.is_senior(user),

@@ -1,8 +1,10 @@
 // A farmer may have acted on advice before it was entered.
-import calls { Seen }
+import calls { Edit, Seen }
 import test_tabs { css }
 import server/scenarios { wait }
+import ./account { signed_in }
 import ./callbacks { Office, file_for, give, ring }
+import ./line
 import ./main { play }
 import ./model/casework { march }
 import ./model/tallies { BarrierCount, Tally }
@@ -88,5 +90,18 @@ test "a farmer can't have acted before their last advice was recorded as failing
     expect ring(ann, case_id, :acted(march(3))) fails e and e.message == refusal_naming("March 4")
     ring(ann, case_id, :acted(march(4)))
     expect file_for(ann, case_id).summary.due_on == march(11)
+  })
+}
+
+test "the day of the advice is accepted, even if a new time zone puts it before the case's"
+    with scenarios {
+  play(() => {
+    Office { ann, book, case_id, .. } = take Office()
+    _ = signed_in("admin").send(Server.line.set_time_zone(Edit.of("UTC", "Pacific/Honolulu")))
+    give(ann, case_id, book.neem)
+    expect ring(ann, case_id, :acted(march(-1))) fails e
+      and e.message == refusal_naming("February 28")
+    ring(ann, case_id, :acted(march(0)))
+    expect file_for(ann, case_id).summary.due_on == march(7)
   })
 }

@@ -270,6 +270,7 @@ fn RealLine.expect_case(self, model: PlainLine, reader: Adviser, index: Int) {
     == case.following.map(it => (@id_of(it.remedy), it.wait, march(it.given_on)))
   expect (if file.stage is :acted(_, day) { some(day) } else { none })
     == case.following?.acted_on.map(march)
+  expect file.earliest_day_acted == march(case.earliest_day)
 
   expect match file.summary.holding {
     :free => case.holder is none

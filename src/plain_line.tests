@@ -68,7 +68,14 @@ pub fn PlainLine.accepts(edit self, who: Adviser, step: Step) -> Bool {
   match step {
     :open(caller, pest) => {
       if @has_open_case(caller, pest) { return false }
-      @cases.push(PlainCase { caller, pest, due_on: @today(), earliest_day: @today(), holder: who, held_since: @minute })
+      @cases.push(PlainCase {
+        caller,
+        pest,
+        due_on: @today(),
+        earliest_day: @today(),
+        holder: who,
+        held_since: @minute,
+      })
     }
     :work(index, work) => @cases[index] = @after_work(@cases[index], who, work) else return false
     :set_retired(_, _) | :set_wait(_, _) if who is not :sam => return false

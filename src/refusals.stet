@@ -10,8 +10,7 @@ pub fn explain(refusal: Refusal) -> CallError {
     :no_advice => "This case isn't following any advice yet."
     :already_tried => "The farmer has tried this advice, so it can't be taken back."
     :bad_call_day => "Choose a day to call back, from tomorrow to a year ahead."
-    :acted_before_advice(day) =>
-      "The advice was given on {spelled(day)}, so they can't have acted on it sooner."
+    :acted_too_soon(day) => "The earliest day that they can have acted is {spelled(day)}."
     :acted_in_future => "That day hasn't come. If they only plan to act, choose “Not yet”."
     :too_early(day) => "It's too early for a result. The waiting days end on {spelled(day)}."
   }

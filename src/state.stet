@@ -195,8 +195,8 @@ pub State is saved_state.Stored {
     proved require kept_solved
 
     acts_in_time =
-      all_cases(before, after, (was, case) => case_rules.acts_after_advice(was, case, today))
-    kept_acting = tx.keeps_rule("a farmer acts between the advice and today", acts_in_time)
+      all_cases(before, after, (was, case) => case_rules.acts_in_range(was, case, today))
+    kept_acting = tx.keeps_rule("a farmer acts between the earliest day and today", acts_in_time)
     proved require kept_acting
 
     is_timed = all_cases(before, after, (was, case) => case_rules.waits_for_result(was, case))

@@ -228,14 +228,39 @@ test "only advice that helps solves a case, for good" {
   expect broken_case_rule("ada", "solved", :admin, case => case.reopen(march(9))) == rule
 }
 
-test "a farmer acts between the advice and today" {
+test "a farmer acts between the earliest day and today" {
   fair = Report.acted(march(each(1, 9)))
   expect broken_call_rule("advised", fair, told: fair) is none
   day = each(0, 10)
   expect broken_case_rule("ann", "advised", case => {
     case.stage = :acted(neem_on(1), march(day))
     case.due_on = march(day + 7)
-  }) == "a farmer acts between the advice and today"
+  }) == "a farmer acts between the earliest day and today"
+}
+
+test "a day acted may come before the advice, but not before the last advice ended" {
+  // Omar couldn't afford neem on the 8th. This advice shows in a day, and was given on the 9th.
+  var quick = neem_on(9), again = sample_state()
+  quick.guidance.wait_days = 1
+  change_case(edit again, "untried", case => case.advise(quick, march(12)))
+  for (day, broken) in [(8, none), (7, some("a farmer acts between the earliest day and today"))] {
+    for report in [
+      Report.acted(march(day)),
+      :ended(:helped(march(day))),
+      :ended(:failed(march(day))),
+    ] {
+      expect broken_rule_from(again, "ann", :adviser, db => {
+        change_case(edit db, "untried", case => {
+          // Hiding the first attempt gets either day past the case's own test.
+          first = case.attempts.remove(0)
+          case.record(report, march(9))
+          case.attempts.insert(0, first)
+        })
+
+        db.entries.insert(("untried", "3"), entry_by("ann", :called(report)))
+      }) == broken
+    }
+  }
 }
 
 test "no callback is due before its result can show" {

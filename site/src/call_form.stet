@@ -62,7 +62,7 @@ pub view CallForm(file: CaseFile, advice: Advice, known_day: Date?) {
       <Field
         label="On which day?"
         type="date"
-        min="{advice.given_on}"
+        min="{file.earliest_day_acted}"
         max="{file.today}"
         value={edit @acted_on}
       />

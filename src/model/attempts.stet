@@ -19,8 +19,8 @@ pub data Attempt { advice: Advice, outcome: Outcome, recorded_on: Date }
 
 pub fn is_timely(advice: Advice, outcome: Outcome, recorded_on: Date) -> Bool {
   match outcome {
-    :helped(acted_on) | :failed(acted_on) => days_between(advice.given_on, acted_on) >= 0
-      and days_between(acted_on, recorded_on) >= advice.guidance.wait_days
+    :helped(acted_on) | :failed(acted_on) =>
+      days_between(acted_on, recorded_on) >= advice.guidance.wait_days
     :not_tried(_) => true
   }
 }

@@ -62,11 +62,16 @@ pub fn may_have_acted_on(case: Case?, day: Date) -> Bool {
   days_between(since, day) >= 0 or days_between(advice.given_on, day) >= 0
 }
 
-// An Attempt's type does the same for advice that has ended.
-pub fn acts_after_advice(was: Case?, case: Case, today: Date) -> Bool {
+// For advice that has ended, an Attempt's type keeps the day acted before the day of its result.
+pub fn acts_in_range(was: Case?, case: Case, today: Date) -> Bool {
+  if new_outcome(was, case) is some(:helped(day) | :failed(day))
+      and not may_have_acted_on(was, day) {
+    return false
+  }
+
   if was?.stage == case.stage { return true }
-  :acted(advice, acted_on) = case.stage else return true
-  days_between(advice.given_on, acted_on) >= 0 and days_between(acted_on, today) >= 0
+  :acted(_, acted_on) = case.stage else return true
+  may_have_acted_on(was, acted_on) and days_between(acted_on, today) >= 0
 }
 
 pub fn waits_for_result(was: Case?, case: Case) -> Bool {

@@ -4,6 +4,7 @@ import time { Date, days_between }
 import server/store
 import ../../share/calendar { days_after }
 import ./attempts { Advice, Attempt, Outcome, has_failed }
+import ./case_rules
 
 pub type Note = Text where it.char_count() <= 2_000, "Keep this to 2,000 characters."
 
@@ -54,7 +55,7 @@ pub type Refusal =
   | no_advice
   | already_tried
   | bad_call_day
-  | acted_before_advice(given_on: Date)
+  | acted_too_soon(earliest_day: Date)
   | acted_in_future
   | too_early(result_day: Date)
 
@@ -66,6 +67,22 @@ pub fn Stage.advice(self) -> Advice? {
     :needs_advice => none
     :advised(advice) | :acted(advice, _) => advice
   }
+}
+
+// The first day on which the farmer can have acted. They may have heard the advice, or gone back to
+// it, at any time since the case came to need some.
+pub fn Case.earliest_day_acted(self) -> Date {
+  claim if @stage.advice() is not none {
+    every day: Date {
+      (days_between(result, day) >= 0) == case_rules.may_have_acted_on(self, day)
+    }
+  }
+
+  needed_on = @attempts.last()?.recorded_on else @opened_on
+  advice = @stage.advice() else return needed_on
+
+  // Advice can have an earlier date, if the line's time zone was moved west in between.
+  if days_between(advice.given_on, needed_on) > 0 { advice.given_on } else { needed_on }
 }
 
 pub fn Case.advise(edit self, advice: Advice, call_on: Date) {
@@ -94,6 +111,10 @@ pub fn Case.withdraw(edit self, today: Date) -> Advice {
 }
 
 pub fn Case.record(edit self, report: Report, today: Date) {
+  claim if report is :acted(day) {
+    succeeds == (case_rules.may_have_acted_on(old self, day) and days_between(day, today) >= 0)
+  }
+
   match report {
     :no_answer => @miss_call(today)
     :not_yet(call_on) => @put_off(call_on, today)
@@ -133,7 +154,7 @@ fn Case.start_waiting(edit self, acted_on: Date, today: Date) {
   }
 
   advice = @stage.advice() else fail Refusal.no_advice
-  check_acted_day(advice, acted_on, today)
+  @check_acted_day(acted_on, today)
   result_day = advice.result_day(acted_on)
   is_waiting = days_between(today, result_day) > 0
   due_on = if is_waiting { result_day } else { days_after(today, days_to_look_again) }
@@ -144,7 +165,7 @@ fn Case.end_attempt(edit self, outcome: Outcome, today: Date) {
   // A result is accepted on the day that the wait ends, and not a day sooner.
   claim if (old @stage).advice() is some(told) and outcome is :helped(day) | :failed(day) {
     succeeds
-      == (days_between(told.given_on, day) >= 0
+      == (case_rules.may_have_acted_on(old self, day)
         and days_between(day, today) >= told.guidance.wait_days)
   }
 
@@ -159,7 +180,7 @@ fn Case.end_attempt(edit self, outcome: Outcome, today: Date) {
 
   advice = @stage.advice() else fail Refusal.no_advice
   if outcome is :helped(acted_on) | :failed(acted_on) {
-    check_acted_day(advice, acted_on, today)
+    @check_acted_day(acted_on, today)
     result_day = advice.result_day(acted_on)
     if days_between(today, result_day) > 0 { fail Refusal.too_early(result_day) }
   }
@@ -180,9 +201,8 @@ fn check_call_day(call_on: Date, today: Date) {
   if not (1 <= days_between(today, call_on) <= 365) { fail Refusal.bad_call_day }
 }
 
-fn check_acted_day(advice: Advice, acted_on: Date, today: Date) {
+fn Case.check_acted_day(self, acted_on: Date, today: Date) {
   if days_between(today, acted_on) > 0 { fail Refusal.acted_in_future }
-  if days_between(advice.given_on, acted_on) < 0 {
-    fail Refusal.acted_before_advice(advice.given_on)
-  }
+  earliest_day = @earliest_day_acted()
+  if days_between(earliest_day, acted_on) < 0 { fail Refusal.acted_too_soon(earliest_day) }
 }

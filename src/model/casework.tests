@@ -44,9 +44,9 @@ test "a result is refused until the last waiting day has passed" {
   expect (case.closure == :solved) == (outcome is :helped(_))
 }
 
-test "a farmer can't have acted before the advice, or after today" {
+test "a farmer can't have acted before the case was opened, or after today" {
   var case = advised_case()
-  expect case.record(:ended(:failed(march(0))), march(9)) fails Refusal.acted_before_advice(_)
+  expect case.record(:ended(:failed(march(0))), march(9)) fails Refusal.acted_too_soon(_)
   future = each(march(10), Date { year: 9999, month: 12, day: 31 })
   expect case.record(:acted(future), march(9)) fails Refusal.acted_in_future
 }
