@@ -117,3 +117,37 @@ test "each farmer's cases are counted, whether open or closed" with scenarios, t
       == ["Grace", "Kitale", "2", "Abdi", "Kitale", "0"]
   })
 }
+
+// ## Which numbers are the same
+
+fn names_found(adviser: TestClient, search: Str) -> Text {
+  adviser.send(Server.farmers.list(Query { search })).rows.map(row => row.name).join(", ")
+}
+
+test "a number is found with its country's code, but not by another that ends like it"
+    with scenarios {
+  play(() => {
+    ann = Office().ann
+    for search in [
+      "+254 712 345 678",
+      "254712345678",
+      "00254 712 345 678",
+      "+254 (0) 712 345 678",
+    ] {
+      expect names_found(ann, search) == "Grace"
+    }
+
+    for search in ["0112 345 678", "2345678"] { expect names_found(ann, search) == "" }
+  })
+}
+
+test "a namesake is refused on the same number, and accepted on another" with scenarios {
+  play(() => {
+    ann = Office().ann
+    _ = (add_farmer(ann, "Mere", "555 1234"), add_farmer(ann, "Otieno", "+254 733 000 111"))
+    _ = add_farmer(ann, "Grace", "0112 345 678")
+    expect add_farmer(ann, "Mere", "+679 555 1234") fails e
+      and e.message.contains("already in the book")
+    _ = add_farmer(ann, "Otieno", "+256 733 000 111")
+  })
+}
