@@ -151,3 +151,22 @@ test "a namesake is refused on the same number, and accepted on another" with sc
     _ = add_farmer(ann, "Otieno", "+256 733 000 111")
   })
 }
+
+// A number with no code matches both Otienos, though theirs don't match each other.
+test "a correction is refused just when it would make a farmer match another" with scenarios {
+  play(() => {
+    sam = Office().sam
+    kenyan = Details { name: "Otieno", village: "Kitale", phone: "+254 733 000 111" }
+    id = add_farmer(sam, "Otieno", kenyan.phone)
+    _ = add_farmer(sam, "Otieno", "+256 733 000 111")
+    (phone, status) = each(
+      ("0733 000 111", 400),
+      ("00256 733 000 111", 400),
+      ("254733000111", 200),
+      ("+255 733 000 111", 200),
+    )
+
+    correcting = Server.farmers.correct(id, Edit.of(kenyan, Details { ..kenyan, phone }))
+    expect sam.post_call(correcting).status() == status
+  })
+}
