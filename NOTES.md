@@ -7,7 +7,6 @@
 - **Is advice that's written again under a new title and a new entry the same advice?** Today it isn't, even with the same instructions, so it can be suggested in a case where the first one failed.
 - **Should it take more than an adviser's word to move the day that a farmer acted earlier?** Today it doesn't, so a result can be recorded at once by giving an earlier day than the last call did. The history shows both days.
 - **Should changing the time zone be able to shorten a wait?** Today an admin who moves it east can make it tomorrow, and so allow a result sooner.
-- **Which country's phone numbers does the line have?** Today they match by their last eight digits. So 0712 345 678 matches 0112 345 678, and a seven-digit number doesn't match itself with its country's code.
 - **Is there a result between "helped" and "didn't help"?** Today there isn't. The adviser chooses one, and can say more in the call's note.
 
 ## Rules that must always hold
@@ -53,8 +52,9 @@ Farmers:
 - A case with no advice left waits under "Out of advice" until a senior adds some.
 - Two problems can't have the same crop and name, and two recommendations for a problem can't have the same title.
 - Names and titles are compared without regard to capitals, extra spaces or characters that can't be seen.
-- Farmers may share a number, but not a number and a name.
-- The link that rings a farmer leaves out a "(0)" that follows a country's code.
+- Farmers may share a number, but not a number and a name. README.md says which numbers match.
+- Farmers who were saved before they counted as the same stay, and can be corrected. A correction is refused only if it makes a farmer match one that they didn't match before.
+- The link that rings a farmer leaves out a "(0)" that follows a country's code. There, and when numbers are matched, any digits before a "(0)" are taken for a code.
 - A farmer's details can be corrected by whoever may see their number.
 - The farmer's page lists every correction, newest first, with its day, who made it, and the old and new value of each detail that changed. Someone who may not see the number reads only that it changed.
 - Any change to what was typed is a correction, even to a number's spacing. A save that changes nothing isn't one.

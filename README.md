@@ -7,6 +7,14 @@ A callback book for a farm advice line. It follows each recommendation to the fi
 - Any adviser takes that callback and asks: have they tried it, on which day, and did it help? The next callback is timed from the day the farmer acted.
 - **Results** shows each recommendation's successes beside the reasons that people couldn't follow it, such as cost.
 
+## Which phone numbers match
+
+Searches and the check for duplicates use one rule. Take each number's digits, without a "(0)" after a country's code, and without leading zeros. Two numbers match if those are the same, or if one has one to four more digits in front and its digits, as written, don't begin with a single 0. So 0712 345 678 matches +254 712 345 678, but not 0112 345 678 or 2345678. This is only tested.
+
+The book can't know a number's country, so the rule takes any such digits for a country's code:
+- 0712 345 678 matches both +254 712 345 678 and +256 712 345 678, though those don't match each other.
+- A number that's saved without a single 0 in front is found by its ending, if at most four digits are left off. So 2345678 finds 712 345 678, and 0000234 finds 555 1234.
+
 ## Starting it
 
     ADMIN_EMAIL=you@example.com ADMIN_PASSWORD=choose-a-password stet run --watch
@@ -33,7 +41,7 @@ The numbers are those of the rules in NOTES.md. "No mutation" covers any that's 
 | 9. A farmer's earlier details are kept | No mutation changes a farmer's name, village or number without adding exactly one correction, in the caller's name and dated today, which has all three as they were and as they are. None edits or removes a correction, or adds one when nothing changed | That the farmer's page lists them all, newest first, with the right values and names |
 | The figures are right | Each count of successes, failures, untried advice and reasons that Results or a suggestion sends equals a count over the saved cases of that problem. So does Results' count of cases that are still following advice. Results leaves no recommendation out, and its totals are the sums of its rows | That no row comes twice, the order of the rows and reasons, and the list of what each farmer said |
 | Who may do what | No mutation lets a phone adviser write advice or rename a problem, or anyone but an admin set the time zone | The rest of what each role may do, and that a visitor sees nothing |
-| A phone adviser sees a number only with the callback | Only a case's file, a farmer's profile and correcting a farmer can fetch a saved number. For a phone adviser who holds none of a farmer's callbacks, that farmer's number makes no difference to any file or profile, or to the refusal to correct them. Only a profile can fetch a correction's numbers. It sends that adviser none of them, and a correction's line tells them only whether the two differ | That a holder is shown them, that saving a number copies it nowhere but into its correction, and that a search or the check for duplicates tells no more than whose a whole number is |
+| A phone adviser sees a number only with the callback | Only a case's file, a farmer's profile and correcting a farmer can fetch a saved number. For a phone adviser who holds none of a farmer's callbacks, that farmer's number makes no difference to any file or profile, or to the refusal to correct them. Only a profile can fetch a correction's numbers. It sends that adviser none of them, and a correction's line tells them only whether the two differ | That a holder is shown them, that saving a number copies it nowhere but into its correction, and that a search or the check for duplicates tells no more than whose number matches a guess |
 
 Four rules are checked on every change, and aren't proved: that a case's calls are in the same order as its outcomes, that no problem or advice is listed twice, that only a senior, an admin or a holder corrects a farmer, and that only a senior or an admin sets someone else's name. The first is also checked on the saved cases when a release with different checks starts.
 
@@ -43,7 +51,7 @@ Where the proofs stop:
 - The rules can't see a request. A new mutation that made up both a call and its outcome, as the holder, would pass them.
 - A farmer or a problem that's listed again under another name is a new one, so it can have a second open case.
 - The day that a farmer acted is the adviser's word, and an admin can move today by changing the time zone. Advice is known by its entry in the book and by the title that the farmer was told, so a new entry with another title is new advice.
-- Any adviser can get a number by taking a callback or opening a case, and can find a farmer by a whole number that they already know.
+- Any adviser can get a number by taking a callback or opening a case, and can find a farmer by any number that matches theirs. Nothing limits such guesses.
 - Nothing about the page is proved. Its tests read back the figures and lists, and try lost replies, screens that are out of date, and a crash.
 
 src/state.tests breaks each rule on purpose, to see that it's refused. src/drawn_runs.tests has three advisers take long runs of drawn steps, with holds, unanswered calls, withdrawing, closing, reopening, retiring and restarts. After each step it compares what was accepted, and a sample of the due days, queues, suggestions and results, with a plain model.

@@ -22,23 +22,37 @@ pub fn from_search(search: Str) -> Text? {
 }
 
 // In "+254 (0) 712 345 678", the 0 is only dialed in place of the country's code.
-pub fn dial_link(number: Str) -> Href {
+fn dialed_digits(number: Str) -> Text {
   (code, rest) = number.cut_text("(0)")
-  dialed = if digits(code).is_empty() {
-    digits(number)
-  } else {
-    digits(code) + digits(rest else "")
-  }
+  if digits(code).is_empty() { digits(number) } else { digits(code) + digits(rest else "") }
+}
 
+pub fn dial_link(number: Str) -> Href {
+  dialed = dialed_digits(number)
   if number.has('+') { "tel:+{dialed}" } else { "tel:{dialed}" }
 }
 
-// Only the last eight digits count, so a number matches with or without its country's code.
-pub fn are_same(first: Str, second: Str) -> Bool { ending(first) == ending(second) }
+// The book can't know a number's country, so any one to four digits in front may be its code. Two
+// numbers that each match a third needn't match each other.
+pub fn are_same(first: Str, second: Str) -> Bool {
+  (one, other) = (significant_digits(first), significant_digits(second))
+  if one.size == other.size { return one == other }
+  if one.size > other.size {
+    one.size - other.size <= 4 and one.ends_with(other) and not is_local(first)
+  } else {
+    other.size - one.size <= 4 and other.ends_with(one) and not is_local(second)
+  }
+}
 
-fn ending(number: Str) -> List<u8> {
-  all_digits = digits(number)
-  all_digits.bytes[max(0, all_digits.size - 8)..]
+fn significant_digits(number: Str) -> List<u8> {
+  dialed = dialed_digits(number)
+  dialed.bytes[(dialed.bytes.find_where(digit => digit != '0') else dialed.size)..]
+}
+
+// A single 0 stands in place of a country's code, where 00 comes before one.
+fn is_local(number: Str) -> Bool {
+  written = digits(number)
+  written.starts_with("0") and not written.starts_with("00")
 }
 
 expect is_valid("+254 (712) 345-678") and not is_valid("123456") and not is_valid("07123x45678")

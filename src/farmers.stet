@@ -127,9 +127,7 @@ export mutation correct(
   details = change.over(saved)
   if details == saved { return details }
 
-  is_same_farmer =
-    names.key(details.name) == names.key(name) and phone_numbers.are_same(details.phone, phone)
-  if not is_same_farmer { check_is_unlisted(db, details) }
+  check_is_unlisted(db, details, was: saved)
 
   (before, after) = (saved.to_contact(id), details.to_contact(id))
   db.farmers.put(id, after.farmer)
@@ -139,11 +137,11 @@ export mutation correct(
   details
 }
 
-// A household may share a phone, so two farmers are the same only if their names match too.
-fn check_is_unlisted(db: State, details: Details) {
-  name_key = names.key(details.name)
+// For a correction, `was` has the old details. Whoever matched those doesn't count: that's the
+// farmer themselves, and any twin that an earlier release let in.
+fn check_is_unlisted(db: State, details: Details, was: Details? = none) {
   is_listed = db.farmers.all().keys().any(id => {
-    access.has_number(db, id, details.phone) and names.key(access.farmer(db, id).name) == name_key
+    is_same_farmer(db, id, details) and not (was is some(saved) and is_same_farmer(db, id, saved))
   })
 
   if is_listed {
@@ -152,6 +150,12 @@ fn check_is_unlisted(db: State, details: Details) {
       field: "name",
     )
   }
+}
+
+// A household may share a phone, so two farmers are the same only if their names match too.
+fn is_same_farmer(db: State, id: Str, details: Details) -> Bool {
+  access.has_number(db, id, details.phone)
+    and names.key(access.farmer(db, id).name) == names.key(details.name)
 }
 
 fn Details.to_contact(self, id: Str) -> Contact {

@@ -170,3 +170,20 @@ test "a correction is refused just when it would make a farmer match another" wi
     expect sam.post_call(correcting).status() == status
   })
 }
+
+test "twins that an earlier release let in can still be corrected" {
+  var db = State {}
+  mere = Details { name: "Mere", village: "Nadi", phone: "555 1234" }
+  for (id, details) in [("one", mere), ("twin", Details { ..mere, phone: "+679 555 1234" })] {
+    db.farmers.insert(id, details.to_contact(id).farmer)
+    db.phones.insert(id, details.to_contact(id).phone)
+  }
+
+  corrected = each(
+    Details { ..mere, village: "Suva" },
+    Details { ..mere, name: "MERE", phone: "(679) 555-1234" },
+  )
+
+  check_is_unlisted(db, corrected, was: mere)
+  expect check_is_unlisted(db, corrected) fails e and e.message.contains("already in the book")
+}
