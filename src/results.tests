@@ -2,9 +2,10 @@
 // weather stopped Tess. Paul and Zuri are still waiting on it, and Noor's case was closed.
 // Ash helped Omar and Lila and failed Rose, and Tess hasn't said.
 import test_tabs { css }
-import server/scenarios
+import server/scenarios { wait }
 import ./board { busy_office }
-import ./callbacks { Office }
+import ./callbacks { Office, give, ring }
+import ./farmers { add_farmer }
 import ./main { play }
 
 test "successes are counted only among those who tried, beside what stopped the rest"
@@ -67,5 +68,18 @@ test "a suggestion shows the same record as the results do" with scenarios, test
       "Put ash in the whorl", "Helped 2 of 3 who tried it", "Shows in 3 days",
       "Spray neem", "Helped 1 of 2 who tried it", "Shows in 7 days", "Cost × 2", "Weather × 1",
     ]
+  })
+}
+
+test "of two reports on one day, the later is listed first" with scenarios, test_tabs {
+  play(() => {
+    Office { ann, book, case_id, .. } = take Office()
+    jumas = ann.send(Server.callbacks.open(add_farmer(ann, "Juma"), book.worm, ""))
+    for id in [case_id, jumas] { give(ann, id, book.neem) }
+    ring(ann, jumas, :ended(:not_tried(:cost)))
+    wait(2h)
+    ring(ann, case_id, :ended(:not_tried(:weather)))
+    expect ann.open_tab("/results/{book.neem}").texts(css(".list a, .list .badge"))
+      == ["Grace", "Couldn't try: Weather", "Juma", "Couldn't try: Cost"]
   })
 }
