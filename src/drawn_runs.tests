@@ -311,13 +311,9 @@ fn RealLine.expect_results(self, model: PlainLine, reader: Adviser, remedy: Reme
   // This finds each attempt's call in the history. No run gets past the 50 that it lists.
   detail = @client(reader).send(Server.results.detail(@id_of(remedy)))
   expect detail.row.score == score_of(model, [remedy])
-  for index, case in model.cases {
-    expect detail.latest
-        .filter(it => it.case_id == @case_ids[index])
-        .map(it => it.outcome)
-        .reversed()
-      == case.endings_of(remedy).map(outcome_of)
-  }
+  newest_first = model.reports.filter(it => it.1 == remedy).reversed()
+  expect detail.latest.map(it => (it.case_id, it.outcome))
+    == newest_first.map(it => (@case_ids[it.0], outcome_of(it.2)))
 }
 
 fn status_in(model: PlainLine, case: PlainCase) -> Status {

@@ -56,6 +56,7 @@ pub data PlainCase {
 pub data PlainLine {
   minute: Int = 9 * 60,  // since March began
   cases: List<PlainCase> = [],
+  reports: List<(Int, Remedy, Ending)> = [],  // each with its case, as they were recorded
   retired: List<Remedy> = [],
   waits: Map<Remedy, Int> = Map(),
 }
@@ -77,7 +78,12 @@ pub fn PlainLine.accepts(edit self, who: Adviser, step: Step) -> Bool {
         held_since: @minute,
       })
     }
-    :work(index, work) => @cases[index] = @after_work(@cases[index], who, work) else return false
+    :work(index, work) => {
+      @cases[index] = @after_work(@cases[index], who, work) else return false
+      if work is :record(:ended(_)) and @cases[index].ended.last() is some((remedy, ending)) {
+        @reports.push((index, remedy, ending))
+      }
+    }
     :set_retired(_, _) | :set_wait(_, _) if who is not :sam => return false
     :set_retired(remedy, is_retired) => {
       @retired.retain(it => it != remedy)

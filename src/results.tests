@@ -1,11 +1,14 @@
 // In `busy_office`, neem helped Juma and failed Rose. Omar and Lila couldn't afford it, and the
 // weather stopped Tess. Paul and Zuri are still waiting on it, and Noor's case was closed.
 // Ash helped Omar and Lila and failed Rose, and Tess hasn't said.
+import calls { Edit }
 import test_tabs { css }
 import server/scenarios { wait }
+import ./account { signed_in }
 import ./board { busy_office }
 import ./callbacks { Office, give, ring }
 import ./farmers { add_farmer }
+import ./line
 import ./main { play }
 
 test "successes are counted only among those who tried, beside what stopped the rest"
@@ -81,5 +84,33 @@ test "of two reports on one day, the later is listed first" with scenarios, test
     ring(ann, case_id, :ended(:not_tried(:weather)))
     expect ann.open_tab("/results/{book.neem}").texts(css(".list a, .list .badge"))
       == ["Grace", "Couldn't try: Weather", "Juma", "Couldn't try: Cost"]
+  })
+}
+
+type Turn = Int where 0 <= it <= 2
+
+// Halfway through, the line's calendar goes back a day.
+test "the newest fifty reports are listed as they were recorded, whatever their cases and days" (
+  turns: List<Turn>,
+) with scenarios {
+  set_time_limit(2m)
+  play(() => {
+    Office { ann, book, .. } = take Office()
+    ids = ["Juma", "Rose", "Omar"].map(name => {
+      ann.send(Server.callbacks.open(add_farmer(ann, name), book.worm, ""))
+    })
+
+    for number in 0..54 {
+      if number == 27 {
+        _ = signed_in("admin").send(Server.line.set_time_zone(Edit.of("UTC", "Pacific/Honolulu")))
+      }
+
+      id = ids[turns.get(number) else number % 3]
+      give(ann, id, if number == 40 { book.ash } else { book.neem })
+      ring(ann, id, :ended(:not_tried(:cost)), "{number}")
+    }
+
+    expect ann.send(Server.results.detail(book.neem)).latest.map(report => report.note)
+      == List.filled_by(51, age => "{53 - age}").filter(note => note != "40")
   })
 }
