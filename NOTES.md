@@ -46,6 +46,7 @@ Farmers:
 - A case that needs advice is due on the day that it was opened, or that its last advice ended or was taken back.
 - Advice that was recorded by mistake can be taken back until it's been tried. It counts nowhere, and nor does advice that a closed case was still following.
 - Results count each time that advice was given, so a farmer who twice couldn't afford it counts twice.
+- "Latest from the field" has a recommendation's newest fifty reports, in the order that they were recorded, newest first, whatever their dates say.
 - Suggestions are ranked by (helped + 1) / (tried + 2). Advice that this farmer couldn't try in this case comes last, with the reason, and so does advice that failed in another of their cases for that problem. A tie goes to the advice that was written first.
 - In a case, advice is the same if it has the same entry in the book, or the title that the farmer was told. So a new entry with the title of failed advice is ruled out too, though its results start afresh.
 - Retired advice isn't suggested or given, but cases that already have it go on, and its results stay.

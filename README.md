@@ -39,7 +39,7 @@ The numbers are those of the rules in NOTES.md. "No mutation" covers any that's 
 | 7. A farmer has one open case for a problem | No mutation opens or reopens a second | That one is accepted when there's no other, and that a race leaves one open |
 | 8. Only advice that helps solves a case | A case is solved by the change that records advice helping, and by no other. No mutation changes it after that | |
 | 9. A farmer's earlier details are kept | No mutation changes a farmer's name, village or number without adding exactly one correction, in the caller's name and dated today, which has all three as they were and as they are. None edits or removes a correction, or adds one when nothing changed | That the farmer's page lists them all, newest first, with the right values and names |
-| The figures are right | Each count of successes, failures, untried advice and reasons that Results or a suggestion sends equals a count over the saved cases of that problem. So does Results' count of cases that are still following advice. Results leaves no recommendation out, and its totals are the sums of its rows | That no row comes twice, the order of the rows and reasons, and the list of what each farmer said |
+| The figures are right | Each count of successes, failures, untried advice and reasons that Results or a suggestion sends equals a count over the saved cases of that problem. So does Results' count of cases that are still following advice. Results leaves no recommendation out, and its totals are the sums of its rows | That no row comes twice, the order of the rows and reasons, and the list of what each farmer said, and its order |
 | Who may do what | No mutation lets a phone adviser write advice or rename a problem, or anyone but an admin set the time zone | The rest of what each role may do, and that a visitor sees nothing |
 | A phone adviser sees a number only with the callback | Only a case's file, a farmer's profile and correcting a farmer can fetch a saved number. For a phone adviser who holds none of a farmer's callbacks, that farmer's number makes no difference to any file or profile, or to the refusal to correct them. Only a profile can fetch a correction's numbers. It sends that adviser none of them, and a correction's line tells them only whether the two differ | That a holder is shown them, that saving a number copies it nowhere but into its correction, and that a search or the check for duplicates tells no more than whose number matches a guess |
 
@@ -60,7 +60,7 @@ src/state.tests breaks each rule on purpose, to see that it's refused. src/drawn
 
 src/model/ has the saved types and the pure steps of a case, src/state.stet has the rules that every change has to pass, and src/access.stet says who may do what. src/scores.stet gathers the figures. src/figures.stet, src/ranking.stet and src/privacy.stet are only for proofs. The other files in src/ export what the screens in site/src/ call. NOTES.md has the open questions and the smaller rules.
 
-Lists and results are worked out from the cases each time. With 20,000 cases, sorting or searching all of them takes up to 0.2 s, and Results and the suggestions take under 20 ms.
+Lists and results are worked out from the cases each time. With 20,000 cases, sorting or searching all of them takes up to 0.2 s, Results and the suggestions take under 20 ms, and a recommendation with 20,000 reports takes about 30 ms.
 
 The page uses Stet's look, data table, tabs, dialogs, toasts, menus and comboboxes. The callback queue and the advice book are lists and not data tables, since each has one fixed order and its rows are sentences. Tooltips and shortcuts are left out: the controls that an adviser uses on a call all have visible labels, and many advisers will be on a phone.
 

@@ -94,29 +94,38 @@ fn result_row(db: State, id: Str, findings: Findings) -> ResultRow {
   }
 }
 
+// Entries' ids sort in the order that they were made, across all the cases.
 fn latest_reports(db: State, problem_id: Str, id: Str) -> List<FieldReport> {
-  var places = List<(Date, Text, Int)>()
+  var places = List<(Text, Text)>()
   for row in db.cases.all_with_key(it => it.problem, problem_id) {
-    for position, attempt in row.value().attempts {
-      if attempt.advice.recommendation_id == id {
-        places.push((attempt.recorded_on, row.key(), position))
-      }
+    is_this_advice = row.read(case => case.attempts.map(it => it.advice.recommendation_id == id))
+    if not is_this_advice.has(true) { continue }
+    for position, (case_id, entry_id) in calls_that_ended_advice(db, row.key()) {
+      if is_this_advice[position] { places.push((entry_id, case_id)) }
     }
   }
 
   places.sort()
   places.reverse()
   places.truncate(max_reports)
-  places.map(((_, case_id, position)) => reports_in(db, case_id)[position])
+  places.map(((entry_id, case_id)) => report_at(db, case_id, entry_id))
 }
 
-// Gives one report for each of the case's attempts, in the same order.
-fn reports_in(db: State, case_id: Str) -> List<FieldReport> {
+// Gives one entry's key for each of the case's attempts, in the same order.
+fn calls_that_ended_advice(db: State, case_id: Str) -> List<(Text, Text)> {
+  var keys = List<(Text, Text)>()
+  for row in db.entries.all().under(case_id) {
+    if row.read(entry => entry.event is :called(:ended(_))) { keys.push(row.key()) }
+  }
+
+  keys
+}
+
+fn report_at(db: State, case_id: Str, entry_id: Str) -> FieldReport {
   farmer = access.farmer(db, access.case(db, case_id).farmer_id).name
-  db.entries.all().under(case_id).values().filter_map(entry => {
-    :called(:ended(outcome)) = entry.event else return none
-    FieldReport { case_id, farmer, outcome, day: entry.day, note: entry.note }
-  })
+  entry = db.entries.get((case_id, entry_id)) else panic("its key came from the table")
+  :called(:ended(outcome)) = entry.event else panic("it ended some advice")
+  FieldReport { case_id, farmer, outcome, day: entry.day, note: entry.note }
 }
 
 // ## For the claims
