@@ -127,7 +127,7 @@ export mutation correct(
   details = change.over(saved)
   if details == saved { return details }
 
-  check_is_unlisted(db, details, was: saved)
+  if details.name != name or details.phone != phone { check_is_unlisted(db, details, was: saved) }
 
   (before, after) = (saved.to_contact(id), details.to_contact(id))
   db.farmers.put(id, after.farmer)
