@@ -1,9 +1,17 @@
 // Whatever people type wraps, so that no screen has to be scrolled sideways.
-import test_tabs { css }
-import server/scenarios
-import ./callbacks { Office }
+import calls { Edit }
+import test_tabs { BrowserTab, css }
+import server/scenarios { TestClient, anonymous, checkpoint, wait }
+import ./account { mailed_code, signed_in }
+import ./callbacks { Office, give, ring }
+import ./farmers { Details }
 import ./main { play }
+import ./model/advice_book { Guidance }
+import ./model/casework { march }
+import ./problems { Topic }
 import ./recommendations { guidance_for }
+import ./people
+import ./reset
 
 test "a title of 100 letters with no space fits a phone's screen" with scenarios, test_tabs {
   set_time_limit(2m)
@@ -18,5 +26,105 @@ test "a title of 100 letters with no space fits a phone's screen" with scenarios
       expect tab.has_text(css("main"), title)
       expect (address, tab.overflows_horizontally(css("html"))) == (address, false)
     }
+  })
+}
+
+// ## Every field, on every screen
+
+fn word(size: Int, last: Str = "W") -> Text { "W".repeat(size - 1) + last }
+
+// A senior whose name, and everything that they've typed, is one word of the greatest length.
+// They hold the case `choosing`, in which advice has failed. Their hold on `following` has lapsed.
+data WordyOffice {
+  senior: TestClient,
+  farmer_id: Text,
+  advice_id: Text,
+  choosing: Text,
+  following: Text,
+  solved: Text,
+}
+
+fn WordyOffice.new() -> WordyOffice {
+  (login, since) = ("w".repeat(60), checkpoint())
+  signed_in("admin").send(Server.people.invite(word(100), "{login}@example.com", :senior))
+  anonymous().send(Server.reset.set_password(mailed_code(login, since), "a-password"))
+  senior = signed_in(login)
+
+  problem_id = senior.send(Server.problems.add(Topic { crop: word(40), name: word(80) }))
+  [advice_id, _] = ["A", "B"].map(last => {
+    guidance = Guidance { title: word(100, last), instructions: word(2_000), wait_days: 1 }
+    senior.send(Server.recommendations.add(problem_id, guidance))
+  }) else panic("there are two")
+
+  [(farmer_id, choosing), (_, following), (_, solved)] = ["A", "B", "C"].map(last => {
+    was = Details { name: word(100), village: word(100), phone: "+254.712.345.678" }
+    now = Details { name: word(100, last), village: word(100, last), phone: "0-".repeat(15) }
+    id = senior.send(Server.farmers.add(was))
+    _ = senior.send(Server.farmers.correct(id, Edit.of(was, now)))
+    case_id = senior.send(Server.callbacks.open(id, problem_id, word(2_000)))
+    give(senior, case_id, advice_id)
+    (id, case_id)
+  }) else panic("there are three")
+
+  senior.send(Server.callbacks.pick_up(following))
+  wait(24h)
+  ring(senior, choosing, :ended(:failed(march(1))), word(2_000))
+  ring(senior, solved, :ended(:helped(march(1))), word(2_000))
+  WordyOffice { senior, farmer_id, advice_id, choosing, following, solved }
+}
+
+// Text that's cut off, or that has to be scrolled to inside a table, hasn't wrapped either.
+const parts: [Str] = [
+  "html", "main", "div:has(> table)", "h1", "h2", "p", "li", "td", "label", "button", "dialog",
+  ".me > a", "[role=listbox]", "[role=option]", "[role=menu]",
+]
+
+fn too_wide_in(tab: BrowserTab, screen: Str) -> List<Text> {
+  shown = parts.filter(part => tab.is_visible(css(part)))
+  shown.filter(part => tab.overflows_horizontally(css(part))).map(part => "{screen}: {part}")
+}
+
+test "the longest word that each field takes fits on every screen" with scenarios, test_tabs {
+  set_time_limit(5m)
+  play(() => {
+    WordyOffice { senior, farmer_id, advice_id, choosing, following, solved } = take WordyOffice()
+    width = each(390, 1280)
+    addresses: List<Text> = [
+      "/", "/farmers", "/farmers/{farmer_id}", "/cases", "/cases/{choosing}", "/cases/{following}",
+      "/cases/{solved}", "/advice", "/results", "/results/{advice_id}", "/people", "/account",
+      "/farmers?search={word(101)}", "/cases?search={word(101)}",
+    ]
+
+    var too_wide = List<Text>()
+    tab = senior.open_tab("/")
+    tab.resize(width, 800)
+    for address in addresses {
+      tab.visit(address)
+      too_wide += too_wide_in(tab, address)
+    }
+
+    tab.visit("/advice")
+    tab.click("Add advice for {word(40)}: {word(80)}")
+    too_wide += too_wide_in(tab, "new advice")
+    tab.visit("/farmers/{farmer_id}")
+    tab.click("Problem")
+    expect tab.is_visible(css("[role=option]"))
+    too_wide += too_wide_in(tab, "the list of problems")
+    tab.visit("/results")
+    tab.click("Filter by Crop")
+    too_wide += too_wide_in(tab, "the filter of crops")
+    tab.close()
+
+    // Someone else reads the holder's name.
+    other = signed_in("admin").open_tab("/")
+    other.resize(width, 800)
+    expect other.is_visible("With {word(100)}")
+    too_wide += too_wide_in(other, "a held callback")
+    other.click("Coming up (1)")
+    expect other.is_visible("Take over from {word(100)}")
+    too_wide += too_wide_in(other, "a lapsed hold")
+    other.visit("/cases/{choosing}")
+    too_wide += too_wide_in(other, "another's case")
+    expect too_wide == []
   })
 }
