@@ -62,3 +62,4 @@ Farmers:
 - Searching and the check for duplicates use only a farmer's current details.
 - Looking at a number leaves no trace, and nor does taking a callback and putting it back.
 - Nothing is erased, even if a farmer asks. Details that are overwritten stay among their corrections.
+- Whatever people type wraps, on every screen, even if it's one long word.

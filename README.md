@@ -52,7 +52,7 @@ Where the proofs stop:
 - A farmer or a problem that's listed again under another name is a new one, so it can have a second open case.
 - The day that a farmer acted is the adviser's word, and an admin can move today by changing the time zone. Advice is known by its entry in the book and by the title that the farmer was told, so a new entry with another title is new advice.
 - Any adviser can get a number by taking a callback or opening a case, and can find a farmer by any number that matches theirs. Nothing limits such guesses.
-- Nothing about the page is proved. Its tests read back the figures and lists, and try lost replies, screens that are out of date, and a crash.
+- Nothing about the page is proved. Its tests read back the figures and lists, and try lost replies, screens that are out of date, and a crash. They also see that the longest word that each field takes fits on screens 390 and 1,280 pixels wide.
 
 src/state.tests breaks each rule on purpose, to see that it's refused. src/drawn_runs.tests has three advisers take long runs of drawn steps, with holds, unanswered calls, withdrawing, closing, reopening, retiring and restarts. After each step it compares what was accepted, and a sample of the due days, queues, suggestions and results, with a plain model.
 

@@ -8,20 +8,25 @@
   --radius: 10px;
 }
 
+/* Whatever people type wraps, even if it's one long word. */
+body { overflow-wrap: anywhere }
+[role=option] { white-space: normal; overflow-wrap: anywhere }
+
 /* The frame */
 .me { flex-wrap: nowrap; justify-content: space-between }
-.me > a { display: flex; align-items: center; gap: .6rem; min-width: 0; color: inherit; text-decoration: none }
+.me > a { display: flex; align-items: center; gap: .6rem; min-width: 0; white-space: normal; color: inherit; text-decoration: none }
 .me small { display: block; color: var(--muted-foreground) }
 
 /* Shared parts */
 input[type=date] { max-width: 14rem }
 input[role=combobox] { width: 100% }
 .short-form { max-width: 30rem }
+.short-wrap { min-width: 5rem; white-space: normal }  /* for a column that has less to say than a `wrap` one */
 .under { display: block; color: var(--muted-foreground); font-weight: 400 }
 .full-width { width: 100%; max-width: none }
 .facts { white-space: normal }
 .facts > * + *::before { content: "·"; margin-inline: .45em; display: inline-block }
-.prose { white-space: pre-line; overflow-wrap: anywhere }
+.prose { white-space: pre-line }
 .form-dialog { width: 34rem }
 .form-dialog > h2 { margin-bottom: 1rem }
 

@@ -1,7 +1,7 @@
 // Whatever people type wraps, so that no screen has to be scrolled sideways.
 import calls { Edit }
 import test_tabs { BrowserTab, css }
-import server/scenarios { TestClient, anonymous, checkpoint, wait }
+import server/scenarios { TestClient, anonymous, becomes_true, checkpoint, wait }
 import ./account { mailed_code, signed_in }
 import ./callbacks { Office, give, ring }
 import ./farmers { Details }
@@ -76,7 +76,7 @@ fn WordyOffice.new() -> WordyOffice {
 // Text that's cut off, or that has to be scrolled to inside a table, hasn't wrapped either.
 const parts: [Str] = [
   "html", "main", "div:has(> table)", "h1", "h2", "p", "li", "td", "label", "button", "dialog",
-  ".me > a", "[role=listbox]", "[role=option]", "[role=menu]",
+  ".me > a", "[role=listbox]", "[role=option]", "[role=menu]", "[role=alert]",
 ]
 
 fn too_wide_in(tab: BrowserTab, screen: Str) -> List<Text> {
@@ -113,6 +113,10 @@ test "the longest word that each field takes fits on every screen" with scenario
     tab.visit("/results")
     tab.click("Filter by Crop")
     too_wide += too_wide_in(tab, "the filter of crops")
+    tab.visit("/results")
+    tab.click("Filter by Crop")
+    tab.click(css("[role^=menuitem], [role=option], label", showing: word(40)))
+    too_wide += too_wide_in(tab, "a chosen crop")
     tab.close()
 
     // Someone else reads the holder's name.
@@ -123,6 +127,12 @@ test "the longest word that each field takes fits on every screen" with scenario
     other.click("Coming up (1)")
     expect other.is_visible("Take over from {word(100)}")
     too_wide += too_wide_in(other, "a lapsed hold")
+    other.set_network(:late_request(2s))
+    other.click("Take over from {word(100)}")
+    senior.send(Server.callbacks.pick_up(following))
+    expect becomes_true(10s, () => other.is_visible("{word(100)} is holding this callback."))
+    too_wide += too_wide_in(other, "a refusal")
+    other.set_network(:ok)
     other.visit("/cases/{choosing}")
     too_wide += too_wide_in(other, "another's case")
     expect too_wide == []

@@ -4,3 +4,4 @@
 .who a { font-weight: 600; text-decoration: none }
 .queue { margin-top: 0; padding-top: .5rem }
 .holding { min-width: 8.5rem; margin-inline-start: auto; text-align: end }
+.holding > button { white-space: normal }

@@ -31,7 +31,7 @@ view CasesScreen(
 
   live statuses = Status.all.map(it => FilterOption { value: it.name, label: words.status(it) })
   live columns = [
-    data_table.column("farmer", "Farmer"),
+    data_table.column("farmer", "Farmer", cell_class: "short-wrap"),
     data_table.column("problem", "Problem", cell_class: "wrap"),
     data_table.column("status", "Status", options: @statuses),
     data_table.column("opened_on", "Opened"),

@@ -29,8 +29,8 @@ view FarmersScreen(
   })
 
   live columns = [
-    data_table.column("name", "Farmer"),
-    data_table.column("village", "Village"),
+    data_table.column("name", "Farmer", cell_class: "short-wrap"),
+    data_table.column("village", "Village", cell_class: "short-wrap"),
     data_table.column("case_count", "Cases"),
   ]
   live table = data_table.table(

@@ -15,8 +15,8 @@ view PeopleScreen() at "/people" in Shell {
   live me = await Server.account.me()
   live calendar = await Server.line.calendar()
   live columns = [
-    data_table.column("name", "Name"),
-    data_table.column("email", "Email"),
+    data_table.column("name", "Name", cell_class: "short-wrap"),
+    data_table.column("email", "Email", cell_class: "short-wrap"),
     data_table.column("role", "Role"),
     data_table.actions_column("Actions"),
   ]

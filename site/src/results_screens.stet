@@ -12,7 +12,7 @@ view ResultsScreen() at "/results" in Shell {
   live overview = await Server.results.overview()
   live columns = [
     data_table.column("title", "Recommendation", cell_class: "wrap", also_shows: ["problem"]),
-    data_table.column("crop", "Crop", filter: true),
+    data_table.column("crop", "Crop", filter: true, cell_class: "short-wrap"),
     data_table.column("score.tally.helped", "Helped"),
     data_table.column("score.tally.untried", "Couldn't try", cell_class: "wrap"),
     data_table.column("score.pending", "Following"),
