@@ -1,13 +1,7 @@
 # Notes
 
 ## Open questions
-- **If a senior adviser changes the waiting days, should advice that's already out follow?** Today it doesn't. A case keeps the words and the days that the farmer was told.
-- **Can a result that was recorded by mistake be taken back?** Today it can't, since that would let failed advice be suggested again. The form says so before it's saved.
-- **Does a failure bar advice in the same farmer's later cases?** The spec says "in a case", so it doesn't. A later case suggests it last, with a warning.
-- **Is advice that's written again under a new title and a new entry the same advice?** Today it isn't, even with the same instructions, so it can be suggested in a case where the first one failed.
-- **Should it take more than an adviser's word to move the day that a farmer acted earlier?** Today it doesn't, so a result can be recorded at once by giving an earlier day than the last call did. The history shows both days.
-- **Should changing the time zone be able to shorten a wait?** Today an admin who moves it east can make it tomorrow, and so allow a result sooner.
-- **Is there a result between "helped" and "didn't help"?** Today there isn't. The adviser chooses one, and can say more in the call's note.
+None.
 
 ## Rules that must always hold
 Who may do what:
@@ -40,6 +34,11 @@ Farmers:
 - Advice that was taken back doesn't move the earliest day, and nor does "Not yet", or closing and reopening. If a change of time zone dates the advice before that day, the day of the advice is accepted too.
 - So a result may be recorded on the day that its advice is entered. The history still shows when that was.
 - A later call can correct the day acted, or say that they hadn't tried it after all, and the history shows both calls.
+- The day acted is the adviser's word. Giving an earlier one than the last call did can allow a result at once.
+- Today is the day in the line's time zone as it's set now. So an admin who moves that east can make it tomorrow, and allow a result sooner.
+- A case keeps the words and the waiting days that the farmer was told, even if a senior then changes them in the book.
+- A result is "helped" or "didn't help", with nothing between. The adviser can say more in the call's note.
+- A result can't be taken back, even if it was recorded by mistake. The form says so before it's saved.
 - An unanswered callback is due again tomorrow, unless it was already due later.
 - If the farmer can't tell once the waiting days are over, the callback is due again in three days.
 - A case that was closed without being solved can be reopened, and goes on where it was. Its callback keeps its day, or is due today if that has passed.
@@ -49,6 +48,8 @@ Farmers:
 - "Latest from the field" has a recommendation's newest fifty reports, in the order that they were recorded, newest first, whatever their dates say.
 - Suggestions are ranked by (helped + 1) / (tried + 2). Advice that this farmer couldn't try in this case comes last, with the reason, and so does advice that failed in another of their cases for that problem. A tie goes to the advice that was written first.
 - In a case, advice is the same if it has the same entry in the book, or the title that the farmer was told. So a new entry with the title of failed advice is ruled out too, though its results start afresh.
+- Advice with both a new entry and a new title is new advice, even with the same instructions. It can be suggested in a case where the first one failed.
+- A failure bars advice only in its own case. The same farmer's later cases suggest it last, with a warning.
 - Retired advice isn't suggested or given, but cases that already have it go on, and its results stay.
 - A case with no advice left waits under "Out of advice" until a senior adds some.
 - Two problems can't have the same crop and name, and two recommendations for a problem can't have the same title.

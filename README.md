@@ -5,6 +5,7 @@ A callback book for a farm advice line. It follows each recommendation to the fi
 - A **senior adviser** lists the standard recommendations for each problem, and the days that each needs to show a result.
 - A **phone adviser** finds the farmer who's calling, opens a case and gives advice, which books a callback.
 - Any adviser takes that callback and asks: have they tried it, on which day, and did it help? The next callback is timed from the day the farmer acted.
+- A **farmer's page** keeps every correction to their details, and who made it.
 - **Results** shows each recommendation's successes beside the reasons that people couldn't follow it, such as cost.
 
 ## Which phone numbers match
@@ -50,6 +51,7 @@ Where the proofs stop:
 - They mostly say what's refused. That a fair step is accepted is proved for who may take a callback and for recording an outcome or a day acted, and is otherwise only tested.
 - The rules can't see a request. A new mutation that made up both a call and its outcome, as the holder, would pass them.
 - A farmer or a problem that's listed again under another name is a new one, so it can have a second open case.
+- Corrections that were made before the book began to keep them are gone.
 - The day that a farmer acted is the adviser's word, and an admin can move today by changing the time zone. Advice is known by its entry in the book and by the title that the farmer was told, so a new entry with another title is new advice.
 - Any adviser can get a number by taking a callback or opening a case, and can find a farmer by any number that matches theirs. Nothing limits such guesses.
 - Nothing about the page is proved. Its tests read back the figures and lists, and try lost replies, screens that are out of date, and a crash. They also see that the longest word that each field takes fits on screens 390 and 1,280 pixels wide.
@@ -58,7 +60,7 @@ src/state.tests breaks each rule on purpose, to see that it's refused. src/drawn
 
 ## The code
 
-src/model/ has the saved types and the pure steps of a case, src/state.stet has the rules that every change has to pass, and src/access.stet says who may do what. src/scores.stet gathers the figures. src/figures.stet, src/ranking.stet and src/privacy.stet are only for proofs. The other files in src/ export what the screens in site/src/ call. NOTES.md has the open questions and the smaller rules.
+src/model/ has the saved types and the pure steps of a case, src/state.stet has the rules that every change has to pass, and src/access.stet says who may do what. src/scores.stet gathers the figures. src/figures.stet, src/ranking.stet and src/privacy.stet are only for proofs. The other files in src/ export what the screens in site/src/ call. NOTES.md has the smaller rules.
 
 Lists and results are worked out from the cases each time. With 20,000 cases, sorting or searching all of them takes up to 0.2 s, Results and the suggestions take under 20 ms, and a recommendation with 20,000 reports takes about 30 ms.
 
