@@ -38,7 +38,7 @@ test "only a senior can tell what an adviser's email address is" with scenarios 
 }
 
 // An adviser who already knows a whole number is meant to find its farmer. So the two numbers here
-// differ only in the part that a search ignores, and any route that showed one would give it away.
+// differ only by a country's code, and any route that showed one would give it away.
 test "nothing shows a farmer's number to an adviser who doesn't hold their callback"
     with scenarios {
   set_time_limit(5m)
