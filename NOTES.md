@@ -25,6 +25,12 @@ Farmers:
 
 9. A farmer's earlier details are never lost, and each correction says who made it.
 
+Figures:
+
+10. Each time that advice was given, other than by mistake, counts exactly once: as helped, didn't help, couldn't try, following or lost. So villages, or periods that don't overlap, add up.
+11. Advice that was lost to follow-up never counts as a failure.
+12. The screens and the download give the same figures for the same choice.
+
 ## Other rules
 - Whoever opens or reopens a case holds its callback. Giving advice or recording a call ends the hold, unless the advice failed or couldn't be tried, when the adviser keeps it to give the next.
 - After an hour, anyone may take a callback over. Until someone does, its holder can still record the call.
@@ -43,9 +49,21 @@ Farmers:
 - If the farmer can't tell once the waiting days are over, the callback is due again in three days.
 - A case that was closed without being solved can be reopened, and goes on where it was. Its callback keeps its day, or is due today if that has passed.
 - A case that needs advice is due on the day that it was opened, or that its last advice ended or was taken back.
-- Advice that was recorded by mistake can be taken back until it's been tried. It counts nowhere, and nor does advice that a closed case was still following.
+- Advice that was recorded by mistake can be taken back until it's been tried. It counts nowhere, and nor does advice that's still being followed in a case closed as "Opened by mistake".
+- Advice is lost to follow-up when its case was closed for any other reason while still following it, whether or not the farmer had acted. The lost are shown by their reasons for closing. Reopening the case makes it followed again.
+- An outcome that's recorded counts however its case ends. The success rate is helped out of tried.
 - Results count each time that advice was given, so a farmer who twice couldn't afford it counts twice.
-- "Latest from the field" has a recommendation's newest fifty reports, in the order that they were recorded, newest first, whatever their dates say.
+- Any adviser can narrow Results by a first day, a last day, a crop and a village. Each is optional, and together they narrow every figure, the totals included. The choice is in the page's address. The search box only narrows the rows on screen.
+- Both days are included, and advice belongs to the day that it was entered. A last day before the first, or a day that doesn't exist, is refused with a message.
+- Advice belongs to the village that its farmer has now. A village is spelled as the earliest-added of its present farmers has it, and a crop is offered as its earliest-added problem has it.
+- Farmers whose village is blank, or has nothing that can be seen, are under "No village". Villages are listed by name, with that last. A village that's really called that is another one, and is shown in quotes.
+- Every village that a farmer has is offered, even if no advice was given there. A village or a crop that nobody has gives zeros.
+- Choosing a crop lists only its recommendations. Otherwise all are listed, even with zeros.
+- A recommendation's page keeps the days and the village, and has its figures for each village where it was given within the choice.
+- The download is a CSV file of the choice, with the days in its name. It has a row for each recommendation and village where advice was given, in Results' usual order and then by village, whatever is searched for or sorted on screen. It has no farmer's name, number or note.
+- In that file, no village is an empty cell. Text that a spreadsheet would run as a formula, or change into a number, has a ' in front.
+- On a call, each suggestion has a line for the farmer's village, over all time, which counts this farmer too. It's left out if they have no village, or if that advice has no outcome there. It has no part in the ranking.
+- "Latest from the field" has a recommendation's newest fifty reports within the choice, in the order that they were recorded, newest first, whatever their dates say.
 - Suggestions are ranked by (helped + 1) / (tried + 2). Advice that this farmer couldn't try in this case comes last, with the reason, and so does advice that failed in another of their cases for that problem. A tie goes to the advice that was written first.
 - In a case, advice is the same if it has the same entry in the book, or the title that the farmer was told. So a new entry with the title of failed advice is ruled out too, though its results start afresh.
 - Advice with both a new entry and a new title is new advice, even with the same instructions. It can be suggested in a case where the first one failed.
@@ -53,7 +71,7 @@ Farmers:
 - Retired advice isn't suggested or given, but cases that already have it go on, and its results stay.
 - A case with no advice left waits under "Out of advice" until a senior adds some.
 - Two problems can't have the same crop and name, and two recommendations for a problem can't have the same title.
-- Names and titles are compared without regard to capitals, extra spaces or characters that can't be seen.
+- Names, titles, crops and villages are compared without regard to capitals, extra spaces or characters that can't be seen.
 - Farmers may share a number, but not a number and a name. README.md says which numbers match.
 - Farmers who were saved before they counted as the same stay, and can be corrected. A correction is refused only if it makes a farmer match one that they didn't match before.
 - The link that rings a farmer leaves out a "(0)" that follows a country's code. There, and when numbers are matched, any digits before a "(0)" are taken for a code.
