@@ -53,10 +53,16 @@ fieldset[name=code] { display: contents }
 .choices input { flex: none; margin-top: .15em }
 .chips { display: inline-flex; flex-wrap: wrap; align-items: center; gap: .3rem }
 
+/* A table of scores has many columns, so its reasons wrap between words. */
+.scores td { vertical-align: baseline }
+.scores .chips { display: block }
+.scores .badge { display: inline-block; height: auto; margin-top: .2rem; white-space: normal; overflow-wrap: normal; text-align: inherit }
+
 /* Each outcome has one color, wherever it's drawn. */
 .helped { --outcome: light-dark(#3f7d2c, #79bd60) }
 .failed { --outcome: light-dark(#b5472f, #e58a74) }
-.untried { --outcome: light-dark(#d9a521, #e0b84e) }
+.untried, .barriers { --outcome: light-dark(#d9a521, #e0b84e) }
+.lost, .losses { --outcome: light-dark(#857d72, #a8a095) }
 
 /* Whatever this adviser is holding */
 .mine { background: color-mix(in oklab, var(--primary) 13%, var(--background)) }

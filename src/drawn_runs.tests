@@ -12,7 +12,7 @@ import ./farmers { add_farmer }
 import ./main { play }
 import ./model/attempts { Barrier, Outcome }
 import ./model/casework { Closure, Report, march }
-import ./model/tallies { BarrierCount, Tally }
+import ./model/tallies { BarrierCount, LossCount, Tally }
 import ./people { invited }
 import ./plain_line {
   Adviser, Caller, Ending, Pest, PlainCase, PlainLine, Remedy, Said, Step, Work,
@@ -340,12 +340,20 @@ fn caution_in(model: PlainLine, case: PlainCase, remedy: Remedy) -> Caution? {
 }
 
 fn score_of(model: PlainLine, remedies: [Remedy]) -> Score {
-  endings = remedies.flat_map(it => model.endings_of(it))
-  pending = model.cases.count(it => {
-    it.closure is none and it.following is some(advice) and remedies.has(advice.remedy)
-  })
+  standings = model.givings.filter(it => remedies.has(it.remedy)).map(it => it.standing)
+  endings = standings.filter_map(it => if it is :ended(ending) { some(ending) } else { none })
+  losses = Closure.all
+    .filter(it => standings.has(:lost(it)))
+    .map(closure => LossCount { closure, count: standings.count(it => it == :lost(closure)) })
 
-  Score { tally: tally_of(endings), barriers: barriers_of(endings), pending }
+  Score {
+    given: standings.count(it => it is not :mistaken),
+    tally: tally_of(endings),
+    barriers: barriers_of(endings),
+    pending: standings.count(it => it is :followed),
+    lost: losses.sum(it => it.count),
+    losses: losses.sorted_by(it => -it.count),
+  }
 }
 
 fn tally_of(endings: [Ending]) -> Tally {

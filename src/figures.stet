@@ -1,11 +1,19 @@
 // What each figure means, for the claims about what Results and the suggestions send. None of this
 // is run, and it shares no code with scores.stet or tallies.stet, which it checks.
 import ./model/attempts { Attempt, Barrier, Outcome }
-import ./model/casework { Case }
+import ./model/casework { Case, Closure }
 import ./model/tallies { BarrierCount, Tally }
 import ./state { State }
 
-pub type Figure = helped | failed | untried | stopped_by(Barrier) | pending
+pub type Figure =
+  | given
+  | helped
+  | failed
+  | untried
+  | stopped_by(Barrier)
+  | pending
+  | lost
+  | lost_by(Closure)
 
 // A recommendation's figure, over every saved case of its problem.
 pub spec fn counted(db: State, id: Str, figure: Figure) -> Int {
@@ -24,11 +32,21 @@ pub spec fn counted_in(
 }
 
 pub spec fn figure_in(case: Case, id: Str, figure: Figure) -> Int {
-  if figure is not :pending { return attempts_in(case.attempts, id, figure) }
-  match case.stage {
+  attempts_in(case.attempts, id, figure) + match case.stage {
     :advised(advice) | :acted(advice, _) =>
-      Int(case.closure is none and advice.recommendation_id == id)
+      Int(advice.recommendation_id == id and unfinished_counts_as(case.closure, figure))
     :needs_advice => 0
+  }
+}
+
+// For advice that has no outcome yet, in a case with this closure.
+spec fn unfinished_counts_as(closure: Closure?, figure: Figure) -> Bool {
+  closure != :mistake and match figure {
+    :given => true
+    :pending => closure is none
+    :lost => closure is not none
+    :lost_by(reason) => closure == reason
+    :helped | :failed | :untried | :stopped_by(_) => false
   }
 }
 
@@ -37,11 +55,16 @@ pub spec fn attempts_in(past: [Attempt], id: Str, figure: Figure) -> Int {
 }
 
 pub spec fn counts_as(outcome: Outcome, figure: Figure) -> Bool {
-  match outcome {
+  figure is :given or match outcome {
     :helped(_) => figure is :helped
     :failed(_) => figure is :failed
     :not_tried(barrier) => figure is :untried or figure == :stopped_by(barrier)
   }
+}
+
+// Whether a suggestion has this figure.
+pub spec fn is_of_outcomes(figure: Figure) -> Bool {
+  figure is :helped | :failed | :untried | :stopped_by(_)
 }
 
 // The figure that a reader takes from a tally and the reasons beside it.
@@ -51,7 +74,7 @@ pub spec fn shown_by(tally: Tally, barriers: [BarrierCount], figure: Figure) -> 
     :failed => tally.failed
     :untried => tally.untried
     :stopped_by(barrier) => barriers.sum(it => if it.barrier == barrier { it.count } else { 0 })
-    :pending => 0
+    :given | :pending | :lost | :lost_by(_) => 0
   }
 }
 

@@ -39,6 +39,10 @@ pub type Step =
 
 pub data Following { remedy: Remedy, wait: Int, given_on: Int, acted_on: Int? = none }
 
+// Each time that advice is given, it gets one of these, which is then kept up to date.
+pub type Standing = followed | ended(Ending) | lost(Closure) | mistaken
+pub data Giving { case: Int, remedy: Remedy, day: Int, standing: Standing = :followed }
+
 pub data PlainCase {
   caller: Caller,
   pest: Pest,
@@ -57,6 +61,7 @@ pub data PlainLine {
   minute: Int = 9 * 60,  // since March began
   cases: List<PlainCase> = [],
   reports: List<(Int, Remedy, Ending)> = [],  // each with its case, as they were recorded
+  givings: List<Giving> = [],
   retired: List<Remedy> = [],
   waits: Map<Remedy, Int> = Map(),
 }
@@ -83,6 +88,8 @@ pub fn PlainLine.accepts(edit self, who: Adviser, step: Step) -> Bool {
       if work is :record(:ended(_)) and @cases[index].ended.last() is some((remedy, ending)) {
         @reports.push((index, remedy, ending))
       }
+
+      @keep_score(index, work)
     }
     :set_retired(_, _) | :set_wait(_, _) if who is not :sam => return false
     :set_retired(remedy, is_retired) => {
@@ -95,6 +102,20 @@ pub fn PlainLine.accepts(edit self, who: Adviser, step: Step) -> Bool {
   }
 
   true
+}
+
+fn PlainLine.keep_score(edit self, case: Int, work: Work) {
+  if work is :advise(remedy, _) { @givings.push(Giving { case, remedy, day: @today() }) }
+  latest = @givings.find_last_where(it => it.case == case) else return
+  is_following = @cases[case].following is not none
+  @givings[latest].standing = match work {
+    :withdraw => :mistaken
+    :record(:ended(ending)) => :ended(ending)
+    :close(:mistake) if is_following => :mistaken
+    :close(closure) if is_following => :lost(closure)
+    :reopen if is_following => :followed
+    else => return
+  }
 }
 
 fn PlainLine.has_open_case(self, caller: Caller, pest: Pest) -> Bool {

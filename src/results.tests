@@ -15,13 +15,14 @@ test "successes are counted only among those who tried, beside what stopped the 
     with scenarios, test_tabs {
   play(() => {
     tab = busy_office().bo.open_tab("/results")
-    expect tab.texts(css(".figures dd")) == ["3", "2", "60%", "3"]
+    expect tab.texts(css(".figures dd")) == ["12", "1", "3", "2", "60%", "3"]
     expect tab.is_visible("Still following 3 cases.")
     expect tab.texts(css(".barriers > *")) == ["Cost", "2", "Weather", "1"]
     expect tab.texts(css("tbody .row-link")) == ["Spray neem", "Put ash in the whorl"]
     expect tab.texts(css(".helped-cell")) == ["1 of 2", "2 of 3"]
-    expect tab.texts(css("tbody .badge, tbody .muted")) == ["Cost × 2", "Weather × 1", "None"]
-    expect tab.texts(css("tbody td:last-child")) == ["2", "1"]
+    expect tab.texts(css("tbody .badge, tbody .muted"))
+      == ["Cost × 2", "Weather × 1", "The farmer can't be reached × 1", "None"]
+    expect tab.texts(css("tbody td:nth-last-child(2)")) == ["2", "1"]
 
     expect tab.attribute(css(".score .success-bar .helped"), "style") == "flex-grow: 3;"
     expect tab.attribute(css(".score .success-bar .failed"), "style") == "flex-grow: 2;"
@@ -34,7 +35,7 @@ test "a recommendation's page has its own figures, and what each farmer said"
   play(() => {
     tab = busy_office().bo.open_tab("/results")
     tab.click("Spray neem")
-    expect tab.texts(css(".figures dd")) == ["1", "1", "50%", "3"]
+    expect tab.texts(css(".figures dd")) == ["8", "1", "1", "1", "50%", "3"]
     expect tab.texts(css(".list a, .list q, .list .badge")) == [
       "Rose",
       "Didn't help",
@@ -59,7 +60,7 @@ test "a recommendation's page has its own figures, and what each farmer said"
 test "advice that nobody has tried has no success rate" with scenarios, test_tabs {
   play(() => {
     tab = Office().bo.open_tab("/results")
-    expect tab.texts(css(".figures dd")) == ["0", "0", "–", "0"]
+    expect tab.texts(css(".figures dd")) == ["0", "0", "0", "0", "–", "0"]
   })
 }
 

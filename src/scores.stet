@@ -1,33 +1,35 @@
 // Gathers what came of each recommendation. Results and the suggestions both get their figures
 // here, and figures.stet says what those have to be.
 import ./figures { Figure, counted, counted_in, counts_as, figure_in }
-import ./model/attempts { Barrier, Outcome }
 import ./model/casework { Case }
-import ./model/tallies { BarrierCount, Tally, count_barriers }
+import ./model/tallies { BarrierCount, Fate, LossCount, Tally, count_barriers, count_losses }
 import ./state { State }
 
 // `pending` counts the open cases that are still following the advice.
-pub data Score { tally: Tally, barriers: List<BarrierCount>, pending: Int }
+pub data Score {
+  given: Int,
+  tally: Tally,
+  barriers: List<BarrierCount>,
+  pending: Int,
+  lost: Int,
+  losses: List<LossCount>,
+}
 
-pub data Findings { outcomes: List<Outcome> = [], pending: Int = 0 }
+// Has a fate for each time that some advice was given.
+pub data Findings { fates: List<Fate> = [] }
 
 pub fn Findings.score(self) -> Score {
   claim every figure: Figure { result.figure(figure) == @figure(figure) }
 
-  score = Score {
-    tally: Tally.of(@outcomes),
-    barriers: count_barriers(@outcomes),
-    pending: @pending,
+  outcomes = @fates.filter_map(it => if it is :ended(outcome) { some(outcome) } else { none })
+  Score {
+    given: @fates.size,
+    tally: Tally.of(outcomes),
+    barriers: count_barriers(outcomes),
+    pending: @fates.count(it => it is :following),
+    lost: @fates.count(it => it is :lost(_)),
+    losses: count_losses(@fates),
   }
-
-  prove every barrier: Barrier {
-    @figure(:stopped_by(barrier)) == @outcomes.count(it => it == :not_tried(barrier))
-  }
-
-  prove @figure(:helped) == score.tally.helped
-  prove @figure(:failed) == score.tally.failed
-  prove @figure(:untried) == score.tally.untried
-  score
 }
 
 pub fn Findings.add(edit self, more: Findings) {
@@ -35,8 +37,7 @@ pub fn Findings.add(edit self, more: Findings) {
     @figure(figure) == (old self).figure(figure) + more.figure(figure)
   }
 
-  @outcomes.extend(more.outcomes)
-  @pending += more.pending
+  @fates.extend(more.fates)
 }
 
 // Has an entry for each of the problem's recommendations, even one that has never been given.
@@ -91,27 +92,43 @@ fn add_case(edit found: Map<Text, Findings>, case: Case) {
 
   for done, attempt in case.attempts {
     invariant every id, findings in found {
-      findings.pending == (old found)[id].pending and every figure: Figure {
-        findings.outcomes.count(it => counts_as(it, figure))
-          == (old found)[id].outcomes.count(it => counts_as(it, figure))
-            + figures.attempts_in(case.attempts[..done], id, figure)
+      every figure: Figure {
+        findings.figure(figure)
+          == (old found)[id].figure(figure) + figures.attempts_in(case.attempts[..done], id, figure)
       }
     }
 
-    found[attempt.advice.recommendation_id].outcomes.push(attempt.outcome)
+    found[attempt.advice.recommendation_id].fates.push(:ended(attempt.outcome))
   }
 
-  if case.closure is none and case.stage.advice() is some(advice) {
-    found[advice.recommendation_id].pending += 1
+  advice = case.stage.advice() else return
+  fate: Fate = match case.closure {
+    none => :following
+    some(:mistake) => return
+    some(closure) => :lost(closure)
   }
+
+  found[advice.recommendation_id].fates.push(fate)
 }
 
 // ## For the claims
 
 pub spec fn Score.figure(self, figure: Figure) -> Int {
-  if figure is :pending { @pending } else { figures.shown_by(@tally, @barriers, figure) }
+  match figure {
+    :given => @given
+    :pending => @pending
+    :lost => @lost
+    :lost_by(closure) => @losses.sum(it => if it.closure == closure { it.count } else { 0 })
+    else => figures.shown_by(@tally, @barriers, figure)
+  }
 }
 
-pub spec fn Findings.figure(self, figure: Figure) -> Int {
-  if figure is :pending { @pending } else { @outcomes.count(it => counts_as(it, figure)) }
+pub spec fn Findings.figure(self, figure: Figure) -> Int { @fates.count(it => adds_to(it, figure)) }
+
+spec fn adds_to(fate: Fate, figure: Figure) -> Bool {
+  match fate {
+    :ended(outcome) => counts_as(outcome, figure)
+    :following => figure is :given | :pending
+    :lost(closure) => figure is :given | :lost or figure == :lost_by(closure)
+  }
 }

@@ -1,7 +1,7 @@
 // What to advise next in a case.
 import server/backend { User }
 import ./access
-import ./figures { Figure, counted, shown_by }
+import ./figures { Figure, counted, is_of_outcomes, shown_by }
 import ./model/attempts { Attempt, Barrier, has_failed }
 import ./model/casework { Case }
 import ./model/names
@@ -42,7 +42,7 @@ export query for_case(_user: User, db: State, id: Text) -> Suggestions {
   claim if succeeds {
     every offer in result.offered {
       every figure: Figure {
-        figure is :pending
+        not is_of_outcomes(figure)
           or shown_by(offer.tally, offer.barriers, figure) == counted(db, offer.listing.id, figure)
       }
     }
@@ -156,7 +156,8 @@ spec fn is_weighed_truly(db: State, case: Case, offer: Suggestion) -> Bool {
     and listed.is_retired == offer.listing.is_retired
     and (offer.caution is not none) == is_doubtful(db, case, id)
     and every figure: Figure {
-      figure is :pending or shown_by(offer.tally, offer.barriers, figure) == counted(db, id, figure)
+      not is_of_outcomes(figure)
+        or shown_by(offer.tally, offer.barriers, figure) == counted(db, id, figure)
     }
 }
 

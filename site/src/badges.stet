@@ -1,6 +1,6 @@
 // Small labels that several screens share.
 import ../../src/cases { Status }
-import ../../src/model/tallies { BarrierCount }
+import ../../src/model/tallies { BarrierCount, LossCount }
 import ./words
 
 table tone(status: Status) -> Literal {
@@ -19,6 +19,14 @@ pub view BarrierBadges(barriers: [BarrierCount]) {
   <span class="chips">
     for met in barriers {
       <span class="badge warning">"{words.barrier(met.barrier)} × {met.count}"</span>
+    }
+  </span>
+}
+
+pub view LossBadges(losses: [LossCount]) {
+  <span class="chips">
+    for loss in losses {
+      <span class="badge">"{words.closure(loss.closure)} × {loss.count}"</span>
     }
   </span>
 }

@@ -3,9 +3,8 @@ import locale
 import extra/data_table { DataTable }
 import ../../src/model/attempts { Outcome }
 import ../../src/results { ResultRow }
-import ./badges { BarrierBadges }
 import ./layout { Shell }
-import ./score_views { ScoreCards, SuccessBar }
+import ./score_views { ScoreCards, ScoreCell, score_columns }
 import ./words
 
 view ResultsScreen() at "/results" in Shell {
@@ -13,10 +12,7 @@ view ResultsScreen() at "/results" in Shell {
   live columns = [
     data_table.column("title", "Recommendation", cell_class: "wrap", also_shows: ["problem"]),
     data_table.column("crop", "Crop", filter: true, cell_class: "short-wrap"),
-    data_table.column("score.tally.helped", "Helped"),
-    data_table.column("score.tally.untried", "Couldn't try", cell_class: "wrap"),
-    data_table.column("score.pending", "Following"),
-  ]
+  ] + score_columns()
   live table = data_table.table(@overview.rows, row => row.id, @columns)
 
   <title>"Results"</title>
@@ -28,14 +24,13 @@ view ResultsScreen() at "/results" in Shell {
   <DataTable
     table={@table}
     label="Results by recommendation"
+    class="in-pane scores"
     empty="The advice book is still empty."
     cell={ResultCell}
   />
 }
 
 view ResultCell(row: ResultRow, field: Text) {
-  live tally = row.score.tally
-
   match field {
     "title" => {
       <a class="row-link" href="/results/{row.id}">{row.title}</a>
@@ -44,19 +39,7 @@ view ResultCell(row: ResultRow, field: Text) {
       </small>
     }
     "crop" => "{row.crop}"
-    "score.tally.helped" => if @tally.helped + @tally.failed == 0 {
-      <span class="muted">"No results yet"</span>
-    } else {
-      <span class="helped-cell">
-        <SuccessBar tally={@tally}/>"{@tally.helped} of {@tally.helped + @tally.failed}"
-      </span>
-    }
-    "score.tally.untried" => if @tally.untried == 0 {
-      <span class="muted">"None"</span>
-    } else {
-      <BarrierBadges barriers={row.score.barriers}/>
-    }
-    else => "{row.score.pending}"
+    else => <ScoreCell score={row.score} field={field}/>
   }
 }
 

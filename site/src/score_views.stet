@@ -1,7 +1,9 @@
 // The figures and bars that show how advice has done.
 import locale
-import ../../src/model/tallies { BarrierCount, Tally }
+import extra/data_table { Column }
+import ../../src/model/tallies { Tally }
 import ../../src/scores { Score }
+import ./badges { BarrierBadges, LossBadges }
 import ./words
 
 // Keeps the farmers who tried the advice apart from those who couldn't.
@@ -10,6 +12,19 @@ pub view ScoreCards(score: Score) {
   live tried = @tally.helped + @tally.failed
 
   <div class="score">
+    <div class="card stack">
+      <h2>"How often it was given"</h2>
+      <dl class="figures">
+        <div><dt>"Given"</dt><dd>"{score.given}"</dd></div>
+        <div class="lost"><dt>"Lost to follow-up"</dt><dd>"{score.lost}"</dd></div>
+      </dl>
+      <dl class="reasons losses">
+        for loss in score.losses {
+          <ReasonBar reason={words.closure(loss.closure)} count={loss.count} total={score.lost}/>
+        }
+      </dl>
+      <p class="muted">"Still following {score.pending.with_noun("case", "cases")}."</p>
+    </div>
     <div class="card stack">
       <h2>"When farmers tried it"</h2>
       <dl class="figures">
@@ -23,7 +38,6 @@ pub view ScoreCards(score: Score) {
         </div>
       </dl>
       <SuccessBar tally={@tally}/>
-      <p class="muted">"Still following {score.pending.with_noun("case", "cases")}."</p>
     </div>
     <div class="card stack">
       <h2>"When they couldn't"</h2>
@@ -32,7 +46,11 @@ pub view ScoreCards(score: Score) {
           <dt>"Not tried, and not counted as failures"</dt><dd>"{@tally.untried}"</dd>
         </div>
       </dl>
-      <BarrierBars barriers={score.barriers} total={@tally.untried}/>
+      <dl class="reasons barriers">
+        for met in score.barriers {
+          <ReasonBar reason={words.barrier(met.barrier)} count={met.count} total={@tally.untried}/>
+        }
+      </dl>
     </div>
   </div>
 }
@@ -49,11 +67,42 @@ pub view SuccessBar(tally: Tally) {
   </span>
 }
 
-view BarrierBars(barriers: [BarrierCount], total: Int) {
-  <dl class="barriers">
-    for met in barriers {
-      <dt>{words.barrier(met.barrier)}</dt>
-      <dd><span class="untried" style.width="{met.count * 100 / total}%"></span>"{met.count}"</dd>
+view ReasonBar(reason: Str, count: Int, total: Int) {
+  <dt>{reason}</dt>
+  <dd><span style.width="{count * 100 / total}%"></span>"{count}"</dd>
+}
+
+// For a table whose rows each have a `score`.
+pub fn score_columns() -> List<Column> {
+  [
+    data_table.column("score.given", "Given"),
+    data_table.column("score.tally.helped", "Helped", cell_class: "short-wrap"),
+    data_table.column("score.tally.failed", "Didn't help"),
+    data_table.column("score.tally.untried", "Couldn't try", cell_class: "short-wrap"),
+    data_table.column("score.pending", "Following"),
+    data_table.column("score.lost", "Lost", cell_class: "short-wrap"),
+  ]
+}
+
+pub view ScoreCell(score: Score, field: Str) {
+  live tally = score.tally
+
+  match field {
+    "score.given" => "{score.given}"
+    "score.tally.helped" => if @tally.helped + @tally.failed == 0 {
+      <span class="muted">"No results yet"</span>
+    } else {
+      <span class="helped-cell">
+        "{@tally.helped} of {@tally.helped + @tally.failed}"<SuccessBar tally={@tally}/>
+      </span>
     }
-  </dl>
+    "score.tally.failed" => "{@tally.failed}"
+    "score.tally.untried" => if @tally.untried == 0 {
+      <span class="muted">"None"</span>
+    } else {
+      <span>"{@tally.untried}"<BarrierBadges barriers={score.barriers}/></span>
+    }
+    "score.pending" => "{score.pending}"
+    else => <span>"{score.lost}"<LossBadges losses={score.losses}/></span>
+  }
 }

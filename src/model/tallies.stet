@@ -1,9 +1,15 @@
 // Counting what came of some advice.
 import ./attempts { Barrier, Outcome }
+import ./casework { Closure }
+
+// Where one giving of some advice stands. It's lost if its case was closed while following it.
+pub type Fate = ended(Outcome) | following | lost(Closure)
 
 pub data Tally { helped: Size = 0, failed: Size = 0, untried: Size = 0 }
 
 pub data BarrierCount { key barrier: Barrier, count: Size }
+
+pub data LossCount { key closure: Closure, count: Size }
 
 pub fn Tally.of(outcomes: [Outcome]) -> Tally {
   Tally {
@@ -49,6 +55,16 @@ pub fn count_barriers(outcomes: [Outcome]) -> List<BarrierCount> {
 
   prove every barrier: Barrier { count_for(met, barrier) == count_for(counts, barrier) }
   met.sorted_by(it => -it.count)
+}
+
+// Gives the reasons for which any advice was lost, the commonest first.
+pub fn count_losses(fates: [Fate]) -> List<LossCount> {
+  counts = Closure.all.map(closure => LossCount {
+    closure,
+    count: fates.count(it => it == :lost(closure)),
+  })
+
+  counts.filter(it => it.count > 0).sorted_by(it => -it.count)
 }
 
 pub spec fn count_for(counts: [BarrierCount], barrier: Barrier) -> Int {
