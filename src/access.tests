@@ -3,6 +3,7 @@ import server/access_test { Customer }
 import server/scenarios { Reply, TestClient, anonymous }
 import server/two_worlds
 import ./account { joined, signed_in }
+import ./choices { Choice }
 import ./main { play }
 import ./model/casework { march }
 import ./people { invited }
@@ -139,5 +140,5 @@ fn work_a_case(admin: TestClient, adviser: TestClient, name: Str) {
   ring(adviser, case_id, :ended(:not_tried(:cost)))
   give_up(adviser, case_id, :unreachable)
   adviser.send(Server.callbacks.reopen(case_id))
-  _ = adviser.send(Server.results.detail(advice_id))
+  _ = adviser.send(Server.results.detail(advice_id, Choice {}))
 }

@@ -5,6 +5,7 @@ import server/scenarios { wait }
 import ./account { signed_in }
 import ./callbacks { Office, file_for, give, ring }
 import ./line
+import ./choices { Choice }
 import ./main { play }
 import ./model/casework { march }
 import ./model/tallies { BarrierCount, Tally }
@@ -74,7 +75,7 @@ test "a farmer who couldn't afford advice, and then bought it, has a result when
     ring(ann, case_id, :ended(:helped(march(7))))
     expect file_for(ann, case_id).summary.status is :solved
 
-    score = ann.send(Server.results.detail(book.neem)).row.score
+    score = ann.send(Server.results.detail(book.neem, Choice {})).row.score
     expect score.tally == Tally { helped: 1, failed: 0, untried: 1 }
     expect score.barriers == [BarrierCount { barrier: :cost, count: 1 }]
   })

@@ -8,14 +8,15 @@ import ./account { signed_in }
 import ./board { Queue }
 import ./callbacks { file_for, listing }
 import ./cases { Status }
-import ./farmers { add_farmer }
+import ./choices { Choice }
+import ./farmers { Details, add_farmer }
 import ./main { play }
 import ./model/attempts { Barrier, Outcome }
 import ./model/casework { Closure, Report, march }
 import ./model/tallies { BarrierCount, LossCount, Tally }
 import ./people { invited }
 import ./plain_line {
-  Adviser, Caller, Ending, Pest, PlainCase, PlainLine, Remedy, Said, Step, Work,
+  Adviser, Caller, Ending, Pest, PlainCase, PlainLine, Remedy, Said, Step, Village, Wanted, Work,
 }
 import ./problems { Topic }
 import ./recommendations { guidance_for }
@@ -58,7 +59,8 @@ fn compare_run(seed: Int, step_count: Int) -> Set<(Kind, Bool)> {
     }
 
     server.expect_board(model, reader, one_of(edit rng, Queue.all))
-    server.expect_results(model, reader, one_of(edit rng, Remedy.all))
+    (wanted, choice) = draw_choice(edit rng, model)
+    server.expect_results(model, reader, one_of(edit rng, Remedy.all), wanted, choice)
   }
 
   answers
@@ -83,6 +85,7 @@ table Kind    | weight: F64 {
   reopen      | 3.0
   set_retired | 2.0
   set_wait    | 2.0
+  move        | 4.0
   minutes     | 4.0
   days        | 7.0
   restart     | 2.0
@@ -138,6 +141,10 @@ fn draw_step(edit rng: Rng, model: PlainLine) -> (Adviser, Kind, Step) {
     :reopen => :work(index, :reopen)
     :set_retired => :set_retired(remedy, rng.chance(0.4))
     :set_wait => :set_wait(remedy, 1 + rng.below(4))
+    :move => {
+      village = one_of(edit rng, Village.all)
+      :move(case.caller, village, one_of(edit rng, village.spellings))
+    }
     :minutes => :pass(one_of(edit rng, [1, 30, 59, 60]))
     :days => :pass(24 * 60 * one_of(edit rng, [1, 1, 2, 3, 7]))
     :restart => :restart
@@ -146,6 +153,27 @@ fn draw_step(edit rng: Rng, model: PlainLine) -> (Adviser, Kind, Step) {
   if kind is :free | :set_retired | :set_wait and rng.chance(0.5) { return (:sam, kind, step) }
   is_for_anyone = kind is :pick_up | :free | :set_retired | :set_wait or rng.chance(0.2)
   (if is_for_anyone { anyone } else { case.holder else anyone }, kind, step)
+}
+
+// Any part may be left out. The days are at or beside one on which advice was given.
+fn draw_choice(edit rng: Rng, model: PlainLine) -> (Wanted, Choice) {
+  var wanted = Wanted {}, choice = Choice {}
+  days = [1] + model.givings.map(it => it.day)
+  ends = List.filled_by(2, _ => one_of(edit rng, days) + one_of(edit rng, [-1, 0, 0, 1])).sorted()
+  if rng.chance(0.4) { (wanted.first, choice.first) = (ends[0], "{march(ends[0])}") }
+  if rng.chance(0.4) { (wanted.last, choice.last) = (ends[1], "{march(ends[1])}") }
+  if rng.chance(0.4) {
+    pest = one_of(edit rng, Pest.all)
+    (wanted.pest, choice.crop) = (pest, pest.crop.upper_ascii())
+  }
+
+  if rng.chance(0.4) {
+    village = one_of(edit rng, Village.all)
+    (wanted.village, choice.no_village) = (village, village is :nowhere)
+    if village is not :nowhere { choice.village = one_of(edit rng, village.spellings) }
+  }
+
+  (wanted, choice)
 }
 
 fn next_moves(model: PlainLine, case: PlainCase) -> List<Kind> {
@@ -174,7 +202,7 @@ fn RealLine.new() -> RealLine {
   advisers = Adviser.all.map(it => invited(it.name, if it is :sam { :senior } else { :adviser }))
   sam = advisers[Int(Adviser.sam)].0
   problem_ids =
-    Pest.all.map(it => sam.send(Server.problems.add(Topic { crop: "Maize", name: it.name })))
+    Pest.all.map(it => sam.send(Server.problems.add(Topic { crop: it.crop, name: it.name })))
   advice_ids = Remedy.all.map(it => {
     sam.send(
       Server.recommendations.add(problem_ids[Int(it.pest)], guidance_for(it.name, it.first_wait))
@@ -214,6 +242,12 @@ fn RealLine.take_step(edit self, client: TestClient, step: Step) {
     :set_wait(remedy, days) => {
       change = Edit.of(listing(client, @id_of(remedy)).guidance, guidance_for(remedy.name, days))
       _ = client.send(Server.recommendations.reword(@id_of(remedy), change))
+    }
+    :move(caller, _, village) => {
+      id = @farmer_ids[Int(caller)]
+      saved = client.send(Server.farmers.profile(id)).village
+      was = Details { name: caller.name, village: saved, phone: "0712 345 678" }
+      _ = client.send(Server.farmers.correct(id, Edit.of(was, Details { ..was, village })))
     }
     :pass(minutes) => {
       wait(1m * minutes, jumps: 1)
@@ -302,18 +336,28 @@ fn RealLine.expect_board(self, model: PlainLine, reader: Adviser, queue: Queue) 
     == by_day.filter(it => it.0.holder != reader and queue_in(model, it.0) == queue).map(it => it.1)
 }
 
-fn RealLine.expect_results(self, model: PlainLine, reader: Adviser, remedy: Remedy) {
-  overview = @client(reader).send(Server.results.overview())
-  expect overview.rows.map(row => (row.title, row.score)).sorted_by(it => it.0[..])
-    == Remedy.all.map(it => (Text(it.name), score_of(model, [it]))).sorted_by(it => it.0[..])
-  expect overview.total == score_of(model, Remedy.all)
+fn RealLine.expect_results(
+  self,
+  model: PlainLine,
+  reader: Adviser,
+  remedy: Remedy,
+  wanted: Wanted,
+  choice: Choice,
+) {
+  listed = Remedy.all.filter(it => wanted.pest is none or wanted.pest == it.pest)
+  overview = @client(reader).send(Server.results.overview(choice))
+  expect overview.rows.map(row => (row.title, row.score))
+    == listed.map(it => (Text(it.name), score_of(model, [it], wanted)))
+  expect overview.total == score_of(model, listed, wanted)
 
   // This finds each attempt's call in the history. No run gets past the 50 that it lists.
-  detail = @client(reader).send(Server.results.detail(@id_of(remedy)))
-  expect detail.row.score == score_of(model, [remedy])
-  newest_first = model.reports.filter(it => it.1 == remedy).reversed()
-  expect detail.latest.map(it => (it.case_id, it.outcome))
-    == newest_first.map(it => (@case_ids[it.0], outcome_of(it.2)))
+  detail = @client(reader).send(Server.results.detail(@id_of(remedy), choice))
+  expect detail.row.score == score_of(model, [remedy], wanted)
+  reports = model.reports.filter(it => it.remedy == remedy and model.is_wanted(it, wanted))
+  expect detail.latest.map(it => (it.case_id, it.outcome)) == reports.reversed().map(it => {
+    :ended(ending) = it.standing else panic("a report ends its advice")
+    (@case_ids[it.case], outcome_of(ending))
+  })
 }
 
 fn status_in(model: PlainLine, case: PlainCase) -> Status {
@@ -339,8 +383,9 @@ fn caution_in(model: PlainLine, case: PlainCase, remedy: Remedy) -> Caution? {
   :could_not_try(barrier)
 }
 
-fn score_of(model: PlainLine, remedies: [Remedy]) -> Score {
-  standings = model.givings.filter(it => remedies.has(it.remedy)).map(it => it.standing)
+fn score_of(model: PlainLine, remedies: [Remedy], wanted: Wanted) -> Score {
+  givings = model.givings.filter(it => remedies.has(it.remedy) and model.is_wanted(it, wanted))
+  standings = givings.map(it => it.standing)
   endings = standings.filter_map(it => if it is :ended(ending) { some(ending) } else { none })
   losses = Closure.all
     .filter(it => standings.has(:lost(it)))

@@ -5,7 +5,13 @@ import ./model/casework { Closure }
 
 pub type Adviser = ann | bo | sam  // Sam is a senior.
 pub type Caller = grace | juma
-pub type Pest = worm | rust
+pub table Pest | crop: Str { worm | "Maize"; rust | "Wheat" }
+
+pub table Village | spellings: [Str] {
+  kitale          | ["Kitale", "KITALE", " kita\u{200b}le"]
+  saboti          | ["Saboti Hill", "saboti  hill"]
+  nowhere         | ["", " ", "\u{a0}"]
+}
 
 // They're written in the book in this order.
 pub table Remedy | pest: Pest | first_wait: Int {
@@ -34,6 +40,7 @@ pub type Step =
   | work(case: Int, Work)
   | set_retired(Remedy, Bool)
   | set_wait(Remedy, days: Int)
+  | move(Caller, Village, spelling: Text)
   | pass(minutes: Int)
   | restart
 
@@ -60,8 +67,9 @@ pub data PlainCase {
 pub data PlainLine {
   minute: Int = 9 * 60,  // since March began
   cases: List<PlainCase> = [],
-  reports: List<(Int, Remedy, Ending)> = [],  // each with its case, as they were recorded
+  homes: List<(Village, Text)> = [(:kitale, "Kitale"), (:kitale, "Kitale")],  // one for each Caller
   givings: List<Giving> = [],
+  reports: List<Giving> = [],  // those that have ended, in the order that they did
   retired: List<Remedy> = [],
   waits: Map<Remedy, Int> = Map(),
 }
@@ -85,10 +93,6 @@ pub fn PlainLine.accepts(edit self, who: Adviser, step: Step) -> Bool {
     }
     :work(index, work) => {
       @cases[index] = @after_work(@cases[index], who, work) else return false
-      if work is :record(:ended(_)) and @cases[index].ended.last() is some((remedy, ending)) {
-        @reports.push((index, remedy, ending))
-      }
-
       @keep_score(index, work)
     }
     :set_retired(_, _) | :set_wait(_, _) if who is not :sam => return false
@@ -97,6 +101,13 @@ pub fn PlainLine.accepts(edit self, who: Adviser, step: Step) -> Bool {
       if is_retired { @retired.push(remedy) }
     }
     :set_wait(remedy, days) => @waits[remedy] = days
+    :move(caller, village, spelling) => {
+      if who is not :sam and not @cases.any(it => it.caller == caller and it.holder == who) {
+        return false
+      }
+
+      @homes[Int(caller)] = (village, spelling)
+    }
     :pass(minutes) => @minute += minutes
     :restart => {}
   }
@@ -116,6 +127,8 @@ fn PlainLine.keep_score(edit self, case: Int, work: Work) {
     :reopen if is_following => :followed
     else => return
   }
+
+  if work is :record(:ended(_)) { @reports.push(@givings[latest]) }
 }
 
 fn PlainLine.has_open_case(self, caller: Caller, pest: Pest) -> Bool {
@@ -203,6 +216,14 @@ fn PlainLine.after_call(self, case: PlainCase, said: Said) -> PlainCase? {
 }
 
 // ## What the screens should show
+
+// What an adviser has chosen on Results. The crop is that of `pest`.
+pub data Wanted { first: Int? = none, last: Int? = none, pest: Pest? = none, village: Village? = none }
+
+pub fn PlainLine.is_wanted(self, giving: Giving, wanted: Wanted) -> Bool {
+  (wanted.first else 0) <= giving.day <= (wanted.last else Int.max_value())
+    and (wanted.village is none or wanted.village == @homes[Int(@cases[giving.case].caller)].0)
+}
 
 pub fn PlainCase.endings_of(self, remedy: Remedy) -> List<Ending> {
   @ended.filter(it => it.0 == remedy).map(it => it.1)

@@ -1,6 +1,6 @@
 // Which advice a case is offered, and in what order, for the claims about the suggestions. None of
 // this is run, and it shares no code with suggestions.stet, which it checks.
-import ./figures { counted }
+import ./figures { Question, counted, same_cases_count_alike }
 import ./model/attempts { Attempt }
 import ./model/casework { Case }
 import ./model/names
@@ -55,9 +55,10 @@ spec fn is_of(attempt: Attempt, id: Str, title: Str) -> Bool {
 
 // ## Untried advice
 
-// Whether the one change to the book and the cases is that this case gained some untried advice.
+// Whether the one change to the book, the farmers and the cases is that this case gained some untried advice.
 pub spec fn adds_only_untried(before: State, after: State, case_id: Text) -> Bool {
   identical(after.recommendations, before.recommendations)
+    and identical(after.farmers, before.farmers)
     and after.cases.differs_only_at(before.cases, case_id)
     and before.cases.row(case_id) is some(was)
     and after.cases.row(case_id) is some(case)
@@ -75,20 +76,11 @@ pub proof fn untried_advice_is_no_result(before: State, after: State, case_id: T
   claim counted(after, id, :failed) == counted(before, id, :failed)
 
   if before.recommendations.row(id) is some(listed) {
-    figures.same_cases_count_alike(
-      before.cases.contents(),
-      after.cases.contents(),
-      listed.problem_id,
-      id,
-      :helped,
-    )
-    figures.same_cases_count_alike(
-      before.cases.contents(),
-      after.cases.contents(),
-      listed.problem_id,
-      id,
-      :failed,
-    )
+    (cases, later_cases, farmers) =
+      (before.cases.contents(), after.cases.contents(), before.farmers.contents())
+    successes = Question { problem_id: listed.problem_id, id, figure: :helped }
+    same_cases_count_alike(cases, later_cases, farmers, successes)
+    same_cases_count_alike(cases, later_cases, farmers, Question { ..successes, figure: :failed })
   }
 }
 

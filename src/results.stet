@@ -2,11 +2,15 @@
 import fields
 import time { Date }
 import server/backend { User }
+import ../share/periods { Period }
 import ./access
-import ./figures { Figure, counted }
+import ./choices { Choice }
+import ./figures { Figure, counted_for, is_chosen }
 import ./model/attempts { Outcome }
+import ./model/names
 import ./scores { Findings, Score, findings_for }
 import ./state { State }
+import ./villages
 
 pub data ResultRow {
   key id: Text,
@@ -28,9 +32,9 @@ pub data Detail { row: ResultRow, latest: List<FieldReport> }
 
 const max_reports = 50
 
-export query overview(_user: User, db: State) -> Overview {
+export query overview(_user: User, db: State, choice: Choice) -> Overview {
   claim if succeeds {
-    every row in result.rows { is_counted_truly(db, row) }
+    every row in result.rows { is_counted_truly(db, choice, row) }
   }
 
   claim if succeeds {
@@ -39,46 +43,54 @@ export query overview(_user: User, db: State) -> Overview {
     }
   }
 
-  // No recommendation is left out, even one that's retired or has never been given.
+  // It lists just the chosen crop's recommendations, even one that's retired or wasn't given.
   claim if succeeds {
     every id: Text {
-      if db.recommendations.row(id) is some(listed) and db.problems.has(listed.problem_id) {
-        has_row(result.rows, id)
-      }
+      has_row(result.rows, id)
+        == (db.recommendations.row(id) is some(listed) and is_chosen(db, listed.problem_id, choice))
     }
   }
 
+  (period, village) = (choice.period(), choice.village_key())
   var rows = List<ResultRow>(), total = Findings {}
-  problem_ids = db.problems.all_by(it => it.identity).keys()
+  problem_ids = problems_of(db, choice.crop_key())
   for done, problem_id in problem_ids {
-    invariant adds_up(total, rows) and every row in rows { is_counted_truly(db, row) }
-    invariant every id: Text {
-      if is_under(db, id, problem_ids[..done]) { has_row(rows, id) }
-    }
+    invariant adds_up(total, rows) and every row in rows { is_counted_truly(db, choice, row) }
+    invariant every id: Text { has_row(rows, id) == is_under(db, id, problem_ids[..done]) }
 
-    found = findings_for(db, problem_id)
+    found = findings_for(db, problem_id, period)
     for id, findings in found {
-      invariant adds_up(total, rows) and every row in rows { is_counted_truly(db, row) }
+      invariant adds_up(total, rows) and every row in rows { is_counted_truly(db, choice, row) }
       invariant every other: Text {
-        if is_under(db, other, problem_ids[..done]) or (found.has(other) and not _rest.has(other)) {
-          has_row(rows, other)
-        }
+        is_done = found.has(other) and not _rest.has(other)
+        has_row(rows, other) == (is_done or is_under(db, other, problem_ids[..done]))
       }
 
-      rows.push(result_row(db, id, findings))
-      total.add(findings)
+      chosen = findings.in_village(village)
+      rows.push(result_row(db, id, chosen))
+      total.add(chosen)
     }
   }
 
   Overview { total: total.score(), rows }
 }
 
-export query detail(_user: User, db: State, id: Text) -> Detail {
-  claim if succeeds { result.row.id == id and is_counted_truly(db, result.row) }
+// The choice's crop makes no difference here.
+export query detail(_user: User, db: State, id: Text, choice: Choice) -> Detail {
+  claim if succeeds {
+    result.row.id == id and is_counted_truly(db, choice, result.row)
+  }
 
   problem_id = access.recommendation(db, id).problem_id
-  row = result_row(db, id, findings_for(db, problem_id)[id])
-  Detail { row, latest: latest_reports(db, problem_id, id) }
+  (period, village) = (choice.period(), choice.village_key())
+  row = result_row(db, id, findings_for(db, problem_id, period)[id].in_village(village))
+  Detail { row, latest: latest_reports(db, problem_id, id, period, village) }
+}
+
+// Gives their ids in Results' usual order, which is by crop and then by name.
+fn problems_of(db: State, crop: Text?) -> List<Text> {
+  in_order = db.problems.all_by(it => it.identity).keys()
+  in_order.filter(id => crop is none or crop == names.key(access.problem(db, id).crop))
 }
 
 fn result_row(db: State, id: Str, findings: Findings) -> ResultRow {
@@ -95,13 +107,22 @@ fn result_row(db: State, id: Str, findings: Findings) -> ResultRow {
 }
 
 // Entries' ids sort in the order that they were made, across all the cases.
-fn latest_reports(db: State, problem_id: Str, id: Str) -> List<FieldReport> {
+fn latest_reports(
+  db: State,
+  problem_id: Str,
+  id: Str,
+  period: Period,
+  village: Text?,
+) -> List<FieldReport> {
   var places = List<(Text, Text)>()
   for row in db.cases.all_with_key(it => it.problem, problem_id) {
-    is_this_advice = row.read(case => case.attempts.map(it => it.advice.recommendation_id == id))
-    if not is_this_advice.has(true) { continue }
+    case = row.value()
+    is_wanted =
+      case.attempts.map(it => it.advice.recommendation_id == id and period.has(it.advice.given_on))
+    if not is_wanted.has(true) { continue }
+    if village is some(key) and villages.key_for(db, case.farmer_id) != key { continue }
     for position, (case_id, entry_id) in calls_that_ended_advice(db, row.key()) {
-      if is_this_advice[position] { places.push((entry_id, case_id)) }
+      if is_wanted[position] { places.push((entry_id, case_id)) }
     }
   }
 
@@ -130,8 +151,10 @@ fn report_at(db: State, case_id: Str, entry_id: Str) -> FieldReport {
 
 // ## For the claims
 
-spec fn is_counted_truly(db: State, row: ResultRow) -> Bool {
-  every figure: Figure { row.score.figure(figure) == counted(db, row.id, figure) }
+spec fn is_counted_truly(db: State, choice: Choice, row: ResultRow) -> Bool {
+  every figure: Figure {
+    row.score.figure(figure) == counted_for(db, row.id, figure, choice)
+  }
 }
 
 spec fn adds_up(total: Findings, rows: [ResultRow]) -> Bool {

@@ -10,6 +10,7 @@ import ./callbacks { Office, give, ring }
 import ./farmers { add_farmer }
 import ./line
 import ./main { play }
+import ./season { open_for }
 
 test "successes are counted only among those who tried, beside what stopped the rest"
     with scenarios, test_tabs {
@@ -111,7 +112,29 @@ test "the newest fifty reports are listed as they were recorded, whatever their 
       ring(ann, id, :ended(:not_tried(:cost)), "{number}")
     }
 
-    expect ann.send(Server.results.detail(book.neem)).latest.map(report => report.note)
+    expect ann.send(Server.results.detail(book.neem, Choice {})).latest.map(report => report.note)
       == List.filled_by(51, age => "{53 - age}").filter(note => note != "40")
+  })
+}
+
+test "the fifty reports are the newest within the choice, however many are newer" with scenarios {
+  set_time_limit(2m)
+  play(() => {
+    Office { ann, book, case_id, .. } = take Office()
+    roses = open_for(ann, book.worm, "Rose", "Saboti")
+    for (id, count) in [(roses, 51), (case_id, 50)] {
+      for number in 0..count {
+        give(ann, id, book.neem)
+        ring(ann, id, :ended(:not_tried(:cost)), "{number}")
+      }
+
+      wait(24h)
+    }
+
+    for choice in [Choice { village: "saboti" }, Choice { last: "2027-03-01" }] {
+      latest = ann.send(Server.results.detail(book.neem, choice)).latest
+      expect latest.map(it => "{it.farmer} {it.note}")
+        == List.filled_by(50, age => "Rose {50 - age}")
+    }
   })
 }

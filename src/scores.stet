@@ -1,9 +1,11 @@
 // Gathers what came of each recommendation. Results and the suggestions both get their figures
 // here, and figures.stet says what those have to be.
-import ./figures { Figure, counted, counted_in, counts_as, figure_in }
+import ../share/periods { Period }
+import ./figures { Figure, Question, counted_within, counted_in, counts_as, figure_in }
 import ./model/casework { Case }
 import ./model/tallies { BarrierCount, Fate, LossCount, Tally, count_barriers, count_losses }
 import ./state { State }
+import ./villages
 
 // `pending` counts the open cases that are still following the advice.
 pub data Score {
@@ -15,20 +17,23 @@ pub data Score {
   losses: List<LossCount>,
 }
 
-// Has a fate for each time that some advice was given.
-pub data Findings { fates: List<Fate> = [] }
+// One time that some advice was given, with the key of the farmer's village.
+pub data Giving { village: Text, fate: Fate }
+
+pub data Findings { givings: List<Giving> = [] }
 
 pub fn Findings.score(self) -> Score {
   claim every figure: Figure { result.figure(figure) == @figure(figure) }
 
-  outcomes = @fates.filter_map(it => if it is :ended(outcome) { some(outcome) } else { none })
+  fates = @givings.map(it => it.fate)
+  outcomes = fates.filter_map(it => if it is :ended(outcome) { some(outcome) } else { none })
   Score {
-    given: @fates.size,
+    given: fates.size,
     tally: Tally.of(outcomes),
     barriers: count_barriers(outcomes),
-    pending: @fates.count(it => it is :following),
-    lost: @fates.count(it => it is :lost(_)),
-    losses: count_losses(@fates),
+    pending: fates.count(it => it is :following),
+    lost: fates.count(it => it is :lost(_)),
+    losses: count_losses(fates),
   }
 }
 
@@ -37,21 +42,33 @@ pub fn Findings.add(edit self, more: Findings) {
     @figure(figure) == (old self).figure(figure) + more.figure(figure)
   }
 
-  @fates.extend(more.fates)
+  @givings.extend(more.givings)
+}
+
+// Keeps them all if `village` is none.
+pub fn Findings.in_village(self, village: Text?) -> Findings {
+  claim every figure: Figure { result.figure(figure) == @figure_at(figure, village) }
+
+  Findings { givings: @givings.filter(it => village is none or village == it.village) }
 }
 
 // Has an entry for each of the problem's recommendations, even one that has never been given.
-pub fn findings_for(db: State, problem_id: Str) -> Map<Text, Findings> {
+pub fn findings_for(db: State, problem_id: Str, period: Period) -> Map<Text, Findings> {
   claim every id: Text {
     result.has(id) == (db.recommendations.row(id)?.problem_id == problem_id)
   }
 
   claim every id, findings in result {
-    every figure: Figure { findings.figure(figure) == counted(db, id, figure) }
+    every figure: Figure {
+      every village: Text? {
+        findings.figure_at(figure, village) == counted_within(db, id, figure, period, village)
+      }
+    }
   }
 
   ids = db.recommendations.all_with_key(it => it.problem, problem_id).keys()
   var found = Map.of(ids, id => (id, Findings {}))
+  spec farmers = db.farmers.contents()
   spec var left = db.cases.contents()
   for row in db.cases.all_with_key(it => it.problem, problem_id) {
     invariant every id: Text {
@@ -66,49 +83,62 @@ pub fn findings_for(db: State, problem_id: Str) -> Map<Text, Findings> {
 
     invariant every id, findings in found {
       every figure: Figure {
-        findings.figure(figure) + counted_in(left, problem_id, id, figure)
-          == counted_in(db.cases.contents(), problem_id, id, figure)
+        every village: Text? {
+          question = Question { problem_id, id, figure, period, village }
+          findings.figure_at(figure, village) + counted_in(left, farmers, question)
+            == counted_in(db.cases.contents(), farmers, question)
+        }
       }
     }
 
-    add_case(edit found, row.value())
+    case = row.value()
+    add_case(edit found, case, period, villages.key_for(db, case.farmer_id))
     spec left = left.without(row.key())
   }
 
-  prove every id: Text {
-    every figure: Figure { counted_in(left, problem_id, id, figure) == 0 }
+  prove every question: Question {
+    if question.problem_id == problem_id { counted_in(left, farmers, question) == 0 }
   }
 
   found
 }
 
-fn add_case(edit found: Map<Text, Findings>, case: Case) {
+fn add_case(edit found: Map<Text, Findings>, case: Case, period: Period, village: Text) {
   claim every id: Text { found.has(id) == (old found).has(id) }
   claim every id, findings in found {
     every figure: Figure {
-      findings.figure(figure) == (old found)[id].figure(figure) + figure_in(case, id, figure)
+      every asked: Text? {
+        findings.figure_at(figure, asked) - (old found)[id].figure_at(figure, asked)
+          == if asked is none or asked == village { figure_in(case, id, figure, period) } else { 0 }
+      }
     }
   }
 
   for done, attempt in case.attempts {
     invariant every id, findings in found {
       every figure: Figure {
-        findings.figure(figure)
-          == (old found)[id].figure(figure) + figures.attempts_in(case.attempts[..done], id, figure)
+        every asked: Text? {
+          so_far = figures.attempts_in(case.attempts[..done], id, figure, period)
+          findings.figure_at(figure, asked) - (old found)[id].figure_at(figure, asked)
+            == if asked is none or asked == village { so_far } else { 0 }
+        }
       }
     }
 
-    found[attempt.advice.recommendation_id].fates.push(:ended(attempt.outcome))
+    if not period.has(attempt.advice.given_on) { continue }
+    giving = Giving { village, fate: :ended(attempt.outcome) }
+    found[attempt.advice.recommendation_id].givings.push(giving)
   }
 
   advice = case.stage.advice() else return
+  if not period.has(advice.given_on) { return }
   fate: Fate = match case.closure {
     none => :following
     some(:mistake) => return
     some(closure) => :lost(closure)
   }
 
-  found[advice.recommendation_id].fates.push(fate)
+  found[advice.recommendation_id].givings.push(Giving { village, fate })
 }
 
 // ## For the claims
@@ -123,7 +153,12 @@ pub spec fn Score.figure(self, figure: Figure) -> Int {
   }
 }
 
-pub spec fn Findings.figure(self, figure: Figure) -> Int { @fates.count(it => adds_to(it, figure)) }
+pub spec fn Findings.figure(self, figure: Figure) -> Int { @givings.count(it => adds_to(it.fate, figure))
+}
+
+pub spec fn Findings.figure_at(self, figure: Figure, village: Text?) -> Int {
+  @givings.count(it => (village is none or village == it.village) and adds_to(it.fate, figure))
+}
 
 spec fn adds_to(fate: Fate, figure: Figure) -> Bool {
   match fate {

@@ -6,6 +6,7 @@ import time
 import server/scenarios { TestClient, wait }
 import ./account { signed_in }
 import ./callbacks { file_for, give, give_up, ring }
+import ./choices { Choice }
 import ./farmers { Details }
 import ./main { play }
 import ./model/casework { march }
@@ -139,8 +140,8 @@ test "lost advice is followed again when its case is reopened, and a mistake cou
     expect totals_in(tab) == "6 = 1 + 1 + 1 + 2 + 1"
     expect tab.texts(css(".losses > *")) == ["Passed to a field officer", "1"]
 
-    before = ann.send(Server.results.overview())
+    before = ann.send(Server.results.overview(Choice {}))
     give_up(ann, juma, :mistake)
-    expect ann.send(Server.results.overview()) == before
+    expect ann.send(Server.results.overview(Choice {})) == before
   })
 }

@@ -1,5 +1,6 @@
 // What to advise next in a case.
 import server/backend { User }
+import ../share/periods { Period }
 import ./access
 import ./figures { Figure, counted, is_of_outcomes, shown_by }
 import ./model/attempts { Attempt, Barrier, has_failed }
@@ -122,7 +123,7 @@ fn candidates_for(db: State, case: Case) -> List<Suggestion> {
     }
   }
 
-  found = findings_for(db, case.problem_id)
+  found = findings_for(db, case.problem_id, Period {})
   listings_for(db, case.problem_id).map(listing => weigh(db, case, listing, found[listing.id]))
 }
 

@@ -1,6 +1,7 @@
 import calls { Edit }
 import server/scenarios { TestClient, wait }
 import ./callbacks { Office, give, give_up, ring }
+import ./choices { Choice }
 import ./farmers { add_farmer }
 import ./main { play }
 import ./model/casework { Report, march }
@@ -139,7 +140,7 @@ test "the server accepts, counts and suggests just what a plain model does" (rou
       }
     }
 
-    expect ann.send(Server.results.overview()).total.tally == Tally {
+    expect ann.send(Server.results.overview(Choice {})).total.tally == Tally {
       helped: if model.is_solved { 1 } else { 0 },
       failed: model.failed.size,
       untried: model.untried,

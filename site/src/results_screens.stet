@@ -1,6 +1,7 @@
 // Each recommendation's successes, beside the reasons that farmers couldn't follow it.
 import locale
 import extra/data_table { DataTable }
+import ../../src/choices { Choice }
 import ../../src/model/attempts { Outcome }
 import ../../src/results { ResultRow }
 import ./layout { Shell }
@@ -8,7 +9,7 @@ import ./score_views { ScoreCards, ScoreCell, score_columns }
 import ./words
 
 view ResultsScreen() at "/results" in Shell {
-  live overview = await Server.results.overview()
+  live overview = await Server.results.overview(Choice {})
   live columns = [
     data_table.column("title", "Recommendation", cell_class: "wrap", also_shows: ["problem"]),
     data_table.column("crop", "Crop", filter: true, cell_class: "short-wrap"),
@@ -44,7 +45,7 @@ view ResultCell(row: ResultRow, field: Text) {
 }
 
 view ResultScreen(id: Text) at "/results/{id}" in Shell {
-  live detail = await Server.results.detail(id)
+  live detail = await Server.results.detail(id, Choice {})
 
   <title>{@detail.row.title}</title>
   <hgroup><h1>{@detail.row.title}</h1><p>"{@detail.row.crop}: {@detail.row.problem}"</p></hgroup>
