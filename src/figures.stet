@@ -26,7 +26,13 @@ pub spec fn counted(db: State, id: Str, figure: Figure) -> Int {
 }
 
 // With a village's key, this is over just the cases of the farmers who have that village now.
-pub spec fn counted_within(db: State, id: Str, figure: Figure, period: Period, village: Text?) -> Int {
+pub spec fn counted_within(
+  db: State,
+  id: Str,
+  figure: Figure,
+  period: Period,
+  village: Text?,
+) -> Int {
   listed = db.recommendations.row(id) else return 0
   question = Question { problem_id: listed.problem_id, id, figure, period, village }
   counted_in(db.cases.contents(), db.farmers.contents(), question)
@@ -45,7 +51,13 @@ pub spec fn days_in(choice: Choice) -> Period {
 }
 
 pub spec fn village_in(choice: Choice) -> Text? {
-  if choice.no_village { "" } else if choice.village != "" { names.key(choice.village) } else { none }
+  if choice.no_village {
+    ""
+  } else if choice.village != "" {
+    names.key(choice.village)
+  } else {
+    none
+  }
 }
 
 // Whether Results has to list the recommendations for this problem.

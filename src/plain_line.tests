@@ -5,7 +5,11 @@ import ./model/casework { Closure }
 
 pub type Adviser = ann | bo | sam  // Sam is a senior.
 pub type Caller = grace | juma
-pub table Pest | crop: Str { worm | "Maize"; rust | "Wheat" }
+
+pub table Pest | crop: Str {
+  worm         | "Maize"
+  rust         | "Wheat"
+}
 
 pub table Village | spellings: [Str] {
   kitale          | ["Kitale", "KITALE", " kita\u{200b}le"]
@@ -218,7 +222,12 @@ fn PlainLine.after_call(self, case: PlainCase, said: Said) -> PlainCase? {
 // ## What the screens should show
 
 // What an adviser has chosen on Results. The crop is that of `pest`.
-pub data Wanted { first: Int? = none, last: Int? = none, pest: Pest? = none, village: Village? = none }
+pub data Wanted {
+  first: Int? = none,
+  last: Int? = none,
+  pest: Pest? = none,
+  village: Village? = none,
+}
 
 pub fn PlainLine.is_wanted(self, giving: Giving, wanted: Wanted) -> Bool {
   (wanted.first else 0) <= giving.day <= (wanted.last else Int.max_value())

@@ -55,7 +55,8 @@ spec fn is_of(attempt: Attempt, id: Str, title: Str) -> Bool {
 
 // ## Untried advice
 
-// Whether the one change to the book, the farmers and the cases is that this case gained some untried advice.
+// Whether the one change to the book, the farmers and the cases is that this case gained some
+// untried advice.
 pub spec fn adds_only_untried(before: State, after: State, case_id: Text) -> Bool {
   identical(after.recommendations, before.recommendations)
     and identical(after.farmers, before.farmers)

@@ -6,6 +6,7 @@ import ./account_mail
 import ./board
 import ./callbacks
 import ./cases
+import ./choices
 import ./farmers
 import ./line
 import ./people
@@ -29,6 +30,7 @@ pub fn add(edit router: backend.Router) {
   board.add_routes(edit router)
   callbacks.add_routes(edit router)
   cases.add_routes(edit router)
+  choices.add_routes(edit router)
   farmers.add_routes(edit router)
   line.add_routes(edit router)
   people.add_routes(edit router)

@@ -153,7 +153,8 @@ pub spec fn Score.figure(self, figure: Figure) -> Int {
   }
 }
 
-pub spec fn Findings.figure(self, figure: Figure) -> Int { @givings.count(it => adds_to(it.fate, figure))
+pub spec fn Findings.figure(self, figure: Figure) -> Int {
+  @givings.count(it => adds_to(it.fate, figure))
 }
 
 pub spec fn Findings.figure_at(self, figure: Figure, village: Text?) -> Int {

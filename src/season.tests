@@ -1,6 +1,6 @@
 // One March at the line, for the tests of Results, the download and the villages' lines.
 // Figures are written as given = helped + didn't help + couldn't try + following + lost.
-import calls { Seen }
+import calls { Edit, Seen }
 import test_tabs { BrowserTab, css }
 import time
 import server/scenarios { TestClient, wait }
@@ -77,6 +77,13 @@ fn wait_until(day: Int) {
 pub fn open_for(adviser: TestClient, problem_id: Str, name: Str, village: Str) -> Text {
   farmer_id = adviser.send(Server.farmers.add(Details { name, village, phone: "0712 345 678" }))
   adviser.send(Server.callbacks.open(farmer_id, problem_id, ""))
+}
+
+pub fn move_farmer(senior: TestClient, case_id: Str, village: Str) {
+  id = file_for(senior, case_id).farmer_id
+  profile = senior.send(Server.farmers.profile(id))
+  was = Details { name: profile.name, village: profile.village, phone: "0712 345 678" }
+  _ = senior.send(Server.farmers.correct(id, Edit.of(was, Details { ..was, village })))
 }
 
 // ## Reading a screen

@@ -111,12 +111,13 @@ test "the longest word that each field takes fits on every screen" with scenario
     expect tab.is_visible(css("[role=option]"))
     too_wide += too_wide_in(tab, "the list of problems")
     tab.visit("/results")
-    tab.click("Filter by Crop")
-    too_wide += too_wide_in(tab, "the filter of crops")
-    tab.visit("/results")
-    tab.click("Filter by Crop")
-    tab.click(css("[role^=menuitem], [role=option], label", showing: word(40)))
-    too_wide += too_wide_in(tab, "a chosen crop")
+    tab.type(css("[name=crop]"), word(40))
+    tab.click("Village")
+    too_wide += too_wide_in(tab, "the list of villages")
+    tab.click(css("[role=option]", text: word(100, "A")))
+    tab.click("Show")
+    expect tab.address() == "/results?crop={word(40)}&village={word(100, "A")}"
+    too_wide += too_wide_in(tab, "a chosen crop and village")
     tab.close()
 
     // Someone else reads the holder's name.

@@ -4,15 +4,38 @@ import extra/data_table { DataTable }
 import ../../src/choices { Choice }
 import ../../src/model/attempts { Outcome }
 import ../../src/results { ResultRow }
+import ./choice_form { ChoiceForm, link_with }
 import ./layout { Shell }
 import ./score_views { ScoreCards, ScoreCell, score_columns }
 import ./words
 
-view ResultsScreen() at "/results" in Shell {
-  live overview = await Server.results.overview(Choice {})
+// The days are text, so that one that doesn't exist is refused, and not taken for none.
+view ResultsScreen(
+  edit first: Text = "",
+  edit last: Text = "",
+  edit crop: Text = "",
+  edit village: Text = "",
+  edit no_village: Bool = false,
+) at "/results" in Shell {
+  live overview = await Server.results.overview(Choice {
+    first: @first,
+    last: @last,
+    crop: @crop,
+    village: @village,
+    no_village: @no_village,
+  })
+
+  live offered = await Server.choices.offered(Choice {
+    first: @first,
+    last: @last,
+    crop: @crop,
+    village: @village,
+    no_village: @no_village,
+  })
+
   live columns = [
     data_table.column("title", "Recommendation", cell_class: "wrap", also_shows: ["problem"]),
-    data_table.column("crop", "Crop", filter: true, cell_class: "short-wrap"),
+    data_table.column("crop", "Crop", cell_class: "short-wrap"),
   ] + score_columns()
   live table = data_table.table(@overview.rows, row => row.id, @columns)
 
@@ -21,20 +44,39 @@ view ResultsScreen() at "/results" in Shell {
     <h1>"Did the advice work?"</h1>
     <p>"Advice is judged only by the farmers who tried it."</p>
   </hgroup>
+  <ChoiceForm
+    offered={@offered}
+    has_crop={true}
+    on.choose={
+      (@first, @last, @crop) = (value.first, value.last, value.crop)
+      (@village, @no_village) = (value.village, value.no_village)
+    }
+  />
   <ScoreCards score={@overview.total}/>
   <DataTable
     table={@table}
     label="Results by recommendation"
     class="in-pane scores"
-    empty="The advice book is still empty."
-    cell={ResultCell}
-  />
+    empty={
+      if @crop == "" {
+        "The advice book is still empty."
+      } else {
+        "The book has no advice for that crop."
+      }
+    }
+  >
+    view cell(row, field) {
+      <ResultCell row={row} field={field} choice={@offered.chosen}/>
+    }
+  </DataTable>
 }
 
-view ResultCell(row: ResultRow, field: Text) {
+view ResultCell(row: ResultRow, field: Text, choice: Choice) {
   match field {
     "title" => {
-      <a class="row-link" href="/results/{row.id}">{row.title}</a>
+      <a class="row-link" href={link_with(Choice { ..choice, crop: "" }, "/results/{row.id}")}>
+        {row.title}
+      </a>
       <small class="under">
         {row.problem} if row.is_retired { " (retired advice)" }
       </small>
@@ -44,15 +86,47 @@ view ResultCell(row: ResultRow, field: Text) {
   }
 }
 
-view ResultScreen(id: Text) at "/results/{id}" in Shell {
-  live detail = await Server.results.detail(id, Choice {})
+view ResultScreen(
+  id: Text,
+  edit first: Text = "",
+  edit last: Text = "",
+  edit village: Text = "",
+  edit no_village: Bool = false,
+) at "/results/{id}" in Shell {
+  live detail = await Server.results.detail(id, Choice {
+    first: @first,
+    last: @last,
+    village: @village,
+    no_village: @no_village,
+  })
+
+  live offered = await Server.choices.offered(Choice {
+    first: @first,
+    last: @last,
+    village: @village,
+    no_village: @no_village,
+  })
 
   <title>{@detail.row.title}</title>
   <hgroup><h1>{@detail.row.title}</h1><p>"{@detail.row.crop}: {@detail.row.problem}"</p></hgroup>
+  <ChoiceForm
+    offered={@offered}
+    has_crop={false}
+    on.choose={
+      (@first, @last, @village, @no_village) =
+        (value.first, value.last, value.village, value.no_village)
+    }
+  />
   <ScoreCards score={@detail.row.score}/>
   <h2>"Latest from the field"</h2>
   if @detail.latest.is_empty() {
-    <p class="empty">"No farmer has reported back on this yet."</p>
+    <p class="empty">
+      if @offered.chosen == Choice {} {
+        "No farmer has reported back on this yet."
+      } else {
+        "No farmer has reported back on this within that choice."
+      }
+    </p>
   }
   <ul class="list">
     for i, report in @detail.latest key i {

@@ -16,6 +16,12 @@ pub table role(of: Role) -> Str {
 
 pub fn topic(of: Topic) -> Text { "{of.crop}: {of.name}" }
 
+// A village that's really called "No village" is put in quotes, to tell the two apart.
+pub fn village(name: Str) -> Text {
+  if name == "" { return "No village" }
+  if name.lower_ascii().words().list() == ["no", "village"] { "“{name}”" } else { name }
+}
+
 pub fn days(count: Int) -> Text { count.with_noun("day", "days") }
 
 pub fn day(date: Date, today: Date) -> Text {
