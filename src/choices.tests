@@ -7,6 +7,8 @@ import ./recommendations { guidance_for }
 import ./results
 import ./season { Season, move_farmer, open_for, rows_in, totals_in }
 
+fn village_field() -> Text { css("input[role=combobox]") }
+
 fn choose_days(tab: BrowserTab, first: Str, last: Str) {
   tab.type("First day", first)
   tab.type("Last day", last)
@@ -14,7 +16,7 @@ fn choose_days(tab: BrowserTab, first: Str, last: Str) {
 }
 
 fn choose_village(tab: BrowserTab, typed: Str, label: Str) {
-  tab.type("Village", typed)
+  tab.type(village_field(), typed)
   tab.click(css("[role=option]", text: label))
   tab.click("Show")
 }
@@ -82,7 +84,7 @@ test "a crop and a village narrow Results, and the village goes on to a recommen
   play(() => {
     Season { sam, ann, book, .. } = take Season()
     tab = ann.open_tab("/results")
-    tab.click("Village")
+    tab.click(village_field())
     expect tab.texts(css("[role=option]")) == ["Kitale", "Saboti", "No village"]
     tab.type(css("[name=crop]"), "Maize")
     choose_village(tab, "tal", "Kitale")
@@ -93,7 +95,8 @@ test "a crop and a village narrow Results, and the village goes on to a recommen
     tab.click("Spray neem")
     expect tab.address() == "/results/{book.neem}?village=Kitale"
     for reader in [copy tab, sam.open_tab(tab.address())] {
-      expect totals_in(reader) == "2 = 1 + 1 + 0 + 0 + 0" and reader.value("Village") == "Kitale"
+      expect totals_in(reader) == "2 = 1 + 1 + 0 + 0 + 0"
+        and reader.value(village_field()) == "Kitale"
       expect reader.texts(css(".list a")) == ["Juma", "Grace"]
     }
 
@@ -101,7 +104,7 @@ test "a crop and a village narrow Results, and the village goes on to a recommen
     expect totals_in(tab) == "1 = 1 + 0 + 0 + 0 + 0" and tab.texts(css(".list a")) == ["Grace"]
     choose_village(tab, "no", "No village")
     expect totals_in(tab) == "1 = 0 + 0 + 0 + 1 + 0" and tab.count(css(".list a")) == 0
-    tab.type("Village", "")
+    tab.type(village_field(), "")
     tab.press("escape")
     tab.click("Show")
     expect totals_in(tab) == "4 = 1 + 0 + 1 + 1 + 1"
@@ -114,7 +117,7 @@ test "the search box narrows only the rows" with scenarios, test_tabs {
     tab.type("Search", "whorl")
     scenarios.wait(1s)
     expect rows_in(tab) == ["Put ash in the whorl 1 = 0 + 1 + 0 + 0 + 0"]
-    expect totals_in(tab) == "4 = 0 + 1 + 1 + 1 + 1" and tab.value("Village") == "Saboti"
+    expect totals_in(tab) == "4 = 0 + 1 + 1 + 1 + 1" and tab.value(village_field()) == "Saboti"
   })
 }
 
@@ -123,7 +126,7 @@ test "a village or a crop that nobody has gives zeros, and stays chosen" with sc
     tab = Season().ann.open_tab("/results?village=Endebess")
     tab.click("Show")
     expect totals_in(tab) == "0 = 0 + 0 + 0 + 0 + 0" and rows_in(tab).size == 3
-    expect tab.value("Village") == "Endebess"
+    expect tab.value(village_field()) == "Endebess"
 
     tab.visit("/results?crop=Rice")
     tab.click("Show")

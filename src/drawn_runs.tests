@@ -353,6 +353,7 @@ fn RealLine.expect_results(
   // This finds each attempt's call in the history. No run gets past the 50 that it lists.
   detail = @client(reader).send(Server.results.detail(@id_of(remedy), choice))
   expect detail.row.score == score_of(model, [remedy], wanted)
+  expect detail.villages.map(it => (it.name, it.score)) == by_village(model, remedy, wanted)
   reports = model.reports.filter(it => it.remedy == remedy and model.is_wanted(it, wanted))
   expect detail.latest.map(it => (it.case_id, it.outcome)) == reports.reversed().map(it => {
     :ended(ending) = it.standing else panic("a report ends its advice")
@@ -399,6 +400,13 @@ fn score_of(model: PlainLine, remedies: [Remedy], wanted: Wanted) -> Score {
     lost: losses.sum(it => it.count),
     losses: losses.sorted_by(it => -it.count),
   }
+}
+
+fn by_village(model: PlainLine, remedy: Remedy, wanted: Wanted) -> List<(Text, Score)> {
+  Village.all
+    .filter(it => wanted.village is none or wanted.village == it)
+    .map(it => (model.spelling_of(it), score_of(model, [remedy], Wanted { ..wanted, village: it })))
+    .filter(it => it.1.given > 0)
 }
 
 fn tally_of(endings: [Ending]) -> Tally {

@@ -229,6 +229,10 @@ pub data Wanted {
   village: Village? = none,
 }
 
+pub fn PlainLine.spelling_of(self, village: Village) -> Text {
+  if village is :nowhere { "" } else { @homes.first_where(it => it.0 == village)?.1 else "" }
+}
+
 pub fn PlainLine.is_wanted(self, giving: Giving, wanted: Wanted) -> Bool {
   (wanted.first else 0) <= giving.day <= (wanted.last else Int.max_value())
     and (wanted.village is none or wanted.village == @homes[Int(@cases[giving.case].caller)].0)

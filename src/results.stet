@@ -23,12 +23,17 @@ pub data ResultRow {
 
 pub ResultRow is fields.Fields
 
+// `village` is the village's key, and `name` is "" for no village.
+pub data VillageRow { key village: Text, name: Text, score: Score }
+
+pub VillageRow is fields.Fields
+
 pub data Overview { total: Score, rows: List<ResultRow> }
 
 // What one farmer said in the end about some advice.
 pub data FieldReport { case_id: Text, farmer: Text, outcome: Outcome, day: Date, note: Text }
 
-pub data Detail { row: ResultRow, latest: List<FieldReport> }
+pub data Detail { row: ResultRow, villages: List<VillageRow>, latest: List<FieldReport> }
 
 const max_reports = 50
 
@@ -83,8 +88,12 @@ export query detail(_user: User, db: State, id: Text, choice: Choice) -> Detail 
 
   problem_id = access.recommendation(db, id).problem_id
   (period, village) = (choice.period(), choice.village_key())
-  row = result_row(db, id, findings_for(db, problem_id, period)[id].in_village(village))
-  Detail { row, latest: latest_reports(db, problem_id, id, period, village) }
+  chosen = findings_for(db, problem_id, period)[id].in_village(village)
+  Detail {
+    row: result_row(db, id, chosen),
+    villages: village_rows(chosen, villages.spellings(db)),
+    latest: latest_reports(db, problem_id, id, period, village),
+  }
 }
 
 // Gives their ids in Results' usual order, which is by crop and then by name.
@@ -104,6 +113,18 @@ fn result_row(db: State, id: Str, findings: Findings) -> ResultRow {
     is_retired: listed.is_retired,
     score: findings.score(),
   }
+}
+
+// Has a row for each village where the advice was given, in the order of `spellings`.
+fn village_rows(findings: Findings, spellings: Map<Text, Text>) -> List<VillageRow> {
+  groups = findings.givings.group_by(it => it.village).entry_list()
+  rows = groups.map(group => VillageRow {
+    village: group.key,
+    name: spellings[group.key],
+    score: Findings { givings: group.value }.score(),
+  })
+
+  rows.sorted_by(row => spellings.position(row.village) else panic("it has a spelling"))
 }
 
 // Entries' ids sort in the order that they were made, across all the cases.

@@ -98,7 +98,7 @@ pub fn totals_in(tab: BrowserTab) -> Text {
 
 // Each row of the table, as its name and its figures.
 pub fn rows_in(tab: BrowserTab) -> List<Text> {
-  names = tab.texts(css("tbody .row-link"))
+  names = tab.texts(css("tbody .row-link, tbody .village"))
   cells = tab.texts(css("tbody td:nth-last-child(-n + 6)")).map(first_number)
   List.filled_by(names.size, row => {
     "{names[row]} {cells[row * 6]} = {cells[row * 6 + 1..row * 6 + 6].join(" + ")}"
@@ -150,5 +150,44 @@ test "lost advice is followed again when its case is reopened, and a mistake cou
     before = ann.send(Server.results.overview(Choice {}))
     give_up(ann, juma, :mistake)
     expect ann.send(Server.results.overview(Choice {})) == before
+  })
+}
+
+// ## By village
+
+test "a recommendation's page has its figures for each village where it was given"
+    with scenarios, test_tabs {
+  play(() => {
+    Season { ann, book, .. } = take Season()
+    tab = ann.open_tab("/results/{book.neem}")
+    expect rows_in(tab) == [
+      "Kitale 2 = 1 + 1 + 0 + 0 + 0",
+      "Saboti 3 = 0 + 0 + 1 + 1 + 1",
+      "No village 1 = 0 + 0 + 0 + 1 + 0",
+    ]
+    expect tab.texts(css("tbody .badge"))
+      == ["Not sold nearby × 1", "The farmer can't be reached × 1"]
+
+    // Only Juma had it then, but the village is still spelled as Grace has it.
+    tab.visit("/results/{book.neem}?first=2027-03-03&last=2027-03-15")
+    expect rows_in(tab) == ["Kitale 1 = 0 + 1 + 0 + 0 + 0"]
+    tab.visit("/results/{book.ash}?no_village=true")
+    expect tab.is_visible("It wasn't given in any village.")
+  })
+}
+
+test "correcting a farmer's village moves their figures" with scenarios, test_tabs {
+  play(() => {
+    Season { sam, ann, book, rose, .. } = take Season()
+    move_farmer(sam, rose, "kitale")
+    tab = ann.open_tab("/results/{book.neem}")
+    expect rows_in(tab) == [
+      "Kitale 4 = 1 + 1 + 1 + 1 + 0",
+      "Saboti 1 = 0 + 0 + 0 + 0 + 1",
+      "No village 1 = 0 + 0 + 0 + 1 + 0",
+    ]
+
+    tab.visit("/results")
+    expect totals_in(tab) == "8 = 1 + 2 + 2 + 2 + 1"
   })
 }

@@ -3,7 +3,7 @@ import locale
 import extra/data_table { DataTable }
 import ../../src/choices { Choice }
 import ../../src/model/attempts { Outcome }
-import ../../src/results { ResultRow }
+import ../../src/results { ResultRow, VillageRow }
 import ./choice_form { ChoiceForm, link_with }
 import ./layout { Shell }
 import ./score_views { ScoreCards, ScoreCell, score_columns }
@@ -118,6 +118,8 @@ view ResultScreen(
     }
   />
   <ScoreCards score={@detail.row.score}/>
+  <h2>"By village"</h2>
+  <VillageTable villages={@detail.villages}/>
   <h2>"Latest from the field"</h2>
   if @detail.latest.is_empty() {
     <p class="empty">
@@ -142,6 +144,21 @@ view ResultScreen(
       </li>
     }
   </ul>
+}
+
+view VillageTable(villages: List<VillageRow>) {
+  live columns = [data_table.column("name", "Village", cell_class: "wrap")] + score_columns()
+  live table = data_table.table(villages, row => row.village, @columns)
+
+  <DataTable table={@table} label="Results by village" class="in-pane scores" empty="It wasn't given in any village.">
+    view cell(row, field) {
+      if field == "name" {
+        <span class="village">{words.village(row.name)}</span>
+      } else {
+        <ScoreCell score={row.score} field={field}/>
+      }
+    }
+  </DataTable>
 }
 
 view OutcomeBadge(outcome: Outcome) {
