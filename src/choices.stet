@@ -1,5 +1,6 @@
 // What an adviser can narrow Results to.
 import server/backend { User }
+import server/http
 import ../share/periods { Period }
 import ./model/names
 import ./state { State }
@@ -14,6 +15,8 @@ pub data Choice {
   village: Text = "",
   no_village: Bool = false,
 }
+
+pub Choice is http.Query
 
 pub fn Choice.period(self) -> Period { Period.read(@first, @last) }
 

@@ -3,12 +3,14 @@
 // shown.
 import calls { Edit, Seen }
 import random { Rng }
+import url { Param }
 import server/scenarios { TestClient, kill, start, wait }
 import ./account { signed_in }
 import ./board { Queue }
 import ./callbacks { file_for, listing }
 import ./cases { Status }
 import ./choices { Choice }
+import ./download { downloaded }
 import ./farmers { Details, add_farmer }
 import ./main { play }
 import ./model/attempts { Barrier, Outcome }
@@ -61,6 +63,7 @@ fn compare_run(seed: Int, step_count: Int) -> Set<(Kind, Bool)> {
     server.expect_board(model, reader, one_of(edit rng, Queue.all))
     (wanted, choice) = draw_choice(edit rng, model)
     server.expect_results(model, reader, one_of(edit rng, Remedy.all), wanted, choice)
+    server.expect_download(model, reader, wanted, choice)
   }
 
   answers
@@ -359,6 +362,37 @@ fn RealLine.expect_results(
     :ended(ending) = it.standing else panic("a report ends its advice")
     (@case_ids[it.case], outcome_of(ending))
   })
+}
+
+fn RealLine.expect_download(
+  self,
+  model: PlainLine,
+  reader: Adviser,
+  wanted: Wanted,
+  choice: Choice,
+) {
+  var expected = List<Text>()
+  for remedy in Remedy.all.filter(it => wanted.pest is none or wanted.pest == it.pest) {
+    for (village, score) in by_village(model, remedy, wanted) {
+      Tally { helped, failed, untried } = score.tally
+      reasons = Barrier.all.map(
+        it => "{score.barriers.first_where(met => met.barrier == it)?.count else 0}"
+      )
+      expected.push(
+        "{remedy.pest.crop},{remedy.pest.name},{remedy.name},{village},{score.given},"
+          + "{helped},{failed},{untried},{reasons.join(",")},{score.pending},{score.lost}"
+      )
+    }
+  }
+
+  query = url.build_query([
+    Param { name: "first", value: choice.first },
+    Param { name: "last", value: choice.last },
+    Param { name: "crop", value: choice.crop },
+    Param { name: "village", value: choice.village },
+    Param { name: "no_village", value: "{choice.no_village}" },
+  ])
+  expect downloaded(@client(reader), query).map(row => row.join(",")) == expected
 }
 
 fn status_in(model: PlainLine, case: PlainCase) -> Status {

@@ -35,6 +35,8 @@ pub data FieldReport { case_id: Text, farmer: Text, outcome: Outcome, day: Date,
 
 pub data Detail { row: ResultRow, villages: List<VillageRow>, latest: List<FieldReport> }
 
+pub data Breakdown { row: ResultRow, villages: List<VillageRow> }
+
 const max_reports = 50
 
 export query overview(_user: User, db: State, choice: Choice) -> Overview {
@@ -94,6 +96,20 @@ export query detail(_user: User, db: State, id: Text, choice: Choice) -> Detail 
     villages: village_rows(chosen, villages.spellings(db)),
     latest: latest_reports(db, problem_id, id, period, village),
   }
+}
+
+// Gives the rows of `overview`, each with the villages of its `detail`.
+pub fn breakdowns(db: State, choice: Choice) -> List<Breakdown> {
+  (period, village, spellings) = (choice.period(), choice.village_key(), villages.spellings(db))
+  var all = List<Breakdown>()
+  for problem_id in problems_of(db, choice.crop_key()) {
+    for id, findings in findings_for(db, problem_id, period) {
+      chosen = findings.in_village(village)
+      all.push(Breakdown { row: result_row(db, id, chosen), villages: village_rows(chosen, spellings) })
+    }
+  }
+
+  all
 }
 
 // Gives their ids in Results' usual order, which is by crop and then by name.

@@ -7,6 +7,7 @@ import ./board
 import ./callbacks
 import ./cases
 import ./choices
+import ./download
 import ./farmers
 import ./line
 import ./people
@@ -31,6 +32,7 @@ pub fn add(edit router: backend.Router) {
   callbacks.add_routes(edit router)
   cases.add_routes(edit router)
   choices.add_routes(edit router)
+  download.add_routes(edit router)
   farmers.add_routes(edit router)
   line.add_routes(edit router)
   people.add_routes(edit router)

@@ -1,4 +1,5 @@
 // Each recommendation's successes, beside the reasons that farmers couldn't follow it.
+import icons { Icon }
 import locale
 import extra/data_table { DataTable }
 import ../../src/choices { Choice }
@@ -40,10 +41,15 @@ view ResultsScreen(
   live table = data_table.table(@overview.rows, row => row.id, @columns)
 
   <title>"Results"</title>
-  <hgroup>
-    <h1>"Did the advice work?"</h1>
-    <p>"Advice is judged only by the farmers who tried it."</p>
-  </hgroup>
+  <header>
+    <hgroup>
+      <h1>"Did the advice work?"</h1>
+      <p>"Advice is judged only by the farmers who tried it."</p>
+    </hgroup>
+    <a class="button" href={link_with(@offered.chosen, "/results.csv")} download>
+      <Icon name={icons.download}/>"Download CSV"
+    </a>
+  </header>
   <ChoiceForm
     offered={@offered}
     has_crop={true}
