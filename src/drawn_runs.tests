@@ -24,7 +24,7 @@ import ./problems { Topic }
 import ./recommendations { guidance_for }
 import ./results
 import ./scores { Score }
-import ./suggestions { Caution }
+import ./suggestions { Caution, LocalRecord, Suggestions }
 
 test "the server accepts and shows just what a plain model of the line does" (seed: u32)
     with scenarios {
@@ -319,12 +319,17 @@ fn RealLine.expect_case(self, model: PlainLine, reader: Adviser, index: Int) {
   is_calling = model.cases.any(it => it.caller == case.caller and it.holder == reader)
   expect (file.phone is not none) == (reader is :sam or is_calling)
 
-  offered = @client(reader).send(Server.suggestions.for_case(@case_ids[index])).offered
+  Suggestions { offered, village, .. } =
+    take @client(reader).send(Server.suggestions.for_case(@case_ids[index]))
   expect offered.map(it => (it.listing.id, it.tally, it.barriers, it.caution))
     == model.suggested(case).map(it => {
       endings = model.endings_of(it)
       (@id_of(it), tally_of(endings), barriers_of(endings), caution_in(model, case, it))
     })
+
+  home = model.homes[Int(case.caller)].0
+  expect offered.is_empty() or village == model.spelling_of(home)
+  expect offered.map(it => it.local) == model.suggested(case).map(it => record_in(model, it, home))
 }
 
 fn RealLine.expect_board(self, model: PlainLine, reader: Adviser, queue: Queue) {
@@ -434,6 +439,13 @@ fn score_of(model: PlainLine, remedies: [Remedy], wanted: Wanted) -> Score {
     lost: losses.sum(it => it.count),
     losses: losses.sorted_by(it => -it.count),
   }
+}
+
+fn record_in(model: PlainLine, remedy: Remedy, village: Village) -> LocalRecord? {
+  there = model.cases.filter(case => model.homes[Int(case.caller)].0 == village)
+  endings = there.flat_map(case => case.endings_of(remedy))
+  if village is :nowhere or endings.is_empty() { return none }
+  LocalRecord { tally: tally_of(endings), barriers: barriers_of(endings) }
 }
 
 fn by_village(model: PlainLine, remedy: Remedy, wanted: Wanted) -> List<(Text, Score)> {

@@ -105,7 +105,10 @@ pub fn breakdowns(db: State, choice: Choice) -> List<Breakdown> {
   for problem_id in problems_of(db, choice.crop_key()) {
     for id, findings in findings_for(db, problem_id, period) {
       chosen = findings.in_village(village)
-      all.push(Breakdown { row: result_row(db, id, chosen), villages: village_rows(chosen, spellings) })
+      all.push(Breakdown {
+        row: result_row(db, id, chosen),
+        villages: village_rows(chosen, spellings),
+      })
     }
   }
 

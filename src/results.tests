@@ -69,7 +69,7 @@ test "a suggestion shows the same record as the results do" with scenarios, test
   play(() => {
     Office { ann, case_id, .. } = take busy_office()
     tab = ann.open_tab("/cases/{case_id}")
-    expect tab.texts(css(".offer strong, .offer .facts span, .offer .badge")) == [
+    expect tab.texts(css(".offer strong, .offer .facts span, .offer > .chips .badge")) == [
       "Put ash in the whorl", "Helped 2 of 3 who tried it", "Shows in 3 days",
       "Spray neem", "Helped 1 of 2 who tried it", "Shows in 7 days", "Cost × 2", "Weather × 1",
     ]

@@ -191,3 +191,27 @@ test "correcting a farmer's village moves their figures" with scenarios, test_ta
     expect totals_in(tab) == "8 = 1 + 2 + 2 + 2 + 1"
   })
 }
+
+// ## On a call
+
+test "each suggestion says how it has done in the farmer's village, if it has an outcome there"
+    with scenarios, test_tabs {
+  play(() => {
+    Season { ann, book, .. } = take Season()
+    tab = ann.open_tab("/")
+    [in_saboti, in_kitale, in_none, in_another] = ["Saboti", "kitale", " ", "Mwea"].map(village => {
+      tab.visit("/cases/{open_for(ann, book.worm, "Zuri {village}", village)}")
+      expect tab.texts(css(".offer .facts span:first-child"))
+        == ["Helped 1 of 2 who tried it", "Helped 0 of 1 who tried it"]
+      tab.texts(css(".offer strong, .local > span:first-child, .local .badge"))
+    }) else panic("there are four")
+
+    expect in_saboti == [
+      "Spray neem", "In Saboti: No results yet.", "Not sold nearby × 1",
+      "Put ash in the whorl", "In Saboti: Helped 0 of 1 who tried it.",
+    ]
+    expect in_kitale
+      == ["Spray neem", "In Kitale: Helped 1 of 2 who tried it.", "Put ash in the whorl"]
+    expect in_none == ["Spray neem", "Put ash in the whorl"] and in_another == in_none
+  })
+}

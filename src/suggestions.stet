@@ -2,7 +2,7 @@
 import server/backend { User }
 import ../share/periods { Period }
 import ./access
-import ./figures { Figure, counted, is_of_outcomes, shown_by }
+import ./figures { Figure, counted, counted_within, is_of_outcomes, shown_by }
 import ./model/attempts { Attempt, Barrier, has_failed }
 import ./model/casework { Case }
 import ./model/names
@@ -11,19 +11,28 @@ import ./ranking { chance, goes_before, is_doubtful, may_offer }
 import ./recommendations { Listing, listings_for }
 import ./scores { Findings, Score, findings_for }
 import ./state { State }
+import ./villages
 
 // A reason to think twice about some advice for this farmer.
 pub type Caution = could_not_try(Barrier) | failed_in_another_case
+
+// What came of some advice in the farmer's own village.
+pub data LocalRecord { tally: Tally, barriers: List<BarrierCount> }
 
 pub data Suggestion {
   listing: Listing,
   tally: Tally,
   barriers: List<BarrierCount>,
+  local: LocalRecord?,
   caution: Caution?,
 }
 
 // `ruled_out` has the title of each piece of advice that has failed in the case.
-pub data Suggestions { offered: List<Suggestion> = [], ruled_out: List<Text> = [] }
+pub data Suggestions {
+  offered: List<Suggestion> = [],
+  ruled_out: List<Text> = [],
+  village: Text = "",
+}
 
 // Offers the most promising advice first, and any that has a caution last.
 export query for_case(_user: User, db: State, id: Text) -> Suggestions {
@@ -47,6 +56,10 @@ export query for_case(_user: User, db: State, id: Text) -> Suggestions {
           or shown_by(offer.tally, offer.barriers, figure) == counted(db, offer.listing.id, figure)
       }
     }
+  }
+
+  claim if succeeds and db.cases.row(id) is some(saved) {
+    every offer in result.offered { has_true_local_record(db, saved, offer) }
   }
 
   // Offering nothing would keep the first claim too, so this says just what's offered.
@@ -81,7 +94,11 @@ export query for_case(_user: User, db: State, id: Text) -> Suggestions {
   }
 
   failures = case.attempts.filter(attempt => attempt.outcome is :failed(_))
-  Suggestions { offered, ruled_out: failures.map(attempt => Text(attempt.advice.guidance.title)) }
+  Suggestions {
+    offered,
+    ruled_out: failures.map(attempt => Text(attempt.advice.guidance.title)),
+    village: villages.spellings(db)[villages.key_for(db, case.farmer_id)],
+  }
 }
 
 pub fn has_any(db: State, case: Case) -> Bool {
@@ -129,7 +146,14 @@ fn candidates_for(db: State, case: Case) -> List<Suggestion> {
 
 fn weigh(db: State, case: Case, listing: Listing, findings: Findings) -> Suggestion {
   Score { tally, barriers, .. } = take findings.score()
-  Suggestion { listing, tally, barriers, caution: caution_for(db, case, listing) }
+  local = local_record(findings, villages.key_for(db, case.farmer_id))
+  Suggestion { listing, tally, barriers, local, caution: caution_for(db, case, listing) }
+}
+
+fn local_record(findings: Findings, village: Text) -> LocalRecord? {
+  if village == "" { return none }
+  Score { tally, barriers, .. } = take findings.in_village(village).score()
+  if tally == Tally {} { none } else { LocalRecord { tally, barriers } }
 }
 
 fn caution_for(db: State, case: Case, listing: Listing) -> Caution? {
@@ -156,10 +180,26 @@ spec fn is_weighed_truly(db: State, case: Case, offer: Suggestion) -> Bool {
     and listed.guidance == offer.listing.guidance
     and listed.is_retired == offer.listing.is_retired
     and (offer.caution is not none) == is_doubtful(db, case, id)
+    and has_true_local_record(db, case, offer)
     and every figure: Figure {
       not is_of_outcomes(figure)
         or shown_by(offer.tally, offer.barriers, figure) == counted(db, id, figure)
     }
+}
+
+// It's left out just when the farmer has no village, or the advice has no outcome there.
+spec fn has_true_local_record(db: State, case: Case, offer: Suggestion) -> Bool {
+  farmer = db.farmers.row(case.farmer_id) else return false
+  (id, village) = (offer.listing.id, names.key(farmer.village))
+  outcome_count = counted_within(db, id, :helped, Period {}, village)
+    + counted_within(db, id, :failed, Period {}, village)
+    + counted_within(db, id, :untried, Period {}, village)
+  local = offer.local else return village == "" or outcome_count == 0
+  village != "" and outcome_count > 0 and every figure: Figure {
+    not is_of_outcomes(figure)
+      or shown_by(local.tally, local.barriers, figure)
+        == counted_within(db, id, figure, Period {}, village)
+  }
 }
 
 spec fn is_in_order(first: Suggestion, second: Suggestion) -> Bool {

@@ -26,16 +26,18 @@ pub view NextAdvice(file: CaseFile, suggested: Suggestions) {
       </p>
       <a href="/advice?search={file.summary.problem}">"See this problem in the advice book"</a>
     } else if file.summary.holding is :mine {
-      <AdviceChoices file={file} offered={suggested.offered}/>
+      <AdviceChoices file={file} offered={suggested.offered} village={suggested.village}/>
     } else {
       <ul class="list">
-        for offer in suggested.offered key offer.listing.id { <li><Offer offer={offer}/></li> }
+        for offer in suggested.offered key offer.listing.id {
+          <li><Offer offer={offer} village={suggested.village}/></li>
+        }
       </ul>
     }
   </div>
 }
 
-view AdviceChoices(file: CaseFile, offered: [Suggestion]) {
+view AdviceChoices(file: CaseFile, offered: [Suggestion], village: Str) {
   var chosen_id = ""
 
   <fieldset class="choices offers">
@@ -49,7 +51,7 @@ view AdviceChoices(file: CaseFile, offered: [Suggestion]) {
           checked={@chosen_id == offer.listing.id}
           on.change={@chosen_id = offer.listing.id}
         />
-        <Offer offer={offer}/>
+        <Offer offer={offer} village={village}/>
       </label>
     }
   </fieldset>
@@ -80,7 +82,7 @@ view GiveForm(file: CaseFile, listing: Listing) {
   </form>
 }
 
-view Offer(offer: Suggestion) {
+view Offer(offer: Suggestion, village: Str) {
   live guidance = offer.listing.guidance
 
   <span class="offer">
@@ -93,6 +95,14 @@ view Offer(offer: Suggestion) {
     if not offer.barriers.is_empty() {
       <small class="chips muted">
         "Couldn't try it:"<BarrierBadges barriers={offer.barriers}/>
+      </small>
+    }
+    if offer.local is some(local) {
+      <small class="local muted">
+        <span>"In {words.village(village)}: {words.success(local.tally)}."</span>
+        if not local.barriers.is_empty() {
+          " Couldn't try it there: "<BarrierBadges barriers={local.barriers}/>
+        }
       </small>
     }
     if offer.caution is some(caution) { <small class="caution danger">{warning(caution)}</small> }

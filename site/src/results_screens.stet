@@ -156,7 +156,12 @@ view VillageTable(villages: List<VillageRow>) {
   live columns = [data_table.column("name", "Village", cell_class: "wrap")] + score_columns()
   live table = data_table.table(villages, row => row.village, @columns)
 
-  <DataTable table={@table} label="Results by village" class="in-pane scores" empty="It wasn't given in any village.">
+  <DataTable
+    table={@table}
+    label="Results by village"
+    class="in-pane scores"
+    empty="It wasn't given in any village."
+  >
     view cell(row, field) {
       if field == "name" {
         <span class="village">{words.village(row.name)}</span>
