@@ -53,10 +53,11 @@ fieldset[name=code] { display: contents }
 .choices input { flex: none; margin-top: .15em }
 .chips { display: inline-flex; flex-wrap: wrap; align-items: center; gap: .3rem }
 
-/* A table of scores has many columns, so its reasons wrap between words. */
+/* A table of scores has many columns, so they sit close, and its reasons wrap between words. */
 .scores td { vertical-align: baseline }
+.scores :is(th, td):not(:last-child) { padding-inline-end: 0 }  /* A card has its labels in the other side's padding. */
 .scores .chips { display: block }
-.scores .badge { display: inline-block; height: auto; margin-top: .2rem; white-space: normal; overflow-wrap: normal; text-align: inherit }
+.scores .badge { display: inline-block; height: auto; margin: .2rem .1rem 0; white-space: normal; overflow-wrap: normal; text-align: inherit }
 
 /* Each outcome has one color, wherever it's drawn. */
 .helped { --outcome: light-dark(#3f7d2c, #79bd60) }

@@ -1,6 +1,7 @@
 // season.tests says what happened in March, and how the figures are written.
 import test_tabs { BrowserTab, css }
 import server/scenarios
+import ./farmers { Details }
 import ./main { play }
 import ./problems { Topic }
 import ./recommendations { guidance_for }
@@ -172,5 +173,29 @@ test "each village and crop is offered once, by name, as it was first spelled" w
     move_farmer(sam, grace, "SABOTI")
     expect sam.send(Server.choices.offered(Choice {})).villages
       == ["KITALE", "mũrang'a", "Mwea", "SABOTI", ""]
+  })
+}
+
+test "a village is found among 500 by part of its name" with scenarios, test_tabs {
+  set_time_limit(5m)
+  play(() => {
+    Season { ann, .. } = take Season()
+    for number in 0..497 {
+      details = Details {
+        name: "Farmer {number}",
+        village: "Kanyo {number}",
+        phone: "0712 345 678",
+      }
+
+      _ = ann.send(Server.farmers.add(details))
+    }
+
+    tab = ann.open_tab("/results")
+    tab.click(village_field())
+    expect tab.count(css("[role=option]")) == 500
+    tab.type(village_field(), "BOT")
+    expect tab.texts(css("[role=option]")) == ["Saboti"]
+    choose_village(tab, "BOT", "Saboti")
+    expect totals_in(tab) == "4 = 0 + 1 + 1 + 1 + 1"
   })
 }

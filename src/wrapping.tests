@@ -3,15 +3,17 @@ import calls { Edit }
 import test_tabs { BrowserTab, css }
 import server/scenarios { TestClient, anonymous, becomes_true, checkpoint, wait }
 import ./account { mailed_code, signed_in }
-import ./callbacks { Office, give, ring }
+import ./callbacks { Office, give, give_up, ring }
 import ./farmers { Details }
 import ./main { play }
 import ./model/advice_book { Guidance }
-import ./model/casework { march }
+import ./model/attempts { Barrier }
+import ./model/casework { Closure, march }
 import ./problems { Topic }
 import ./recommendations { guidance_for }
 import ./people
 import ./reset
+import ./season { open_for }
 
 test "a title of 100 letters with no space fits a phone's screen" with scenarios, test_tabs {
   set_time_limit(2m)
@@ -76,7 +78,7 @@ fn WordyOffice.new() -> WordyOffice {
 // Text that's cut off, or that has to be scrolled to inside a table, hasn't wrapped either.
 const parts: [Str] = [
   "html", "main", "div:has(> table)", "h1", "h2", "p", "li", "td", "label", "button", "dialog",
-  ".me > a", "[role=listbox]", "[role=option]", "[role=menu]", "[role=alert]",
+  "dl", ".me > a", "[role=listbox]", "[role=option]", "[role=menu]", "[role=alert]",
 ]
 
 fn too_wide_in(tab: BrowserTab, screen: Str) -> List<Text> {
@@ -136,6 +138,48 @@ test "the longest word that each field takes fits on every screen" with scenario
     other.set_network(:ok)
     other.visit("/cases/{choosing}")
     too_wide += too_wide_in(other, "another's case")
+    expect too_wide == []
+  })
+}
+
+// At 1,100 pixels the tables are about as narrow as they get before their rows become cards.
+test "every figure fits on both of Results' pages, with every reason and the longest names"
+    with scenarios, test_tabs {
+  set_time_limit(5m)
+  play(() => {
+    WordyOffice { senior, advice_id, .. } = take WordyOffice()
+    problem_id = senior.send(Server.problems.list())[0].id
+    case_id = open_for(senior, problem_id, "Rose", word(100))
+    for barrier in Barrier.all {
+      give(senior, case_id, advice_id)
+      ring(senior, case_id, :ended(:not_tried(barrier)))
+    }
+
+    for closure in [Closure.unreachable, :referred, :no_longer_needed] {
+      lost_id = open_for(senior, problem_id, closure.name, word(100))
+      give(senior, lost_id, advice_id)
+      give_up(senior, lost_id, closure)
+    }
+
+    var too_wide = List<Text>()
+    tab = senior.open_tab("/")
+    for width in [390, 820, 1100, 1280] {
+      tab.resize(width, 800)
+      for address in [
+        "/results",
+        "/results/{advice_id}",
+        "/results/{advice_id}?village={word(100)}",
+      ] {
+        tab.visit(address)
+        expect tab.count(css("tbody .badge")) == 10
+        too_wide += too_wide_in(tab, "{address} at {width}")
+      }
+
+      tab.visit("/cases/{case_id}")
+      expect tab.count(css(".local .badge")) == 7
+      too_wide += too_wide_in(tab, "a village's line at {width}")
+    }
+
     expect too_wide == []
   })
 }
