@@ -4,7 +4,7 @@ import server/http
 import ../share/periods { Period }
 import ./model/names
 import ./state { State }
-import ./villages
+import ./villages { Villages }
 
 // This is as it's written in a page's address, so "" is something that wasn't chosen. Any text
 // could be a village's name, so choosing the farmers who have none takes a field of its own.
@@ -35,7 +35,7 @@ pub fn Choice.village_key(self) -> Text? {
 pub data Offered { crops: List<Text>, villages: List<Text>, chosen: Choice }
 
 export query offered(_user: User, db: State, choice: Choice) -> Offered {
-  (crops, spellings) = (crop_spellings(db), villages.spellings(db))
+  (crops, spellings) = (crop_spellings(db), Villages(db).spellings)
   var chosen = copy choice
   if choice.crop_key() is some(key) { chosen.crop = crops.get(key) else choice.crop }
   if choice.village_key() is some(key) {

@@ -10,7 +10,7 @@ import ./model/attempts { Outcome }
 import ./model/names
 import ./scores { Findings, Score, findings_for }
 import ./state { State }
-import ./villages
+import ./villages { Villages }
 
 pub data ResultRow {
   key id: Text,
@@ -58,14 +58,14 @@ export query overview(_user: User, db: State, choice: Choice) -> Overview {
     }
   }
 
-  (period, village) = (choice.period(), choice.village_key())
+  (period, village, known) = (choice.period(), choice.village_key(), Villages(db))
   var rows = List<ResultRow>(), total = Findings {}
   problem_ids = problems_of(db, choice.crop_key())
   for done, problem_id in problem_ids {
     invariant adds_up(total, rows) and every row in rows { is_counted_truly(db, choice, row) }
     invariant every id: Text { has_row(rows, id) == is_under(db, id, problem_ids[..done]) }
 
-    found = findings_for(db, problem_id, period)
+    found = findings_for(db, known, problem_id, period)
     for id, findings in found {
       invariant adds_up(total, rows) and every row in rows { is_counted_truly(db, choice, row) }
       invariant every other: Text {
@@ -89,25 +89,25 @@ export query detail(_user: User, db: State, id: Text, choice: Choice) -> Detail 
   }
 
   problem_id = access.recommendation(db, id).problem_id
-  (period, village) = (choice.period(), choice.village_key())
-  chosen = findings_for(db, problem_id, period)[id].in_village(village)
+  (period, village, known) = (choice.period(), choice.village_key(), Villages(db))
+  chosen = findings_for(db, known, problem_id, period)[id].in_village(village)
   Detail {
     row: result_row(db, id, chosen),
-    villages: village_rows(chosen, villages.spellings(db)),
-    latest: latest_reports(db, problem_id, id, period, village),
+    villages: village_rows(chosen, known.spellings),
+    latest: latest_reports(db, known, problem_id, id, period, village),
   }
 }
 
 // Gives the rows of `overview`, each with the villages of its `detail`.
 pub fn breakdowns(db: State, choice: Choice) -> List<Breakdown> {
-  (period, village, spellings) = (choice.period(), choice.village_key(), villages.spellings(db))
+  (period, village, known) = (choice.period(), choice.village_key(), Villages(db))
   var all = List<Breakdown>()
   for problem_id in problems_of(db, choice.crop_key()) {
-    for id, findings in findings_for(db, problem_id, period) {
+    for id, findings in findings_for(db, known, problem_id, period) {
       chosen = findings.in_village(village)
       all.push(Breakdown {
         row: result_row(db, id, chosen),
-        villages: village_rows(chosen, spellings),
+        villages: village_rows(chosen, known.spellings),
       })
     }
   }
@@ -149,6 +149,7 @@ fn village_rows(findings: Findings, spellings: Map<Text, Text>) -> List<VillageR
 // Entries' ids sort in the order that they were made, across all the cases.
 fn latest_reports(
   db: State,
+  known: Villages,
   problem_id: Str,
   id: Str,
   period: Period,
@@ -160,7 +161,7 @@ fn latest_reports(
     is_wanted =
       case.attempts.map(it => it.advice.recommendation_id == id and period.has(it.advice.given_on))
     if not is_wanted.has(true) { continue }
-    if village is some(key) and villages.key_for(db, case.farmer_id) != key { continue }
+    if village is some(key) and known.key_for(db, case.farmer_id) != key { continue }
     for position, (case_id, entry_id) in calls_that_ended_advice(db, row.key()) {
       if is_wanted[position] { places.push((entry_id, case_id)) }
     }

@@ -5,7 +5,7 @@ import ./figures { Figure, Question, counted_within, counted_in, counts_as, figu
 import ./model/casework { Case }
 import ./model/tallies { BarrierCount, Fate, LossCount, Tally, count_barriers, count_losses }
 import ./state { State }
-import ./villages
+import ./villages { Villages }
 
 // `pending` counts the open cases that are still following the advice.
 pub data Score {
@@ -53,7 +53,12 @@ pub fn Findings.in_village(self, village: Text?) -> Findings {
 }
 
 // Has an entry for each of the problem's recommendations, even one that has never been given.
-pub fn findings_for(db: State, problem_id: Str, period: Period) -> Map<Text, Findings> {
+pub fn findings_for(
+  db: State,
+  known: Villages,
+  problem_id: Str,
+  period: Period,
+) -> Map<Text, Findings> {
   claim every id: Text {
     result.has(id) == (db.recommendations.row(id)?.problem_id == problem_id)
   }
@@ -92,7 +97,7 @@ pub fn findings_for(db: State, problem_id: Str, period: Period) -> Map<Text, Fin
     }
 
     case = row.value()
-    add_case(edit found, case, period, villages.key_for(db, case.farmer_id))
+    add_case(edit found, case, period, known.key_for(db, case.farmer_id))
     spec left = left.without(row.key())
   }
 

@@ -11,7 +11,7 @@ import ./ranking { chance, goes_before, is_doubtful, may_offer }
 import ./recommendations { Listing, listings_for }
 import ./scores { Findings, Score, findings_for }
 import ./state { State }
-import ./villages
+import ./villages { Villages }
 
 // A reason to think twice about some advice for this farmer.
 pub type Caution = could_not_try(Barrier) | failed_in_another_case
@@ -83,7 +83,8 @@ export query for_case(_user: User, db: State, id: Text) -> Suggestions {
   case = access.case(db, id)
   if case.stage is not :needs_advice or case.closure is not none { return Suggestions {} }
 
-  offered = shortlist(candidates_for(db, case), case.attempts)
+  known = Villages(db)
+  offered = shortlist(candidates_for(db, known, case), case.attempts)
   prove every offer in offered { is_weighed_truly(db, case, offer) }
   prove every j in 0..offered.size {
     every i in 0..j {
@@ -97,7 +98,7 @@ export query for_case(_user: User, db: State, id: Text) -> Suggestions {
   Suggestions {
     offered,
     ruled_out: failures.map(attempt => Text(attempt.advice.guidance.title)),
-    village: villages.spellings(db)[villages.key_for(db, case.farmer_id)],
+    village: known.spellings[known.key_for(db, case.farmer_id)],
   }
 }
 
@@ -132,7 +133,7 @@ fn shortlist(candidates: [Suggestion], past: [Attempt]) -> List<Suggestion> {
 }
 
 // Gives all of the problem's advice, with its record.
-fn candidates_for(db: State, case: Case) -> List<Suggestion> {
+fn candidates_for(db: State, known: Villages, case: Case) -> List<Suggestion> {
   claim every candidate in result { is_weighed_truly(db, case, candidate) }
   claim every id: Text {
     if db.recommendations.row(id)?.problem_id == case.problem_id {
@@ -140,13 +141,15 @@ fn candidates_for(db: State, case: Case) -> List<Suggestion> {
     }
   }
 
-  found = findings_for(db, case.problem_id, Period {})
-  listings_for(db, case.problem_id).map(listing => weigh(db, case, listing, found[listing.id]))
+  found = findings_for(db, known, case.problem_id, Period {})
+  village = known.key_for(db, case.farmer_id)
+  listings_for(db, case.problem_id)
+    .map(listing => weigh(db, case, village, listing, found[listing.id]))
 }
 
-fn weigh(db: State, case: Case, listing: Listing, findings: Findings) -> Suggestion {
+fn weigh(db: State, case: Case, village: Text, listing: Listing, findings: Findings) -> Suggestion {
   Score { tally, barriers, .. } = take findings.score()
-  local = local_record(findings, villages.key_for(db, case.farmer_id))
+  local = local_record(findings, village)
   Suggestion { listing, tally, barriers, local, caution: caution_for(db, case, listing) }
 }
 

@@ -4,23 +4,36 @@ import text_search
 import ./model/names
 import ./state { State }
 
-pub fn key_for(db: State, farmer_id: Str) -> Text {
-  farmer = db.farmers.get(farmer_id) else panic("a case's farmer exists")
-  names.key(farmer.village)
-}
+// Keys are slow to work out, so a request does that once for each way that a village is written.
+pub type Villages {
+  keys: Map<Text, Text>,
 
-// Gives each village's name by its key, in order of name. Farmers' ids sort as they were added, so
-// it's spelled as the earliest has it. No village is spelled "", and comes last.
-pub fn spellings(db: State) -> Map<Text, Text> {
-  var found = Map<Text, Text>()
+  // By key, in order of name. No village is spelled "", and comes last.
+  pub readonly spellings: Map<Text, Text>,
+}
+  claim every written, key in @keys { key == names.key(written) }
+
+// Farmers' ids sort as they were added, so each village is spelled as the earliest has it.
+pub fn Villages.new(db: State) -> Villages {
+  var keys = Map<Text, Text>(), found = Map<Text, Text>()
   for row in db.farmers.all() {
-    village = row.value().village
-    key = names.key(village)
+    written = row.value().village
+    if keys.has(written) { continue }
+    key = names.key(written)
     if not found.has(key) {
-      found[key] = if key == "" { "" } else { village }
+      found[key] = if key == "" { "" } else { written }
     }
+
+    keys[written] = key
   }
 
-  in_order = found.keys().sorted_by(key => (key == "", text_search.fold(key), copy key))
-  Map.of(in_order, key => (key, found[key]))
+  in_order = found.keys().map(key => (key == "", text_search.fold(key), key)).sorted()
+  Villages { keys, spellings: Map.of(in_order, ((_, _, key)) => (key, found[key])) }
+}
+
+pub fn Villages.key_for(self, db: State, farmer_id: Str) -> Text {
+  claim db.farmers.row(farmer_id) is some(saved) and result == names.key(saved.village)
+
+  farmer = db.farmers.get(farmer_id) else panic("a case's farmer exists")
+  @keys[farmer.village]
 }

@@ -28,6 +28,7 @@ pub view ChoiceForm(offered: Offered, has_crop: Bool, on.choose: Choice) {
     aria-label="Narrow the figures"
     data-never-store=""
     on.submit={
+      // allow(unchecked-edit): this only changes the address, and saves nothing.
       on.choose(read_choice(form))
       form.reset()
     }
