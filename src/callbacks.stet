@@ -12,6 +12,7 @@ import ./ranking { adds_only_untried }
 import ./recommendations { Listing }
 import ./refusals
 import ./state { State }
+import ./sums { adds_no_outcome }
 
 // The farmer is on the phone, so whoever opens the case holds its callback.
 export mutation open(
@@ -164,6 +165,9 @@ export mutation close(
   }
 
   claim if succeeds { db.cases.row(seen.value.id)?.closure == closure }
+
+  // sums.stet shows that such a change leaves every count of outcomes as it was.
+  claim if succeeds { adds_no_outcome(old db, db, seen.value.id) }
 
   var case = case_as_seen(db, tx, seen)
   if closure is :solved {

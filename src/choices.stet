@@ -2,6 +2,7 @@
 import server/backend { User }
 import server/http
 import ../share/periods { Period }
+import ./figures
 import ./model/names
 import ./state { State }
 import ./villages { Villages }
@@ -18,7 +19,11 @@ pub data Choice {
 
 pub Choice is http.Query
 
-pub fn Choice.period(self) -> Period { Period.read(@first, @last) }
+pub fn Choice.period(self) -> Period {
+  claim if succeeds { result == figures.days_in(self) }
+
+  Period.read(@first, @last)
+}
 
 pub fn Choice.crop_key(self) -> Text? {
   if @crop == "" { none } else { names.key(@crop) }
@@ -26,6 +31,8 @@ pub fn Choice.crop_key(self) -> Text? {
 
 // The key of no village is "".
 pub fn Choice.village_key(self) -> Text? {
+  claim result == figures.village_in(self)
+
   if @no_village { return "" }
   if @village == "" { none } else { names.key(@village) }
 }

@@ -5,10 +5,10 @@ import server/backend { User }
 import ../share/periods { Period }
 import ./access
 import ./choices { Choice }
-import ./figures { Figure, counted_for, is_chosen }
+import ./figures { Figure, counted_for, counted_within, days_in, is_chosen, village_in }
 import ./model/attempts { Outcome }
 import ./model/names
-import ./scores { Findings, Score, findings_for }
+import ./scores { Findings, Giving, Score, findings_for }
 import ./state { State }
 import ./villages { Villages }
 
@@ -52,15 +52,12 @@ export query overview(_user: User, db: State, choice: Choice) -> Overview {
 
   // It lists just the chosen crop's recommendations, even one that's retired or wasn't given.
   claim if succeeds {
-    every id: Text {
-      has_row(result.rows, id)
-        == (db.recommendations.row(id) is some(listed) and is_chosen(db, listed.problem_id, choice))
-    }
+    every id: Text { has_row(result.rows, id) == is_listed(db, id, choice) }
   }
 
   (period, village, known) = (choice.period(), choice.village_key(), Villages(db))
   var rows = List<ResultRow>(), total = Findings {}
-  problem_ids = problems_of(db, choice.crop_key())
+  problem_ids = problems_of(db, choice)
   for done, problem_id in problem_ids {
     invariant adds_up(total, rows) and every row in rows { is_counted_truly(db, choice, row) }
     invariant every id: Text { has_row(rows, id) == is_under(db, id, problem_ids[..done]) }
@@ -88,40 +85,92 @@ export query detail(_user: User, db: State, id: Text, choice: Choice) -> Detail 
     result.row.id == id and is_counted_truly(db, choice, result.row)
   }
 
+  claim if succeeds { is_split_truly(db, choice, result.row, result.villages) }
+
   problem_id = access.recommendation(db, id).problem_id
   (period, village, known) = (choice.period(), choice.village_key(), Villages(db))
-  chosen = findings_for(db, known, problem_id, period)[id].in_village(village)
+  findings = findings_for(db, known, problem_id, period)[id]
+  Breakdown { row, villages: by_village } = take break_down(db, known, choice, id, findings)
   Detail {
-    row: result_row(db, id, chosen),
-    villages: village_rows(chosen, known.spellings),
+    row,
+    villages: by_village,
     latest: latest_reports(db, known, problem_id, id, period, village),
   }
 }
 
 // Gives the rows of `overview`, each with the villages of its `detail`.
 pub fn breakdowns(db: State, choice: Choice) -> List<Breakdown> {
-  (period, village, known) = (choice.period(), choice.village_key(), Villages(db))
+  claim if succeeds {
+    every it in result { is_true_breakdown(db, choice, it) }
+  }
+
+  claim if succeeds {
+    every id: Text { has_breakdown(result, id) == is_listed(db, id, choice) }
+  }
+
+  (period, known) = (choice.period(), Villages(db))
   var all = List<Breakdown>()
-  for problem_id in problems_of(db, choice.crop_key()) {
-    for id, findings in findings_for(db, known, problem_id, period) {
-      chosen = findings.in_village(village)
-      all.push(Breakdown {
-        row: result_row(db, id, chosen),
-        villages: village_rows(chosen, known.spellings),
-      })
+  problem_ids = problems_of(db, choice)
+  for done, problem_id in problem_ids {
+    invariant every it in all { is_true_breakdown(db, choice, it) }
+    invariant every id: Text {
+      has_breakdown(all, id) == is_under(db, id, problem_ids[..done])
+    }
+
+    found = findings_for(db, known, problem_id, period)
+    for id, findings in found {
+      invariant every it in all { is_true_breakdown(db, choice, it) }
+      invariant every other: Text {
+        is_done = found.has(other) and not _rest.has(other)
+        has_breakdown(all, other) == (is_done or is_under(db, other, problem_ids[..done]))
+      }
+
+      all.push(break_down(db, known, choice, id, findings))
     }
   }
 
   all
 }
 
+// `findings` are those for the choice's days, in every village.
+fn break_down(
+  db: State,
+  known: Villages,
+  choice: Choice,
+  id: Str,
+  findings: Findings,
+) -> Breakdown {
+  proved require every figure: Figure {
+    every village: Text? {
+      findings.figure_at(figure, village)
+        == counted_within(db, id, figure, days_in(choice), village)
+    }
+  }
+
+  claim if succeeds {
+    result.row.id == id and is_true_breakdown(db, choice, result)
+  }
+
+  chosen = findings.in_village(choice.village_key())
+  Breakdown { row: result_row(db, id, chosen), villages: village_rows(chosen, known.spellings) }
+}
+
 // Gives their ids in Results' usual order, which is by crop and then by name.
-fn problems_of(db: State, crop: Text?) -> List<Text> {
+fn problems_of(db: State, choice: Choice) -> List<Text> {
+  claim every id: Text { result.has(id) == is_chosen(db, id, choice) }
+
+  crop = choice.crop_key()
   in_order = db.problems.all_by(it => it.identity).keys()
-  in_order.filter(id => crop is none or crop == names.key(access.problem(db, id).crop))
+  prove every id: Text { in_order.has(id) == db.problems.has(id) }
+  in_order.filter(id => crop is none or crop == db.problems.get(id).map(it => names.key(it.crop)))
 }
 
 fn result_row(db: State, id: Str, findings: Findings) -> ResultRow {
+  claim if succeeds {
+    result.id == id
+      and every figure: Figure { result.score.figure(figure) == findings.figure(figure) }
+  }
+
   listed = access.recommendation(db, id)
   problem = access.problem(db, listed.problem_id)
   ResultRow {
@@ -136,14 +185,51 @@ fn result_row(db: State, id: Str, findings: Findings) -> ResultRow {
 
 // Has a row for each village where the advice was given, in the order of `spellings`.
 fn village_rows(findings: Findings, spellings: Map<Text, Text>) -> List<VillageRow> {
-  groups = findings.givings.group_by(it => it.village).entry_list()
-  rows = groups.map(group => VillageRow {
-    village: group.key,
-    name: spellings[group.key],
-    score: Findings { givings: group.value }.score(),
-  })
+  claim every row in result {
+    row.score.given > 0 and every figure: Figure {
+      row.score.figure(figure) == findings.figure_at(figure, row.village)
+    }
+  }
+
+  claim every figure: Figure {
+    result.sum(it => it.score.figure(figure)) == findings.figure(figure)
+  }
+
+  groups = findings.givings.group_by(it => it.village)
+  prove every village, group in groups {
+    every figure: Figure {
+      group.count(it => scores.adds_to(it.fate, figure)) == findings.figure_at(figure, village)
+    }
+  }
+
+  rows = groups.entry_list().map(group => village_row(group.key, spellings[group.key], group.value))
+  prove every figure: Figure {
+    rows.sum(it => it.score.figure(figure)) == findings.figure(figure)
+  } by {
+    sum_by_groups(
+      findings.givings,
+      it => it.village,
+      groups,
+      it => Int(scores.adds_to(it.fate, figure)),
+    )
+  }
+
+  prove every row in rows {
+    groups.get(row.village) is some(group) and every figure: Figure {
+      row.score.figure(figure) == group.count(it => scores.adds_to(it.fate, figure))
+    }
+  }
 
   rows.sorted_by(row => spellings.position(row.village) else panic("it has a spelling"))
+}
+
+fn village_row(village: Str, name: Str, givings: List<Giving>) -> VillageRow {
+  claim result.village == village and result.score.given == givings.size
+  claim every figure: Figure {
+    result.score.figure(figure) == givings.count(it => scores.adds_to(it.fate, figure))
+  }
+
+  VillageRow { village, name, score: Findings { givings }.score() }
 }
 
 // Entries' ids sort in the order that they were made, across all the cases.
@@ -196,6 +282,31 @@ spec fn is_counted_truly(db: State, choice: Choice, row: ResultRow) -> Bool {
   every figure: Figure {
     row.score.figure(figure) == counted_for(db, row.id, figure, choice)
   }
+}
+
+// Each village has its own figures and is within the choice, and together they make up the row.
+spec fn is_split_truly(db: State, choice: Choice, row: ResultRow, parts: [VillageRow]) -> Bool {
+  (every part in parts {
+    part.score.given > 0
+      and (village_in(choice) is none or village_in(choice) == part.village)
+      and every figure: Figure {
+        part.score.figure(figure)
+          == counted_within(db, row.id, figure, days_in(choice), part.village)
+      }
+  })
+    and every figure: Figure {
+      parts.sum(it => it.score.figure(figure)) == row.score.figure(figure)
+    }
+}
+
+spec fn is_true_breakdown(db: State, choice: Choice, it: Breakdown) -> Bool {
+  is_counted_truly(db, choice, it.row) and is_split_truly(db, choice, it.row, it.villages)
+}
+
+spec fn has_breakdown(all: [Breakdown], id: Str) -> Bool { all.count(it => it.row.id == id) > 0 }
+
+spec fn is_listed(db: State, id: Str, choice: Choice) -> Bool {
+  db.recommendations.row(id) is some(listed) and is_chosen(db, listed.problem_id, choice)
 }
 
 spec fn adds_up(total: Findings, rows: [ResultRow]) -> Bool {

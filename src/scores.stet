@@ -2,7 +2,8 @@
 // here, and figures.stet says what those have to be.
 import ../share/periods { Period }
 import ./figures { Figure, Question, counted_within, counted_in, counts_as, figure_in }
-import ./model/casework { Case }
+import ./model/attempts { Barrier, Outcome }
+import ./model/casework { Case, Closure }
 import ./model/tallies { BarrierCount, Fate, LossCount, Tally, count_barriers, count_losses }
 import ./state { State }
 import ./villages { Villages }
@@ -26,8 +27,8 @@ pub fn Findings.score(self) -> Score {
   claim every figure: Figure { result.figure(figure) == @figure(figure) }
 
   fates = @givings.map(it => it.fate)
-  outcomes = fates.filter_map(it => if it is :ended(outcome) { some(outcome) } else { none })
-  Score {
+  outcomes = outcomes_of(fates)
+  score = Score {
     given: fates.size,
     tally: Tally.of(outcomes),
     barriers: count_barriers(outcomes),
@@ -35,6 +36,45 @@ pub fn Findings.score(self) -> Score {
     lost: fates.count(it => it is :lost(_)),
     losses: count_losses(fates),
   }
+
+  prove every figure: Figure { @figure(figure) == fates.count(it => adds_to(it, figure)) }
+  prove every barrier: Barrier {
+    @figure(:stopped_by(barrier)) == outcomes.count(it => it == :not_tried(barrier))
+  }
+
+  prove every closure: Closure {
+    @figure(:lost_by(closure)) == fates.count(it => it == :lost(closure))
+  }
+
+  prove @figure(:given) == score.given
+  prove @figure(:helped) == score.tally.helped
+  prove @figure(:failed) == score.tally.failed
+  prove @figure(:untried) == score.tally.untried
+  prove @figure(:pending) == score.pending
+  prove @figure(:lost) == score.lost
+  score
+}
+
+fn outcomes_of(fates: [Fate]) -> List<Outcome> {
+  claim every figure: Figure {
+    if figures.is_of_outcomes(figure) {
+      result.count(it => counts_as(it, figure)) == fates.count(it => adds_to(it, figure))
+    }
+  }
+
+  var outcomes = List<Outcome>()
+  for done, fate in fates {
+    invariant every figure: Figure {
+      if figures.is_of_outcomes(figure) {
+        outcomes.count(it => counts_as(it, figure))
+          == fates[..done].count(it => adds_to(it, figure))
+      }
+    }
+
+    if fate is :ended(outcome) { outcomes.push(outcome) }
+  }
+
+  outcomes
 }
 
 pub fn Findings.add(edit self, more: Findings) {
@@ -48,6 +88,12 @@ pub fn Findings.add(edit self, more: Findings) {
 // Keeps them all if `village` is none.
 pub fn Findings.in_village(self, village: Text?) -> Findings {
   claim every figure: Figure { result.figure(figure) == @figure_at(figure, village) }
+  claim every figure: Figure {
+    every other: Text {
+      result.figure_at(figure, other)
+        == if village is none or village == other { @figure_at(figure, other) } else { 0 }
+    }
+  }
 
   Findings { givings: @givings.filter(it => village is none or village == it.village) }
 }
@@ -153,7 +199,7 @@ pub spec fn Score.figure(self, figure: Figure) -> Int {
     :given => @given
     :pending => @pending
     :lost => @lost
-    :lost_by(closure) => @losses.sum(it => if it.closure == closure { it.count } else { 0 })
+    :lost_by(closure) => tallies.lost_for(@losses, closure)
     else => figures.shown_by(@tally, @barriers, figure)
   }
 }
@@ -166,7 +212,7 @@ pub spec fn Findings.figure_at(self, figure: Figure, village: Text?) -> Int {
   @givings.count(it => (village is none or village == it.village) and adds_to(it.fate, figure))
 }
 
-spec fn adds_to(fate: Fate, figure: Figure) -> Bool {
+pub spec fn adds_to(fate: Fate, figure: Figure) -> Bool {
   match fate {
     :ended(outcome) => counts_as(outcome, figure)
     :following => figure is :given | :pending

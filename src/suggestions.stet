@@ -148,12 +148,39 @@ fn candidates_for(db: State, known: Villages, case: Case) -> List<Suggestion> {
 }
 
 fn weigh(db: State, case: Case, village: Text, listing: Listing, findings: Findings) -> Suggestion {
+  proved require db.farmers.row(case.farmer_id) is some(farmer)
+    and village == names.key(farmer.village)
+  proved require every figure: Figure {
+    every asked: Text? {
+      findings.figure_at(figure, asked) == counted_within(db, listing.id, figure, Period {}, asked)
+    }
+  }
+
+  claim has_true_local_record(db, case, result)
+  claim every figure: Figure {
+    not is_of_outcomes(figure)
+      or shown_by(result.tally, result.barriers, figure) == counted(db, listing.id, figure)
+  }
+
   Score { tally, barriers, .. } = take findings.score()
   local = local_record(findings, village)
   Suggestion { listing, tally, barriers, local, caution: caution_for(db, case, listing) }
 }
 
 fn local_record(findings: Findings, village: Text) -> LocalRecord? {
+  claim (result is none)
+    == (village == ""
+      or findings.figure_at(:helped, village)
+          + findings.figure_at(:failed, village)
+          + findings.figure_at(:untried, village)
+        == 0)
+  claim if result is some(local) {
+    every figure: Figure {
+      not is_of_outcomes(figure)
+        or shown_by(local.tally, local.barriers, figure) == findings.figure_at(figure, village)
+    }
+  }
+
   if village == "" { return none }
   Score { tally, barriers, .. } = take findings.in_village(village).score()
   if tally == Tally {} { none } else { LocalRecord { tally, barriers } }

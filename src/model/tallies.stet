@@ -59,14 +59,30 @@ pub fn count_barriers(outcomes: [Outcome]) -> List<BarrierCount> {
 
 // Gives the reasons for which any advice was lost, the commonest first.
 pub fn count_losses(fates: [Fate]) -> List<LossCount> {
+  claim every closure: Closure {
+    lost_for(result, closure) == fates.count(it => it == :lost(closure))
+  }
+
   counts = Closure.all.map(closure => LossCount {
     closure,
     count: fates.count(it => it == :lost(closure)),
   })
 
-  counts.filter(it => it.count > 0).sorted_by(it => -it.count)
+  met = counts.filter(it => it.count > 0)
+  prove every closure: Closure {
+    lost_for(counts, closure) == fates.count(it => it == :lost(closure))
+  } by {
+    cases closure
+  }
+
+  prove every closure: Closure { lost_for(met, closure) == lost_for(counts, closure) }
+  met.sorted_by(it => -it.count)
 }
 
 pub spec fn count_for(counts: [BarrierCount], barrier: Barrier) -> Int {
   counts.sum(it => if it.barrier == barrier { it.count } else { 0 })
+}
+
+pub spec fn lost_for(counts: [LossCount], closure: Closure) -> Int {
+  counts.sum(it => if it.closure == closure { it.count } else { 0 })
 }
