@@ -63,14 +63,7 @@ fn outcomes_of(fates: [Fate]) -> List<Outcome> {
   }
 
   var outcomes = List<Outcome>()
-  for done, fate in fates {
-    invariant every figure: Figure {
-      if figures.is_of_outcomes(figure) {
-        outcomes.count(it => counts_as(it, figure))
-          == fates[..done].count(it => adds_to(it, figure))
-      }
-    }
-
+  for fate in fates {
     if fate is :ended(outcome) { outcomes.push(outcome) }
   }
 

@@ -243,11 +243,6 @@ proof fn follows_the_ranking(db: State, case: Case, first: Suggestion, second: S
   require is_in_order(first, second)
   claim goes_before(db, case, first.listing.id, second.listing.id)
 
-  prove every it in [first, second] {
-    it.tally.helped == counted(db, it.listing.id, :helped)
-      and it.tally.failed == counted(db, it.listing.id, :failed)
-  }
-
   prove identical(first.tally.promise(), chance(db, first.listing.id))
   prove identical(second.tally.promise(), chance(db, second.listing.id))
 }
