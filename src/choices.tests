@@ -89,6 +89,9 @@ test "a crop and a village narrow Results, and the village goes on to a recommen
     expect tab.texts(css("[role=option]")) == ["Kitale", "Saboti", "No village"]
     tab.type(css("[name=crop]"), "Maize")
     choose_village(tab, "tal", "Kitale")
+    tab.click(village_field())
+    expect tab.count(css("[role=option]")) == 3
+    tab.press("escape")
     expect totals_in(tab) == "2 = 1 + 1 + 0 + 0 + 0"
     expect rows_in(tab)
       == ["Spray neem 2 = 1 + 1 + 0 + 0 + 0", "Put ash in the whorl 0 = 0 + 0 + 0 + 0 + 0"]
@@ -140,7 +143,8 @@ test "a village can have any name, and is still kept apart in an address"
     with scenarios, test_tabs {
   play(() => {
     Season { sam, ann, omar, .. } = take Season()
-    for (village, label) in [("No village", "“No village”"), (" A&b=c+d #5%/? ", "A&b=c+d #5%/?")] {
+    awkward = [("No village", "“No village”"), (" A&b=c+d #5%/? ", "A&b=c+d #5%/?")]
+    for (village, label) in awkward {
       move_farmer(sam, omar, village)
       tab = ann.open_tab("/results")
       choose_village(tab, label, label)

@@ -7,8 +7,9 @@ import ./problems { Topic }
 import ./recommendations { guidance_for }
 import ./season { Season, move_farmer, open_for }
 
-const header = "Crop,Problem,Recommendation,Village,Given,Helped,Didn't help,Couldn't try,Cost,"
-  + "Not sold nearby,No time or labor,Weather,Unsure how,Not convinced,Another reason,Following,Lost"
+const header = "Crop,Problem,Recommendation,Village,Given,Helped,Didn't help,Couldn't try,"
+  + "Cost,Not sold nearby,No time or labor,Weather,Unsure how,Not convinced,Another reason,"
+  + "Following,Lost"
 
 // Gives the rows that follow the header.
 pub fn downloaded(adviser: TestClient, query: Str) -> List<List<Text>> {
