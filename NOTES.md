@@ -54,7 +54,7 @@ Figures:
 - An outcome that's recorded counts however its case ends. The success rate is helped out of tried.
 - Results count each time that advice was given, so a farmer who twice couldn't afford it counts twice.
 - Any adviser can narrow Results by a first day, a last day, a crop and a village. Each is optional, and together they narrow every figure, the totals included. The choice is in the page's address. The search box only narrows the rows on screen.
-- Both days are included, and advice belongs to the day that it was entered. A last day before the first, or a day that doesn't exist, is refused with a message.
+- Both days are included, and advice belongs to the day that it was entered. A last day before the first, or a day that doesn't exist, is refused with a message. The form shows that beside the day, and an address that has such days shows it in place of the screen.
 - Advice belongs to the village that its farmer has now. A village is spelled as the earliest-added of its present farmers has it, and a crop is offered as its earliest-added problem has it.
 - Farmers whose village is blank, or has nothing that can be seen, are under "No village". Villages are listed by name, with that last. A village that's really called that is another one, and is shown in quotes.
 - Every village that a farmer has is offered, even if no advice was given there. A village or a crop that nobody has gives zeros.

@@ -6,7 +6,7 @@ A callback book for a farm advice line. It follows each recommendation to the fi
 - A **phone adviser** finds the farmer who's calling, opens a case and gives advice, which books a callback.
 - Any adviser takes that callback and asks: have they tried it, on which day, and did it help? The next callback is timed from the day the farmer acted.
 - A **farmer's page** keeps every correction to their details, and who made it.
-- **Results** shows each recommendation's successes beside the reasons that people couldn't follow it, such as cost.
+- **Results** shows each recommendation's successes beside the reasons that people couldn't follow it, such as cost, and how often it was given and lost to follow-up. It can be narrowed to some days, a crop and a village, and downloaded as a CSV file. A recommendation's page has its figures village by village, and on a call each suggestion says how it has done in the farmer's village.
 
 ## Which phone numbers match
 
@@ -24,6 +24,7 @@ That needs Node 22.15 or later. Open http://127.0.0.1:8081 and sign in. Under Pe
 
     stet test --scripts    # some of the tests need Chromium
     stet prove
+    stet build && PROGRAM=tmp/main slow/large_book.py    # 20,000 cases, in about five minutes
 
 ## What's proved, and what's only tested
 
@@ -40,7 +41,10 @@ The numbers are those of the rules in NOTES.md. "No mutation" covers any that's 
 | 7. A farmer has one open case for a problem | No mutation opens or reopens a second | That one is accepted when there's no other, and that a race leaves one open |
 | 8. Only advice that helps solves a case | A case is solved by the change that records advice helping, and by no other. No mutation changes it after that | |
 | 9. A farmer's earlier details are kept | No mutation changes a farmer's name, village or number without adding exactly one correction, in the caller's name and dated today, which has all three as they were and as they are. None edits or removes a correction, or adds one when nothing changed | That the farmer's page lists them all, newest first, with the right values and names |
-| The figures are right | Each count of successes, failures, untried advice and reasons that Results or a suggestion sends equals a count over the saved cases of that problem. So does Results' count of cases that are still following advice. Results leaves no recommendation out, and its totals are the sums of its rows | That no row comes twice, the order of the rows and reasons, and the list of what each farmer said, and its order |
+| The figures are right | Each count that Results or a recommendation's page is sent, from given to lost and with their reasons, equals a count over the saved cases for the chosen days and village. Results lists just the chosen crop's recommendations, and its totals are the sums of its rows. A suggestion's counts are true too, overall and in the farmer's village, and that line is left out exactly when NOTES.md says | That no row comes twice, the order of the rows and reasons, and the list of what each farmer said, and its order. Which villages and crops are offered, which spellings are the same, and which is shown. Which days are refused, and that the rest aren't |
+| 10. Advice counts exactly once | For any days and village, given is the sum of helped, didn't help, couldn't try, following and lost. A recommendation's villages add up to its own figures, and the two parts of a period add up to the whole | That given is the number of times that advisers entered it, less their mistakes. The proofs count what the cases hold, and not their history |
+| 11. Lost advice never counts as a failure | Closing a case changes no count of successes, failures or untried advice, for any days or village | The success rate, which the page works out |
+| 12. The screens and the download agree | The rows that the download is made from are for the same recommendations as Results, and have the same counts over the saved cases as the screens | Writing those rows into the file: its columns, its name, that no text runs as a formula, and that it has nothing about a farmer but their village |
 | Who may do what | No mutation lets a phone adviser write advice or rename a problem, or anyone but an admin set the time zone | The rest of what each role may do, and that a visitor sees nothing |
 | A phone adviser sees a number only with the callback | Only a case's file, a farmer's profile and correcting a farmer can fetch a saved number. For a phone adviser who holds none of a farmer's callbacks, that farmer's number makes no difference to any file or profile, or to the refusal to correct them. Only a profile can fetch a correction's numbers. It sends that adviser none of them, and a correction's line tells them only whether the two differ | That a holder is shown them, that saving a number copies it nowhere but into its correction, and that a search or the check for duplicates tells no more than whose number matches a guess |
 
@@ -54,17 +58,17 @@ Where the proofs stop:
 - Corrections that were made before the book began to keep them are gone.
 - The day that a farmer acted is the adviser's word, and an admin can move today by changing the time zone. Advice is known by its entry in the book and by the title that the farmer was told, so a new entry with another title is new advice.
 - Any adviser can get a number by taking a callback or opening a case, and can find a farmer by any number that matches theirs. Nothing limits such guesses.
-- Nothing about the page is proved. Its tests read back the figures and lists, and try lost replies, screens that are out of date, and a crash. They also see that the longest word that each field takes fits on screens 390 and 1,280 pixels wide.
+- Nothing about the page is proved. Its tests read back the figures and lists, and try lost replies, screens that are out of date, and a crash. They also see that the longest word that each field takes fits on screens 390 and 1,280 pixels wide, and on both of Results' pages at 820 and 1,100 too.
 
-src/state.tests breaks each rule on purpose, to see that it's refused. src/drawn_runs.tests has three advisers take long runs of drawn steps, with holds, unanswered calls, withdrawing, closing, reopening, retiring and restarts. After each step it compares what was accepted, and a sample of the due days, queues, suggestions and results, with a plain model.
+src/state.tests breaks each rule on purpose, to see that it's refused. src/drawn_runs.tests has three advisers take long runs of drawn steps, with holds, unanswered calls, withdrawing, closing, reopening, retiring, changes of village and restarts. After each step it compares what was accepted, and a sample of the due days, queues, suggestions, and the results and download for a drawn choice, with a plain model.
 
 ## The code
 
-src/model/ has the saved types and the pure steps of a case, src/state.stet has the rules that every change has to pass, and src/access.stet says who may do what. src/scores.stet gathers the figures. src/figures.stet, src/ranking.stet and src/privacy.stet are only for proofs. The other files in src/ export what the screens in site/src/ call. NOTES.md has the smaller rules.
+src/model/ has the saved types and the pure steps of a case, src/state.stet has the rules that every change has to pass, and src/access.stet says who may do what. src/scores.stet gathers the figures. src/figures.stet, src/sums.stet, src/ranking.stet and src/privacy.stet are only for proofs. src/download.stet serves the CSV file. Most other files in src/ export what the screens in site/src/ call. NOTES.md has the smaller rules.
 
-Lists and results are worked out from the cases each time. With 20,000 cases, sorting or searching all of them takes up to 0.2 s, Results and the suggestions take under 20 ms, and a recommendation with 20,000 reports takes about 30 ms.
+Lists and results are worked out from the cases each time. With 20,000 cases, sorting or searching all of them takes up to 0.2 s. With those in 500 villages, Results, a recommendation's page and the download each take under 0.1 s, and the suggestions take about 40 ms.
 
-The page uses Stet's look, data table, tabs, dialogs, toasts, menus and comboboxes. The callback queue and the advice book are lists and not data tables, since each has one fixed order and its rows are sentences. Tooltips and shortcuts are left out: the controls that an adviser uses on a call all have visible labels, and many advisers will be on a phone.
+The page uses Stet's look, data table, tabs, dialogs, toasts, menus and comboboxes. The callback queue and the advice book are lists and not data tables, since each has one fixed order and its rows are sentences. Results is narrowed by a form and not by the table's filters, since the choice narrows the totals too. Tooltips and shortcuts are left out: the controls that an adviser uses on a call all have visible labels, and many advisers will be on a phone.
 
 ## Putting it online
 Stet's pages are experimental, and `stet doc KNOWN.pages` lists their known bugs.
