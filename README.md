@@ -66,7 +66,7 @@ src/state.tests breaks each rule on purpose, to see that it's refused. src/drawn
 
 src/model/ has the saved types and the pure steps of a case, src/state.stet has the rules that every change has to pass, and src/access.stet says who may do what. src/scores.stet gathers the figures. src/figures.stet, src/sums.stet, src/ranking.stet and src/privacy.stet are only for proofs. src/download.stet serves the CSV file. Most other files in src/ export what the screens in site/src/ call. NOTES.md has the smaller rules.
 
-Lists and results are worked out from the cases each time. With 20,000 cases, sorting or searching all of them takes up to 0.2 s. With those in 500 villages, Results, a recommendation's page and the download each take under 0.1 s, and the suggestions take about 40 ms.
+Lists and results are worked out from the cases each time. With 20,000 cases, sorting or searching all of them takes up to 0.2 s. With those in 500 villages, Results, a recommendation's page and the download each take up to about 0.1 s, and the suggestions take about 50 ms.
 
 The page uses Stet's look, data table, tabs, dialogs, toasts, menus and comboboxes. The callback queue and the advice book are lists and not data tables, since each has one fixed order and its rows are sentences. Results is narrowed by a form and not by the table's filters, since the choice narrows the totals too. Tooltips and shortcuts are left out: the controls that an adviser uses on a call all have visible labels, and many advisers will be on a phone.
 
