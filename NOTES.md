@@ -1,7 +1,7 @@
 # Notes
 
 ## Open questions
-None.
+- Should a farmer who has acted be able to ask for a day before their result can show? The ticket for "Ring another day" allows any day from tomorrow, but rule 3 forbids that one, so it's refused. An adviser can still take the callback early, but nothing reminds them to.
 
 ## Rules that must always hold
 Who may do what:
@@ -14,7 +14,7 @@ Who may do what:
 Advice:
 1. Advice that the farmer didn't try never counts as a failure.
 2. A result can't be recorded until the advice's waiting days have passed, counted from the day the farmer acted.
-3. The callback for a result is timed from the day the farmer acted, and never falls due before the result can show.
+3. The callback for a result never falls due before the result can show. It's timed from the day the farmer acted, unless they ask for another day.
 4. Only one adviser holds a callback at a time, and only they can record anything in its case while it's open.
 5. Advice that failed in a case is never suggested or given in that case again.
 6. What a case has recorded is never rewritten or removed.
@@ -31,13 +31,18 @@ Figures:
 11. Advice that was lost to follow-up never counts as a failure.
 12. The screens and the download give the same figures for the same choice.
 
+Asking for another day:
+
+13. It changes nothing about the advice, the day that the farmer acted, or any figure in Results.
+14. The history keeps each such call, with who took it.
+
 ## Other rules
 - Whoever opens or reopens a case holds its callback. Giving advice or recording a call ends the hold, unless the advice failed or couldn't be tried, when the adviser keeps it to give the next.
 - After an hour, anyone may take a callback over. Until someone does, its holder can still record the call.
 - A callback can be taken before it's due, since the farmer may ring first.
 - The adviser chooses when to ask whether advice was tried, from tomorrow to a year ahead. The form suggests three days.
 - The earliest day that a farmer can have acted is the day that the case last recorded advice failing or not being tried, or else the day that it was opened. The latest is today. The form offers that range, and a refusal names the earliest day.
-- Advice that was taken back doesn't move the earliest day, and nor does "Not yet", or closing and reopening. If a change of time zone dates the advice before that day, the day of the advice is accepted too.
+- Advice that was taken back doesn't move the earliest day, and nor does "Not yet", "Ring another day", or closing and reopening. If a change of time zone dates the advice before that day, the day of the advice is accepted too.
 - So a result may be recorded on the day that its advice is entered. The history still shows when that was.
 - A later call can correct the day acted, or say that they hadn't tried it after all, and the history shows both calls.
 - The day acted is the adviser's word. Giving an earlier one than the last call did can allow a result at once.
@@ -46,9 +51,12 @@ Figures:
 - A result is "helped" or "didn't help", with nothing between. The adviser can say more in the call's note.
 - A result can't be taken back, even if it was recorded by mistake. The form says so before it's saved.
 - An unanswered callback is due again tomorrow, unless it was already due later.
+- "Ring another day" is offered wherever "No answer" is, so not while a case is out of advice. The holder enters the day, which is never filled in for them, and may add a note. It can be from tomorrow to 365 days ahead, and any other day, or none, is refused with a message.
+- If the farmer has acted, a day before the result can show is refused too, and the message names the first day that it can.
+- The callback is then due on the day asked for, whether that's sooner or later than it was. The hold ends, and the count of unanswered calls starts again. The next call sets its day in the usual way.
 - If the farmer can't tell once the waiting days are over, the callback is due again in three days.
 - A case that was closed without being solved can be reopened, and goes on where it was. Its callback keeps its day, or is due today if that has passed.
-- A case that needs advice is due on the day that it was opened, or that its last advice ended or was taken back.
+- A case that needs advice is due on the day that it was opened, or that its last advice ended or was taken back, until a call sets another day.
 - Advice that was recorded by mistake can be taken back until it's been tried. It counts nowhere, and nor does advice that's still being followed in a case closed as "Opened by mistake".
 - Advice is lost to follow-up when its case was closed for any other reason while still following it, whether or not the farmer had acted. The lost are shown by their reasons for closing. Reopening the case makes it followed again.
 - An outcome that's recorded counts however its case ends. The success rate is helped out of tried.
@@ -69,7 +77,7 @@ Figures:
 - Advice with both a new entry and a new title is new advice, even with the same instructions. It can be suggested in a case where the first one failed.
 - A failure bars advice only in its own case. The same farmer's later cases suggest it last, with a warning.
 - Retired advice isn't suggested or given, but cases that already have it go on, and its results stay.
-- A case with no advice left waits under "Out of advice" until a senior adds some.
+- A case with no advice left waits under "Out of advice" until a senior adds some, whatever day it's due.
 - Two problems can't have the same crop and name, and two recommendations for a problem can't have the same title.
 - Names, titles, crops and villages are compared without regard to capitals, extra spaces or characters that can't be seen.
 - Farmers may share a number, but not a number and a name. README.md says which numbers match.
@@ -81,4 +89,5 @@ Figures:
 - Searching and the check for duplicates use only a farmer's current details.
 - Looking at a number leaves no trace, and nor does taking a callback and putting it back.
 - Nothing is erased, even if a farmer asks. Details that are overwritten stay among their corrections.
+- A reason's "×" and its count stay on one line with the reason's last word.
 - Whatever people type wraps, on every screen, even if it's one long word.
