@@ -80,6 +80,7 @@ table Kind    | weight: F64 {
   withdraw    | 3.0
   no_answer   | 3.0
   not_yet     | 3.0
+  another_day | 5.0
   tried       | 6.0
   helped      | 4.0
   failed      | 8.0
@@ -136,6 +137,15 @@ fn draw_step(edit rng: Rng, model: PlainLine) -> (Adviser, Kind, Step) {
     :withdraw => :work(index, :withdraw)
     :no_answer => :work(index, :record(:nothing))
     :not_yet => :work(index, :record(:not_yet(call_on)))
+    :another_day => {
+      result_day = (case.following?.acted_on else today) + (case.following?.wait else 0)
+      :work(index, :record(:another_day(one_of(edit rng, [
+        call_on,
+        call_on,
+        result_day - 1,
+        result_day,
+      ]))))
+    }
     :tried => :work(index, :record(:tried(day)))
     :helped => :work(index, :record(:ended(:helped(day))))
     :failed => :work(index, :record(:ended(:failed(day))))
@@ -184,7 +194,7 @@ fn next_moves(model: PlainLine, case: PlainCase) -> List<Kind> {
   advice = case.following
     else return if model.usable(case).is_empty() { [:close, :put_back] } else { [:advise] }
   if advice.given_on + advice.wait > model.today() {
-    [:days, :days, :days, :tried, :could_not, :not_yet, :withdraw]
+    [:days, :days, :days, :tried, :could_not, :not_yet, :another_day, :withdraw]
   } else {
     [:helped, :helped, :failed, :failed, :tried]
   }
@@ -285,6 +295,7 @@ fn RealLine.do_work(self, client: TestClient, id: Str, work: Work) {
 table report_of(said: Said) -> Report {
   :nothing          => :no_answer
   :not_yet(call_on) => :not_yet(march(call_on))
+  :another_day(day) => :another_day(march(day))
   :tried(day)       => :acted(march(day))
   :ended(ending)    => :ended(outcome_of(ending))
 }

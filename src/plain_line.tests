@@ -26,7 +26,13 @@ pub table Remedy | pest: Pest | first_wait: Int {
 }
 
 pub type Ending = helped(day: Int) | failed(day: Int) | could_not(Barrier)
-pub type Said = nothing | not_yet(call_on: Int) | tried(day: Int) | ended(Ending)
+
+pub type Said =
+  | nothing
+  | not_yet(call_on: Int)
+  | another_day(day: Int)
+  | tried(day: Int)
+  | ended(Ending)
 
 // What an adviser can try to do to a case.
 pub type Work =
@@ -193,6 +199,16 @@ fn PlainLine.after_call(self, case: PlainCase, said: Said) -> PlainCase? {
       if call_on <= today or call_on > today + 365 { return none }
       next.following = Following { ..try case.following, acted_on: none }
       next.due_on = call_on
+    }
+    :another_day(day) => {
+      if day <= today or day > today + 365 { return none }
+      if case.following is some(advice)
+          and advice.acted_on is some(acted_on)
+          and day < acted_on + advice.wait {
+        return none
+      }
+
+      next.due_on = day
     }
     :tried(day) => {
       advice = try case.following

@@ -69,7 +69,7 @@ pub fn Season.new() -> Season {
   Season { sam: signed_in("sam"), ann, book, grace, rose, omar, tess, juma }
 }
 
-fn wait_until(day: Int) {
+pub fn wait_until(day: Int) {
   wait(24h * time.days_between(time.date(Clock.now()), march(day)), jumps: 1)
 }
 

@@ -203,10 +203,6 @@ pub State is saved_state.Stored {
     kept_timing = tx.keeps_rule("no callback is due before its result can show", is_timed)
     proved require kept_timing
 
-    is_prompt = all_cases(before, after, (was, case) => case_rules.rings_promptly(was, case, today))
-    kept_prompt = tx.keeps_rule("no callback is put off long after its result can show", is_prompt)
-    proved require kept_prompt
-
     avoids_failures = all_cases(before, after, case_rules.avoids_failed_advice)
     kept_failures = tx.keeps_rule("failed advice isn't given again", avoids_failures)
     proved require kept_failures
@@ -252,6 +248,13 @@ pub State is saved_state.Stored {
 
     kept_story = tx.keeps_rule("history tells what happened today", is_what_happened)
     proved require kept_story
+
+    is_prompt = all_entries(before, after, (entry, was, case) => {
+      entry.event is :called(:another_day(_)) or case_rules.rings_promptly(was, case, today)
+    })
+
+    kept_prompt = tx.keeps_rule("only the farmer puts a result's callback off for long", is_prompt)
+    proved require kept_prompt
 
     is_on_its_day = all_entries(before, after, (entry, was, case) => {
       history_rules.times_callback(entry.event, was, case, today)

@@ -6,6 +6,7 @@ import ./model/casework { Hold, Report, advised_case, march, neem_on }
 import ./model/history { Event }
 
 const due_day_rule = "a callback is due on the day that its last call sets"
+const prompt_rule = "only the farmer puts a result's callback off for long"
 
 fn noon() -> Moment { march(9).start_of_day() + 12h }
 
@@ -270,12 +271,33 @@ test "no callback is due before its result can show" {
   }) == "no callback is due before its result can show"
 }
 
-test "no callback is put off long after its result can show" {
+test "only the farmer puts a result's callback off for long" {
   (acted_on, too_late) = each((8, 16), (8, 200), (1, 13))
-  expect broken_case_rule("ann", "advised", case => {
-    case.record(:acted(march(acted_on)), march(9))
+  report = Report.acted(march(acted_on))
+  expect broken_step_rule("ann", "advised", :called(report), case => {
+    case.record(report, march(9))
     case.due_on = march(too_late)
-  }) == "no callback is put off long after its result can show"
+  }) == prompt_rule
+}
+
+test "a farmer who has acted can ask for a later day, but not for one before the result can show" {
+  var waiting = sample_state()
+  change_case(edit waiting, "advised", case => case.record(:acted(march(8)), march(8)))
+  (day, told, broken) = each<(Int, Report?, Text?)>(
+    (15, :another_day(march(15)), none),
+    (374, :another_day(march(374)), none),
+    (375, :another_day(march(375)), due_day_rule),
+    (14, :another_day(march(14)), "no callback is due before its result can show"),
+    (30, :no_answer, prompt_rule),
+    (30, none, "each change to a case adds one entry to its history"),
+  )
+
+  expect broken_rule_from(waiting, "ann", :adviser, db => {
+    change_case(edit db, "advised", case => { case.due_on = march(day) })
+    if told is some(report) {
+      db.entries.insert(("advised", "3"), entry_by("ann", :called(report)))
+    }
+  }) == broken
 }
 
 test "a callback is due on the day that its last call sets" {
@@ -284,6 +306,7 @@ test "a callback is due on the day that its last call sets" {
     (Report.acted(march(2)), 12, 9),
     (Report.no_answer, 10, 11),
     (Report.not_yet(march(20)), 20, 19),
+    (Report.another_day(march(20)), 20, 21),
     (Report.ended(:not_tried(:cost)), 9, 10),
   )
 
@@ -393,6 +416,7 @@ test "history tells what happened today" {
   expect broken_call_rule("advised", :acted(march(8)), told: :acted(march(7))) == rule
   expect broken_call_rule("advised", :acted(march(8)), told: :no_answer) == rule
   expect broken_call_rule("advised", :acted(march(8)), told: :not_yet(march(15))) == rule
+  expect broken_call_rule("advised", :acted(march(8)), told: :another_day(march(15))) == rule
   expect broken_rule("ann", db => {
     change_case(edit db, "advised", case => case.record(:no_answer, march(9)))
     db.entries.insert(("advised", "3"), entry_by("ann", :called(:no_answer), day: 8))

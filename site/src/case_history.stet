@@ -35,6 +35,7 @@ fn describe_call(report: Report, today: Date) -> Text {
   match report {
     :no_answer => "No answer"
     :not_yet(call_on) => "Not tried yet, so ask again on {words.day(call_on, today)}"
+    :another_day(ring_on) => "Asked to be rung on {words.day(ring_on, today)}"
     :acted(day) => "Tried it on {words.day(day, today)}"
     :ended(:helped(day)) => "It helped, after trying it on {words.day(day, today)}"
     :ended(:failed(day)) => "It didn't help, after trying it on {words.day(day, today)}"

@@ -86,8 +86,8 @@ pub fn waits_for_result(was: Case?, case: Case) -> Bool {
   days_between(acted_on, case.due_on) >= advice.guidance.wait_days
 }
 
-// Whatever the history says, a farmer who has acted isn't left waiting for a call. It's never set
-// for later than the wait's end, or than three days from now if that comes last.
+// A farmer who has acted isn't left waiting for a call. It isn't set for later than the wait's end,
+// or than three days from now if that comes last.
 pub fn rings_promptly(was: Case?, case: Case, today: Date) -> Bool {
   if was?.stage == case.stage and was?.due_on == case.due_on { return true }
   :acted(advice, acted_on) = case.stage else return true

@@ -47,7 +47,12 @@ pub CaseIndexes is store.Indexes<Text, Case> {
 }
 
 // What an adviser learns by ringing the farmer.
-pub type Report = no_answer | not_yet(call_on: Date) | acted(acted_on: Date) | ended(Outcome)
+pub type Report =
+  | no_answer
+  | not_yet(call_on: Date)
+  | acted(acted_on: Date)
+  | ended(Outcome)
+  | another_day(ring_on: Date)
 
 pub type Refusal =
   | already_advised
@@ -55,6 +60,8 @@ pub type Refusal =
   | no_advice
   | already_tried
   | bad_call_day
+  | bad_day_asked
+  | asked_too_soon(result_day: Date)
   | acted_too_soon(earliest_day: Date)
   | acted_in_future
   | too_early(result_day: Date)
@@ -120,6 +127,7 @@ pub fn Case.record(edit self, report: Report, today: Date) {
     :not_yet(call_on) => @put_off(call_on, today)
     :acted(acted_on) => @start_waiting(acted_on, today)
     :ended(outcome) => @end_attempt(outcome, today)
+    :another_day(ring_on) => @ring_another_day(ring_on, today)
   }
 }
 
@@ -143,6 +151,18 @@ fn Case.put_off(edit self, call_on: Date, today: Date) {
   advice = @stage.advice() else fail Refusal.no_advice
   check_call_day(call_on, today)
   @move_to(:advised(advice), call_on)
+}
+
+fn Case.ring_another_day(edit self, ring_on: Date, today: Date) {
+  if not is_call_day(ring_on, today) { fail Refusal.bad_day_asked }
+
+  // Even if the farmer asks, no callback is due before its result can show.
+  if @stage is :acted(advice, acted_on) {
+    result_day = advice.result_day(acted_on)
+    if days_between(ring_on, result_day) > 0 { fail Refusal.asked_too_soon(result_day) }
+  }
+
+  @move_to(@stage, ring_on)
 }
 
 fn Case.start_waiting(edit self, acted_on: Date, today: Date) {
@@ -197,8 +217,10 @@ fn Case.move_to(edit self, take stage: Stage, due_on: Date) {
   @missed_calls = 0
 }
 
+fn is_call_day(day: Date, today: Date) -> Bool { 1 <= days_between(today, day) <= 365 }
+
 fn check_call_day(call_on: Date, today: Date) {
-  if not (1 <= days_between(today, call_on) <= 365) { fail Refusal.bad_call_day }
+  if not is_call_day(call_on, today) { fail Refusal.bad_call_day }
 }
 
 fn Case.check_acted_day(self, acted_on: Date, today: Date) {

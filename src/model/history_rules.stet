@@ -32,7 +32,7 @@ pub fn tells_stage(event: Event, was: Case?, case: Case) -> Bool {
     :called(:not_yet(_)) => followed(was) is some(advice) and case.stage == :advised(advice)
     :called(:acted(day)) => followed(was) is some(advice) and case.stage == :acted(advice, day)
     :called(:ended(_)) => case.stage is :needs_advice
-    :called(:no_answer) | :closed(_) | :reopened => case.stage == previous.stage
+    :called(:no_answer | :another_day(_)) | :closed(_) | :reopened => case.stage == previous.stage
   }
 }
 
@@ -52,7 +52,8 @@ pub fn times_callback(event: Event, was: Case?, case: Case, today: Date) -> Bool
   match event {
     :opened | :withdrawn(_) | :called(:ended(_)) => days_ahead == 0
     :advised(_) => 1 <= days_ahead <= 365
-    :called(:not_yet(call_on)) => 1 <= days_ahead <= 365 and case.due_on == call_on
+    :called(:not_yet(call_on) | :another_day(call_on)) =>
+      1 <= days_ahead <= 365 and case.due_on == call_on
     :called(:acted(acted_on)) => {
       advice = followed(was) else return false
       days_left = advice.guidance.wait_days - days_between(acted_on, today)
