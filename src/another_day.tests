@@ -1,8 +1,9 @@
 // A farmer asks to be rung on another day.
 import calls { Seen }
 import tasks
+import test_tabs { css }
 import time { Date }
-import server/scenarios { TestClient }
+import server/scenarios { TestClient, wait }
 import ./board { Queue }
 import ./callbacks { Office, file_for, give, give_up, listing, ring }
 import ./cases { HistoryLine }
@@ -234,5 +235,97 @@ test "asking for another day changes nothing in Results or the download" with sc
     expect ann.send(Server.results.overview(Choice {})) == overview
     expect ann.send(Server.results.detail(book.neem, Choice {})) == detail
     expect downloaded(ann, "") == rows
+  })
+}
+
+// ## On the page
+
+// A case that needs advice has a dialog for this, and one that has advice has it in the call's
+// form.
+type Reached = needs_advice | advised | acted
+
+// Ann holds the callback, and it's still the 1st.
+fn office_at(reached: Reached) -> Office {
+  office = neem_office()
+  if reached is not :needs_advice { give_neem(office, call_on: 4) }
+  if reached is :acted { ring(office.ann, office.case_id, :acted(march(1))) }
+  office.ann.send(Server.callbacks.pick_up(office.case_id))
+  office
+}
+
+test "the holder enters the day and a note, and the history shows them" with scenarios, test_tabs {
+  set_time_limit(2m)
+  play(() => {
+    Office { ann, case_id, .. } = take office_at(each(Reached.all))
+    before = file_for(ann, case_id)
+    tab = ann.open_tab("/cases/{case_id}")
+    tab.click("Ring another day")
+    expect tab.value("The day they asked for") == ""
+    tab.type("The day they asked for", "2027-03-12")
+    tab.type("Note", "At her sister's")
+    tab.click("Record the call")
+    expect tab.is_visible("The call is recorded.") and tab.count(css("dialog[open]")) == 0
+    expect tab.texts(css(".callback-bar p > *")) == ["Nobody holds this callback", "Due Mar 12"]
+    expect tab.texts(css(".history li:last-child > *"))
+      == ["Asked to be rung on Mar 12", "At her sister's", "Mar 1 · ann"]
+    expect file_for(ann, case_id).stage == before.stage
+    expect not tab.is_visible("Ring another day")
+
+    // The next call starts with nothing from this one.
+    tab.click("Take the callback")
+    tab.click("Ring another day")
+    expect tab.value("The day they asked for") == "" and tab.value("Note") == ""
+  })
+}
+
+test "no day, or one that's out of range, is refused with a message" with scenarios, test_tabs {
+  set_time_limit(2m)
+  play(() => {
+    Office { ann, case_id, .. } = take office_at(each(Reached.all))
+    before = file_for(ann, case_id)
+    tab = ann.open_tab("/cases/{case_id}")
+    tab.click("Ring another day")
+    tab.click("Record the call")
+    expect tab.is_visible("Enter the day that they asked for.")
+    for day in ["2027-02-28", "2027-03-01", "2028-03-01"] {
+      tab.type("The day they asked for", day)
+      tab.click("Record the call")
+      expect tab.is_visible(out_of_range)
+    }
+
+    expect file_for(ann, case_id) == before
+    tab.type("The day they asked for", "2028-02-29")
+    tab.click("Record the call")
+    expect tab.is_visible("Asked to be rung on Feb 29, 2028")
+  })
+}
+
+test "the day that “Not yet” suggests isn't carried over" with scenarios, test_tabs {
+  play(() => {
+    Office { ann, case_id, .. } = take office_at(:advised)
+    tab = ann.open_tab("/cases/{case_id}")
+    tab.click("Not yet")
+    expect tab.value("Ask again on") == "2027-03-04"
+    tab.click("Ring another day")
+    expect tab.value("The day they asked for") == ""
+  })
+}
+
+test "the call is recorded once, even if the last advice is retired and the reply is lost"
+    with scenarios, test_tabs {
+  set_time_limit(2m)
+  play(() => {
+    Office { sam, ann, book, case_id, .. } = take neem_office()
+    tab = ann.open_tab("/cases/{case_id}")
+    tab.click("Ring another day")
+    tab.type("The day they asked for", "2027-03-03")
+    sam.send(Server.recommendations.set_retired(book.neem, true))
+    wait(5s)
+    expect not tab.is_visible("No answer") and not tab.is_visible("Ring another day")
+    tab.set_network(:lost_reply(1))
+    tab.click("Record the call")
+    wait(45s)
+    expect tab.texts(css(".history strong")) == ["The farmer rang", "Asked to be rung on Mar 3"]
+    expect queues_with_grace(ann) == [:stuck]
   })
 }

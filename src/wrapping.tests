@@ -31,6 +31,34 @@ test "a title of 100 letters with no space fits a phone's screen" with scenarios
   })
 }
 
+test "both forms for ringing another day can be filled in without scrolling sideways"
+    with scenarios, test_tabs {
+  set_time_limit(5m)
+  play(() => {
+    Office { ann, book, case_id, .. } = take Office()
+    tab = ann.open_tab("/cases/{case_id}")
+    var too_wide = List<Text>()
+    for has_advice in [false, true] {
+      if has_advice { give(ann, case_id, book.neem) }
+      for width in [390, 820, 1280] {
+        ann.send(Server.callbacks.pick_up(case_id))
+        tab.resize(width, 800)
+        tab.reload()
+        tab.click("Ring another day")
+        tab.type("The day they asked for", "2027-03-12")
+        tab.type("Note", "W".repeat(200))
+        too_wide += too_wide_in(tab, "the form at {width}")
+        tab.click("Record the call")
+        expect tab.is_visible("Nobody holds this callback")
+        too_wide += too_wide_in(tab, "the history at {width}")
+      }
+    }
+
+    expect tab.count(css(".history strong", text: "Asked to be rung on Mar 12")) == 6
+    expect too_wide == []
+  })
+}
+
 // ## Every field, on every screen
 
 fn word(size: Int, last: Str = "W") -> Text { "W".repeat(size - 1) + last }

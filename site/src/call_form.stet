@@ -11,11 +11,12 @@ import ./advice_form { usual_days_to_act }
 import ./layout { Field }
 import ./words
 
-table Answer | label: Str {
-  tried      | "Yes"
-  not_yet    | "Not yet"
-  could_not  | "They couldn't"
-  no_answer  | "No answer"
+table Answer  | label: Str {
+  tried       | "Yes"
+  not_yet     | "Not yet"
+  could_not   | "They couldn't"
+  no_answer   | "No answer"
+  another_day | "Ring another day"
 }
 
 table Verdict | label: Str {
@@ -25,7 +26,7 @@ table Verdict | label: Str {
 }
 
 // The fields that only some answers ask for, and the note.
-data FollowUp { call_on: Date?, barrier: Barrier?, verdict: Verdict?, note: Note }
+data FollowUp { call_on: Date?, ring_on: Date?, barrier: Barrier?, verdict: Verdict?, note: Note }
 
 // `known_day` is the day that the farmer acted, if an earlier call has found that out.
 pub view CallForm(file: CaseFile, advice: Advice, known_day: Date?) {
@@ -82,6 +83,8 @@ pub view CallForm(file: CaseFile, advice: Advice, known_day: Date?) {
       />
     } else if @answer == :could_not {
       <BarrierChoices/>
+    } else if @answer == :another_day {
+      <DayAskedField/>
     }
     <label>"Note" <textarea name="note"></textarea></label>
     <footer><button class="primary">"Record the call"</button></footer>
@@ -112,9 +115,19 @@ view BarrierChoices() {
   <small class="muted">"This doesn't count as a failure of the advice."</small>
 }
 
+// It starts empty, since only the farmer can say which day.
+pub view DayAskedField() {
+  <Field label="The day they asked for" name="ring_on" type="date"/>
+}
+
+pub fn another_day(ring_on: Date?) -> Report {
+  :another_day(needed(ring_on, "Enter the day that they asked for."))
+}
+
 fn report_for(answer: Answer?, acted_on: Date?, has_waited: Bool, follow_up: FollowUp) -> Report {
   match needed(answer, "Say whether they've tried it.") {
     :no_answer => :no_answer
+    :another_day => another_day(follow_up.ring_on)
     :not_yet => :not_yet(needed(follow_up.call_on, "Choose a day to ask again."))
     :could_not => :ended(:not_tried(needed(follow_up.barrier, "Choose what stopped them.")))
     :tried => {
