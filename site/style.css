@@ -59,6 +59,12 @@ fieldset[name=code] { display: contents }
 .scores .chips { display: block }
 .scores .badge { display: inline-block; height: auto; margin: .2rem .1rem 0; white-space: normal; overflow-wrap: normal; text-align: inherit }
 
+/* Just before its rows become cards, this makes room for a reason's last word and its count. */
+@media (1080px < width < 1200px) {
+  .scores .wrap { min-width: 7rem }
+  .scores .badge { padding-inline: .2rem }
+}
+
 /* Each outcome has one color, wherever it's drawn. */
 .helped { --outcome: light-dark(#3f7d2c, #79bd60) }
 .failed { --outcome: light-dark(#b5472f, #e58a74) }

@@ -13,7 +13,7 @@ import ./problems { Topic }
 import ./recommendations { guidance_for }
 import ./people
 import ./reset
-import ./season { open_for }
+import ./season { Season, open_for }
 
 test "a title of 100 letters with no space fits a phone's screen" with scenarios, test_tabs {
   set_time_limit(2m)
@@ -56,6 +56,39 @@ test "both forms for ringing another day can be filled in without scrolling side
 
     expect tab.count(css(".history strong", text: "Asked to be rung on Mar 12")) == 6
     expect too_wide == []
+  })
+}
+
+// A count that has been parted from its word is in a box that's two lines high.
+fn parted_counts_in(tab: BrowserTab, screen: Str) -> List<Text> {
+  (texts, boxes) = (tab.texts(css(".counted")), tab.bounding_boxes(css(".counted")))
+  var parted = List<Text>()
+  for i, box in boxes {
+    if box.height > 24.0 { parted.push("{screen}: {texts[i]}") }
+  }
+
+  parted
+}
+
+test "a reason's count stays on one line with its last word" with scenarios, test_tabs {
+  set_time_limit(5m)
+  play(() => {
+    Season { ann, book, .. } = take Season()
+    tab = ann.open_tab("/")
+    var parted = List<Text>()
+    for (address, endings) in [
+      ("/results", "Cost × 1, nearby × 1, reached × 1"),
+      ("/results/{book.neem}", "nearby × 1, reached × 1"),
+    ] {
+      tab.visit(address)
+      for width in [390, 820, 1280] {
+        tab.resize(width, 800)
+        expect tab.texts(css(".counted")).join(", ") == endings
+        parted += parted_counts_in(tab, "{address} at {width}")
+      }
+    }
+
+    expect parted == []
   })
 }
 
@@ -201,11 +234,13 @@ test "every figure fits on both of Results' pages, with every reason and the lon
         tab.visit(address)
         expect tab.count(css("tbody .badge")) == 10
         too_wide += too_wide_in(tab, "{address} at {width}")
+        expect parted_counts_in(tab, "{address} at {width}") == []
       }
 
       tab.visit("/cases/{case_id}")
       expect tab.count(css(".local .badge")) == 7
       too_wide += too_wide_in(tab, "a village's line at {width}")
+      expect parted_counts_in(tab, "the suggestions at {width}") == []
     }
 
     expect too_wide == []

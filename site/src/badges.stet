@@ -18,7 +18,9 @@ pub view StatusBadge(status: Status) {
 pub view BarrierBadges(barriers: [BarrierCount]) {
   <span class="chips">
     for met in barriers {
-      <span class="badge warning">"{words.barrier(met.barrier)} × {met.count}"</span>
+      <span class="badge warning">
+        <CountedReason reason={words.barrier(met.barrier)} count={met.count}/>
+      </span>
     }
   </span>
 }
@@ -26,7 +28,18 @@ pub view BarrierBadges(barriers: [BarrierCount]) {
 pub view LossBadges(losses: [LossCount]) {
   <span class="chips">
     for loss in losses {
-      <span class="badge">"{words.closure(loss.closure)} × {loss.count}"</span>
+      <span class="badge">
+        <CountedReason reason={words.closure(loss.closure)} count={loss.count}/>
+      </span>
     }
+  </span>
+}
+
+// The reason may wrap, but its count stays on one line with its last word.
+view CountedReason(reason: Str, count: Int) {
+  live last_word_at = (reason.find_last(' ') else -1) + 1
+
+  <span>
+    {reason[..@last_word_at]}<span class="counted">"{reason[@last_word_at..]} × {count}"</span>
   </span>
 }

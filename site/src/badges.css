@@ -1,0 +1,1 @@
+.counted { white-space: nowrap }
