@@ -12,7 +12,7 @@ import ./ranking { adds_only_untried }
 import ./recommendations { Listing }
 import ./refusals
 import ./state { State }
-import ./sums { adds_no_outcome }
+import ./sums { adds_no_outcome, keeps_advice }
 
 // The farmer is on the phone, so whoever opens the case holds its callback.
 export mutation open(
@@ -94,7 +94,14 @@ export mutation record(
   spec id = seen.value.id
 
   // The rules tie a case to its history, but can't see a request. This ties the history to that.
-  claim if succeeds { has_new_entry(old db, db, id, :called(report)) }
+  claim if succeeds {
+    has_new_entry(old db, db, id, Entry {
+      day: db.day_at(tx.now),
+      adviser_id: tx.user_id,
+      event: :called(report),
+      note,
+    })
+  }
 
   // Unless the farmer says that the advice failed, the case has no more failures than it had.
   claim if succeeds and report is not :ended(:failed(_)) {
@@ -136,6 +143,25 @@ export mutation record(
       == (is_at_work(old db, tx.user_id, seen)
         and (old db).cases.row(id)?.stage.advice() is not none)
   }
+
+  // They can ask for any day in the next 365, unless it's before their result can show.
+  claim if report is :another_day(ring_on) {
+    succeeds
+      == (is_at_work(old db, tx.user_id, seen)
+        and 1 <= days_between((old db).day_at(tx.now), ring_on) <= 365
+        and if (old db).cases.row(id)?.stage is some(:acted(told, acted_on)) {
+          days_between(acted_on, ring_on) >= told.guidance.wait_days
+        })
+  }
+
+  // That moves the callback, ends the hold and starts the count of missed calls again, and no more.
+  claim if succeeds and report is :another_day(ring_on) {
+    (old db).cases.row(id) is some(was)
+      and db.cases.row(id) == Case { ..was, due_on: ring_on, hold: none, missed_calls: 0 }
+  }
+
+  // sums.stet shows that such a change leaves every figure as it was.
+  claim if succeeds and report is :another_day(_) { keeps_advice(old db, db, id) }
 
   var case = case_as_seen(db, tx, seen)
   prove every day: Date {
@@ -230,10 +256,10 @@ spec fn is_at_work(db: State, adviser_id: Str, seen: Seen<Revision>) -> Bool {
     and seen.value.entry_count == db.entries.count_under(seen.value.id)
 }
 
-spec fn has_new_entry(before: State, after: State, case_id: Str, event: Event) -> Bool {
+spec fn has_new_entry(before: State, after: State, case_id: Str, entry: Entry) -> Bool {
   any entry_id: Text {
     before.entries.row((case_id, entry_id)) is none
-      and after.entries.row((case_id, entry_id))?.event == event
+      and after.entries.row((case_id, entry_id)) == entry
   }
 }
 

@@ -101,3 +101,34 @@ pub proof fn lost_advice_is_no_result(
     )
   }
 }
+
+// Whether that change also leaves the case open or closed as it was, and following the same advice.
+pub spec fn keeps_advice(before: State, after: State, case_id: Text) -> Bool {
+  adds_no_outcome(before, after, case_id)
+    and after.cases.row(case_id)?.stage == before.cases.row(case_id)?.stage
+    and after.cases.row(case_id)?.closure == before.cases.row(case_id)?.closure
+}
+
+// Asking for another day is such a change, so it changes no figure, for any days or village.
+pub proof fn another_day_changes_no_figure(
+  before: State,
+  after: State,
+  case_id: Text,
+  id: Text,
+  figure: Figure,
+  period: Period,
+  village: Text?,
+) {
+  require keeps_advice(before, after, case_id)
+  claim counted_within(after, id, figure, period, village)
+    == counted_within(before, id, figure, period, village)
+
+  if before.recommendations.row(id) is some(listed) {
+    figures.same_cases_count_alike(
+      before.cases.contents(),
+      after.cases.contents(),
+      before.farmers.contents(),
+      Question { problem_id: listed.problem_id, id, figure, period, village },
+    )
+  }
+}

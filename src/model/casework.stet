@@ -122,6 +122,14 @@ pub fn Case.record(edit self, report: Report, today: Date) {
     succeeds == (case_rules.may_have_acted_on(old self, day) and days_between(day, today) >= 0)
   }
 
+  claim if report is :another_day(day) {
+    succeeds
+      == (1 <= days_between(today, day) <= 365
+        and if old @stage is :acted(told, acted_on) {
+          days_between(acted_on, day) >= told.guidance.wait_days
+        })
+  }
+
   match report {
     :no_answer => @miss_call(today)
     :not_yet(call_on) => @put_off(call_on, today)
