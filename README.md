@@ -4,7 +4,7 @@ A callback book for a farm advice line. It follows each recommendation to the fi
 
 - A **senior adviser** lists the standard recommendations for each problem, and the days that each needs to show a result.
 - A **phone adviser** finds the farmer who's calling, opens a case and gives advice, which books a callback.
-- Any adviser takes that callback and asks: have they tried it, on which day, and did it help? The next callback is timed from the day the farmer acted.
+- Any adviser takes that callback and asks: have they tried it, on which day, and did it help? The next callback is timed from the day the farmer acted. If the farmer asks to be rung on another day, the adviser records that instead.
 - A **farmer's page** keeps every correction to their details, and who made it.
 - **Results** shows each recommendation's successes beside the reasons that people couldn't follow it, such as cost, and how often it was given and lost to follow-up. It can be narrowed to some days, a crop and a village, and downloaded as a CSV file. A recommendation's page has its figures village by village, and on a call each suggestion says how it has done in the farmer's village.
 
@@ -34,7 +34,7 @@ The numbers are those of the rules in NOTES.md. "No mutation" covers any that's 
 |-|-|-|
 | 1. Untried advice never counts as a failure | No mutation saves an outcome unless it also adds a call with that outcome to the history. Recording a call saves the answer that was sent, and closing a case adds no failure. Recording that advice wasn't tried adds no success or failure, bars no advice, and leaves every other case's suggestions in their order | That the form sends the answer that the adviser chose |
 | 2. No result comes before its waiting days | A holder whose screen is up to date has a result accepted exactly when the farmer acted on or after the earliest day that NOTES.md gives, and the days have passed since. A day acted with no result is accepted exactly when it's between that day and today. No mutation saves a result under another date or with a shorter wait than the book gave, or says that a farmer acted before the earliest day or after today | Working out today in the line's time zone, which the rules and the mutations share, and the earliest day that the form offers and a refusal names |
-| 3. Callbacks are timed from the day the farmer acted | A call that gives that day, and no result yet, sets the callback for exactly the wait's end, or for three days on if the wait is over. While that day stands, no mutation makes it due before the wait's end, or moves it past both the wait's end and three days from today. Unanswered calls, putting off, closing and reopening each leave it on the day that NOTES.md gives | Which queue a callback is listed in, and the count of unanswered calls |
+| 3. Callbacks are timed from the day the farmer acted | A call that gives that day, and no result yet, sets the callback for exactly the wait's end, or for three days on if the wait is over. While that day stands, no mutation makes it due before the wait's end, and only a call that asks for another day moves it past both the wait's end and three days from today. Unanswered calls, putting off, closing and reopening each leave it on the day that NOTES.md gives | Which queue a callback is listed in, and the count of unanswered calls |
 | 4. One adviser holds a callback | No mutation hands over a callback that another took within the hour. None lets anyone but its holder change an open case's advice, results or due day, or add to its history. Only its holder, a senior or an admin can free it | That a race has one winner, that a hold outlasts a restart, and which steps end a hold |
 | 5. Failed advice isn't suggested in its case again | A case that needs advice is offered just its problem's advice that isn't retired and hasn't failed in it, in the order that NOTES.md gives. No mutation gives failed advice again. Both hold if it's retitled, or if another entry is given the title that failed | Which spellings are the same title, which warning a suggestion has, and the list of what's ruled out |
 | 6. What a case has recorded stays | No mutation removes a case, changes its farmer, problem or opening day, or edits or removes an outcome or a line of its history. Every change to a case, other than to its hold, adds exactly one line, in the caller's name and dated today, which says what happened. None removes a farmer, a problem or a recommendation, or moves advice to another problem | That a case's screen shows those lines in order, with their notes |
@@ -45,6 +45,8 @@ The numbers are those of the rules in NOTES.md. "No mutation" covers any that's 
 | 10. Advice counts exactly once | For any days and village, given is the sum of helped, didn't help, couldn't try, following and lost. A recommendation's villages add up to its own figures, and the two parts of a period add up to the whole | That given is the number of times that advisers entered it, less their mistakes. The proofs count what the cases hold, and not their history |
 | 11. Lost advice never counts as a failure | Closing a case changes no count of successes, failures or untried advice, for any days or village | The success rate, which the page works out |
 | 12. The screens and the download agree | The rows that the download is made from are for the same recommendations as Results, and have the same counts over the saved cases as the screens | Writing those rows into the file: its columns, its name, that no text runs as a formula, and that it has nothing about a farmer but their village |
+| 13. Asking for another day changes only the callback | A holder whose screen is up to date has the day accepted exactly when it's 1 to 365 days ahead and, if the farmer has acted, isn't before the result can show. The case is then due on that day, with no holder and no unanswered calls, and is otherwise as it was. No count in Results changes, for any days or village | That the form starts with no day and needs one, the refusals' words, and which queue the case is then in |
+| 14. The history keeps each such call | Recording one adds a line with the day asked for, the note, today's date and the caller. Rule 6 keeps it there | How the case's screen words it |
 | Who may do what | No mutation lets a phone adviser write advice or rename a problem, or anyone but an admin set the time zone | The rest of what each role may do, and that a visitor sees nothing |
 | A phone adviser sees a number only with the callback | Only a case's file, a farmer's profile and correcting a farmer can fetch a saved number. For a phone adviser who holds none of a farmer's callbacks, that farmer's number makes no difference to any file or profile, or to the refusal to correct them. Only a profile can fetch a correction's numbers. It sends that adviser none of them, and a correction's line tells them only whether the two differ | That a holder is shown them, that saving a number copies it nowhere but into its correction, and that a search or the check for duplicates tells no more than whose number matches a guess |
 
@@ -52,15 +54,15 @@ Four rules are checked on every change, and aren't proved: that a case's calls a
 
 Where the proofs stop:
 - They take Stet's store and its other libraries at their word, and say nothing of a call that panics. The rules are about changes, so they don't vouch for rows that another release saved.
-- They mostly say what's refused. That a fair step is accepted is proved for who may take a callback and for recording an outcome or a day acted, and is otherwise only tested.
+- They mostly say what's refused. That a fair step is accepted is proved for who may take a callback and for recording an outcome, a day acted or a day asked for, and is otherwise only tested.
 - The rules can't see a request. A new mutation that made up both a call and its outcome, as the holder, would pass them.
 - A farmer or a problem that's listed again under another name is a new one, so it can have a second open case.
 - Corrections that were made before the book began to keep them are gone.
-- The day that a farmer acted is the adviser's word, and an admin can move today by changing the time zone. Advice is known by its entry in the book and by the title that the farmer was told, so a new entry with another title is new advice.
+- The day that a farmer acted, or asked for, is the adviser's word, and an admin can move today by changing the time zone. Advice is known by its entry in the book and by the title that the farmer was told, so a new entry with another title is new advice.
 - Any adviser can get a number by taking a callback or opening a case, and can find a farmer by any number that matches theirs. Nothing limits such guesses.
-- Nothing about the page is proved. Its tests read back the figures and lists, and try lost replies, screens that are out of date, and a crash. They also see that the longest word that each field takes fits on screens 390 and 1,280 pixels wide, and on both of Results' pages at 820 and 1,100 too.
+- Nothing about the page is proved. Its tests read back the figures and lists, and try lost replies, screens that are out of date, and a crash. They also see that the longest word that each field takes fits on screens 390 and 1,280 pixels wide, and on both of Results' pages at 820 and 1,100 too. At 390, 820 and 1,280 they fill in "Ring another day", and see that no reason is parted from its count.
 
-src/state.tests breaks each rule on purpose, to see that it's refused. src/drawn_runs.tests has three advisers take long runs of drawn steps, with holds, unanswered calls, withdrawing, closing, reopening, retiring, changes of village and restarts. After each step it compares what was accepted, and a sample of the due days, queues, suggestions, and the results and download for a drawn choice, with a plain model.
+src/state.tests breaks each rule on purpose, to see that it's refused. src/drawn_runs.tests has three advisers take long runs of drawn steps, with holds, unanswered calls, days asked for, withdrawing, closing, reopening, retiring, changes of village and restarts. After each step it compares what was accepted, and a sample of the due days, queues, suggestions, and the results and download for a drawn choice, with a plain model.
 
 ## The code
 
