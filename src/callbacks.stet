@@ -244,6 +244,9 @@ fn check_none_is_open(db: State, case: Case) {
 }
 
 fn add_entry(edit db: State, edit tx: Tx, id: Str, take event: Event, note: Note = "") {
+  // The rule that each change to a case adds one entry is slow to prove without this.
+  claim db.entries.count_under(id) == (old db).entries.count_under(id) + 1
+
   entry = Entry { day: db.day_at(tx.now), adviser_id: tx.user_id, event, note }
   db.entries.insert((id, tx.new_id()), entry)
 }
