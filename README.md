@@ -28,38 +28,48 @@ That needs Node 22.15 or later. Open http://127.0.0.1:8081 and sign in. Under Pe
 
 ## What's proved, and what's only tested
 
-The numbers are those of the rules in NOTES.md. "No mutation" covers any that's added later, and the server also tests each of those rules before it saves a change.
+The numbers are those of the rules in NOTES.md. A *change* is any request that saves something. What's proved of every change also covers features that are added later, and the server tests it again before each save. The *holder* is the adviser who has taken a case's callback.
 
 | Rule | Proved | Only tested |
 |-|-|-|
-| 1. Untried advice never counts as a failure | No mutation saves an outcome unless it also adds a call with that outcome to the history. Recording a call saves the answer that was sent, and closing a case adds no failure. Recording that advice wasn't tried adds no success or failure, bars no advice, and leaves every other case's suggestions in their order | That the form sends the answer that the adviser chose |
-| 2. No result comes before its waiting days | A holder whose screen is up to date has a result accepted exactly when the farmer acted on or after the earliest day that NOTES.md gives, and the days have passed since. A day acted with no result is accepted exactly when it's between that day and today. No mutation saves a result under another date or with a shorter wait than the book gave, or says that a farmer acted before the earliest day or after today | Working out today in the line's time zone, which the rules and the mutations share, and the earliest day that the form offers and a refusal names |
-| 3. Callbacks are timed from the day the farmer acted | A call that gives that day, and no result yet, sets the callback for exactly the wait's end, or for three days on if the wait is over. While that day stands, no mutation makes it due before the wait's end, and only a call that asks for another day moves it past both the wait's end and three days from today. Unanswered calls, putting off, closing and reopening each leave it on the day that NOTES.md gives | Which queue a callback is listed in, and the count of unanswered calls |
-| 4. One adviser holds a callback | No mutation hands over a callback that another took within the hour. None lets anyone but its holder change an open case's advice, results or due day, or add to its history. Only its holder, a senior or an admin can free it | That a race has one winner, that a hold outlasts a restart, and which steps end a hold |
-| 5. Failed advice isn't suggested in its case again | A case that needs advice is offered just its problem's advice that isn't retired and hasn't failed in it, in the order that NOTES.md gives. No mutation gives failed advice again. Both hold if it's retitled, or if another entry is given the title that failed | Which spellings are the same title, which warning a suggestion has, and the list of what's ruled out |
-| 6. What a case has recorded stays | No mutation removes a case, changes its farmer, problem or opening day, or edits or removes an outcome or a line of its history. Every change to a case, other than to its hold, adds exactly one line, in the caller's name and dated today, which says what happened. None removes a farmer, a problem or a recommendation, or moves advice to another problem | That a case's screen shows those lines in order, with their notes |
-| 7. A farmer has one open case for a problem | No mutation opens or reopens a second | That one is accepted when there's no other, and that a race leaves one open |
-| 8. Only advice that helps solves a case | A case is solved by the change that records advice helping, and by no other. No mutation changes it after that | |
-| 9. A farmer's earlier details are kept | No mutation changes a farmer's name, village or number without adding exactly one correction, in the caller's name and dated today, which has all three as they were and as they are. None edits or removes a correction, or adds one when nothing changed | That the farmer's page lists them all, newest first, with the right values and names |
-| The figures are right | Each count that Results or a recommendation's page is sent, from given to lost and with their reasons, equals a count over the saved cases for the chosen days and village. Results lists just the chosen crop's recommendations, and its totals are the sums of its rows. A suggestion's counts are true too, overall and in the farmer's village, and that line is left out exactly when NOTES.md says | That no row comes twice, the order of the rows and reasons, and the list of what each farmer said, and its order. Which villages and crops are offered, which spellings are the same, and which is shown. Which days are refused, and that the rest aren't |
-| 10. Advice counts exactly once | For any days and village, given is the sum of helped, didn't help, couldn't try, following and lost. A recommendation's villages add up to its own figures, and the two parts of a period add up to the whole | That given is the number of times that advisers entered it, less their mistakes. The proofs count what the cases hold, and not their history |
-| 11. Lost advice never counts as a failure | Closing a case changes no count of successes, failures or untried advice, for any days or village | The success rate, which the page works out |
-| 12. The screens and the download agree | The rows that the download is made from are for the same recommendations as Results, and have the same counts over the saved cases as the screens | Writing those rows into the file: its columns, its name, that no text runs as a formula, and that it has nothing about a farmer but their village |
-| 13. Asking for another day changes only the callback | A holder whose screen is up to date has the day accepted exactly when it's 1 to 365 days ahead and, if the farmer has acted, isn't before the result can show. The case is then due on that day, with no holder and no unanswered calls, and is otherwise as it was. No count in Results changes, for any days or village | That the form starts with no day and needs one, the refusals' words, and which queue the case is then in |
-| 14. The history keeps each such call | Recording one adds a line with the day asked for, the note, today's date and the caller. Rule 6 keeps it there | How the case's screen words it |
-| Who may do what | No mutation lets a phone adviser write advice or rename a problem, or anyone but an admin set the time zone | The rest of what each role may do, and that a visitor sees nothing |
-| A phone adviser sees a number only with the callback | Only a case's file, a farmer's profile and correcting a farmer can fetch a saved number. For a phone adviser who holds none of a farmer's callbacks, that farmer's number makes no difference to any file or profile, or to the refusal to correct them. Only a profile can fetch a correction's numbers. It sends that adviser none of them, and a correction's line tells them only whether the two differ | That a holder is shown them, that saving a number copies it nowhere but into its correction, and that a search or the check for duplicates tells no more than whose number matches a guess |
+| 1. Untried advice never counts as a failure | An outcome is saved only with a call in the history that gives that outcome. Recording a call saves the answer that was sent. Recording that advice wasn't tried adds no success or failure, bars no advice, and leaves other cases' suggestions in their order | That the form sends the answer that the adviser chose |
+| 2. No result comes before its waiting days | No change saves a result until the waiting days have passed since the farmer acted. The wait is the one that the book had when the advice was given. The day acted has to be between the earliest day that NOTES.md gives and today. Any such day is accepted from the holder, and so is a result once its wait is over | The earliest day that the form offers and that a refusal names |
+| 3. Callbacks are timed from the day the farmer acted | A call that gives the day acted, but no result, sets the callback for the end of the wait, or for three days on if the wait is over. While the case has that day acted, no change makes it due before the wait ends, and only "Ring another day" can move it past both the wait's end and three days from today. "No answer", "Not yet", closing and reopening each leave it due on the day that NOTES.md gives | How many unanswered calls are counted |
+| 4. One adviser holds a callback | Nobody can take a callback that another took within the hour, unless it's freed first. Only its holder, a senior or an admin can free it. Only its holder can change an open case's advice, results or due day, or add to its history | That a race has one winner, that a hold outlasts a restart, and which steps end a hold |
+| 5. Failed advice isn't suggested in its case again | A case that needs advice is offered just its problem's advice that isn't retired and hasn't failed in that case, in the order that NOTES.md gives. No change gives a case advice that has failed in it. Both hold if the advice is retitled, or if another entry takes the title that failed | Which warning a suggestion has, and the list of what's ruled out |
+| 6. What a case has recorded stays | No change removes a case, alters its farmer, problem or opening day, or edits or removes an outcome or a line of its history. Every change to a case, other than to its hold, adds one line that says what happened, who did it and on which day. No farmer, problem or recommendation is removed, and no advice moves to another problem | That a case's screen shows its lines in order, with the right names and notes |
+| 7. A farmer has one open case for a problem | No change opens or reopens a second | That a race leaves one open |
+| 8. Only advice that helps solves a case | A case is solved when advice is recorded as helping, and in no other way. It never changes after that | |
+| 9. A farmer's earlier details are kept | Every change to a farmer's name, village or number adds one correction, with all three as they were and as they are, who made it and on which day. No correction is edited or removed, or added when nothing changed | That the farmer's page lists them all, newest first, with the right values and names |
+| The figures are right | Each count that's sent to Results or a recommendation's page agrees with the saved cases, for the chosen days and village. Results lists just the chosen crop's recommendations, and its totals are the sums of its rows. A suggestion's counts agree too, overall and in the farmer's village, and its line for the village is left out just when NOTES.md says | The title, crop and village name beside each count. That no row comes twice, and the order of rows and reasons. "Latest from the field". Which villages and crops are offered, and which days are refused |
+| 10. Advice counts exactly once | For any days and village, given is the sum of helped, didn't help, couldn't try, following and lost. A recommendation's villages add up to its own figures, and the two parts of a period add up to the whole | That given is the number of times that advisers entered the advice, less their mistakes |
+| 11. Lost advice never counts as a failure | Closing a case without a result changes no count of successes, failures or untried advice, for any days or village | The success rate, which the page works out |
+| 12. The screens and the download agree | For the same choice, the download is made from the same recommendations and counts as the screens | That it's given the choice that's on screen. Writing the file: its columns, its name, that no text runs as a formula, and that it has nothing about a farmer but their village |
+| 13. Asking for another day changes only the callback | The holder's day is accepted just when it's 1 to 365 days ahead and, if the farmer has acted, isn't before the result can show. The case is then due on that day, with no holder and no unanswered calls. Nothing else in it changes, and nor does any count in Results | That the form starts with no day and needs one, and the refusals' words |
+| 14. The history keeps each such call | Recording one adds a line with the day asked for, the note, who took the call and when. Rule 6 keeps it there | How the case's screen words it |
+| Who may do what | No change lets a phone adviser write advice or rename a problem, or anyone but an admin set the time zone | The rest of what each role may do, and that a visitor sees nothing |
+| A phone adviser sees a number only with the callback | Saved numbers are read only by a case's screen, a farmer's page, correcting a farmer, searching for a farmer and the check for duplicates. The first three tell a phone adviser nothing of a farmer's numbers, old or new, unless they hold one of that farmer's callbacks. They can see only that a correction changed the number | That a holder is shown the numbers, and that saving one copies it only into its correction. That a search or the check for duplicates tells no more than whose number matches a guess |
 
-Four rules are checked on every change, and aren't proved: that a case's calls are in the same order as its outcomes, that no problem or advice is listed twice, that only a senior, an admin or a holder corrects a farmer, and that only a senior or an admin sets someone else's name. The first is also checked on the saved cases when a release with different checks starts.
+Several rules rest on three jobs that are only tested:
+- Working out today in the line's time zone.
+- Deciding which spellings of a title, a crop or a village are the same.
+- Listing each callback in the right queue.
+
+Four smaller rules aren't proved, but are checked on every change:
+- A case's calls are in the same order as its outcomes. This is also checked on the saved cases when a release with different checks starts.
+- No problem or advice is listed twice.
+- Only a senior, an admin or a holder corrects a farmer.
+- Only a senior or an admin sets someone else's name.
 
 Where the proofs stop:
-- They take Stet's store and its other libraries at their word, and say nothing of a call that panics. The rules are about changes, so they don't vouch for rows that another release saved.
-- They mostly say what's refused. That a fair step is accepted is proved for who may take a callback and for recording an outcome, a day acted or a day asked for, and is otherwise only tested.
-- The rules can't see a request. A new mutation that made up both a call and its outcome, as the holder, would pass them.
-- A farmer or a problem that's listed again under another name is a new one, so it can have a second open case.
+- They take Stet's store and its other libraries at their word, and say nothing of a request that panics. They don't vouch for what another release saved.
+- They mostly say what's refused. They do prove that a holder whose screen is up to date can record a fair outcome, day acted or day asked for. That any other fair step goes through, such as opening a case, taking a callback or giving advice, is only tested.
+- A new feature that made up both a call and its outcome, in the holder's name, would pass them.
+- A farmer or a problem that's listed again under another name is a new one, so it can have a second open case. Likewise, a new entry in the book with a new title is new advice, even if the same advice has failed.
+- They don't say that the note that's typed on opening or closing a case is saved.
 - Corrections that were made before the book began to keep them are gone.
-- The day that a farmer acted, or asked for, is the adviser's word, and an admin can move today by changing the time zone. Advice is known by its entry in the book and by the title that the farmer was told, so a new entry with another title is new advice.
-- Any adviser can get a number by taking a callback or opening a case, and can find a farmer by any number that matches theirs. Nothing limits such guesses.
+- The day that a farmer acted, or asked for, is the adviser's word, and an admin can move today by changing the time zone.
+- Any adviser can get a number by taking a callback or opening a case, and can find a farmer by any number that matches theirs. Nothing limits such guesses. A number that's typed into a note is shown to every adviser.
 - Nothing about the page is proved. Its tests read back the figures and lists, and try lost replies, screens that are out of date, and a crash. They also see that the longest word that each field takes fits on screens 390 and 1,280 pixels wide, and on both of Results' pages at 820 and 1,100 too. At 390, 820 and 1,280 they fill in "Ring another day", and see that no reason is parted from its count.
 
 src/state.tests breaks each rule on purpose, to see that it's refused. src/drawn_runs.tests has three advisers take long runs of drawn steps, with holds, unanswered calls, days asked for, withdrawing, closing, reopening, retiring, changes of village and restarts. After each step it compares what was accepted, and a sample of the due days, queues, suggestions, and the results and download for a drawn choice, with a plain model.
