@@ -45,3 +45,28 @@ test "Callbacks opens the queue from every screen, and is marked only there"
     }
   })
 }
+
+// This reads the links from the page, so it covers those that are added later.
+test "every link has an address, and every item in the menu opens a screen of its own"
+    with scenarios, test_tabs {
+  set_time_limit(5m)
+  play(() => {
+    office = Office()
+    tab = each(copy office.sam, copy office.ann).open_tab("/")
+    for address in [Text("/")] + office.addresses() {
+      tab.visit(address)
+      expect (address, tab.texts(css("a:not([href])"))) == (address, [])
+    }
+
+    var headings = Set<List<Text>>()
+    items = tab.texts(css(".shell > header nav a"))
+    for item in items {
+      click_item(tab, item)
+      (_, heading, marked) = place_of(tab)
+      expect marked == [item]
+      headings.add(heading)
+    }
+
+    expect items.size >= 5 and headings.size == items.size
+  })
+}
