@@ -36,6 +36,10 @@ Asking for another day:
 13. It changes nothing about the advice, the day that the farmer acted, or any figure in Results.
 14. The history keeps each such call, with who took it.
 
+Finding things:
+
+15. Every item in the menu opens its screen.
+
 ## Other rules
 - Whoever opens or reopens a case holds its callback. Giving advice or recording a call ends the hold, unless the advice failed or couldn't be tried, when the adviser keeps it to give the next.
 - After an hour, anyone may take a callback over. Until someone does, its holder can still record the call.
@@ -89,5 +93,6 @@ Asking for another day:
 - Searching and the check for duplicates use only a farmer's current details.
 - Looking at a number leaves no trace, and nor does taking a callback and putting it back.
 - Nothing is erased, even if a farmer asks. Details that are overwritten stay among their corrections.
+- "Callbacks" is marked as current only on the queue. Each other item in the menu is marked on its own screen and those under it.
 - A reason's "×" and its count stay on one line with the reason's last word.
 - Whatever people type wraps, on every screen, even if it's one long word.
