@@ -95,7 +95,7 @@ table Kind    | weight: F64 {
   restart     | 2.0
 }
 
-fn one_of<T: Copy>(edit rng: Rng, choices: [T]) -> T { choices[rng.below(choices.size)] }
+pub fn one_of<T: Copy>(edit rng: Rng, choices: [T]) -> T { choices[rng.below(choices.size)] }
 
 // Wholly random steps would nearly all be refused, so most are what an open case needs next, by its
 // holder, with days that are at or near the limits.

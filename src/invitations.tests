@@ -1,6 +1,8 @@
 // An invitation lasts only as long as its sender could send it.
+import random
 import server/scenarios { TestClient, anonymous, checkpoint, kill, start }
 import ./account { mailed_code, signed_in }
+import ./drawn_runs { one_of }
 import ./main { play }
 import ./people { id_of, invited }
 import ./reset
@@ -70,5 +72,118 @@ test "an invitation belongs to whoever sent it last" with scenarios {
     codes = [invite(eve, "kim", :admin), invite(admin, "kim", :admin), invite(sam, "pat", :adviser)]
     admin.send(Server.people.set_disabled(eve_id, true))
     expect codes.map(code => accept(code)) == [false, true, true]
+  })
+}
+
+// ## Any run of steps
+
+// `sender` is none once they've joined. Disabling someone who's invited ends their own link.
+data Account { role: Role, sender: Text?, is_disabled: Bool = false, has_link: Bool = false }
+
+// What the accounts should be, by name.
+data Roster { accounts: Map<Text, Account> }
+
+type Step = invite(Role) | set_role(Role) | disable | enable | withdraw
+
+fn Roster.allows(self, actor: Str, name: Str, step: Step) -> Bool {
+  is_admin = @accounts[actor].role is :admin
+  account = @accounts.get(name) else return step is :invite(role) and (is_admin or role is :adviser)
+  name != actor and (is_admin or account.role is :adviser) and match step {
+    :invite(role) =>
+      (is_admin or role is :adviser) and account.sender is not none and not account.is_disabled
+    :set_role(_) => is_admin
+    :disable | :enable => true
+    :withdraw => account.sender is not none
+  }
+}
+
+fn Roster.apply(edit self, actor: Str, name: Str, step: Step) {
+  match step {
+    :invite(role) => @accounts[name] = Account { role, sender: Text(actor), has_link: true }
+    :set_role(role) => {
+      is_lowered = Int(role) < Int(@accounts[name].role)
+      @accounts[name].role = role
+      if is_lowered {
+        @accounts.retain((_, it) => it.sender != name or (role is :senior and it.role is :adviser))
+      }
+    }
+    :disable => {
+      @accounts[name] = Account { ..@accounts[name], is_disabled: true, has_link: false }
+      @accounts.retain((_, it) => it.sender != name)
+    }
+    :enable => @accounts[name].is_disabled = false
+    :withdraw => _ = @accounts.swap_remove(name)
+  }
+}
+
+fn Roster.names_where(self, is_wanted: fn(Account) -> Bool) -> List<Text> {
+  @accounts.keys().filter(name => is_wanted(@accounts[name]))
+}
+
+// Returns whether the server accepted it.
+fn send_step(actor: TestClient, name: Str, id: Str, step: Step) -> Bool {
+  reply = match step {
+    :invite(role) => actor.post_call(Server.people.invite(name, "{name}@example.com", role))
+    :set_role(role) => actor.post_call(Server.people.set_role(id, role))
+    :disable => actor.post_call(Server.people.set_disabled(id, true))
+    :enable => actor.post_call(Server.people.set_disabled(id, false))
+    :withdraw => actor.post_call(Server.people.withdraw(id))
+  }
+
+  expect reply.status() < 500
+  reply.status() == 200
+}
+
+// The first admin is left alone, to read the list. Changes go mostly to those who have sent some.
+fn Roster.draw(self, edit rng: random.Rng, new_name: Str) -> (Text, Step) {
+  (others, senders) =
+    (@accounts.keys().filter(it => it != "admin"), @accounts.values().filter_map(it => it.sender))
+  role = one_of(edit rng, Role.all)
+  if others.is_empty() or rng.below(3) == 0 { return (new_name, :invite(role)) }
+  steps: [Step] = [:invite(role), :set_role(role), :set_role(:senior), :disable, :enable, :withdraw]
+  (one_of(edit rng, others + senders.filter(it => it != "admin")), one_of(edit rng, steps))
+}
+
+test "whatever staff do to accounts, just the links that should work do" (seed: u32)
+    with scenarios {
+  set_time_limit(5m)
+  play(() => {
+    var rng = random.new(seed), codes = Map<Text, Text>(), roster = Roster { accounts: Map() }
+    admin = signed_in("admin")
+    roster.accounts["admin"] = Account { role: :admin, sender: none }
+    for (name, role) in [("eve", Role.admin), ("ida", Role.admin), ("sam", Role.senior)] {
+      _ = invited(name, role)
+      roster.accounts[name] = Account { role, sender: none }
+    }
+
+    for turn in 0..60 {
+      if not codes.is_empty() and rng.below(6) == 0 {
+        name = one_of(edit rng, codes.keys())
+        should_work = roster.accounts.get(name)?.has_link == true
+        expect (name, accept(codes[name])) == (name, should_work)
+        if should_work {
+          roster.accounts[name] = Account { role: roster.accounts[name].role, sender: none }
+        }
+      }
+
+      staff = roster.names_where(
+        it => it.sender is none and not it.is_disabled and it.role is not :adviser
+      )
+      (actor, (name, step)) = (one_of(edit rng, staff), roster.draw(edit rng, "guest{turn}"))
+      (id, since) = (if roster.accounts.has(name) { id_of(admin, name) } else { "" }, checkpoint())
+      is_accepted =
+        send_step(if actor == "admin" { admin } else { signed_in(actor) }, name, id, step)
+      expect (actor, name, step, is_accepted)
+        == (actor, name, step, roster.allows(actor, name, step))
+      if not is_accepted { continue }
+      roster.apply(actor, name, step)
+      if step is :invite(_) { codes[name] = mailed_code(name, since) }
+      listed = admin.send(Server.people.list()).map(it => it.name.lower_ascii()).sorted()
+      expect (name, step, listed) == (name, step, roster.accounts.keys().sorted())
+    }
+
+    for name, code in codes {
+      expect (name, accept(code)) == (name, roster.accounts.get(name)?.has_link == true)
+    }
   })
 }

@@ -10,6 +10,8 @@ import server/compression
 import server/config
 import server/earlier_pages
 import server/http
+import server/members
+import server/password_reset
 import server/private_rows
 import server/saved_state
 import ./access
@@ -31,6 +33,12 @@ claim never uses private_rows.read_as except [
 claim never uses access.phone except [cases.file, farmers.profile, farmers.correct]
 claim never uses access.corrected_numbers except [farmers.profile]
 claim never uses access.has_number except [farmers.list, farmers.add, farmers.correct]
+
+// An invitation mustn't outlast its sender's right to send it. Only these functions can send one or
+// take that right away, and invitations.tests tries them in any order.
+claim never uses password_reset.invite except [people.Invitation.save]
+claim never uses members.set_role except [people.Invitation.save, people.set_role]
+claim never uses members.disable except [people.set_disabled]
 
 fn main() {
   system.private_file_modes()  // so that this machine's other users can't read what it saves
