@@ -10,6 +10,7 @@ Who may do what:
 - A **senior adviser** can do all that. Only seniors and admins write or retire a recommendation, rename a problem, free someone else's callback, or invite and disable phone advisers.
 - An **admin** can do all that. Only admins give out roles and set the line's time zone.
 - A phone adviser who holds none of a farmer's callbacks is sent none of their numbers, old or new.
+- An invitation can't be used once its sender has been disabled, or demoted below what it takes to send it. README.md gives the limits of this.
 
 Advice:
 1. Advice that the farmer didn't try never counts as a failure.
@@ -41,6 +42,8 @@ Finding things:
 15. Every item in the menu opens its screen.
 
 ## Other rules
+- Disabling someone ends each invitation of theirs that hasn't been accepted, just as withdrawing it would. Lowering their role ends those that they could no longer send, going by the role that the invited person has at that moment.
+- An invitation belongs to whoever sent it last, and changing the invited person's role doesn't count as sending it. Enabling or promoting its sender again doesn't bring it back.
 - Whoever opens or reopens a case holds its callback. Giving advice or recording a call ends the hold, unless the advice failed or couldn't be tried, when the adviser keeps it to give the next.
 - After an hour, anyone may take a callback over. Until someone does, its holder can still record the call.
 - A callback can be taken before it's due, since the farmer may ring first.

@@ -48,6 +48,7 @@ The numbers are those of the rules in NOTES.md. A *change* is any request that s
 | 13. Asking for another day changes only the callback | The holder's day is accepted just when it's 1 to 365 days ahead and, if the farmer has acted, isn't before the result can show. The case is then due on that day, with no holder and no unanswered calls. Nothing else in it changes, and nor does any count in Results | That the form starts with no day and needs one, and the refusals' words |
 | 14. The history keeps each such call | Recording one adds a line with the day asked for, the note, who took the call and when. Rule 6 keeps it there | How the case's screen words it |
 | Who may do what | No change lets a phone adviser write advice or rename a problem, or anyone but an admin set the time zone | The rest of what each role may do, and that a visitor sees nothing |
+| An invitation ends with its sender's right to send it | Only the code for People invites or disables anyone, or changes a role | That it ends just the right invitations, in drawn runs of those steps, after a restart and in a race |
 | A phone adviser sees a number only with the callback | Saved numbers are read only by a case's screen, a farmer's page, correcting a farmer, searching for a farmer and the check for duplicates. The first three tell a phone adviser nothing of a farmer's numbers, old or new, unless they hold one of that farmer's callbacks. They can see only that a correction changed the number | That a holder is shown the numbers, and that saving one copies it only into its correction. That a search or the check for duplicates tells no more than whose number matches a guess |
 
 Several rules rest on three jobs that are only tested:
@@ -92,3 +93,4 @@ For a hosting service, run `stet release --verify --target x86_64-linux-gnu` and
 - ADMIN_EMAIL and ADMIN_PASSWORD add an admin. Use an address that's yours, since its mail can reset the password. If no admin can sign in, a new address adds another.
 - SMTP is the mail relay's HOST:PORT, and SMTP_LOGIN is user:password@HOST if it needs a login. MAIL_FROM is the sender's address, and SITE_URL is where a mail's links lead.
 - Admins give roles, and can demote or disable each other. Senior advisers can invite and disable phone advisers.
+- Disabling someone ends the invitations that they've sent, and demoting them ends those that they could no longer send. That has two limits. People who have already joined stay. So do invitations that were sent before the book began to save who sent them. So when you disable or demote an admin, look through People for accounts and invitations that you don't know.

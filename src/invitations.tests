@@ -1,6 +1,7 @@
 // An invitation lasts only as long as its sender could send it.
 import random
-import server/scenarios { TestClient, anonymous, checkpoint, kill, start }
+import tasks
+import server/scenarios { TestClient, anonymous, checkpoint, kill, run_command, start }
 import ./account { mailed_code, signed_in }
 import ./drawn_runs { one_of }
 import ./main { play }
@@ -72,6 +73,49 @@ test "an invitation belongs to whoever sent it last" with scenarios {
     codes = [invite(eve, "kim", :admin), invite(admin, "kim", :admin), invite(sam, "pat", :adviser)]
     admin.send(Server.people.set_disabled(eve_id, true))
     expect codes.map(code => accept(code)) == [false, true, true]
+  })
+}
+
+test "a role that isn't lowered ends no invitation, even one that it couldn't send" with scenarios {
+  play(() => {
+    (admin, (sam, sam_id)) = (signed_in("admin"), invited("sam", :senior))
+    pat = invite(sam, "pat", :adviser)
+    admin.send(Server.people.set_role(id_of(admin, "pat"), :senior))
+    admin.send(Server.people.set_role(sam_id, :senior))
+    expect accept(pat)
+  })
+}
+
+test "an invitation from an earlier release stays, unless it has been sent again" with scenarios {
+  play(() => {
+    (admin, (eve, eve_id)) = (signed_in("admin"), invited("eve", :admin))
+    (kim, _) = (invite(eve, "kim", :admin), invite(eve, "lee", :admin))
+    kill()
+    expect run_command("", program: "forget_inviters").exit_code == 0
+    start([])
+    lee = invite(eve, "lee", :admin)
+    admin.send(Server.people.set_disabled(eve_id, true))
+    expect accept(kim) and not accept(lee)
+  })
+}
+
+test "no invitation outlasts a disabling or a demotion that it races with" with scenarios {
+  play(() => {
+    (admin, (eve, eve_id)) = (signed_in("admin"), invited("eve", :admin))
+    kim = invite(eve, "kim", :admin)
+    removal =
+      each(Server.people.set_disabled(eve_id, true), Server.people.set_role(eve_id, :senior))
+    simulate(only: [], () => {
+      statuses = tasks.map_index(3, i => match i {
+        0 => eve.post_call(Server.people.invite("lee", "lee@example.com", :admin)).status()
+        1 => anonymous().post_call(Server.reset.set_password(kim, "a-password")).status()
+        else => admin.post_call(removal).status()
+      })
+
+      expect statuses[0] is 200 | 401 | 403 and statuses[1] is 200 | 400 and statuses[2] == 200
+      expect names_listed(admin)
+        == if statuses[1] == 200 { ["Admin", "eve", "kim"] } else { ["Admin", "eve"] }
+    })
   })
 }
 

@@ -1,4 +1,5 @@
 // Scenes run the real main on a simulated network, disk and clock.
+import server/rules
 import server/scenarios
 import ./account { joined }  // so that stet eval has it
 
@@ -12,5 +13,13 @@ pub fn play(scene: fn()) {
     "SITE_URL=https://app.example",
   ]
 
-  scenarios.run(main, settings: settings, scene)
+  scenarios.run(main, settings: settings, other_programs: _ => forget_inviters(), scene)
+}
+
+// Leaves a stopped server's data as a release that didn't save who sent invitations would have.
+fn forget_inviters() -> u8 {
+  with saved_state.Store = database.open(state.store_options) {
+    database.change(rules.no_caller(), (db, _) => db.inviters.clear())
+  } catch e { panic("{e}") }
+  0
 }

@@ -32,6 +32,9 @@ pub type State {
   pub cases: store.Table<Text, Case, store.InMemory, CaseIndexes> = store.Table(),
   pub entries: store.Table<(Text, Text), Entry> = store.Table(),  // by case, in order
   pub time_zone: Text = "UTC",
+
+  // The id of whoever last invited each user, by user id. Earlier releases didn't save this.
+  pub inviters: store.Table<Text, Text> = store.Table(),
 }
 
 pub State is store.Tables
@@ -73,6 +76,7 @@ pub State is saved_state.Stored {
       cases: _,
       entries,
       time_zone,
+      inviters: _,
     } = after
 
     is_senior = tx.role >= Role.senior.rank()
