@@ -1,7 +1,7 @@
 # Notes
 
 ## Open questions
-- Should a farmer who has acted be able to ask for a day before their result can show? The ticket for "Ring another day" allows any day from tomorrow, but rule 3 forbids that one, so it's refused. An adviser can still take the callback early, but nothing reminds them to.
+None.
 
 ## Rules that must always hold
 Who may do what:
