@@ -6,6 +6,7 @@ import ./main { play }
 import ./problems { Topic }
 import ./recommendations { guidance_for }
 import ./season { open_for }
+import ./twins { Style, Word, spellings }
 
 // Types in a screen's search box, and returns what the screen then lists.
 fn search(tab: BrowserTab, address: Str, typed: Str) -> List<Text> {
@@ -50,9 +51,7 @@ test "a problem is found by a name that was typed on another keyboard" with scen
     tab = ann.open_tab("/")
     expect search(tab, "/advice", typed) == ["Rice: {name}"]
     expect search(tab, "/results", typed) == ["Drain the field"]
-    tab.visit("/farmers/{grace}")
-    tab.type("Problem", typed)
-    expect tab.texts(css("[role=option]")) == ["Rice: {name}"]
+    expect options_for(tab, "/farmers/{grace}", typed) == ["Rice: {name}"]
   })
 }
 
@@ -82,5 +81,72 @@ test "the table of villages finds the row for no village by its label" with scen
     Office { ann, book, case_id, .. } = take Office()
     for id in [case_id, open_for(ann, book.worm, "Tess", "")] { give(ann, id, book.neem) }
     expect search(ann.open_tab("/"), "/results/{book.neem}", "No village") == ["No village"]
+  })
+}
+
+// ## Any two spellings
+
+// Saves the name once each as a farmer, a village, a crop, a problem and some advice. Each has a
+// case of its own, in which advice is given.
+fn save_as_everything(office: Office, name: Str) {
+  Office { sam, book, .. } = office
+  give(sam, open_for(sam, book.worm, name, "Kitale"), book.neem)
+  give(sam, open_for(sam, book.worm, "Juma", name), book.neem)
+  for (farmer, topic, title) in [
+    ("Rose", Topic { crop: name, name: "Wilt" }, "Uproot"),
+    ("Omar", Topic { crop: "Beans", name }, "Burn"),
+    ("Tess", Topic { crop: "Beans", name: "Aphids" }, name),
+  ] {
+    problem_id = sam.send(Server.problems.add(topic))
+    advice_id = sam.send(Server.recommendations.add(problem_id, guidance_for(title, 5)))
+    give(sam, open_for(sam, problem_id, farmer, "Kitale"), advice_id)
+  }
+}
+
+fn options_for(tab: BrowserTab, address: Str, typed: Str) -> List<Text> {
+  tab.visit(address)
+  tab.type(css("input[role=combobox]"), typed)
+  tab.texts(css("[role=option]"))
+}
+
+test "every search finds a name by any spelling of it, and not by another name"
+    with scenarios, test_tabs {
+  set_time_limit(5m)
+  play(() => {
+    (office, words) = (Office(), [Word.cafe, :bengali, :tamil, :korean, :german])
+    save_as_everything(office, spellings()[each(0..Style.all.size)].of(words))
+    tab = office.ann.open_tab("/")
+    (box, rows) = ("input[type=search]", ".row-link, .village, .chapter h2")
+    (field, options) = ("input[role=combobox]", "[role=option]")
+    for (address, input, found, count) in [
+      ("/farmers", box, rows, 2),
+      ("/cases", box, rows, 5),
+      ("/advice", box, rows, 3),
+      ("/results", box, rows, 3),
+      ("/results", field, options, 1),
+      ("/results/{office.book.neem}", box, rows, 1),
+      ("/results/{office.book.neem}", field, options, 1),
+      ("/farmers/{office.grace}", field, options, 2),
+    ] {
+      tab.visit(address)
+      for (typed, wanted) in spellings().map(it => (it.of(words), count)) + [("leaf café", 0)] {
+        tab.type(css(input), typed)
+        wait(1s)
+        expect (address, typed, tab.count(css(found))) == (address, typed, wanted)
+      }
+    }
+  })
+}
+
+test "a problem is found by its whole label, though its crop was saved with a space after it"
+    with scenarios, test_tabs {
+  play(() => {
+    Office { ann, grace, .. } = take Office()
+    rust = ann.send(Server.problems.add(Topic { crop: "Beans \u{200b}", name: "Rust" }))
+    _ = open_for(ann, rust, "Juma", "Kitale")
+    tab = ann.open_tab("/")
+    expect search(tab, "/cases", "Beans: Rust") == ["Juma"]
+    expect search(tab, "/advice", "Beans: Rust").size == 1
+    expect options_for(tab, "/farmers/{grace}", "Beans: Rust").size == 1
   })
 }

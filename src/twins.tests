@@ -25,11 +25,15 @@ test "a second space doesn't make new advice, a new problem or a new farmer" wit
 
 // ## Any two spellings
 
-table Word | text: Str {
-  leaf     | "leaf"
-  rust     | "rust"
-  leafrust | "leafrust"
-  cafe     | "caf\u{e9}"
+pub table Word | text: Str {
+  leaf         | "leaf"
+  rust         | "rust"
+  leafrust     | "leafrust"
+  cafe         | "caf\u{e9}"
+  bengali      | "গো\u{9dc}া"
+  tamil        | "க\u{bca}டி"
+  korean       | "\u{bcbc}"
+  german       | "rußtau"
 }
 
 table Gap     | text: Str {
@@ -40,11 +44,11 @@ table Gap     | text: Str {
   hidden_mark | " \u{200e} "
 }
 
-type Style = plain | capitals | split_accents | zero_width_space | soft_hyphen | padded
+pub type Style = plain | capitals | split_accents | zero_width_space | soft_hyphen | padded
 
-data Spelling { gap: Gap, style: Style }
+pub data Spelling { gap: Gap, style: Style }
 
-fn Spelling.of(self, words: [Word]) -> Text {
+pub fn Spelling.of(self, words: [Word]) -> Text {
   plain = words.map(word => Text(word.text)).join(@gap.text)
   match @style {
     :plain => plain
@@ -54,6 +58,11 @@ fn Spelling.of(self, words: [Word]) -> Text {
     :soft_hyphen => plain.replace("a", "a\u{ad}")
     :padded => "{@gap.text}{plain}{@gap.text}"
   }
+}
+
+// Has each style once, and every gap.
+pub fn spellings() -> List<Spelling> {
+  Style.all.map(style => Spelling { gap: Gap.all[Int(style) % Gap.all.size], style })
 }
 
 test "a name is refused just when one with the same words is listed" (
