@@ -1,9 +1,9 @@
 // What an adviser can narrow Results to.
 import server/backend { User }
 import server/http
+import ../share/names
 import ../share/periods { Period }
 import ./figures
-import ./model/names
 import ./state { State }
 import ./villages { Villages }
 

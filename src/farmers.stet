@@ -6,12 +6,12 @@ import time { Date }
 import extra/data_table { Query, ServerPage }
 import server/backend { Tx, User }
 import server/private_rows { Private }
+import ../share/names
 import ../share/phone_numbers
 import ./access
 import ./account
 import ./model/contacts { Farmer, FarmerName, PhoneNumber, Village }
 import ./model/corrections { Contact, Correction }
-import ./model/names
 import ./state { State }
 
 pub data Details { name: FarmerName, village: Village, phone: PhoneNumber }

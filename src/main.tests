@@ -20,6 +20,9 @@ pub fn play(scene: fn()) {
 fn forget_inviters() -> u8 {
   with saved_state.Store = database.open(state.store_options) {
     database.change(rules.no_caller(), (db, _) => db.inviters.clear())
-  } catch e { panic("{e}") }
+  } catch e {
+    panic("{e}")
+  }
+
   0
 }

@@ -1,9 +1,9 @@
 // Which advice a case is offered, and in what order, for the claims about the suggestions. None of
 // this is run, and it shares no code with suggestions.stet, which it checks.
+import ../share/names
 import ./figures { Question, counted, same_cases_count_alike }
 import ./model/attempts { Attempt }
 import ./model/casework { Case }
-import ./model/names
 import ./state { State }
 
 pub spec fn may_offer(db: State, case: Case, id: Str) -> Bool {

@@ -2,12 +2,12 @@
 import fields
 import time { Date }
 import server/backend { User }
+import ../share/names
 import ../share/periods { Period }
 import ./access
 import ./choices { Choice }
 import ./figures { Figure, counted_for, counted_within, days_in, is_chosen, village_in }
 import ./model/attempts { Outcome }
-import ./model/names
 import ./scores { Findings, Giving, Score, findings_for }
 import ./state { State }
 import ./villages { Villages }

@@ -1,11 +1,11 @@
 // What to advise next in a case.
 import server/backend { User }
+import ../share/names
 import ../share/periods { Period }
 import ./access
 import ./figures { Figure, counted, counted_within, is_of_outcomes, shown_by }
 import ./model/attempts { Attempt, Barrier, has_failed }
 import ./model/casework { Case }
-import ./model/names
 import ./model/tallies { BarrierCount, Tally }
 import ./ranking { chance, goes_before, is_doubtful, may_offer }
 import ./recommendations { Listing, listings_for }

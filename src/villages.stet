@@ -1,7 +1,7 @@
 // A village is only what's written in its farmers' details. It's known by the `names.key` of that,
 // which is "" for no village.
 import text_search
-import ./model/names
+import ../share/names
 import ./state { State }
 
 // Keys are slow to work out, so a request does that once for each way that a village is written.

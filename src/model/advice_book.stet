@@ -1,6 +1,6 @@
 // The advice book: the problems that farmers ring about, and the standard advice for each.
 import server/store
-import ./names
+import ../../share/names
 
 // A form shows the message that follows each `where`.
 pub type Crop = Text

@@ -1,8 +1,8 @@
 // One piece of advice to one farmer, and what came of it.
 import time { Date, days_between }
 import ../../share/calendar { days_after }
+import ../../share/names
 import ./advice_book { Guidance }
-import ./names
 
 // This has its own copy of the guidance, so editing the book can't change what a farmer was told.
 pub data Advice { recommendation_id: Text, guidance: Guidance, given_on: Date }

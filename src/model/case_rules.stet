@@ -1,9 +1,9 @@
 // How a saved case may change. `State.rules` asks these of every change, with `was` as none for a
 // case that's new. They don't use the code in casework.stet, so that they can catch a slip in it.
 import time { Date, days_between }
+import ../../share/names
 import ./attempts { Advice, Outcome }
 import ./casework { Case }
-import ./names
 
 pub fn holds_fairly(was: Case?, case: Case, user_id: Str, is_senior: Bool, now: Moment) -> Bool {
   if was?.hold == case.hold { return true }
