@@ -40,6 +40,7 @@ Asking for another day:
 Finding things:
 
 15. Every item in the menu opens its screen.
+16. Two spellings that the book counts as one name always find each other, in every search of farmers, villages, crops, problems or advice.
 
 ## Other rules
 - Disabling someone ends each invitation of theirs that hasn't been accepted, just as withdrawing it would. Lowering their role ends those that they could no longer send, going by the role that the invited person has at that moment.
@@ -86,7 +87,8 @@ Finding things:
 - Retired advice isn't suggested or given, but cases that already have it go on, and its results stay.
 - A case with no advice left waits under "Out of advice" until a senior adds some, whatever day it's due.
 - Two problems can't have the same crop and name, and two recommendations for a problem can't have the same title.
-- Names, titles, crops and villages are compared without regard to capitals, extra spaces or characters that can't be seen.
+- Names, titles, crops and villages are compared without regard to capitals, extra spaces, characters that can't be seen, or whether a letter was typed as one character or two.
+- A search finds the rows that have each word that was typed, even as part of a word. It also ignores accents, though names that differ by one aren't the same.
 - Farmers may share a number, but not a number and a name. README.md says which numbers match.
 - Farmers who were saved before they counted as the same stay, and can be corrected. A correction is refused only if it makes a farmer match one that they didn't match before.
 - The link that rings a farmer leaves out a "(0)" that follows a country's code. There, and when numbers are matched, any digits before a "(0)" are taken for a code.

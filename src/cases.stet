@@ -4,6 +4,7 @@ import text_search
 import time { Date }
 import extra/data_table { Query, ServerPage }
 import server/backend { Now, User }
+import ../share/searches
 import ./access
 import ./access { Holding }
 import ./account
@@ -67,10 +68,11 @@ export query file(user: User, db: State, now: Now, id: Text) -> CaseFile {
 }
 
 export query list(user: User, db: State, now: Now, query: Query) -> ServerPage<CaseRow> {
-  (words, statuses) = (query.search_words(), query.filter_values("status"))
+  statuses = query.filter_values("status")
   var found = db.cases.all().keys().map(id => summarize(db, user, now, id))
   found.retain(row => statuses.is_empty() or statuses.has(row.status.name))
-  found.retain(row => words.all(word => row.mentions(word)))
+  found =
+    searches.matching(found, query.search, it => [it.farmer, it.village, it.problem, it.advice])
 
   // They start in the order that they were opened.
   order = query.order("-opened_on")
@@ -83,10 +85,6 @@ export query list(user: User, db: State, now: Now, query: Query) -> ServerPage<C
 
   if order.is_descending { found.reverse() }
   query.page_of(found)
-}
-
-fn CaseRow.mentions(self, word: Str) -> Bool {
-  text_search.contains("{@farmer} {@village} {@problem} {@advice}", word)
 }
 
 // Gives the newest first.

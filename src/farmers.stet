@@ -8,6 +8,7 @@ import server/backend { Tx, User }
 import server/private_rows { Private }
 import ../share/names
 import ../share/phone_numbers
+import ../share/searches
 import ./access
 import ./account
 import ./model/contacts { Farmer, FarmerName, PhoneNumber, Village }
@@ -42,24 +43,16 @@ pub FarmerRow is fields.Fields
 
 // A search is for words in a name or a village, or else for a whole phone number.
 export query list(_user: User, db: State, query: Query) -> ServerPage<FarmerRow> {
-  (words, number) = (query.search_words(), phone_numbers.from_search(query.search))
+  number = phone_numbers.from_search(query.search)
   var found = List<FarmerRow>()
   for row in db.farmers.all() {
     (id, Farmer { name, village }) = (row.key(), row.value())
-    is_match = if number is some(whole) {
-      access.has_number(db, id, whole)
-    } else {
-      words.all(word => text_search.contains("{name} {village}", word))
-    }
+    if number is some(whole) and not access.has_number(db, id, whole) { continue }
+    found.push(FarmerRow { id, name, village, case_count: db.cases.count_by(it => it.farmer, id) })
+  }
 
-    if is_match {
-      found.push(FarmerRow {
-        id,
-        name,
-        village,
-        case_count: db.cases.count_by(it => it.farmer, id),
-      })
-    }
+  if number is none {
+    found = searches.matching(found, query.search, it => [it.name, it.village])
   }
 
   order = query.order("name")

@@ -84,6 +84,29 @@ test "the table of villages finds the row for no village by its label" with scen
   })
 }
 
+test "what's found in a table of results is sorted and paged, and a figure can be searched for"
+    with scenarios, test_tabs {
+  set_time_limit(2m)
+  play(() => {
+    Office { ann, book, case_id, .. } = take Office()
+    give(ann, case_id, book.neem)
+    villages = "abcdefghijklmnopqrstuvwxyz".chars.map(letter => "Moi {letter}")
+    for i, village in villages + ["Moi b", "Moi b"] {
+      give(ann, open_for(ann, book.worm, "Farmer {i}", village), book.neem)
+    }
+
+    tab = ann.open_tab("/")
+    expect search(tab, "/results/{book.neem}", "MOI") == villages[..25]
+    tab.click("Next page")
+    expect tab.texts(css(".village")) == ["Moi z"] and tab.is_visible("26–26 of 26")
+    for _ in 0..2 { tab.click(css("th button", showing: "Given")) }
+    expect tab.texts(css(".village"))[..2] == ["Moi b", "Moi a"]
+    tab.click("Reset")
+    expect tab.is_visible("1–25 of 27")
+    expect search(tab, "/results/{book.neem}", "3") == ["Moi b"]
+  })
+}
+
 // ## Any two spellings
 
 // Saves the name once each as a farmer, a village, a crop, a problem and some advice. Each has a

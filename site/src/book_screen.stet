@@ -1,6 +1,6 @@
 // The advice book. Every adviser can read it, and seniors also get the buttons that change it.
 import icons { Icon }
-import text_search
+import ../../share/searches
 import ../../src/account
 import ../../src/recommendations { Chapter, Listing }
 import ./book_forms { NewAdviceDialog, NewProblemDialog, RenameDialog, RewordDialog }
@@ -10,7 +10,7 @@ import ./words
 view BookScreen(edit search: Text = "") at "/advice" in Shell {
   live chapters = await Server.recommendations.book()
   live me = await Server.account.me()
-  live shown = @chapters.filter(chapter => mentions(chapter, @search))
+  live shown = searches.matching(@chapters, @search, names_in)
   var is_adding = false
 
   <title>"Advice book"</title>
@@ -45,9 +45,8 @@ view BookScreen(edit search: Text = "") at "/advice" in Shell {
   }
 }
 
-fn mentions(chapter: Chapter, search: Str) -> Bool {
-  titles = chapter.listings.map(listing => Text(listing.guidance.title)).join(" ")
-  search.words().all(word => text_search.contains("{words.topic(chapter.topic)} {titles}", word))
+fn names_in(chapter: Chapter) -> List<Text> {
+  [words.topic(chapter.topic)] + chapter.listings.map(listing => Text(listing.guidance.title))
 }
 
 view ChapterCard(chapter: Chapter, may_edit: Bool) {

@@ -1,9 +1,9 @@
 // Choosing the days, the crop and the village that the figures are for.
-import text_search
 import time { Date }
 import web
 import widgets/combobox { Option }
 import ../../share/periods { Period }
+import ../../share/searches
 import ../../src/choices { Choice, Offered }
 import ./layout { Field }
 import ./words
@@ -20,8 +20,7 @@ pub view ChoiceForm(offered: Offered, has_crop: Bool, on.choose: Choice) {
 
   live crops = including(offered.crops, if @chosen.crop == "" { none } else { @chosen.crop })
   live options = including(offered.villages, @village).map(option_for)
-  live matches =
-    @options.filter(it => @search.words().all(word => text_search.contains(it.label, word)))
+  live matches = searches.matching(@options, @search, it => [it.label])
 
   <form
     class="choice"

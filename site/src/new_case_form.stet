@@ -1,7 +1,7 @@
 // Records a farmer's problem, and goes on to the case, where the advice is chosen.
 import router
-import text_search
 import widgets/combobox { Option }
+import ../../share/searches
 import ../../src/callbacks
 import ../../src/problems { ListedProblem }
 import ./book_forms { NewProblemDialog }
@@ -12,8 +12,7 @@ pub view NewCaseForm(farmer_id: Str, known_problems: [ListedProblem]) {
   var is_adding = false
   var added_id = ""
   live options = known_problems.map(it => Option { value: it.id, label: words.topic(it.topic) })
-  live matches =
-    @options.filter(it => @search.words().all(word => text_search.contains(it.label, word)))
+  live matches = searches.matching(@options, @search, it => [it.label])
 
   <form
     class="card"

@@ -1,13 +1,14 @@
 // Each recommendation's successes, beside the reasons that farmers couldn't follow it.
 import icons { Icon }
 import locale
-import extra/data_table { DataTable }
+import extra/data_table
 import ../../src/choices { Choice }
 import ../../src/model/attempts { Outcome }
 import ../../src/results { ResultRow, VillageRow }
 import ./choice_form { ChoiceForm, link_with }
 import ./layout { Shell }
-import ./score_views { ScoreCards, ScoreCell, score_columns }
+import ./score_views { ScoreCards, ScoreCell, score_columns, score_text }
+import ./searched_table { SearchedTable }
 import ./words
 
 // The days are text, so that one that doesn't exist is refused, and not taken for none.
@@ -35,10 +36,9 @@ view ResultsScreen(
   })
 
   live columns = [
-    data_table.column("title", "Recommendation", cell_class: "wrap", also_shows: ["problem"]),
+    data_table.column("title", "Recommendation", cell_class: "wrap"),
     data_table.column("crop", "Crop", cell_class: "short-wrap"),
   ] + score_columns()
-  live table = data_table.table(@overview.rows, row => row.id, @columns)
 
   <title>"Results"</title>
   <header>
@@ -59,8 +59,11 @@ view ResultsScreen(
     }
   />
   <ScoreCards score={@overview.total}/>
-  <DataTable
-    table={@table}
+  <SearchedTable
+    rows={@overview.rows}
+    id_of={row => row.id}
+    texts_of={row => [row.title, row.problem, row.crop, score_text(row.score)]}
+    columns={@columns}
     label="Results by recommendation"
     class="in-pane scores"
     empty={
@@ -74,7 +77,7 @@ view ResultsScreen(
     view cell(row, field) {
       <ResultCell row={row} field={field} choice={@offered.chosen}/>
     }
-  </DataTable>
+  </SearchedTable>
 }
 
 view ResultCell(row: ResultRow, field: Text, choice: Choice) {
@@ -154,10 +157,12 @@ view ResultScreen(
 
 view VillageTable(villages: List<VillageRow>) {
   live columns = [data_table.column("name", "Village", cell_class: "wrap")] + score_columns()
-  live table = data_table.table(villages, row => row.village, @columns)
 
-  <DataTable
-    table={@table}
+  <SearchedTable
+    rows={villages}
+    id_of={row => row.village}
+    texts_of={row => [words.village(row.name), score_text(row.score)]}
+    columns={@columns}
     label="Results by village"
     class="in-pane scores"
     empty="It wasn't given in any village."
@@ -169,7 +174,7 @@ view VillageTable(villages: List<VillageRow>) {
         <ScoreCell score={row.score} field={field}/>
       }
     }
-  </DataTable>
+  </SearchedTable>
 }
 
 view OutcomeBadge(outcome: Outcome) {

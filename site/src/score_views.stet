@@ -84,6 +84,12 @@ pub fn score_columns() -> List<Column> {
   ]
 }
 
+// The figures in those columns, for a search to find.
+pub fn score_text(score: Score) -> Text {
+  Tally { helped, failed, untried } = score.tally
+  "{score.given} {helped} {failed} {untried} {score.pending} {score.lost}"
+}
+
 pub view ScoreCell(score: Score, field: Str) {
   live tally = score.tally
 
