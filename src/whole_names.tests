@@ -2,9 +2,12 @@
 import test_tabs { BrowserTab, css }
 import server/scenarios
 import ./callbacks { Office, give }
+import ./cases
+import ./farmers { add_farmer }
 import ./main { play }
 import ./problems { Topic }
 import ./season { open_for }
+import ./twins { Style, Word, spellings }
 
 const refusal = "Choose one of the options."
 
@@ -51,5 +54,43 @@ test "a problem is chosen by its whole name, though it was saved with stray spac
     enter(tab, "Beans: Leaf rust")
     tab.click("Open the case")
     expect tab.texts(css("h1")) == ["Beans : Leaf rust"]
+  })
+}
+
+// Beside each name is a longer one that begins with it, and whose figures differ.
+test "each field takes any spelling of a whole name, and refuses part of one"
+    with scenarios, test_tabs {
+  set_time_limit(5m)
+  play(() => {
+    Office { ann, book, .. } = take Office()
+    words = [Word.cafe, :bengali, :tamil, :korean, :german]
+    saved = spellings()[each(0..Style.all.size)].of(words)
+    for i, village in ["{saved} east", saved, saved] {
+      give(ann, open_for(ann, book.worm, "Farmer {i}", village), book.neem)
+    }
+
+    tab = ann.open_tab("/")
+    for address in ["/results", "/results/{book.neem}"] {
+      tab.visit(address)
+      for spelling in spellings() {
+        expect (spelling, given_in(tab, spelling.of(words))) == (spelling, "2")
+        tab.click("Clear")
+      }
+
+      expect given_in(tab, spellings()[0].of(words[1..])) == refusal
+    }
+
+    for name in ["{saved} east", saved] {
+      _ = ann.send(Server.problems.add(Topic { crop: saved, name }))
+    }
+
+    for i, spelling in spellings() {
+      farmer_id = add_farmer(ann, "Caller {i}")
+      tab.visit("/farmers/{farmer_id}")
+      enter(tab, "{spelling.of(words)}: {spelling.of(words)}")
+      tab.click("Open the case")
+      opened = ann.send(Server.cases.of_farmer(farmer_id)).map(case => copy case.problem)
+      expect (spelling, opened) == (spelling, ["{saved}: {saved}"])
+    }
   })
 }
