@@ -89,6 +89,7 @@ Finding things:
 - Two problems can't have the same crop and name, and two recommendations for a problem can't have the same title.
 - Names, titles, crops and villages are compared without regard to capitals, extra spaces, characters that can't be seen, or whether a letter was typed as one character or two.
 - A search finds the rows that have each word that was typed, even as part of a word. It also ignores accents, though names that differ by one aren't the same.
+- In Results' Village field and a new case's Problem field, typing an option's whole name chooses it, in any spelling that counts as the same. A problem's whole name has its crop, as in "Maize: Armyworm". Part of a name, or a name that no option has, is refused. So is one that two problems from an earlier release share, unless it's typed just as one of them is.
 - Farmers may share a number, but not a number and a name. README.md says which numbers match.
 - Farmers who were saved before they counted as the same stay, and can be corrected. A correction is refused only if it makes a farmer match one that they didn't match before.
 - The link that rings a farmer leaves out a "(0)" that follows a country's code. There, and when numbers are matched, any digits before a "(0)" are taken for a code.

@@ -39,6 +39,19 @@ test "a village is chosen by its whole name, though it was saved with stray char
   })
 }
 
+test "no village is kept apart from one that's called that, in any spelling"
+    with scenarios, test_tabs {
+  play(() => {
+    Office { ann, book, .. } = take Office()
+    for i, village in ["No\u{200b} village ", "", ""] {
+      give(ann, open_for(ann, book.worm, "Farmer {i}", village), book.neem)
+    }
+
+    tab = ann.open_tab("/results")
+    expect (given_in(tab, "no  village"), given_in(tab, "“No village”")) == ("2", "1")
+  })
+}
+
 test "a problem is chosen by its whole name, though it was saved with stray spaces"
     with scenarios, test_tabs {
   play(() => {

@@ -2,10 +2,11 @@
 import time { Date }
 import web
 import widgets/combobox { Option }
+import ../../share/names
 import ../../share/periods { Period }
-import ../../share/searches
 import ../../src/choices { Choice, Offered }
 import ./layout { Field }
+import ./name_select { NameSelect }
 import ./words
 
 // It waits for a press, since a date that's half typed is a different day or none.
@@ -20,7 +21,6 @@ pub view ChoiceForm(offered: Offered, has_crop: Bool, on.choose: Choice) {
 
   live crops = including(offered.crops, if @chosen.crop == "" { none } else { @chosen.crop })
   live options = including(offered.villages, @village).map(option_for)
-  live matches = searches.matching(@options, @search, it => [it.label])
 
   <form
     class="choice"
@@ -49,11 +49,13 @@ pub view ChoiceForm(offered: Offered, has_crop: Bool, on.choose: Choice) {
     <div>
       <label>
         "Village"
-        <combobox.SearchableSelect
+        <NameSelect
           name="village"
           aria-label="Village"
           placeholder="All villages"
-          options={@matches}
+          options={@options}
+          typed={@search}
+          is_named={it => names.key(it.label) == names.key(@search)}
           initial={@village.map(option_for)}
           on.search={@search = value}
         />

@@ -1,10 +1,11 @@
 // Records a farmer's problem, and goes on to the case, where the advice is chosen.
 import router
 import widgets/combobox { Option }
-import ../../share/searches
+import ../../share/names
 import ../../src/callbacks
-import ../../src/problems { ListedProblem }
+import ../../src/problems { ListedProblem, Topic }
 import ./book_forms { NewProblemDialog }
+import ./name_select { NameSelect }
 import ./words
 
 pub view NewCaseForm(farmer_id: Str, known_problems: [ListedProblem]) {
@@ -12,7 +13,6 @@ pub view NewCaseForm(farmer_id: Str, known_problems: [ListedProblem]) {
   var is_adding = false
   var added_id = ""
   live options = known_problems.map(it => Option { value: it.id, label: words.topic(it.topic) })
-  live matches = searches.matching(@options, @search, it => [it.label])
 
   <form
     class="card"
@@ -25,13 +25,19 @@ pub view NewCaseForm(farmer_id: Str, known_problems: [ListedProblem]) {
     <label>
       "Problem"
       // The key starts it afresh, since `initial` doesn't replace what has been typed.
-      <combobox.SearchableSelect
+      <NameSelect
         key={@added_id}
         name="problem_id"
         aria-label="Problem"
         placeholder="Type a crop or a pest"
         required
-        options={@matches}
+        options={@options}
+        typed={@search}
+        is_named={
+          option => known_problems.any(
+            it => it.id == option.value and is_name_of(it.topic, @search)
+          )
+        }
         initial={@options.first_where(it => it.value == @added_id)}
         on.search={@search = value}
       />
@@ -47,4 +53,10 @@ pub view NewCaseForm(farmer_id: Str, known_problems: [ListedProblem]) {
   if @is_adding {
     <NewProblemDialog on.add={(@added_id, @search) = (value, "")} on.close={@is_adding = false}/>
   }
+}
+
+// The crop is a name of its own, so a space between it and the colon makes no difference.
+fn is_name_of(topic: Topic, typed: Str) -> Bool {
+  crop = names.key(topic.crop)
+  [":", " :"].any(colon => names.key("{crop}{colon} {topic.name}") == names.key(typed))
 }

@@ -1,6 +1,7 @@
 // How the page words the server's values.
 import locale
 import time { Date }
+import ../../share/names
 import ../../src/cases { Status }
 import ../../src/model/attempts { Barrier }
 import ../../src/model/casework { Closure }
@@ -19,7 +20,7 @@ pub fn topic(of: Topic) -> Text { "{of.crop}: {of.name}" }
 // A village that's really called "No village" is put in quotes, to tell the two apart.
 pub fn village(name: Str) -> Text {
   if name == "" { return "No village" }
-  if name.lower_ascii().words().list() == ["no", "village"] { "“{name}”" } else { name }
+  if names.key(name) == "no village" { "“{name.trim()}”" } else { name }
 }
 
 pub fn days(count: Int) -> Text { count.with_noun("day", "days") }
