@@ -1,10 +1,10 @@
 #!/usr/bin/env python3
-"""Fills the built server with 20,000 cases in 500 villages, and times the figures.
+"""Fills the built server with 20,000 cases in 500 villages, and times the figures and searches.
 
     stet build && PROGRAM=tmp/main slow/large_book.py
 
-Each case has a farmer of its own, all are for one problem, and every village's name is 100 letters
-with accents, since each of those makes the figures slower. Adding the farmers takes minutes.
+Each case has a farmer of its own, all are for one problem, and every farmer's and village's name is
+100 letters with accents, since each of those makes it slower. Adding the farmers takes minutes.
 """
 import csv, http.client, io, json, os, subprocess, tempfile, threading, time, uuid
 from collections import Counter
@@ -59,6 +59,10 @@ def village(number):
     return f"Mũrang'a {number % VILLAGES:03} ".ljust(100, "Ũ")
 
 
+def farmer_name(number):
+    return f"Wanjikũ {number:05}. ".ljust(100, "Ũ")
+
+
 def fill():
     """Returns the id of some advice, of a case that needs advice, and the figures to expect."""
     # The line begins a day behind, so that a wait of one day can be ended by moving it east.
@@ -72,7 +76,7 @@ def fill():
 
     # In each village, 21 farmers are given the first advice, and one is given each of the rest.
     def begin(number):
-        details = {"name": f"Farmer {number}", "village": village(number), "phone": f"07{number:08}"}
+        details = {"name": farmer_name(number), "village": village(number), "phone": f"07{number:08}"}
         farmer = call("farmers/add", details=details)
         case = call("callbacks/open", farmer_id=farmer, problem_id=problem, note="")
         listing = listings[max(0, number // VILLAGES - 20)]
@@ -148,6 +152,15 @@ def check(advice, case, expected):
     assert {name: sum(int(row[name]) for row in rows) for name in expected} == expected
 
 
+def check_searches():
+    searches = [("", CASES), ("wanji\u200bku", CASES), ("00007.", 1), ("Otiena", 0)]
+    for screen, sort in [("farmers", "name"), ("cases", "farmer")]:
+        for typed, count in searches:
+            query = {"search": typed, "sort": sort}
+            found = timed(f"Searching {screen} for {typed[:12]!r}", lambda: call(f"{screen}/list", query=query))
+            assert found["total"] == count
+
+
 def start(program, folder):
     settings = {"PORT": str(PORT), "DATA": folder, "ADMIN_EMAIL": "admin@example.com", "ADMIN_PASSWORD": "a-long-password"}
     return subprocess.Popen([program], env=os.environ | settings, stderr=subprocess.DEVNULL)
@@ -160,5 +173,6 @@ if __name__ == "__main__":
             book = fill()
             reconnect()
             check(*book)
+            check_searches()
         finally:
             server.terminate()
