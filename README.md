@@ -47,6 +47,8 @@ The numbers are those of the rules in NOTES.md. A *change* is any request that s
 | 12. The screens and the download agree | For the same choice, the download is made from the same recommendations and counts as the screens | That it's given the choice that's on screen. Writing the file: its columns, its name, that no text runs as a formula, and that it has nothing about a farmer but their village |
 | 13. Asking for another day changes only the callback | The holder's day is accepted just when it's 1 to 365 days ahead and, if the farmer has acted, isn't before the result can show. The case is then due on that day, with no holder and no unanswered calls. Nothing else in it changes, and nor does any count in Results | That the form starts with no day and needs one, and the refusals' words |
 | 14. The history keeps each such call | Recording one adds a line with the day asked for, the note, who took the call and when. Rule 6 keeps it there | How the case's screen words it |
+| 15. Every item in the menu opens its screen | | All of it, at 390 and 1,280 pixels wide, and that every link has an address |
+| 16. Spellings of a name find each other | | All of it, in each search, with several scripts, capitals, gaps and invisible characters. That typing a whole name chooses it |
 | Who may do what | No change lets a phone adviser write advice or rename a problem, or anyone but an admin set the time zone | The rest of what each role may do, and that a visitor sees nothing |
 | An invitation ends with its sender's right to send it | Only the code for People invites or disables anyone, or changes a role | That it ends just the right invitations, in drawn runs of those steps, after a restart and in a race |
 | A phone adviser sees a number only with the callback | Saved numbers are read only by a case's screen, a farmer's page, correcting a farmer, searching for a farmer and the check for duplicates. The first three tell a phone adviser nothing of a farmer's numbers, old or new, unless they hold one of that farmer's callbacks. They can see only that a correction changed the number | That a holder is shown the numbers, and that saving one copies it only into its correction. That a search or the check for duplicates tells no more than whose number matches a guess |
@@ -77,11 +79,11 @@ src/state.tests breaks each rule on purpose, to see that it's refused. src/drawn
 
 ## The code
 
-src/model/ has the saved types and the pure steps of a case, src/state.stet has the rules that every change has to pass, and src/access.stet says who may do what. src/scores.stet gathers the figures. src/figures.stet, src/sums.stet, src/ranking.stet and src/privacy.stet are only for proofs. src/download.stet serves the CSV file. Most other files in src/ export what the screens in site/src/ call. NOTES.md has the smaller rules.
+src/model/ has the saved types and the pure steps of a case, src/state.stet has the rules that every change has to pass, and src/access.stet says who may do what. src/scores.stet gathers the figures. src/figures.stet, src/sums.stet, src/ranking.stet and src/privacy.stet are only for proofs. src/download.stet serves the CSV file. share/names.stet says which names are the same, and share/searches.stet searches by that. Most other files in src/ export what the screens in site/src/ call. NOTES.md has the smaller rules.
 
-Lists and results are worked out from the cases each time. With 20,000 cases, sorting or searching all of them takes up to 0.2 s. With those in 500 villages, Results, a recommendation's page and the download each take up to about 0.1 s, and the suggestions take about 50 ms.
+Lists and results are worked out from the cases each time. With 20,000 cases, sorting or searching all of them takes up to about 0.35 s, if every name and village is 100 letters with accents. With 20,000 cases in 500 villages, Results, a recommendation's page and the download each take up to about 0.1 s, and the suggestions take about 50 ms.
 
-The page uses Stet's look, data table, tabs, dialogs, toasts, menus and comboboxes. The callback queue and the advice book are lists and not data tables, since each has one fixed order and its rows are sentences. Results is narrowed by a form and not by the table's filters, since the choice narrows the totals too. Tooltips and shortcuts are left out: the controls that an adviser uses on a call all have visible labels, and many advisers will be on a phone.
+The page uses Stet's look, data table, tabs, dialogs, toasts, menus and comboboxes. The data table's own search and the combobox's own matching tell some spellings of a name apart, so site/src/searched_table.stet and name_select.stet wrap them. The callback queue and the advice book are lists and not data tables, since each has one fixed order and its rows are sentences. Results is narrowed by a form and not by the table's filters, since the choice narrows the totals too. Tooltips and shortcuts are left out: the controls that an adviser uses on a call all have visible labels, and many advisers will be on a phone.
 
 ## Putting it online
 Stet's pages are experimental, and `stet doc KNOWN.pages` lists their known bugs.
@@ -89,7 +91,7 @@ Stet's pages are experimental, and `stet doc KNOWN.pages` lists their known bugs
 For a hosting service, run `stet release --verify --target x86_64-linux-gnu` and then `stet deploy docker`, which adds a Dockerfile and out/backup. Ship everything in out/, and give it these settings. `stet doc DEPLOY BACKUPS` has the rest.
 - HOST=0.0.0.0 serves other machines, and PORT is 8080 by default. HOSTS lists the names that people call it by, separated by commas, such as notes.example.com or a router's nas.lan or nas.fritz.box. The server refuses any other, apart from an address or a local name such as localhost.
 - STET_BEHIND_PROXY=https says that a proxy in front of it handles TLS. With no proxy, as on a local network, set it to `none`. Passwords and cookies then travel unencrypted.
-- DATA is the folder that it saves in, which has to be on a disk that lasts. After the first start, set DATA_THERE=1, so that it won't start empty if that disk is missing. Back it up with `out/backup --from FOLDER --to NEW_FOLDER`, and never with cp.
+- DATA is the folder that it saves in, which has to be on a disk that lasts. After the first start, set DATA_THERE=1, so that it won't start empty if that disk is missing. Back it up with `out/backup --from FOLDER --to NEW_FOLDER`, and never with cp. Do that before an upgrade, since an earlier release may refuse what a later one has saved.
 - ADMIN_EMAIL and ADMIN_PASSWORD add an admin. Use an address that's yours, since its mail can reset the password. If no admin can sign in, a new address adds another.
 - SMTP is the mail relay's HOST:PORT, and SMTP_LOGIN is user:password@HOST if it needs a login. MAIL_FROM is the sender's address, and SITE_URL is where a mail's links lead.
 - Admins give roles, and can demote or disable each other. Senior advisers can invite and disable phone advisers.
