@@ -47,7 +47,7 @@ The numbers are those of the rules in NOTES.md. A *change* is any request that s
 | 12. The screens and the download agree | For the same choice, the download is made from the same recommendations and counts as the screens | That it's given the choice that's on screen. Writing the file: its columns, its name, that no text runs as a formula, and that it has nothing about a farmer but their village |
 | 13. Asking for another day changes only the callback | The holder's day is accepted just when it's 1 to 365 days ahead and, if the farmer has acted, isn't before the result can show. The case is then due on that day, with no holder and no unanswered calls. Nothing else in it changes, and nor does any count in Results | That the form starts with no day and needs one, and the refusals' words |
 | 14. The history keeps each such call | Recording one adds a line with the day asked for, the note, who took the call and when. Rule 6 keeps it there | How the case's screen words it |
-| 15. Every item in the menu opens its screen | | All of it, at 390 and 1,280 pixels wide, and that every link has an address |
+| 15. Every item in the menu opens its screen | | All of it, at 390 and 1,280 pixels wide, and that each link on the main screens has an address |
 | 16. Spellings of a name find each other | | All of it, in each search, with several scripts, capitals, gaps and invisible characters. That typing a whole name chooses it |
 | Who may do what | No change lets a phone adviser write advice or rename a problem, or anyone but an admin set the time zone | The rest of what each role may do, and that a visitor sees nothing |
 | An invitation ends with its sender's right to send it | Only the code for People invites or disables anyone, or changes a role | That it ends just the right invitations, in drawn runs of those steps, after a restart and in a race |

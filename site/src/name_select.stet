@@ -27,8 +27,8 @@ pub view NameSelect(
   />
 }
 
-// A SearchableSelect takes only an option's own label, in any case, so this makes that what's
-// typed.
+// A SearchableSelect takes only an option's own label, give or take capitals. So any other spelling
+// that's typed has to stand in as the label.
 fn respelled(option: Option, typed: Str) -> Option {
   if option.label.equals_no_case_ascii(typed) { option } else { Option { ..option, label: typed } }
 }

@@ -13,6 +13,7 @@ pub view NewCaseForm(farmer_id: Str, known_problems: [ListedProblem]) {
   var is_adding = false
   var added_id = ""
   live options = known_problems.map(it => Option { value: it.id, label: words.topic(it.topic) })
+  live topics = Map.of(known_problems, it => (it.id, it.topic))
 
   <form
     class="card"
@@ -33,11 +34,7 @@ pub view NewCaseForm(farmer_id: Str, known_problems: [ListedProblem]) {
         required
         options={@options}
         typed={@search}
-        is_named={
-          option => known_problems.any(
-            it => it.id == option.value and is_name_of(it.topic, @search)
-          )
-        }
+        is_named={it => is_name_of(@topics[it.value], @search)}
         initial={@options.first_where(it => it.value == @added_id)}
         on.search={@search = value}
       />
