@@ -8,14 +8,6 @@ A callback book for a farm advice line. It follows each recommendation to the fi
 - A **farmer's page** keeps every correction to their details, and who made it.
 - **Results** shows each recommendation's successes beside the reasons that people couldn't follow it, such as cost, and how often it was given and lost to follow-up. It can be narrowed to some days, a crop and a village, and downloaded as a CSV file. A recommendation's page has its figures village by village, and on a call each suggestion says how it has done in the farmer's village.
 
-## Which phone numbers match
-
-Searches and the check for duplicates use one rule. Take each number's digits, without a "(0)" after a country's code, and without leading zeros. Two numbers match if those are the same, or if one has one to four more digits in front and its digits, as written, don't begin with a single 0. So 0712 345 678 matches +254 712 345 678, but not 0112 345 678 or 2345678. This is only tested.
-
-The book can't know a number's country, so the rule takes any such digits for a country's code:
-- 0712 345 678 matches both +254 712 345 678 and +256 712 345 678, though those don't match each other.
-- A number that's saved without a single 0 in front is found by its ending, if at most four digits are left off. So 2345678 finds 712 345 678, and 0000234 finds 555 1234.
-
 ## Starting it
 
     ADMIN_EMAIL=you@example.com ADMIN_PASSWORD=choose-a-password stet run --watch
@@ -37,7 +29,7 @@ The numbers are those of the rules in NOTES.md. A *change* is any request that s
 | 3. Callbacks are timed from the day the farmer acted | A call that gives the day acted, but no result, sets the callback for the end of the wait, or for three days on if the wait is over. While the case has that day acted, no change makes it due before the wait ends, and only "Ring another day" can move it past both the wait's end and three days from today. "No answer", "Not yet", closing and reopening each leave it due on the day that NOTES.md gives | How many unanswered calls are counted |
 | 4. One adviser holds a callback | Nobody can take a callback that another took within the hour, unless it's freed first. Only its holder, a senior or an admin can free it. Only its holder can change an open case's advice, results or due day, or add to its history | That a race has one winner, that a hold outlasts a restart, and which steps end a hold |
 | 5. Failed advice isn't suggested in its case again | A case that needs advice is offered just its problem's advice that isn't retired and hasn't failed in that case, in the order that NOTES.md gives. No change gives a case advice that has failed in it. Both hold if the advice is retitled, or if another entry takes the title that failed | Which warning a suggestion has, and the list of what's ruled out |
-| 6. What a case has recorded stays | No change removes a case, alters its farmer, problem or opening day, or edits or removes an outcome or a line of its history. Every change to a case, other than to its hold, adds one line that says what happened, who did it and on which day. No farmer, problem or recommendation is removed, and no advice moves to another problem | That a case's screen shows its lines in order, with the right names and notes |
+| 6. What a case has recorded stays | No change removes a case, alters its farmer, problem or opening day, or edits or removes an outcome or a line of its history. Every change to a case, other than to its hold, adds one line that says what happened, who did it and on which day. No farmer, problem or recommendation is removed, and no advice moves to another problem. Recording a call adds a line with its answer and its note | That a case's screen shows its lines in order, with the right words, names and notes |
 | 7. A farmer has one open case for a problem | No change opens or reopens a second | That a race leaves one open |
 | 8. Only advice that helps solves a case | A case is solved when advice is recorded as helping, and in no other way. It never changes after that | |
 | 9. A farmer's earlier details are kept | Every change to a farmer's name, village or number adds one correction, with all three as they were and as they are, who made it and on which day. No correction is edited or removed, or added when nothing changed | That the farmer's page lists them all, newest first, with the right values and names |
@@ -46,16 +38,16 @@ The numbers are those of the rules in NOTES.md. A *change* is any request that s
 | 11. Lost advice never counts as a failure | Closing a case without a result changes no count of successes, failures or untried advice, for any days or village | The success rate, which the page works out |
 | 12. The screens and the download agree | For the same choice, the download is made from the same recommendations and counts as the screens | That it's given the choice that's on screen. Writing the file: its columns, its name, that no text runs as a formula, and that it has nothing about a farmer but their village |
 | 13. Asking for another day changes only the callback | The holder's day is accepted just when it's 1 to 365 days ahead and, if the farmer has acted, isn't before the result can show. The case is then due on that day, with no holder and no unanswered calls. Nothing else in it changes, and nor does any count in Results | That the form starts with no day and needs one, and the refusals' words |
-| 14. The history keeps each such call | Recording one adds a line with the day asked for, the note, who took the call and when. Rule 6 keeps it there | How the case's screen words it |
-| 15. Every item in the menu opens its screen | | All of it, at 390 and 1,280 pixels wide, and that each link on the main screens has an address |
-| 16. Spellings of a name find each other | | All of it, in each search, with several scripts, capitals, gaps and invisible characters. That typing a whole name chooses it |
-| Who may do what | No change lets a phone adviser write advice or rename a problem, or anyone but an admin set the time zone | The rest of what each role may do, and that a visitor sees nothing |
-| An invitation ends with its sender's right to send it | Only the code for People invites or disables anyone, or changes a role | That it ends just the right invitations, in drawn runs of those steps, after a restart and in a race |
-| A phone adviser sees a number only with the callback | Saved numbers are read only by a case's screen, a farmer's page, correcting a farmer, searching for a farmer and the check for duplicates. The first three tell a phone adviser nothing of a farmer's numbers, old or new, unless they hold one of that farmer's callbacks. They can see only that a correction changed the number | That a holder is shown the numbers, and that saving one copies it only into its correction. That a search or the check for duplicates tells no more than whose number matches a guess |
+| 14. Every item in the menu opens its screen | | All of it, at 390 and 1,280 pixels wide, and that each link on the main screens has an address |
+| 15. Spellings of a name find each other | | All of it, in each search, with several scripts, capitals, gaps and invisible characters. That typing a whole name chooses it |
+| 16 and 17. Who may do what | No change lets a phone adviser write advice or rename a problem, or anyone but an admin set the time zone | The rest of what each role may do, and that a visitor sees nothing |
+| 19. An invitation ends with its sender's right to send it | Only the code for People invites or disables anyone, or changes a role | That it ends just the right invitations, in drawn runs of those steps, after a restart and in a race |
+| 18. A phone adviser sees a number only with the callback | Saved numbers are read only by a case's screen, a farmer's page, correcting a farmer, searching for a farmer and the check for duplicates. The first three tell a phone adviser nothing of a farmer's numbers, old or new, unless they hold one of that farmer's callbacks. They can see only that a correction changed the number | That a holder is shown the numbers, and that saving one copies it only into its correction. That a search or the check for duplicates tells no more than whose number matches a guess |
 
-Several rules rest on three jobs that are only tested:
+Several rules rest on four jobs that are only tested:
 - Working out today in the line's time zone.
 - Deciding which spellings of a title, a crop or a village are the same.
+- Deciding which phone numbers match.
 - Listing each callback in the right queue.
 
 Four smaller rules aren't proved, but are checked on every change:
@@ -68,10 +60,10 @@ Where the proofs stop:
 - They take Stet's store and its other libraries at their word, and say nothing of a request that panics. They don't vouch for what another release saved.
 - They mostly say what's refused. They do prove that a holder whose screen is up to date can record a fair outcome, day acted or day asked for. That any other fair step goes through, such as opening a case, taking a callback or giving advice, is only tested.
 - A new feature that made up both a call and its outcome, in the holder's name, would pass them.
-- A farmer or a problem that's listed again under another name is a new one, so it can have a second open case. Likewise, a new entry in the book with a new title is new advice, even if the same advice has failed.
+- A farmer or a problem that's listed again under another name is a new one, so it can have a second open case. Likewise, a new entry in the book with a new title is new advice, even if advice with the same instructions has failed.
 - They don't say that the note that's typed on opening or closing a case is saved.
 - Corrections that were made before the book began to keep them are gone.
-- The day that a farmer acted, or asked for, is the adviser's word, and an admin can move today by changing the time zone.
+- The day that a farmer acted, or asked for, is the adviser's word, and an admin who moves the time zone east can make it tomorrow, and so end a wait early.
 - Any adviser can get a number by taking a callback or opening a case, and can find a farmer by any number that matches theirs. Nothing limits such guesses. A number that's typed into a note is shown to every adviser.
 - Nothing about the page is proved. Its tests read back the figures and lists, and try lost replies, screens that are out of date, and a crash. They also see that the longest word that each field takes fits on screens 390 and 1,280 pixels wide, and on both of Results' pages at 820 and 1,100 too. At 390, 820 and 1,280 they fill in "Ring another day", and see that no reason is parted from its count.
 
@@ -86,7 +78,7 @@ Lists and results are worked out from the cases each time. With 20,000 cases, so
 The page uses Stet's look, data table, tabs, dialogs, toasts, menus and comboboxes. The data table's own search and the combobox's own matching tell some spellings of a name apart, so site/src/searched_table.stet and name_select.stet wrap them. The callback queue and the advice book are lists and not data tables, since each has one fixed order and its rows are sentences. Results is narrowed by a form and not by the table's filters, since the choice narrows the totals too. Tooltips and shortcuts are left out: the controls that an adviser uses on a call all have visible labels, and many advisers will be on a phone.
 
 ## Putting it online
-Stet's pages are experimental, and `stet doc KNOWN.pages` lists their known bugs.
+Stet's pages are experimental, and `stet doc KNOWN.pages` lists their known bugs. The Dockerfile and out/backup that are described below haven't been tried with this app.
 
 For a hosting service, run `stet release --verify --target x86_64-linux-gnu` and then `stet deploy docker`, which adds a Dockerfile and out/backup. Ship everything in out/, and give it these settings. `stet doc DEPLOY BACKUPS` has the rest.
 - HOST=0.0.0.0 serves other machines, and PORT is 8080 by default. HOSTS lists the names that people call it by, separated by commas, such as notes.example.com or a router's nas.lan or nas.fritz.box. The server refuses any other, apart from an address or a local name such as localhost.
