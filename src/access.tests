@@ -2,11 +2,9 @@ import calls { Edit }
 import server/access_test { Customer }
 import server/scenarios { Reply, TestClient, anonymous }
 import server/two_worlds
-import ./account { joined, signed_in }
 import ./choices { Choice }
 import ./main { play }
 import ./model/casework { march }
-import ./people { invited }
 import ./problems { Topic }
 import ./recommendations { guidance_for, write_sample_book }
 import ./results
@@ -14,6 +12,8 @@ import ./suggestions
 import ./callbacks { give, give_up, ring }
 import ./farmers { Details, add_farmer }
 import ./line
+import ./testing/accounts { invited, signed_in }
+import ./people
 
 // The whole line works on the same book, so this tests the roles. It finds each export by itself.
 test "each route refuses those who may not use it" with scenarios {
@@ -44,7 +44,7 @@ test "nothing shows a farmer's number to an adviser who doesn't hold their callb
     with scenarios {
   set_time_limit(5m)
   two_worlds.run(play, worlds => {
-    (admin, (ann, ann_id), bo) = (signed_in("admin"), invited("ann"), joined("bo"))
+    (admin, (ann, ann_id), (bo, _)) = (signed_in("admin"), invited("ann"), invited("bo"))
     (book, grace) = (write_sample_book(admin), add_farmer(admin, "Grace"))
     case_id = ann.send(Server.callbacks.open(grace, book.worm, ""))
     saved = Details { name: "Grace", village: "Kitale", phone: "0712 345 678" }
@@ -64,7 +64,7 @@ test "nothing shows a farmer's number to an adviser who doesn't hold their callb
 test "nothing shows a number that a farmer used to have, either" with scenarios {
   set_time_limit(5m)
   two_worlds.run(play, worlds => {
-    (admin, (ann, ann_id), bo) = (signed_in("admin"), invited("ann"), joined("bo"))
+    (admin, (ann, ann_id), (bo, _)) = (signed_in("admin"), invited("ann"), invited("bo"))
     (book, grace) = (write_sample_book(admin), add_farmer(admin, "Grace"))
     case_id = ann.send(Server.callbacks.open(grace, book.worm, ""))
     _ = worlds.secretly_either(
@@ -107,7 +107,7 @@ const only_signed_in = """
 // This is called for each of two users, on one server. If the test can't make an export work, it
 // prints a line to add here, and a release waits for that.
 fn set_up_users(name: Str) -> Customer {
-  (user, signed_out, admin) = (joined(name), joined("old-{name}"), signed_in("admin"))
+  (user, signed_out, admin) = (invited(name).0, invited("old-{name}").0, signed_in("admin"))
   expect signed_out.post("/_calls/sign_out", "").status() == 204
   ((senior, _), (leaver, leaver_id)) =
     (invited("senior-{name}", :senior), invited("left-{name}", :senior))

@@ -1,11 +1,11 @@
 import test_tabs { css }
 import server/scenarios { becomes_true, wait }
-import ./account { joined }
 import ./callbacks { Office, give, give_up, ring }
 import ./farmers { add_farmer }
 import ./main { play }
 import ./model/casework { march }
 import ./recommendations { guidance_for }
+import ./testing/accounts { invited }
 
 // Plays March 1 to 11, for the screens that list and count cases. Ann still holds Grace's callback.
 pub fn busy_office() -> Office {
@@ -103,7 +103,7 @@ test "a long queue goes on to a second page" with scenarios, test_tabs {
 
 test "a new line has nobody to ring, and is pointed to the advice book" with scenarios, test_tabs {
   play(() => {
-    tab = joined("ann").open_tab("/")
+    tab = invited("ann").0.open_tab("/")
     expect tab.is_visible("Nobody is waiting for a call today.")
     tab.click("the advice book")
     expect tab.address() == "/advice"

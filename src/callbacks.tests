@@ -3,15 +3,14 @@ import calls { Edit }
 import tasks
 import server/scenarios { TestClient, anonymous, kill, start, wait }
 import ../share/calendar { days_after }
-import ./account { joined, signed_in }
 import ./cases { CaseFile }
 import ./farmers { add_farmer }
 import ./main { play }
 import ./model/casework { march }
-import ./people { invited }
 import ./problems { Topic }
 import ./recommendations { SampleBook, guidance_for, write_sample_book }
 import ./line
+import ./testing/accounts { invited, signed_in }
 
 // Sam is a senior. Ann has just opened a case for Grace, so she holds its callback.
 pub data Office {
@@ -28,7 +27,7 @@ pub fn Office.new() -> Office {
   ((sam, _), (ann, ann_id)) = (invited("sam", :senior), invited("ann"))
   (book, grace) = (write_sample_book(sam), add_farmer(ann, "Grace"))
   case_id = ann.send(Server.callbacks.open(grace, book.worm, "Holes in the leaves"))
-  Office { sam, ann, ann_id, bo: joined("bo"), book, grace, case_id }
+  Office { sam, ann, ann_id, bo: invited("bo").0, book, grace, case_id }
 }
 
 pub fn file_for(adviser: TestClient, id: Str) -> CaseFile { adviser.send(Server.cases.file(id)) }
@@ -60,7 +59,7 @@ test "four advisers race for a callback, and exactly one gets it" with scenarios
   play(() => {
     Office { sam, ann, bo, case_id, .. } = take Office()
     ann.send(Server.callbacks.put_back(case_id))
-    advisers = [sam, ann, bo, joined("cy")]
+    advisers = [sam, ann, bo, invited("cy").0]
     simulate(only: [], () => {
       replies = tasks.map_index(4, i => advisers[i].post_call(Server.callbacks.pick_up(case_id)))
       expect replies.count(reply => reply.status() == 200) == 1

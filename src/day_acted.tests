@@ -2,7 +2,6 @@
 import calls { Edit, Seen }
 import test_tabs { css }
 import server/scenarios { wait }
-import ./account { signed_in }
 import ./callbacks { Office, file_for, give, ring }
 import ./line
 import ./choices { Choice }
@@ -10,6 +9,7 @@ import ./main { play }
 import ./model/casework { march }
 import ./model/tallies { BarrierCount, Tally }
 import ./results
+import ./testing/accounts { signed_in }
 
 fn refusal_naming(day: Str) -> Text { "The earliest day that they can have acted is {day}." }
 

@@ -5,7 +5,6 @@ import calls { Edit, Seen }
 import random { Rng }
 import url { Param }
 import server/scenarios { TestClient, kill, start, wait }
-import ./account { signed_in }
 import ./board { Queue }
 import ./callbacks { file_for, listing }
 import ./cases { Status }
@@ -16,7 +15,6 @@ import ./main { play }
 import ./model/attempts { Barrier, Outcome }
 import ./model/casework { Closure, Report, march }
 import ./model/tallies { BarrierCount, LossCount, Tally }
-import ./people { invited }
 import ./plain_line {
   Adviser, Caller, Ending, Pest, PlainCase, PlainLine, Remedy, Said, Step, Village, Wanted, Work,
 }
@@ -25,6 +23,7 @@ import ./recommendations { guidance_for }
 import ./results
 import ./scores { Score }
 import ./suggestions { Caution, LocalRecord, Suggestions }
+import ./testing/accounts { invited, signed_in }
 
 test "the server accepts and shows just what a plain model of the line does" (seed: u32)
     with scenarios {

@@ -1,8 +1,8 @@
 import test_tabs { css }
 import server/scenarios { TestClient, wait }
-import ./account { joined, signed_in }
 import ./callbacks { Office, give_up }
 import ./main { play }
+import ./testing/accounts { invited, signed_in }
 
 pub fn add_farmer(adviser: TestClient, name: Str, phone: Str = "0712 345 678") -> Text {
   adviser.send(Server.farmers.add(Details { name, village: "Kitale", phone }))
@@ -11,7 +11,7 @@ pub fn add_farmer(adviser: TestClient, name: Str, phone: Str = "0712 345 678") -
 test "a caller is found by name, village or whole number, and otherwise added"
     with scenarios, test_tabs {
   play(() => {
-    ann = joined("ann")
+    ann = invited("ann").0
     _ = (add_farmer(ann, "juma", "0733 000 111"), add_farmer(ann, "Rose"))
     (tab, search) = (ann.open_tab("/farmers"), "Name, village or whole phone number")
     expect tab.texts(css(".row-link")) == ["juma", "Rose"]
@@ -37,7 +37,7 @@ test "a caller is found by name, village or whole number, and otherwise added"
 
 test "a number that's pasted from a phone finds its farmer" with scenarios, test_tabs {
   play(() => {
-    ann = joined("ann")
+    ann = invited("ann").0
     _ = add_farmer(ann, "Rose")
     tab = ann.open_tab("/farmers")
     tab.type("Name, village or whole phone number", "\u{202a}+254\u{a0}712\u{a0}345678\u{202c}")
@@ -68,7 +68,7 @@ test "a whole number finds its farmer whatever is between its digits, and part o
   around: Filler,
 ) with scenarios {
   play(() => {
-    ann = joined("ann")
+    ann = invited("ann").0
     _ = (add_farmer(ann, "Juma", "0733 000 111"), add_farmer(ann, "Rose"))
     for between in Filler.all {
       found = ["+254 712 345 678", "0712 345 678", "345 678"].map(number => {
@@ -83,7 +83,7 @@ test "a whole number finds its farmer whatever is between its digits, and part o
 
 test "a household can share a phone, but nobody is added twice" with scenarios {
   play(() => {
-    ann = joined("ann")
+    ann = invited("ann").0
     _ = (add_farmer(ann, "Grace"), add_farmer(ann, "Juma"))
     expect add_farmer(ann, "grace", "+254712345678") fails e
       and e.message.contains("already in the book")
@@ -93,7 +93,7 @@ test "a household can share a phone, but nobody is added twice" with scenarios {
 test "a senior can correct a number that an adviser with no callback can't see"
     with scenarios, test_tabs {
   play(() => {
-    ann = joined("ann")
+    ann = invited("ann").0
     grace = add_farmer(ann, "Grace")
     expect ann.send(Server.farmers.profile(grace)).phone is none
     details = Details { name: "Grace", village: "Kitale", phone: "0712 345 678" }

@@ -2,26 +2,12 @@
 import random
 import tasks
 import server/scenarios { TestClient, anonymous, checkpoint, kill, run_command, start }
-import ./account { mailed_code, signed_in }
 import ./drawn_runs { one_of }
 import ./main { play }
-import ./people { id_of, invited }
 import ./reset
 import ./roles { Role }
-
-// Returns the code in the link.
-fn invite(sender: TestClient, name: Str, role: Role) -> Text {
-  since = checkpoint()
-  sender.send(Server.people.invite(name, "{name}@example.com", role))
-  mailed_code(name, since)
-}
-
-// Uses the link, and returns whether it worked.
-fn accept(code: Str) -> Bool {
-  status = anonymous().post_call(Server.reset.set_password(code, "a-password")).status()
-  expect status is 200 | 400
-  status == 200
-}
+import ./testing/accounts { accept, id_of, invite, invited, mailed_code, signed_in }
+import ./people
 
 fn names_listed(staff: TestClient) -> List<Text> {
   staff.send(Server.people.list()).map(person => copy person.name).sorted()

@@ -1,7 +1,7 @@
 import test_tabs { css }
 import server/scenarios
-import ./account { signed_in }
 import ./main { play }
+import ./testing/accounts { signed_in }
 
 test "an admin sets the time zone, and the line's day follows it" with scenarios, test_tabs {
   play(() => {

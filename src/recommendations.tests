@@ -1,8 +1,7 @@
 import test_tabs { css }
 import server/scenarios { TestClient }
-import ./account { joined }
 import ./main { play }
-import ./people { invited }
+import ./testing/accounts { invited }
 
 // The ids of a problem, and of two recommendations for it.
 pub data SampleBook { worm: Text, neem: Text, ash: Text }
@@ -49,7 +48,7 @@ test "a senior writes, corrects and retires advice" with scenarios, test_tabs {
 
 test "a phone adviser can search the book, but can't change it" with scenarios, test_tabs {
   play(() => {
-    (book, ann) = (write_sample_book(invited("sam", :senior).0), joined("ann"))
+    (book, ann) = (write_sample_book(invited("sam", :senior).0), invited("ann").0)
     _ = ann.send(Server.problems.add(Topic { crop: "Beans", name: "Rust" }))
     tab = ann.open_tab("/advice")
     expect tab.texts(css(".chapter h2")) == ["Beans: Rust", "Maize: Armyworm"]

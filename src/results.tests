@@ -4,13 +4,13 @@
 import calls { Edit }
 import test_tabs { css }
 import server/scenarios { wait }
-import ./account { signed_in }
 import ./board { busy_office }
 import ./callbacks { Office, give, ring }
 import ./farmers { add_farmer }
 import ./line
 import ./main { play }
 import ./season { open_for }
+import ./testing/accounts { signed_in }
 
 test "successes are counted only among those who tried, beside what stopped the rest"
     with scenarios, test_tabs {

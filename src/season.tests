@@ -4,16 +4,15 @@ import calls { Edit, Seen }
 import test_tabs { BrowserTab, css }
 import time
 import server/scenarios { TestClient, wait }
-import ./account { signed_in }
 import ./callbacks { file_for, give, give_up, ring }
 import ./choices { Choice }
 import ./farmers { Details }
 import ./main { play }
 import ./model/casework { march }
-import ./people { invited }
 import ./problems { Topic }
 import ./recommendations { SampleBook, guidance_for, write_sample_book }
 import ./results
+import ./testing/accounts { invited, signed_in }
 
 // Sam is a senior. Each farmer's name has the id of their armyworm case.
 pub data Season {

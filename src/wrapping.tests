@@ -1,8 +1,7 @@
 // Whatever people type wraps, so that no screen has to be scrolled sideways.
 import calls { Edit }
 import test_tabs { BrowserTab, css }
-import server/scenarios { TestClient, anonymous, becomes_true, checkpoint, wait }
-import ./account { mailed_code, signed_in }
+import server/scenarios { TestClient, becomes_true, checkpoint, wait }
 import ./callbacks { Office, give, give_up, ring }
 import ./farmers { Details }
 import ./main { play }
@@ -12,8 +11,8 @@ import ./model/casework { Closure, march }
 import ./problems { Topic }
 import ./recommendations { guidance_for }
 import ./people
-import ./reset
 import ./season { Season, open_for }
+import ./testing/accounts { accept, mailed_code, signed_in }
 
 test "a title of 100 letters with no space fits a phone's screen" with scenarios, test_tabs {
   set_time_limit(2m)
@@ -110,7 +109,7 @@ data WordyOffice {
 fn WordyOffice.new() -> WordyOffice {
   (login, since) = ("w".repeat(60), checkpoint())
   signed_in("admin").send(Server.people.invite(word(100), "{login}@example.com", :senior))
-  anonymous().send(Server.reset.set_password(mailed_code(login, since), "a-password"))
+  expect accept(mailed_code(login, since))
   senior = signed_in(login)
 
   problem_id = senior.send(Server.problems.add(Topic { crop: word(40), name: word(80) }))
