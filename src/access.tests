@@ -2,18 +2,20 @@ import calls { Edit }
 import server/access_test { Customer }
 import server/scenarios { Reply, TestClient, anonymous }
 import server/two_worlds
+import ./callbacks
 import ./choices { Choice }
+import ./farmers { Details }
+import ./line
 import ./main { play }
-import ./model/casework { march }
+import ./people
 import ./problems { Topic }
-import ./recommendations { guidance_for, write_sample_book }
+import ./recommendations
 import ./results
 import ./suggestions
-import ./callbacks { give, give_up, ring }
-import ./farmers { Details, add_farmer }
-import ./line
 import ./testing/accounts { invited, signed_in }
-import ./people
+import ./testing/days { march }
+import ./testing/office { write_sample_book }
+import ./testing/steps { add_farmer, give, give_up, guidance_for, ring }
 
 // The whole line works on the same book, so this tests the roles. It finds each export by itself.
 test "each route refuses those who may not use it" with scenarios {

@@ -5,16 +5,17 @@ import test_tabs { css }
 import time { Date }
 import server/scenarios { TestClient, wait }
 import ./board { Queue }
-import ./callbacks { Office, file_for, give, give_up, listing, ring }
+import ./callbacks
 import ./cases { HistoryLine }
 import ./choices { Choice }
-import ./download { downloaded }
 import ./main { play }
-import ./model/casework { march }
-import ./results
-import ./season { Season, wait_until }
-import ./suggestions
 import ./recommendations
+import ./results
+import ./suggestions
+import ./testing/days { march, wait_until }
+import ./testing/office { Office }
+import ./testing/season { Season }
+import ./testing/steps { downloaded, file_for, give, give_up, listing, ring }
 
 const out_of_range = "Choose a day to ring, from tomorrow to 365 days ahead."
 

@@ -1,43 +1,11 @@
 import test_tabs { css }
 import server/scenarios { becomes_true, wait }
-import ./callbacks { Office, give, give_up, ring }
-import ./farmers { add_farmer }
+import ./callbacks
 import ./main { play }
-import ./model/casework { march }
-import ./recommendations { guidance_for }
+import ./recommendations
 import ./testing/accounts { invited }
-
-// Plays March 1 to 11, for the screens that list and count cases. Ann still holds Grace's callback.
-pub fn busy_office() -> Office {
-  office = Office()
-  Office { ann, bo, book, .. } = office
-  [juma, rose, omar, lila, paul, zuri, tess, noor] = [
-    "Juma", "Rose", "Omar", "Lila", "Paul", "Zuri", "Tess", "Noor",
-  ].map(name => {
-    id = ann.send(Server.callbacks.open(add_farmer(ann, name), book.worm, ""))
-    give(ann, id, book.neem)
-    id
-  }) else panic("there are eight")
-
-  ring(bo, omar, :ended(:not_tried(:cost)), "It's 900 a bottle")
-  ring(bo, lila, :ended(:not_tried(:cost)))
-  ring(bo, tess, :ended(:not_tried(:weather)))
-  for id in [omar, lila, tess] { give(bo, id, book.ash) }
-  wait(24h * 7)
-  ring(bo, juma, :ended(:helped(march(1))))
-  ring(bo, rose, :ended(:failed(march(1))))
-  give(bo, rose, book.ash)
-  ring(bo, omar, :ended(:helped(march(2))))
-  ring(bo, lila, :ended(:helped(march(2))))
-  ring(bo, paul, :acted(march(5)))
-  ring(bo, zuri, :acted(march(4)))
-  ring(bo, tess, :no_answer)
-  give_up(bo, noor, :unreachable)
-  wait(24h * 3)
-  ring(bo, rose, :ended(:failed(march(8))))
-  bo.send(Server.callbacks.put_back(rose))
-  office
-}
+import ./testing/office { Office, busy_office }
+import ./testing/steps { add_farmer, guidance_for }
 
 test "each callback is in one queue, the most overdue first" with scenarios, test_tabs {
   play(() => {

@@ -1,59 +1,15 @@
 // These scenes call the server directly, as anyone who is signed in could.
 import calls { Edit }
 import tasks
-import server/scenarios { TestClient, anonymous, kill, start, wait }
-import ../share/calendar { days_after }
-import ./cases { CaseFile }
-import ./farmers { add_farmer }
-import ./main { play }
-import ./model/casework { march }
-import ./problems { Topic }
-import ./recommendations { SampleBook, guidance_for, write_sample_book }
+import server/scenarios { anonymous, kill, start, wait }
+import ./cases
 import ./line
+import ./main { play }
+import ./problems { Topic }
 import ./testing/accounts { invited, signed_in }
-
-// Sam is a senior. Ann has just opened a case for Grace, so she holds its callback.
-pub data Office {
-  sam: TestClient,
-  ann: TestClient,
-  ann_id: Text,
-  bo: TestClient,
-  book: SampleBook,
-  grace: Text,
-  case_id: Text,
-}
-
-pub fn Office.new() -> Office {
-  ((sam, _), (ann, ann_id)) = (invited("sam", :senior), invited("ann"))
-  (book, grace) = (write_sample_book(sam), add_farmer(ann, "Grace"))
-  case_id = ann.send(Server.callbacks.open(grace, book.worm, "Holes in the leaves"))
-  Office { sam, ann, ann_id, bo: invited("bo").0, book, grace, case_id }
-}
-
-pub fn file_for(adviser: TestClient, id: Str) -> CaseFile { adviser.send(Server.cases.file(id)) }
-
-pub fn listing(adviser: TestClient, id: Str) -> Listing {
-  listings = adviser.send(Server.recommendations.book()).flat_map(chapter => chapter.listings)
-  listings.first_where(it => it.id == id) else panic("it isn't listed")
-}
-
-// Takes the callback and gives some advice, with a callback in three days.
-pub fn give(adviser: TestClient, id: Str, recommendation_id: Str) {
-  adviser.send(Server.callbacks.pick_up(id))
-  call_on = days_after(file_for(adviser, id).today, 3)
-  adviser.send(Server.callbacks.advise(id, Seen.of(listing(adviser, recommendation_id)), call_on))
-}
-
-// Takes the callback and records what the farmer said.
-pub fn ring(adviser: TestClient, id: Str, report: Report, note: Note = "") {
-  adviser.send(Server.callbacks.pick_up(id))
-  adviser.send(Server.callbacks.record(Seen.of(file_for(adviser, id).revision), report, note))
-}
-
-pub fn give_up(adviser: TestClient, id: Str, closure: Closure) {
-  adviser.send(Server.callbacks.pick_up(id))
-  adviser.send(Server.callbacks.close(Seen.of(file_for(adviser, id).revision), closure, ""))
-}
+import ./testing/days { march }
+import ./testing/office { Office }
+import ./testing/steps { file_for, give, give_up, guidance_for, listing, ring }
 
 test "four advisers race for a callback, and exactly one gets it" with scenarios {
   play(() => {

@@ -2,11 +2,10 @@
 import calls { Edit }
 import test_tabs { css }
 import server/scenarios { becomes_true, wait }
-import ./board { busy_office }
-import ./callbacks { Office, give }
-import ./farmers { add_farmer }
 import ./main { play }
-import ./recommendations { guidance_for }
+import ./recommendations
+import ./testing/office { Office, busy_office }
+import ./testing/steps { add_farmer, give, guidance_for }
 
 test "an adviser records a problem and the advice that they gave" with scenarios, test_tabs {
   play(() => {

@@ -1,12 +1,14 @@
-// season.tests says what happened in March, and how the figures are written.
+// testing/season.tests says what happened in March, and screens.tests how the figures are written.
 import test_tabs { BrowserTab, css }
 import server/scenarios
 import ./farmers { Details }
 import ./main { play }
 import ./problems { Topic }
-import ./recommendations { guidance_for }
+import ./recommendations
 import ./results
-import ./season { Season, move_farmer, open_for, rows_in, totals_in }
+import ./testing/screens { rows_in, totals_in }
+import ./testing/season { Season }
+import ./testing/steps { guidance_for, move_farmer, open_for }
 
 fn village_field() -> Text { css("input[role=combobox]") }
 

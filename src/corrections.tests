@@ -4,9 +4,11 @@ import tasks
 import test_tabs { css }
 import extra/data_table { Query }
 import server/scenarios { TestClient, becomes_true, kill, start, wait }
-import ./callbacks { Office, file_for }
-import ./farmers { Details, add_farmer }
+import ./callbacks
+import ./farmers { Details }
 import ./main { play }
+import ./testing/office { Office }
+import ./testing/steps { add_farmer, file_for }
 
 const as_grace = Details { name: "Grace", village: "Kitale", phone: "0712 345 678" }
 const as_rose = Details { name: "Rose", village: "Kitale", phone: "0799 000 000" }

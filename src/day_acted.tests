@@ -2,14 +2,16 @@
 import calls { Edit, Seen }
 import test_tabs { css }
 import server/scenarios { wait }
-import ./callbacks { Office, file_for, give, ring }
-import ./line
+import ./callbacks
 import ./choices { Choice }
+import ./line
 import ./main { play }
-import ./model/casework { march }
 import ./model/tallies { BarrierCount, Tally }
 import ./results
 import ./testing/accounts { signed_in }
+import ./testing/days { march }
+import ./testing/office { Office }
+import ./testing/steps { file_for, give, ring }
 
 fn refusal_naming(day: Str) -> Text { "The earliest day that they can have acted is {day}." }
 

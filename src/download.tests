@@ -1,21 +1,13 @@
-// season.tests says what happened in March.
+// testing/season.tests says what happened in March.
 import test_tabs
-import server/scenarios { TestClient, anonymous }
-import ./callbacks { Office, give, ring }
+import server/scenarios { anonymous }
 import ./main { play }
 import ./problems { Topic }
-import ./recommendations { guidance_for }
-import ./season { Season, move_farmer, open_for }
-
-const header = "Crop,Problem,Recommendation,Village,Given,Helped,Didn't help,Couldn't try,"
-  + "Cost,Not sold nearby,No time or labor,Weather,Unsure how,Not convinced,Another reason,"
-  + "Following,Lost"
-
-// Gives the rows that follow the header.
-pub fn downloaded(adviser: TestClient, query: Str) -> List<List<Text>> {
-  rows = csv.rows(adviser.get("/results.csv?{query}").body, ',') catch _ { panic("it's CSV") }
-  expect rows[0].join(",") == header
-  rows[1..].map(row => copy row)
+import ./recommendations
+import ./testing/office { Office }
+import ./testing/season { Season }
+import ./testing/steps {
+  download_header, downloaded, give, guidance_for, move_farmer, open_for, ring,
 }
 
 test "the download has a row for each recommendation and village within the choice"
@@ -31,7 +23,7 @@ test "the download has a row for each recommendation and village within the choi
     // Without the mark at the start, Excel garbles letters outside ASCII.
     expect file.body
       == [
-        "\u{feff}{header}",
+        "\u{feff}{download_header}",
         "Maize,Armyworm,Spray neem,Kitale,2,1,1,0,0,0,0,0,0,0,0,0,0",
         "Maize,Armyworm,Spray neem,Saboti,2,0,0,1,0,1,0,0,0,0,0,0,1",
         "Maize,Armyworm,Spray neem,,1,0,0,0,0,0,0,0,0,0,0,1,0",

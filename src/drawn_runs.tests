@@ -6,24 +6,26 @@ import random { Rng }
 import url { Param }
 import server/scenarios { TestClient, kill, start, wait }
 import ./board { Queue }
-import ./callbacks { file_for, listing }
+import ./callbacks
 import ./cases { Status }
 import ./choices { Choice }
-import ./download { downloaded }
-import ./farmers { Details, add_farmer }
+import ./farmers { Details }
 import ./main { play }
 import ./model/attempts { Barrier, Outcome }
-import ./model/casework { Closure, Report, march }
+import ./model/casework { Closure, Report }
 import ./model/tallies { BarrierCount, LossCount, Tally }
 import ./plain_line {
   Adviser, Caller, Ending, Pest, PlainCase, PlainLine, Remedy, Said, Step, Village, Wanted, Work,
 }
 import ./problems { Topic }
-import ./recommendations { guidance_for }
+import ./recommendations
 import ./results
 import ./scores { Score }
 import ./suggestions { Caution, LocalRecord, Suggestions }
 import ./testing/accounts { invited, signed_in }
+import ./testing/days { march }
+import ./testing/drawing { one_of }
+import ./testing/steps { add_farmer, downloaded, file_for, guidance_for, listing }
 
 test "the server accepts and shows just what a plain model of the line does" (seed: u32)
     with scenarios {
@@ -93,8 +95,6 @@ table Kind    | weight: F64 {
   days        | 7.0
   restart     | 2.0
 }
-
-pub fn one_of<T: Copy>(edit rng: Rng, choices: [T]) -> T { choices[rng.below(choices.size)] }
 
 // Wholly random steps would nearly all be refused, so most are what an open case needs next, by its
 // holder, with days that are at or near the limits.

@@ -1,12 +1,10 @@
 import test_tabs { css }
 import server/scenarios { TestClient, wait }
-import ./callbacks { Office, give_up }
+import ./callbacks
 import ./main { play }
 import ./testing/accounts { invited, signed_in }
-
-pub fn add_farmer(adviser: TestClient, name: Str, phone: Str = "0712 345 678") -> Text {
-  adviser.send(Server.farmers.add(Details { name, village: "Kitale", phone }))
-}
+import ./testing/office { Office }
+import ./testing/steps { add_farmer, give_up }
 
 test "a caller is found by name, village or whole number, and otherwise added"
     with scenarios, test_tabs {

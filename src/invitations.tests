@@ -2,12 +2,12 @@
 import random
 import tasks
 import server/scenarios { TestClient, anonymous, checkpoint, kill, run_command, start }
-import ./drawn_runs { one_of }
 import ./main { play }
+import ./people
 import ./reset
 import ./roles { Role }
 import ./testing/accounts { accept, id_of, invite, invited, mailed_code, signed_in }
-import ./people
+import ./testing/drawing { one_of }
 
 fn names_listed(staff: TestClient) -> List<Text> {
   staff.send(Server.people.list()).map(person => copy person.name).sorted()

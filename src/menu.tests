@@ -1,8 +1,8 @@
 // The menu is at the side of a wide screen, and at the bottom of a phone's.
 import test_tabs { BrowserTab, css }
 import server/scenarios
-import ./callbacks { Office }
 import ./main { play }
+import ./testing/office { Office }
 
 // The screen's address and heading, and the items that are marked as current.
 fn place_of(tab: BrowserTab) -> (Text, List<Text>, List<Text>) {

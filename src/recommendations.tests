@@ -1,22 +1,9 @@
 import test_tabs { css }
-import server/scenarios { TestClient }
+import server/scenarios
 import ./main { play }
 import ./testing/accounts { invited }
-
-// The ids of a problem, and of two recommendations for it.
-pub data SampleBook { worm: Text, neem: Text, ash: Text }
-
-pub fn guidance_for(title: Str, wait_days: Int) -> Guidance {
-  Guidance { title, instructions: "", wait_days }
-}
-
-// Neem needs 7 days, and ash needs 3.
-pub fn write_sample_book(senior: TestClient) -> SampleBook {
-  worm = senior.send(Server.problems.add(Topic { crop: "Maize", name: "Armyworm" }))
-  neem = senior.send(Server.recommendations.add(worm, guidance_for("Spray neem", 7)))
-  ash = senior.send(Server.recommendations.add(worm, guidance_for("Put ash in the whorl", 3)))
-  SampleBook { worm, neem, ash }
-}
+import ./testing/office { write_sample_book }
+import ./testing/steps { guidance_for }
 
 test "a senior writes, corrects and retires advice" with scenarios, test_tabs {
   play(() => {

@@ -4,13 +4,12 @@
 import calls { Edit }
 import test_tabs { css }
 import server/scenarios { wait }
-import ./board { busy_office }
-import ./callbacks { Office, give, ring }
-import ./farmers { add_farmer }
+import ./callbacks
 import ./line
 import ./main { play }
-import ./season { open_for }
 import ./testing/accounts { signed_in }
+import ./testing/office { Office, busy_office }
+import ./testing/steps { add_farmer, give, open_for, ring }
 
 test "successes are counted only among those who tried, beside what stopped the rest"
     with scenarios, test_tabs {

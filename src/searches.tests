@@ -1,12 +1,12 @@
 // A search finds a name however either of them was typed or pasted.
 import test_tabs { BrowserTab, css }
-import server/scenarios { TestClient, wait }
-import ./callbacks { Office, give }
+import server/scenarios { wait }
 import ./main { play }
 import ./problems { Topic }
-import ./recommendations { guidance_for }
-import ./season { open_for }
-import ./twins { Style, Word, spellings }
+import ./recommendations
+import ./testing/office { Office }
+import ./testing/spellings { Style, Word, spellings }
+import ./testing/steps { give, guidance_for, open_for }
 
 // Types in a screen's search box, and returns what the screen then lists.
 fn search(tab: BrowserTab, address: Str, typed: Str) -> List<Text> {

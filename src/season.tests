@@ -1,115 +1,13 @@
-// One March at the line, for the tests of Results, the download and the villages' lines.
-// Figures are written as given = helped + didn't help + couldn't try + following + lost.
-import calls { Edit, Seen }
-import test_tabs { BrowserTab, css }
-import time
-import server/scenarios { TestClient, wait }
-import ./callbacks { file_for, give, give_up, ring }
+// testing/season.tests says what happened in March, and screens.tests how the figures are written.
+import test_tabs { css }
+import server/scenarios
+import ./callbacks
 import ./choices { Choice }
-import ./farmers { Details }
 import ./main { play }
-import ./model/casework { march }
-import ./problems { Topic }
-import ./recommendations { SampleBook, guidance_for, write_sample_book }
 import ./results
-import ./testing/accounts { invited, signed_in }
-
-// Sam is a senior. Each farmer's name has the id of their armyworm case.
-pub data Season {
-  sam: TestClient,
-  ann: TestClient,
-  book: SampleBook,
-  grace: Text,
-  rose: Text,
-  omar: Text,
-  tess: Text,
-  juma: Text,
-}
-
-// Plays March 1 to 23.
-pub fn Season.new() -> Season {
-  ((sam, _), (ann, _)) = (invited("sam", :senior), invited("ann"))
-  book = write_sample_book(sam)
-  aphids = sam.send(Server.problems.add(Topic { crop: "Beans", name: "Aphids" }))
-  soap = sam.send(Server.recommendations.add(aphids, guidance_for("Spray soapy water", 2)))
-  [grace, rose, omar, tess] = [
-    ("Grace", "Kitale"), ("Rose", "Saboti"), ("Omar", "Saboti"), ("Tess", ""),
-  ].map(((name, village)) => open_for(ann, book.worm, name, village)) else panic("there are four")
-
-  for id in [grace, rose, omar] { give(ann, id, book.neem) }
-  give(ann, tess, book.ash)
-  ring(ann, grace, :acted(march(1)))
-  wait_until(2)
-  ring(ann, omar, :acted(march(2)))
-  ann.send(Server.callbacks.pick_up(tess))
-  ann.send(Server.callbacks.withdraw(Seen.of(file_for(ann, tess).revision)))
-  give(ann, tess, book.neem)
-  wait_until(4)
-  ring(ann, rose, :ended(:not_tried(:not_available)), "The shop has none")
-  give(ann, rose, book.ash)
-  wait_until(7)
-  ring(ann, rose, :ended(:failed(march(4))))
-  wait_until(8)
-  ring(ann, grace, :ended(:helped(march(1))))
-  wait_until(12)
-  give_up(ann, omar, :unreachable)
-  wait_until(15)
-  juma = open_for(ann, book.worm, "Juma", "KITALE")
-  give(ann, juma, book.neem)
-  wait_until(16)
-  ring(ann, juma, :acted(march(16)))
-  give(ann, rose, book.neem)
-  graces_aphids = ann.send(Server.callbacks.open(file_for(ann, grace).farmer_id, aphids, ""))
-  give(ann, graces_aphids, soap)
-  wait_until(19)
-  ring(ann, graces_aphids, :ended(:not_tried(:cost)))
-  wait_until(23)
-  ring(ann, juma, :ended(:failed(march(16))))
-  Season { sam: signed_in("sam"), ann, book, grace, rose, omar, tess, juma }
-}
-
-pub fn wait_until(day: Int) {
-  wait(24h * time.days_between(time.date(Clock.now()), march(day)), jumps: 1)
-}
-
-// Adds a farmer, and returns their new case.
-pub fn open_for(adviser: TestClient, problem_id: Str, name: Str, village: Str) -> Text {
-  farmer_id = adviser.send(Server.farmers.add(Details { name, village, phone: "0712 345 678" }))
-  adviser.send(Server.callbacks.open(farmer_id, problem_id, ""))
-}
-
-pub fn move_farmer(senior: TestClient, case_id: Str, village: Str) {
-  id = file_for(senior, case_id).farmer_id
-  profile = senior.send(Server.farmers.profile(id))
-  was = Details { name: profile.name, village: profile.village, phone: "0712 345 678" }
-  _ = senior.send(Server.farmers.correct(id, Edit.of(was, Details { ..was, village })))
-}
-
-// ## Reading a screen
-
-// The figures in the cards at the top.
-pub fn totals_in(tab: BrowserTab) -> Text {
-  [given, lost, helped, failed, _, untried] =
-    tab.texts(css(".figures dd")) else panic("the cards have six figures")
-  following = tab.texts(css(".score p"))[0].words().list()[2]
-  "{given} = {helped} + {failed} + {untried} + {following} + {lost}"
-}
-
-// Each row of the table, as its name and its figures.
-pub fn rows_in(tab: BrowserTab) -> List<Text> {
-  names = tab.texts(css("tbody .row-link, tbody .village"))
-  cells = tab.texts(css("tbody td:nth-last-child(-n + 6)")).map(first_number)
-  List.filled_by(names.size, row => {
-    "{names[row]} {cells[row * 6]} = {cells[row * 6 + 1..row * 6 + 6].join(" + ")}"
-  })
-}
-
-// A cell may go on with its reasons, and says "None" or "No results yet" for 0.
-fn first_number(cell: Str) -> Text {
-  if cell.starts_with("No") { "0" } else { cell[..cell.bytes.skip(0, digits)] }
-}
-
-const digits = ascii_set("0123456789")
+import ./testing/screens { rows_in, totals_in }
+import ./testing/season { Season }
+import ./testing/steps { give_up, move_farmer, open_for }
 
 // ## Given and lost
 

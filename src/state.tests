@@ -2,8 +2,10 @@
 // would notice if a rule were weakened or removed.
 import ./model/advice_book { Guidance }
 import ./model/attempts { Attempt, Outcome }
-import ./model/casework { Hold, Report, advised_case, march, neem_on }
+import ./model/casework { Hold, Report }
 import ./model/history { Event }
+import ./testing/days { march }
+import ./testing/samples { advised_case, neem_on }
 
 const due_day_rule = "a callback is due on the day that its last call sets"
 const prompt_rule = "only the farmer puts a result's callback off for long"
@@ -91,12 +93,12 @@ fn change_case(edit db: State, id: Str, change: fn(edit Case)) {
   db.cases.put(id, case)
 }
 
-fn open_for(adviser_id: Str, edit db: State, case: Case) {
+fn insert_case(adviser_id: Str, edit db: State, case: Case) {
   db.cases.insert("new", Case { ..case, hold: Hold { adviser_id, since: noon() } })
   db.entries.insert(("new", "1"), entry_by(adviser_id, :opened))
 }
 
-fn reopen_for(adviser_id: Str, edit case: Case) {
+fn reinsert_case(adviser_id: Str, edit case: Case) {
   case.reopen(march(9))
   case.hold = Hold { adviser_id, since: noon() }
 }
@@ -161,18 +163,18 @@ test "only an admin can set the time zone" {
 test "a farmer has one open case for a problem" {
   rule = "a farmer has one open case for a problem"
   graces = Case { farmer_id: "grace", problem_id: "worm", opened_on: march(9), due_on: march(9) }
-  expect broken_rule("bo", db => open_for("bo", edit db, graces)) == rule
+  expect broken_rule("bo", db => insert_case("bo", edit db, graces)) == rule
   expect broken_rule("bo", db => {
     db.problems.insert("rust", Problem { crop: "Beans", name: "Rust" })
-    open_for("bo", edit db, Case { ..graces, problem_id: "rust" })
+    insert_case("bo", edit db, Case { ..graces, problem_id: "rust" })
   }) is none
 
   // Noor's case is closed, so she can have another, but then the first can't be reopened.
   noors = Case { ..graces, farmer_id: "noor" }
-  expect broken_rule("bo", db => open_for("bo", edit db, noors)) is none
+  expect broken_rule("bo", db => insert_case("bo", edit db, noors)) is none
   expect broken_rule("bo", db => {
-    open_for("bo", edit db, noors)
-    change_case(edit db, "closed", case => reopen_for("bo", edit case))
+    insert_case("bo", edit db, noors)
+    change_case(edit db, "closed", case => reinsert_case("bo", edit case))
   }) == rule
 }
 
@@ -327,7 +329,7 @@ test "closing, reopening or advising can't move a callback out of sight" {
   }) == due_day_rule
 
   expect broken_step_rule("bo", "closed", :reopened, case => {
-    reopen_for("bo", edit case)
+    reinsert_case("bo", edit case)
     case.due_on = march(90)
   }) == due_day_rule
 
@@ -386,7 +388,7 @@ test "only its holder adds to a case's history" {
   report = each(Report.no_answer, Report.ended(:helped(march(1))))
   id = each("advised", "left", "closed", "solved")
   expect broken_step_rule("bo", id, :called(report), _ => {}) == rule
-  expect broken_step_rule("bo", "closed", :reopened, case => reopen_for("bo", edit case)) is none
+  expect broken_step_rule("bo", "closed", :reopened, case => reinsert_case("bo", edit case)) is none
   expect broken_step_rule("bo", "closed", :reopened, case => case.reopen(march(9))) == rule
   expect broken_rule("bo", db => db.entries.insert(("no case", "1"), entry_by("bo", :opened)))
     == rule
@@ -442,7 +444,7 @@ test "a case's calls match its attempts, in order" {
 
 test "a case always has its farmer" {
   orphan = Case { farmer_id: "nobody", problem_id: "worm", opened_on: march(9), due_on: march(9) }
-  expect broken_rule("ann", db => open_for("ann", edit db, orphan))
+  expect broken_rule("ann", db => insert_case("ann", edit db, orphan))
     == "a case's farmer and problem exist"
   expect broken_rule("ann", db => db.farmers.remove("grace"))
     == "each change to a farmer adds one correction"

@@ -1,13 +1,14 @@
 import calls { Edit }
 import server/scenarios { TestClient, wait }
-import ./callbacks { Office, give, give_up, ring }
+import ./callbacks
 import ./choices { Choice }
-import ./farmers { add_farmer }
 import ./main { play }
-import ./model/casework { Report, march }
+import ./model/casework { Report }
 import ./problems { Topic }
-import ./recommendations { guidance_for }
 import ./results
+import ./testing/days { march }
+import ./testing/office { Office }
+import ./testing/steps { add_farmer, give, give_up, guidance_for, ring }
 
 fn offers(adviser: TestClient, id: Str) -> List<(Text, Caution?)> {
   adviser.send(Server.suggestions.for_case(id)).offered.map(it => (it.listing.id, it.caution))

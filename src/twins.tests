@@ -1,12 +1,13 @@
 // Names that read the same are the same, however they were typed or pasted.
 import calls { Edit }
-import unicode
 import server/scenarios
-import ./callbacks { Office }
-import ./farmers { Details, add_farmer }
+import ./farmers { Details }
 import ./main { play }
 import ./problems { Topic }
-import ./recommendations { guidance_for }
+import ./recommendations
+import ./testing/office { Office }
+import ./testing/spellings { Spelling, Word }
+import ./testing/steps { add_farmer, guidance_for }
 
 test "a second space doesn't make new advice, a new problem or a new farmer" with scenarios {
   play(() => {
@@ -24,46 +25,6 @@ test "a second space doesn't make new advice, a new problem or a new farmer" wit
 }
 
 // ## Any two spellings
-
-pub table Word | text: Str {
-  leaf         | "leaf"
-  rust         | "rust"
-  leafrust     | "leafrust"
-  cafe         | "caf\u{e9}"
-  bengali      | "গো\u{9dc}া"
-  tamil        | "க\u{bca}டி"
-  korean       | "\u{bcbc}"
-  german       | "rußtau"
-}
-
-table Gap     | text: Str {
-  space       | " "
-  two_spaces  | "  "
-  tab         | "\t"
-  no_break    | "\u{a0}"
-  hidden_mark | " \u{200e} "
-}
-
-pub type Style = plain | capitals | split_accents | zero_width_space | soft_hyphen | padded
-
-pub data Spelling { gap: Gap, style: Style }
-
-pub fn Spelling.of(self, words: [Word]) -> Text {
-  plain = words.map(word => Text(word.text)).join(@gap.text)
-  match @style {
-    :plain => plain
-    :capitals => unicode.upper(plain)
-    :split_accents => unicode.nfd(plain)
-    :zero_width_space => "{plain}\u{200b}"
-    :soft_hyphen => plain.replace("a", "a\u{ad}")
-    :padded => "{@gap.text}{plain}{@gap.text}"
-  }
-}
-
-// Has each style once, and every gap.
-pub fn spellings() -> List<Spelling> {
-  Style.all.map(style => Spelling { gap: Gap.all[Int(style) % Gap.all.size], style })
-}
 
 test "a name is refused just when one with the same words is listed" (
   word: Word,

@@ -1,13 +1,12 @@
 // In the Village and Problem fields, typing an option's whole name chooses it.
 import test_tabs { BrowserTab, css }
 import server/scenarios
-import ./callbacks { Office, give }
 import ./cases
-import ./farmers { add_farmer }
 import ./main { play }
 import ./problems { Topic }
-import ./season { open_for }
-import ./twins { Style, Word, spellings }
+import ./testing/office { Office }
+import ./testing/spellings { Style, Word, spellings }
+import ./testing/steps { add_farmer, give, open_for }
 
 const refusal = "Choose one of the options."
 

@@ -2,17 +2,20 @@
 import calls { Edit }
 import test_tabs { BrowserTab, css }
 import server/scenarios { TestClient, becomes_true, checkpoint, wait }
-import ./callbacks { Office, give, give_up, ring }
+import ./callbacks
 import ./farmers { Details }
 import ./main { play }
 import ./model/advice_book { Guidance }
 import ./model/attempts { Barrier }
-import ./model/casework { Closure, march }
-import ./problems { Topic }
-import ./recommendations { guidance_for }
+import ./model/casework { Closure }
 import ./people
-import ./season { Season, open_for }
+import ./problems { Topic }
+import ./recommendations
 import ./testing/accounts { accept, mailed_code, signed_in }
+import ./testing/days { march }
+import ./testing/office { Office }
+import ./testing/season { Season }
+import ./testing/steps { give, give_up, guidance_for, open_for, ring }
 
 test "a title of 100 letters with no space fits a phone's screen" with scenarios, test_tabs {
   set_time_limit(2m)

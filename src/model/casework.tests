@@ -1,23 +1,5 @@
-import ./advice_book { Guidance }
-
-// The day of March 2027, which is when every scene starts too.
-pub fn march(day: Int) -> Date { days_after(Date { year: 2027, month: 3, day: 1 }, day - 1) }
-
-pub fn neem_on(day: Int) -> Advice {
-  guidance = Guidance { title: "Spray neem", instructions: "", wait_days: 7 }
-  Advice { recommendation_id: "neem", guidance, given_on: march(day) }
-}
-
-// Neem, which needs 7 days, was advised on the 1st, with a callback on the 4th.
-pub fn advised_case() -> Case {
-  Case {
-    farmer_id: "grace",
-    problem_id: "worm",
-    opened_on: march(1),
-    due_on: march(4),
-    stage: :advised(neem_on(1)),
-  }
-}
+import ../testing/days { march }
+import ../testing/samples { advised_case, neem_on }
 
 test "the callback is timed from the day the farmer acted, and not from either call" {
   var case = advised_case()
