@@ -6,11 +6,9 @@ import ./main { play }
 import ./problems { Topic }
 import ./recommendations
 import ./results
-import ./testing/screens { rows_in, totals_in }
+import ./testing/screens { name_field, options_in, pick_name, rows_in, totals_in, type_name }
 import ./testing/season { Season }
 import ./testing/steps { guidance_for, move_farmer, open_for }
-
-fn village_field() -> Text { css("input[role=combobox]") }
 
 fn choose_days(tab: BrowserTab, first: Str, last: Str) {
   tab.type("First day", first)
@@ -19,8 +17,7 @@ fn choose_days(tab: BrowserTab, first: Str, last: Str) {
 }
 
 fn choose_village(tab: BrowserTab, typed: Str, label: Str) {
-  tab.type(village_field(), typed)
-  tab.click(css("[role=option]", text: label))
+  pick_name(tab, typed, label)
   tab.click("Show")
 }
 
@@ -87,12 +84,12 @@ test "a crop and a village narrow Results, and the village goes on to a recommen
   play(() => {
     Season { sam, ann, book, .. } = take Season()
     tab = ann.open_tab("/results")
-    tab.click(village_field())
-    expect tab.texts(css("[role=option]")) == ["Kitale", "Saboti", "No village"]
+    tab.click(name_field())
+    expect options_in(tab) == ["Kitale", "Saboti", "No village"]
     tab.type(css("[name=crop]"), "Maize")
     choose_village(tab, "tal", "Kitale")
-    tab.click(village_field())
-    expect tab.count(css("[role=option]")) == 3
+    tab.click(name_field())
+    expect options_in(tab).size == 3
     tab.press("escape")
     expect totals_in(tab) == "2 = 1 + 1 + 0 + 0 + 0"
     expect rows_in(tab)
@@ -101,8 +98,7 @@ test "a crop and a village narrow Results, and the village goes on to a recommen
     tab.click("Spray neem")
     expect tab.address() == "/results/{book.neem}?village=Kitale"
     for reader in [copy tab, sam.open_tab(tab.address())] {
-      expect totals_in(reader) == "2 = 1 + 1 + 0 + 0 + 0"
-        and reader.value(village_field()) == "Kitale"
+      expect totals_in(reader) == "2 = 1 + 1 + 0 + 0 + 0" and reader.value(name_field()) == "Kitale"
       expect reader.texts(css(".list a")) == ["Juma", "Grace"]
     }
 
@@ -110,7 +106,7 @@ test "a crop and a village narrow Results, and the village goes on to a recommen
     expect totals_in(tab) == "1 = 1 + 0 + 0 + 0 + 0" and tab.texts(css(".list a")) == ["Grace"]
     choose_village(tab, "no", "No village")
     expect totals_in(tab) == "1 = 0 + 0 + 0 + 1 + 0" and tab.count(css(".list a")) == 0
-    tab.type(village_field(), "")
+    tab.type(name_field(), "")
     tab.press("escape")
     tab.click("Show")
     expect totals_in(tab) == "4 = 1 + 0 + 1 + 1 + 1"
@@ -123,7 +119,7 @@ test "the search box narrows only the rows" with scenarios, test_tabs {
     tab.type("Search", "whorl")
     scenarios.wait(1s)
     expect rows_in(tab) == ["Put ash in the whorl 1 = 0 + 1 + 0 + 0 + 0"]
-    expect totals_in(tab) == "4 = 0 + 1 + 1 + 1 + 1" and tab.value(village_field()) == "Saboti"
+    expect totals_in(tab) == "4 = 0 + 1 + 1 + 1 + 1" and tab.value(name_field()) == "Saboti"
   })
 }
 
@@ -132,7 +128,7 @@ test "a village or a crop that nobody has gives zeros, and stays chosen" with sc
     tab = Season().ann.open_tab("/results?village=Endebess")
     tab.click("Show")
     expect totals_in(tab) == "0 = 0 + 0 + 0 + 0 + 0" and rows_in(tab).size == 3
-    expect tab.value(village_field()) == "Endebess"
+    expect tab.value(name_field()) == "Endebess"
 
     tab.visit("/results?crop=Rice")
     tab.click("Show")
@@ -197,10 +193,9 @@ test "a village is found among 500 by part of its name" with scenarios, test_tab
     }
 
     tab = ann.open_tab("/results")
-    tab.click(village_field())
-    expect tab.count(css("[role=option]")) == 500
-    tab.type(village_field(), "BOT")
-    expect tab.texts(css("[role=option]")) == ["Saboti"]
+    tab.click(name_field())
+    expect options_in(tab).size == 500
+    expect type_name(tab, "BOT") == ["Saboti"]
     choose_village(tab, "BOT", "Saboti")
     expect totals_in(tab) == "4 = 0 + 1 + 1 + 1 + 1"
   })

@@ -5,15 +5,20 @@ import ./main { play }
 import ./problems { Topic }
 import ./recommendations
 import ./testing/office { Office }
+import ./testing/screens { type_name }
 import ./testing/spellings { Style, Word, spellings }
 import ./testing/steps { give, guidance_for, open_for }
 
 // Types in a screen's search box, and returns what the screen then lists.
-fn search(tab: BrowserTab, address: Str, typed: Str) -> List<Text> {
-  tab.visit(address)
+fn type_search(tab: BrowserTab, typed: Str) -> List<Text> {
   tab.type(css("main input[type=search]"), typed)
   wait(1s)
   tab.texts(css(".row-link, .village, .chapter h2"))
+}
+
+fn search(tab: BrowserTab, address: Str, typed: Str) -> List<Text> {
+  tab.visit(address)
+  type_search(tab, typed)
 }
 
 fn expect_farmers(tab: BrowserTab, typed: Str, names: List<Text>) {
@@ -51,7 +56,8 @@ test "a problem is found by a name that was typed on another keyboard" with scen
     tab = ann.open_tab("/")
     expect search(tab, "/advice", typed) == ["Rice: {name}"]
     expect search(tab, "/results", typed) == ["Drain the field"]
-    expect options_for(tab, "/farmers/{grace}", typed) == ["Rice: {name}"]
+    tab.visit("/farmers/{grace}")
+    expect type_name(tab, typed) == ["Rice: {name}"]
   })
 }
 
@@ -109,6 +115,8 @@ test "what's found in a table of results is sorted and paged, and a figure can b
 
 // ## Any two spellings
 
+type Input = search_box | name_field
+
 // Saves the name once each as a farmer, a village, a crop, a problem and some advice. Each has a
 // case of its own, in which advice is given.
 fn save_as_everything(office: Office, name: Str) {
@@ -126,12 +134,6 @@ fn save_as_everything(office: Office, name: Str) {
   }
 }
 
-fn options_for(tab: BrowserTab, address: Str, typed: Str) -> List<Text> {
-  tab.visit(address)
-  tab.type(css("input[role=combobox]"), typed)
-  tab.texts(css("[role=option]"))
-}
-
 test "every search finds a name by any spelling of it, and not by another name"
     with scenarios, test_tabs {
   set_time_limit(5m)
@@ -139,23 +141,20 @@ test "every search finds a name by any spelling of it, and not by another name"
     (office, words) = (Office(), [Word.cafe, :bengali, :tamil, :korean, :german])
     save_as_everything(office, spellings()[each(0..Style.all.size)].of(words))
     tab = office.ann.open_tab("/")
-    (box, rows) = ("input[type=search]", ".row-link, .village, .chapter h2")
-    (field, options) = ("input[role=combobox]", "[role=option]")
-    for (address, input, found, count) in [
-      ("/farmers", box, rows, 2),
-      ("/cases", box, rows, 5),
-      ("/advice", box, rows, 3),
-      ("/results", box, rows, 3),
-      ("/results", field, options, 1),
-      ("/results/{office.book.neem}", box, rows, 1),
-      ("/results/{office.book.neem}", field, options, 1),
-      ("/farmers/{office.grace}", field, options, 2),
+    for (address, input, count) in [
+      ("/farmers", Input.search_box, 2),
+      ("/cases", :search_box, 5),
+      ("/advice", :search_box, 3),
+      ("/results", :search_box, 3),
+      ("/results", :name_field, 1),
+      ("/results/{office.book.neem}", :search_box, 1),
+      ("/results/{office.book.neem}", :name_field, 1),
+      ("/farmers/{office.grace}", :name_field, 2),
     ] {
       tab.visit(address)
       for (typed, wanted) in spellings().map(it => (it.of(words), count)) + [("leaf café", 0)] {
-        tab.type(css(input), typed)
-        wait(1s)
-        expect (address, typed, tab.count(css(found))) == (address, typed, wanted)
+        found = if input is :name_field { type_name(tab, typed) } else { type_search(tab, typed) }
+        expect (address, typed, found.size) == (address, typed, wanted)
       }
     }
   })
@@ -170,6 +169,7 @@ test "a problem is found by its whole label, though its crop was saved with a sp
     tab = ann.open_tab("/")
     expect search(tab, "/cases", "Beans: Rust") == ["Juma"]
     expect search(tab, "/advice", "Beans: Rust").size == 1
-    expect options_for(tab, "/farmers/{grace}", "Beans: Rust").size == 1
+    tab.visit("/farmers/{grace}")
+    expect type_name(tab, "Beans: Rust").size == 1
   })
 }

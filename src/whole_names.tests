@@ -5,20 +5,15 @@ import ./cases
 import ./main { play }
 import ./problems { Topic }
 import ./testing/office { Office }
+import ./testing/screens { enter_name }
 import ./testing/spellings { Style, Word, spellings }
 import ./testing/steps { add_farmer, give, open_for }
 
 const refusal = "Choose one of the options."
 
-// Types in the field and leaves it, without picking from the list.
-fn enter(tab: BrowserTab, typed: Str) {
-  tab.type(css("input[role=combobox]"), typed)
-  tab.click(css("h1"))
-}
-
 // Gives how often advice was given in that village, or else the refusal.
 fn given_in(tab: BrowserTab, village: Str) -> Text {
-  enter(tab, village)
+  enter_name(tab, village)
   tab.click("Show")
   (tab.texts(css(".field-error")) + tab.texts(css(".figures dd")))[0]
 }
@@ -58,12 +53,12 @@ test "a problem is chosen by its whole name, though it was saved with stray spac
     _ = ann.send(Server.problems.add(Topic { crop: "Beans ", name: "Leaf  rust" }))
     tab = ann.open_tab("/farmers/{grace}")
     for typed in ["Leaf rust", "Beans: Leaf", "Beans: Leaf rüst"] {
-      enter(tab, typed)
+      enter_name(tab, typed)
       tab.click("Open the case")
       expect tab.texts(css(".field-error")) == [refusal]
     }
 
-    enter(tab, "Beans: Leaf rust")
+    enter_name(tab, "Beans: Leaf rust")
     tab.click("Open the case")
     expect tab.texts(css("h1")) == ["Beans : Leaf rust"]
   })
@@ -99,7 +94,7 @@ test "each field takes any spelling of a whole name, and refuses part of one"
     for i, spelling in spellings() {
       farmer_id = add_farmer(ann, "Caller {i}")
       tab.visit("/farmers/{farmer_id}")
-      enter(tab, "{spelling.of(words)}: {spelling.of(words)}")
+      enter_name(tab, "{spelling.of(words)}: {spelling.of(words)}")
       tab.click("Open the case")
       opened = ann.send(Server.cases.of_farmer(farmer_id)).map(case => copy case.problem)
       expect (spelling, opened) == (spelling, ["{saved}: {saved}"])

@@ -27,3 +27,29 @@ fn first_number(cell: Str) -> Text {
 }
 
 const digits = ascii_set("0123456789")
+
+// ## The Village or Problem field
+// No screen has more than one.
+
+pub fn name_field() -> Text { css("input[role=combobox]") }
+
+// The labels in its list, while that's open.
+pub fn options_in(tab: BrowserTab) -> List<Text> { tab.texts(css("[role=option]")) }
+
+// Types in the field, and returns what its list then offers.
+pub fn type_name(tab: BrowserTab, typed: Str) -> List<Text> {
+  tab.type(name_field(), typed)
+  options_in(tab)
+}
+
+// Types in the field, and picks `label` from its list.
+pub fn pick_name(tab: BrowserTab, typed: Str, label: Str) {
+  tab.type(name_field(), typed)
+  tab.click(css("[role=option]", text: label))
+}
+
+// Types in the field and leaves it, without picking from the list.
+pub fn enter_name(tab: BrowserTab, typed: Str) {
+  tab.type(name_field(), typed)
+  tab.click(css("h1"))
+}
