@@ -1,4 +1,4 @@
-import test_tabs { open_tab }
+import test_tabs { css, open_tab }
 import server/scenarios { anonymous }
 import ./main { play }
 import ./testing/accounts { invited, sign_in_by_form }
@@ -24,5 +24,13 @@ test "a request to join is refused, with a code or without, and adds nobody" wit
     reply = anonymous().post_call(Server.account.join("bo", "bo@example.com", "a-password", code))
     expect reply.status() == 403 and reply.contains("You need an invitation to join.")
     expect anonymous().send(Server.account.sign_in("bo@example.com", "a-password")) fails _
+  })
+}
+
+test "a visitor gets the sign-in form, and no way to create an account" with scenarios, test_tabs {
+  play(() => {
+    tab = open_tab("/results")
+    expect tab.is_visible("New to the line? Ask a senior adviser to invite you.")
+    expect tab.texts(css("button, a")) == ["Sign in", "Forgot your password?"]
   })
 }

@@ -14,6 +14,7 @@ import ./results
 import ./suggestions
 import ./testing/days { march, wait_until }
 import ./testing/office { Office }
+import ./testing/screens { last_line_in }
 import ./testing/season { Season }
 import ./testing/steps { downloaded, file_for, give, give_up, listing, ring }
 
@@ -267,8 +268,7 @@ test "the holder enters the day and a note, and the history shows them" with sce
     tab.click("Record the call")
     expect tab.is_visible("The call is recorded.") and tab.count(css("dialog[open]")) == 0
     expect tab.texts(css(".callback-bar p > *")) == ["Nobody holds this callback", "Due Mar 12"]
-    expect tab.texts(css(".history li:last-child > *"))
-      == ["Asked to be rung on Mar 12", "At her sister's", "Mar 1 · ann"]
+    expect last_line_in(tab) == ["Asked to be rung on Mar 12", "At her sister's", "Mar 1 · ann"]
     expect file_for(ann, case_id).stage == before.stage
     expect not tab.is_visible("Ring another day")
 

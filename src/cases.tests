@@ -3,9 +3,13 @@ import calls { Edit }
 import test_tabs { css }
 import server/scenarios { becomes_true, wait }
 import ./main { play }
+import ./people
 import ./recommendations
+import ./testing/accounts { sign_in_by_form }
+import ./testing/days { wait_until }
 import ./testing/office { Office, busy_office }
-import ./testing/steps { add_farmer, give, guidance_for }
+import ./testing/screens { last_line_in, totals_in }
+import ./testing/steps { add_farmer, file_for, give, guidance_for }
 
 test "an adviser records a problem and the advice that they gave" with scenarios, test_tabs {
   play(() => {
@@ -218,5 +222,141 @@ test "every case is listed, newest first, and can be searched, filtered and sort
     expect tab.texts(css(".row-link")) == ["Juma", "Lila", "Omar"]
     tab.visit("/cases?search=kitale+WHORL")
     expect tab.texts(css(".row-link")) == ["Tess", "Lila", "Omar"]
+  })
+}
+
+test "a case that's passed to a field officer keeps its note, and its advice is lost"
+    with scenarios, test_tabs {
+  play(() => {
+    Office { ann, book, case_id, .. } = take Office()
+    give(ann, case_id, book.neem)
+    wait_until(2)
+    tab = ann.open_tab("/cases/{case_id}")
+    tab.click("Take the callback")
+    tab.click("Close without a result")
+    tab.type(css("[name=closure]"), "Passed to a field officer")
+    tab.type("Closing note", "Visit on Friday")
+    tab.click("Close the case")
+    expect last_line_in(tab)
+      == ["Closed: Passed to a field officer", "Visit on Friday", "Mar 2 · ann"]
+
+    tab.visit("/results/{book.neem}")
+    expect totals_in(tab) == "1 = 0 + 0 + 0 + 0 + 1"
+    expect tab.texts(css("hgroup > *")) == ["Spray neem", "Maize: Armyworm"]
+    expect tab.is_visible("No farmer has reported back on this yet.")
+  })
+}
+
+test "a call with an answer missing, or a day out of range, is refused and changes nothing"
+    with scenarios, test_tabs {
+  set_time_limit(2m)
+  play(() => {
+    Office { ann, book, case_id, .. } = take Office()
+    give(ann, case_id, book.neem)
+    tab = ann.open_tab("/cases/{case_id}")
+    tab.click("Take the callback")
+    before = file_for(ann, case_id)
+    tab.click("Record the call")
+    expect tab.is_visible("Say whether they've tried it.")
+    for (answer, refusal) in [
+      ("Yes", "Enter the day that they tried it."),
+      ("They couldn't", "Choose what stopped them."),
+    ] {
+      tab.click(answer)
+      tab.click("Record the call")
+      expect tab.is_visible(refusal)
+    }
+
+    tab.click("Not yet")
+    out_of_range = "Choose a day to call back, from tomorrow to a year ahead."
+    for (day, refusal) in [
+      ("2027-03-01", out_of_range),
+      ("", "Choose a day to ask again."),
+      ("2028-03-01", out_of_range),
+    ] {
+      tab.type("Ask again on", day)
+      tab.click("Record the call")
+      expect tab.is_visible(refusal)
+    }
+
+    expect file_for(ann, case_id) == before
+    expect tab.texts(css(".callback-bar p > *")) == ["You hold this callback", "Due Mar 4"]
+    tab.type("Ask again on", "2028-02-29")
+    tab.click("Record the call")
+    expect last_line_in(tab)[0] == "Not tried yet, so ask again on Feb 29, 2028"
+  })
+}
+
+test "a day acted at the end of the calendar is refused, and the form stays"
+    with scenarios, test_tabs {
+  play(() => {
+    Office { ann, book, case_id, .. } = take Office()
+    give(ann, case_id, book.neem)
+    tab = ann.open_tab("/cases/{case_id}")
+    tab.click("Take the callback")
+    tab.click("Yes")
+    tab.type("On which day?", "9999-12-31")
+    expect tab.count(css("form p.alert")) == 0 and not tab.is_visible("It helped")
+    tab.click("Record the call")
+    expect tab.value("On which day?") == "9999-12-31" and file_for(ann, case_id).history.size == 2
+  })
+}
+
+test "a farmer who can't tell once the wait is over is rung again in three days"
+    with scenarios, test_tabs {
+  play(() => {
+    Office { ann, book, case_id, .. } = take Office()
+    give(ann, case_id, book.neem)
+    wait_until(9)
+    tab = ann.open_tab("/cases/{case_id}")
+    tab.click("Take the callback")
+    tab.click("Yes")
+    tab.type("On which day?", "2027-03-02")
+    tab.click("Can't tell yet")
+    tab.click("Record the call")
+    expect tab.texts(css(".callback-bar p > *")) == ["Nobody holds this callback", "Due Mar 12"]
+    expect tab.texts(css(".track .done b")) == ["Mar 1", "Mar 2", "Mar 9"]
+    expect last_line_in(tab)[0] == "Tried it on Mar 2"
+    tab.visit("/results/{book.neem}")
+    expect totals_in(tab) == "1 = 0 + 0 + 0 + 1 + 0"
+  })
+}
+
+test "before any advice, a callback can be put back, or go unanswered" with scenarios, test_tabs {
+  play(() => {
+    Office { ann, case_id, .. } = take Office()
+    tab = ann.open_tab("/cases/{case_id}")
+    expect tab.is_visible("0712 345 678")
+    tab.click("Put it back")
+    expect not tab.is_visible("0712 345 678") and tab.is_visible("Due today")
+    expect tab.texts(css(".history strong")) == ["The farmer rang"]
+
+    tab.click("Take the callback")
+    tab.click("No answer")
+    tab.click("Callbacks")
+    tab.click("Coming up (1)")
+    expect tab.texts(css(".queue .who a, .queue small span, .queue .due"))
+      == ["Grace", "They're waiting for advice", "1 unanswered call", "Due tomorrow"]
+  })
+}
+
+test "a call that's half entered outlasts its adviser's being disabled and enabled"
+    with scenarios, test_tabs {
+  set_time_limit(2m)
+  play(() => {
+    Office { sam, ann, ann_id, book, case_id, .. } = take Office()
+    give(ann, case_id, book.neem)
+    tab = ann.open_tab("/cases/{case_id}")
+    for target in ["Take the callback", "They couldn't", "Weather"] { tab.click(target) }
+    tab.type("Note", "Rain all week")
+    sam.send(Server.people.set_disabled(ann_id, true))
+    expect becomes_true(90s, () => tab.is_visible("Your session has ended."))
+    expect not tab.is_visible("Grace")
+
+    sam.send(Server.people.set_disabled(ann_id, false))
+    sign_in_by_form(tab, "ann", "a-password")
+    expect tab.value("Note") == "Rain all week"
+    tab.click("Record the call")
+    expect last_line_in(tab) == ["Couldn't try it: Weather", "Rain all week", "Mar 1 · ann"]
   })
 }

@@ -1,8 +1,9 @@
 import test_tabs { css }
 import server/scenarios
 import ./main { play }
+import ./problems { Topic }
 import ./testing/accounts { invited }
-import ./testing/office { write_sample_book }
+import ./testing/office { Office, write_sample_book }
 import ./testing/steps { guidance_for }
 
 test "a senior writes, corrects and retires advice" with scenarios, test_tabs {
@@ -63,5 +64,28 @@ test "advice isn't listed twice, or edited from a screen that's behind" with sce
     late_edit = Edit.of(neem, guidance_for("Spray neem", 5))
     expect sam.send(Server.recommendations.reword(book.neem, late_edit)) fails e
       and e.code == "changed_elsewhere"
+  })
+}
+
+test "a case that's out of advice leads to its problem, where a senior restores some"
+    with scenarios, test_tabs {
+  set_time_limit(2m)
+  play(() => {
+    Office { sam, book, case_id, .. } = take Office()
+    _ = sam.send(Server.problems.add(Topic { crop: "Beans", name: "Rust" }))
+    for id in [book.neem, book.ash] { sam.send(Server.recommendations.set_retired(id, true)) }
+    tab = sam.open_tab("/results")
+    expect tab.texts(css(".under")) == ["Armyworm (retired advice)", "Armyworm (retired advice)"]
+
+    tab.visit("/cases/{case_id}")
+    expect tab.is_visible("Out of advice")
+    tab.click("See this problem in the advice book")
+    expect tab.texts(css(".chapter h2")) == ["Maize: Armyworm"]
+    tab.click("Restore Spray neem")
+    tab.type("Search", "cassava")
+    expect tab.is_visible("Nothing in the book matches that.")
+
+    tab.visit("/cases/{case_id}")
+    expect tab.is_visible("Needs advice") and tab.texts(css(".offer strong")) == ["Spray neem"]
   })
 }

@@ -64,6 +64,36 @@ test "a problem is chosen by its whole name, though it was saved with stray spac
   })
 }
 
+test "villages that differ by an accent are each chosen by their own name"
+    with scenarios, test_tabs {
+  play(() => {
+    Office { ann, book, .. } = take Office()
+    for i, village in ["Mũrang'a", "Murang'a", "Murang'a"] {
+      give(ann, open_for(ann, book.worm, "Farmer {i}", village), book.neem)
+    }
+
+    tab = ann.open_tab("/results")
+    expect (given_in(tab, "Mu\u{303}rang'a"), given_in(tab, "murang'a")) == ("1", "2")
+  })
+}
+
+test "a space matters before any colon but the crop's" with scenarios, test_tabs {
+  play(() => {
+    Office { ann, grace, .. } = take Office()
+    _ = ann.send(Server.problems.add(Topic { crop: "Beans", name: "Rust : early" }))
+    tab = ann.open_tab("/farmers/{grace}")
+    for typed in ["Beans: Rust: early", "Beans:Rust : early"] {
+      enter_name(tab, typed)
+      tab.click("Open the case")
+      expect tab.texts(css(".field-error")) == [refusal]
+    }
+
+    enter_name(tab, "Beans : Rust : early")
+    tab.click("Open the case")
+    expect tab.texts(css("h1")) == ["Beans: Rust : early"]
+  })
+}
+
 // Beside each name is a longer one that begins with it, and whose figures differ.
 test "each field takes any spelling of a whole name, and refuses part of one"
     with scenarios, test_tabs {

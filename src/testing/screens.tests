@@ -1,6 +1,11 @@
 // Reading a screen, and typing in it.
 import test_tabs { BrowserTab, css }
 
+// ## A case
+
+// The newest line of its history: what happened, any note, and the day and the adviser.
+pub fn last_line_in(tab: BrowserTab) -> List<Text> { tab.texts(css(".history li:last-child > *")) }
+
 // ## Results
 // Figures are written as given = helped + didn't help + couldn't try + following + lost.
 
