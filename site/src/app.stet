@@ -15,7 +15,7 @@ import ./reset_screens
 import ./results_screens
 import ./sign_in { SignInForm }
 
-// The page's settings, which an ordinary app leaves as they are.
+// Stet reads the page's settings from here.
 const config = site.Config {}
 
 // This takes a screen's place if there's no such address, or if a query that the screen awaits is

@@ -1,2 +1,0 @@
-// The book has farmers' details in it, so people join only by invitation.
-pub const anyone_may_join = false
