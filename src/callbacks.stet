@@ -5,7 +5,7 @@ import server/backend { Staff, Tx }
 import ./access
 import ./cases { Revision }
 import ./model/attempts { Advice }
-import ./model/case_rules { may_have_acted_on }
+import ./rules/case_rules { may_have_acted_on }
 import ./model/casework { Case, Closure, Hold, Note, Report }
 import ./model/history { Entry, Event }
 import ./ranking { adds_only_untried }

@@ -1,8 +1,9 @@
 // These tests break each rule in `State.rules` on purpose. The mutations never do, so nothing else
 // would notice if a rule were weakened or removed.
 import ./model/advice_book { Guidance }
-import ./model/attempts { Attempt, Outcome }
+import ./model/attempts { Advice, Attempt, Outcome }
 import ./model/casework { Hold, Report }
+import ./model/corrections { Contact }
 import ./model/history { Event }
 import ./testing/days { march }
 import ./testing/samples { advised_case, neem_on }

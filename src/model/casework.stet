@@ -4,7 +4,7 @@ import time { Date, days_between }
 import server/store
 import ../../share/calendar { days_after }
 import ./attempts { Advice, Attempt, Outcome, has_failed }
-import ./case_rules
+import ../rules/case_rules
 
 pub type Note = Text where it.char_count() <= 2_000, "Keep this to 2,000 characters."
 
