@@ -5,9 +5,9 @@ import server/backend
 import server/http { Request, SignedIn }
 import server/sheets
 import server/verbs { Verbs }
+import ../share/barriers { Barrier }
 import ../share/periods { Period }
 import ./choices { Choice }
-import ./model/attempts { Barrier }
 import ./results { Breakdown }
 import ./scores { Score }
 import ./state { database }
@@ -40,7 +40,7 @@ fn sheet_of(breakdowns: [Breakdown]) -> csv.Writer {
   var sheet = csv.Writer.for_people(',', [:words, :words, :words, :words])
   for heading in ["Crop", "Problem", "Recommendation", "Village"] { sheet.write_cell(heading) }
   for heading in ["Given", "Helped", "Didn't help", "Couldn't try"] { sheet.write_cell(heading) }
-  for barrier in Barrier.all { sheet.write_cell(heading_for(barrier)) }
+  for barrier in Barrier.all { sheet.write_cell(barrier.label()) }
   for heading in ["Following", "Lost"] { sheet.write_cell(heading) }
   sheet.end_row()
 
@@ -61,14 +61,4 @@ fn figures_of(score: Score) -> List<Int> {
     barrier => score.barriers.filter(it => it.barrier == barrier).sum(it => it.count)
   )
   outcomes + reasons + [score.pending, score.lost]
-}
-
-table heading_for(barrier: Barrier) -> Str {
-  :cost           => "Cost"
-  :not_available  => "Not sold nearby"
-  :labor          => "No time or labor"
-  :weather        => "Weather"
-  :not_understood => "Unsure how"
-  :not_convinced  => "Not convinced"
-  :other          => "Another reason"
 }

@@ -5,13 +5,14 @@ import calls { Edit, Seen }
 import random { Rng }
 import url { Param }
 import server/scenarios { TestClient, kill, start, wait }
+import ../share/barriers { Barrier }
 import ./board { Queue }
 import ./callbacks
 import ./cases { Status }
 import ./choices { Choice }
 import ./farmers { Details }
 import ./main { play }
-import ./model/attempts { Barrier, Outcome }
+import ./model/attempts { Outcome }
 import ./model/casework { Closure, Report }
 import ./model/tallies { BarrierCount, LossCount, Tally }
 import ./plain_line {

@@ -1,10 +1,11 @@
 // What each figure means, for the claims about what Results and the suggestions send. None of this
 // is run, and it shares no code with scores.stet or tallies.stet, which it checks.
 import time { Date, days_between }
+import ../share/barriers { Barrier }
 import ../share/names
 import ../share/periods { Period }
 import ./choices { Choice }
-import ./model/attempts { Advice, Attempt, Barrier, Outcome }
+import ./model/attempts { Advice, Attempt, Outcome }
 import ./model/casework { Case, Closure }
 import ./model/contacts { Farmer }
 import ./model/tallies { BarrierCount, Tally }

@@ -1,6 +1,6 @@
 // A plain model of the whole line, written from SPEC.md and NOTES.md. It shares no logic with the
 // server, which drawn_runs.tests compares it with. Days are those of March, and run past its end.
-import ./model/attempts { Barrier }
+import ../share/barriers { Barrier }
 import ./model/casework { Closure }
 
 pub type Adviser = ann | bo | sam  // Sam is a senior.

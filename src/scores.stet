@@ -1,8 +1,9 @@
 // Gathers what came of each recommendation. Results and the suggestions both get their figures
 // here, and figures.stet says what those have to be.
+import ../share/barriers { Barrier }
 import ../share/periods { Period }
 import ./figures { Figure, Question, counted_within, counted_in, counts_as, figure_in }
-import ./model/attempts { Barrier, Outcome }
+import ./model/attempts { Outcome }
 import ./model/casework { Case, Closure }
 import ./model/tallies { BarrierCount, Fate, LossCount, Tally, count_barriers, count_losses }
 import ./state { State }

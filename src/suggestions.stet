@@ -1,10 +1,11 @@
 // What to advise next in a case.
 import server/backend { User }
+import ../share/barriers { Barrier }
 import ../share/names
 import ../share/periods { Period }
 import ./access
 import ./figures { Figure, counted, counted_within, is_of_outcomes, shown_by }
-import ./model/attempts { Attempt, Barrier, has_failed }
+import ./model/attempts { Attempt, has_failed }
 import ./model/casework { Case }
 import ./model/tallies { BarrierCount, Tally }
 import ./ranking { chance, goes_before, is_doubtful, may_offer }

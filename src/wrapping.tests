@@ -2,11 +2,11 @@
 import calls { Edit }
 import test_tabs { BrowserTab, css }
 import server/scenarios { TestClient, becomes_true, checkpoint, wait }
+import ../share/barriers { Barrier }
 import ./callbacks
 import ./farmers { Details }
 import ./main { play }
 import ./model/advice_book { Guidance }
-import ./model/attempts { Barrier }
 import ./model/casework { Closure }
 import ./people
 import ./problems { Topic }

@@ -112,7 +112,7 @@ view Offer(offer: Suggestion, village: Str) {
 fn warning(caution: Caution) -> Text {
   match caution {
     :could_not_try(barrier) =>
-      "This farmer couldn't try it before: {words.barrier(barrier).lower_ascii()}."
+      "This farmer couldn't try it before: {barrier.label().lower_ascii()}."
     :failed_in_another_case => "It didn't help this farmer in another case."
   }
 }

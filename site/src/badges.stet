@@ -19,7 +19,7 @@ pub view BarrierBadges(barriers: [BarrierCount]) {
   <span class="chips">
     for met in barriers {
       <span class="badge warning">
-        <CountedReason reason={words.barrier(met.barrier)} count={met.count}/>
+        <CountedReason reason={met.barrier.label()} count={met.count}/>
       </span>
     }
   </span>

@@ -2,10 +2,11 @@
 import calls
 import time { Date }
 import widgets/toasts
+import ../../share/barriers { Barrier }
 import ../../share/calendar { days_after }
 import ../../src/callbacks
 import ../../src/cases { CaseFile }
-import ../../src/model/attempts { Advice, Barrier }
+import ../../src/model/attempts { Advice }
 import ../../src/model/casework { Note, Report }
 import ./advice_form { usual_days_to_act }
 import ./layout { Field }
@@ -108,7 +109,7 @@ view BarrierChoices() {
     <legend>"What stopped them?"</legend>
     for barrier in Barrier.all {
       <label>
-        <input type="radio" name="barrier" value={barrier.name}/>{words.barrier(barrier)}
+        <input type="radio" name="barrier" value={barrier.name}/>{barrier.label()}
       </label>
     }
   </fieldset>

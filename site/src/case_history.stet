@@ -39,7 +39,7 @@ fn describe_call(report: Report, today: Date) -> Text {
     :acted(day) => "Tried it on {words.day(day, today)}"
     :ended(:helped(day)) => "It helped, after trying it on {words.day(day, today)}"
     :ended(:failed(day)) => "It didn't help, after trying it on {words.day(day, today)}"
-    :ended(:not_tried(barrier)) => "Couldn't try it: {words.barrier(barrier)}"
+    :ended(:not_tried(barrier)) => "Couldn't try it: {barrier.label()}"
   }
 }
 

@@ -181,8 +181,6 @@ view OutcomeBadge(outcome: Outcome) {
   match outcome {
     :helped(_) => <span class="badge success">"Helped"</span>
     :failed(_) => <span class="badge danger">"Didn't help"</span>
-    :not_tried(barrier) => <span class="badge warning">
-      "Couldn't try: {words.barrier(barrier)}"
-    </span>
+    :not_tried(barrier) => <span class="badge warning">"Couldn't try: {barrier.label()}"</span>
   }
 }

@@ -48,7 +48,7 @@ pub view ScoreCards(score: Score) {
       </dl>
       <dl class="reasons barriers">
         for met in score.barriers {
-          <ReasonBar reason={words.barrier(met.barrier)} count={met.count} total={@tally.untried}/>
+          <ReasonBar reason={met.barrier.label()} count={met.count} total={@tally.untried}/>
         }
       </dl>
     </div>

@@ -3,7 +3,6 @@ import locale
 import time { Date }
 import ../../share/names
 import ../../src/cases { Status }
-import ../../src/model/attempts { Barrier }
 import ../../src/model/casework { Closure }
 import ../../src/model/tallies { Tally }
 import ../../src/problems { Topic }
@@ -51,16 +50,6 @@ pub table status(of: Status) -> Str {
   :acted         => "Awaiting result"
   :solved        => "Solved"
   :closed        => "Closed"
-}
-
-pub table barrier(of: Barrier) -> Str {
-  :cost           => "Cost"
-  :not_available  => "Not sold nearby"
-  :labor          => "No time or labor"
-  :weather        => "Weather"
-  :not_understood => "Unsure how"
-  :not_convinced  => "Not convinced"
-  :other          => "Another reason"
 }
 
 pub table closure(of: Closure) -> Str {

@@ -1,14 +1,12 @@
 // One piece of advice to one farmer, and what came of it.
 import time { Date, days_between }
+import ../../share/barriers { Barrier }
 import ../../share/calendar { days_after }
 import ../../share/names
 import ./advice_book { Guidance }
 
 // This has its own copy of the guidance, so editing the book can't change what a farmer was told.
 pub data Advice { recommendation_id: Text, guidance: Guidance, given_on: Date }
-
-// Why a farmer couldn't try some advice.
-pub type Barrier = cost | not_available | labor | weather | not_understood | not_convinced | other
 
 // A result can't be written without the day that the farmer acted, so untried advice can't have
 // one.

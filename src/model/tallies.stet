@@ -1,5 +1,6 @@
 // Counting what came of some advice.
-import ./attempts { Barrier, Outcome }
+import ../../share/barriers { Barrier }
+import ./attempts { Outcome }
 import ./casework { Closure }
 
 // Where one giving of some advice stands. It's lost if its case was closed while following it.
