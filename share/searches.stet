@@ -2,6 +2,7 @@
 // of each name and of what was typed, so it can't tell two spellings of one name apart.
 import text_search
 import ./names
+import ./topics
 
 // Gives the rows that have each typed word as part of one of their names, whatever the accents.
 pub fn matching<T: Owned>(
@@ -27,5 +28,6 @@ pub fn matching<T: Owned>(
   rows
 }
 
-// In "Maize : Armyworm", the space before the colon was saved at the end of the crop.
-fn as_searched(name: Str) -> Text { text_search.fold(names.key(name)).replace(" :", ":") }
+fn as_searched(name: Str) -> Text {
+  topics.without_stray_spaces(text_search.fold(names.key(name)))
+}

@@ -5,6 +5,7 @@ import time { Date }
 import extra/data_table { Query, ServerPage }
 import server/backend { Now, User }
 import ../share/searches
+import ../share/topics
 import ./access
 import ./access { Holding }
 import ./account
@@ -101,7 +102,7 @@ pub fn summarize(db: State, user: User, now: Moment, id: Str) -> CaseRow {
     id,
     farmer: farmer.name,
     village: farmer.village,
-    problem: "{problem.crop}: {problem.name}",
+    problem: topics.label(problem.crop, problem.name),
     status: status_of(db, case),
     advice: advice?.guidance.title else "",
     opened_on: case.opened_on,

@@ -1,9 +1,9 @@
 // Records a farmer's problem, and goes on to the case, where the advice is chosen.
 import router
 import widgets/combobox { Option }
-import ../../share/names
+import ../../share/topics
 import ../../src/callbacks
-import ../../src/problems { ListedProblem, Topic }
+import ../../src/problems { ListedProblem }
 import ./book_forms { NewProblemDialog }
 import ./name_select { NameSelect }
 import ./words
@@ -13,7 +13,7 @@ pub view NewCaseForm(farmer_id: Str, known_problems: [ListedProblem]) {
   var is_adding = false
   var added_id = ""
   live options = known_problems.map(it => Option { value: it.id, label: words.topic(it.topic) })
-  live topics = Map.of(known_problems, it => (it.id, it.topic))
+  live by_id = Map.of(known_problems, it => (it.id, it.topic))
 
   <form
     class="card"
@@ -34,7 +34,7 @@ pub view NewCaseForm(farmer_id: Str, known_problems: [ListedProblem]) {
         required
         options={@options}
         typed={@search}
-        is_named={it => is_name_of(@topics[it.value], @search)}
+        is_named={it => topics.is_label_of(@search, @by_id[it.value].crop, @by_id[it.value].name)}
         initial={@options.first_where(it => it.value == @added_id)}
         on.search={@search = value}
       />
@@ -50,10 +50,4 @@ pub view NewCaseForm(farmer_id: Str, known_problems: [ListedProblem]) {
   if @is_adding {
     <NewProblemDialog on.add={(@added_id, @search) = (value, "")} on.close={@is_adding = false}/>
   }
-}
-
-// The crop is a name of its own, so a space between it and the colon makes no difference.
-fn is_name_of(topic: Topic, typed: Str) -> Bool {
-  crop = names.key(topic.crop)
-  [":", " :"].any(colon => names.key("{crop}{colon} {topic.name}") == names.key(typed))
 }

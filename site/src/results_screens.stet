@@ -2,6 +2,7 @@
 import icons { Icon }
 import locale
 import extra/data_table
+import ../../share/topics
 import ../../src/choices { Choice }
 import ../../src/model/attempts { Outcome }
 import ../../src/results { ResultRow, VillageRow }
@@ -117,7 +118,10 @@ view ResultScreen(
   })
 
   <title>{@detail.row.title}</title>
-  <hgroup><h1>{@detail.row.title}</h1><p>"{@detail.row.crop}: {@detail.row.problem}"</p></hgroup>
+  <hgroup>
+    <h1>{@detail.row.title}</h1>
+    <p>{topics.label(@detail.row.crop, @detail.row.problem)}</p>
+  </hgroup>
   <ChoiceForm
     offered={@offered}
     has_crop={false}

@@ -2,6 +2,7 @@
 import locale
 import time { Date }
 import ../../share/names
+import ../../share/topics
 import ../../src/cases { Status }
 import ../../src/model/casework { Closure }
 import ../../src/model/tallies { Tally }
@@ -14,7 +15,7 @@ pub table role(of: Role) -> Str {
   :admin   => "Admin"
 }
 
-pub fn topic(of: Topic) -> Text { "{of.crop}: {of.name}" }
+pub fn topic(of: Topic) -> Text { topics.label(of.crop, of.name) }
 
 // A village that's really called "No village" is put in quotes, to tell the two apart.
 pub fn village(name: Str) -> Text {
