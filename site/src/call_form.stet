@@ -34,7 +34,7 @@ pub view CallForm(file: CaseFile, advice: Advice, known_day: Date?) {
   var answer: Answer? = if known_day is none { none } else { Answer.tried }
   var acted_on = known_day
   live decision = calls.deciding_on(file.revision)
-  live result_day = @acted_on?.plus_days(advice.guidance.wait_days)
+  live result_day = calendar.result_day(@acted_on, advice.guidance.wait_days)
   live has_waited = @result_day is some(day) and day <= file.today
 
   fn record(follow_up: FollowUp) {

@@ -1,6 +1,6 @@
 // The advice that a case is following, and how far it has got.
 import time { Date }
-import ../../share/calendar { days_after }
+import ../../share/calendar
 import ../../src/cases { CaseFile }
 import ../../src/model/attempts { Advice }
 import ./call_form { CallForm }
@@ -8,7 +8,7 @@ import ./words
 
 pub view FollowedAdvice(file: CaseFile, advice: Advice, acted_on: Date?) {
   live guidance = advice.guidance
-  live result_day = acted_on.map(day => days_after(day, @guidance.wait_days))
+  live result_day = calendar.result_day(acted_on, @guidance.wait_days)
 
   <div class="card stack">
     <h2>{@guidance.title}</h2>

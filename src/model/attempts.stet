@@ -1,7 +1,7 @@
 // One piece of advice to one farmer, and what came of it.
 import time { Date, days_between }
 import ../../share/barriers { Barrier }
-import ../../share/calendar { days_after }
+import ../../share/calendar
 import ../../share/names
 import ./advice_book { Guidance }
 
@@ -24,7 +24,10 @@ pub fn is_timely(advice: Advice, outcome: Outcome, recorded_on: Date) -> Bool {
 }
 
 // The first day on which a result can be recorded.
-pub fn Advice.result_day(self, acted_on: Date) -> Date { days_after(acted_on, @guidance.wait_days) }
+pub fn Advice.result_day(self, acted_on: Date) -> Date {
+  calendar.result_day(acted_on, @guidance.wait_days)
+    else panic("a day acted is far from the calendar's end")
+}
 
 // A senior can retitle an entry and give its title to another. Both are then this advice.
 pub fn Advice.is_same_as(self, recommendation_id: Str, title: Str) -> Bool {
