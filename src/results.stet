@@ -1,13 +1,11 @@
 // How each recommendation has done. Every figure is counted from the cases when it's asked for.
 import fields
-import time { Date }
 import server/backend { User }
 import ../share/names
-import ../share/periods { Period }
 import ./access
 import ./choices { Choice }
+import ./field_reports { FieldReport }
 import ./figures { Figure, counted_for, counted_within, days_in, is_chosen, village_in }
-import ./model/attempts { Outcome }
 import ./scores { Findings, Giving, Score, findings_for }
 import ./state { State }
 import ./villages { Villages }
@@ -30,14 +28,9 @@ pub VillageRow is fields.Fields
 
 pub data Overview { total: Score, rows: List<ResultRow> }
 
-// What one farmer said in the end about some advice.
-pub data FieldReport { case_id: Text, farmer: Text, outcome: Outcome, day: Date, note: Text }
-
 pub data Detail { row: ResultRow, villages: List<VillageRow>, latest: List<FieldReport> }
 
 pub data Breakdown { row: ResultRow, villages: List<VillageRow> }
-
-const max_reports = 50
 
 export query overview(_user: User, db: State, choice: Choice) -> Overview {
   claim if succeeds {
@@ -94,7 +87,7 @@ export query detail(_user: User, db: State, id: Text, choice: Choice) -> Detail 
   Detail {
     row,
     villages: by_village,
-    latest: latest_reports(db, known, problem_id, id, period, village),
+    latest: field_reports.latest(db, known, problem_id, id, period, village),
   }
 }
 
@@ -230,50 +223,6 @@ fn village_row(village: Str, name: Str, givings: List<Giving>) -> VillageRow {
   }
 
   VillageRow { village, name, score: Findings { givings }.score() }
-}
-
-// Entries' ids sort in the order that they were made, across all the cases.
-fn latest_reports(
-  db: State,
-  known: Villages,
-  problem_id: Str,
-  id: Str,
-  period: Period,
-  village: Text?,
-) -> List<FieldReport> {
-  var places = List<(Text, Text)>()
-  for row in db.cases.all_with_key(it => it.problem, problem_id) {
-    case = row.value()
-    is_wanted =
-      case.attempts.map(it => it.advice.recommendation_id == id and period.has(it.advice.given_on))
-    if not is_wanted.has(true) { continue }
-    if village is some(key) and known.key_for(db, case.farmer_id) != key { continue }
-    for position, (case_id, entry_id) in calls_that_ended_advice(db, row.key()) {
-      if is_wanted[position] { places.push((entry_id, case_id)) }
-    }
-  }
-
-  places.sort()
-  places.reverse()
-  places.truncate(max_reports)
-  places.map(((entry_id, case_id)) => report_at(db, case_id, entry_id))
-}
-
-// Gives one entry's key for each of the case's attempts, in the same order.
-fn calls_that_ended_advice(db: State, case_id: Str) -> List<(Text, Text)> {
-  var keys = List<(Text, Text)>()
-  for row in db.entries.all().under(case_id) {
-    if row.read(entry => entry.event is :called(:ended(_))) { keys.push(row.key()) }
-  }
-
-  keys
-}
-
-fn report_at(db: State, case_id: Str, entry_id: Str) -> FieldReport {
-  farmer = access.farmer(db, access.case(db, case_id).farmer_id).name
-  entry = db.entries.get((case_id, entry_id)) else panic("its key came from the table")
-  :called(:ended(outcome)) = entry.event else panic("it ended some advice")
-  FieldReport { case_id, farmer, outcome, day: entry.day, note: entry.note }
 }
 
 // ## For the claims
