@@ -48,25 +48,15 @@ export query overview(_user: User, db: State, choice: Choice) -> Overview {
     every id: Text { has_row(result.rows, id) == is_listed(db, id, choice) }
   }
 
-  (period, village, known) = (choice.period(), choice.village_key(), Villages(db))
+  (village, chosen) = (choice.village_key(), chosen_advice(db, Villages(db), choice))
   var rows = List<ResultRow>(), total = Findings {}
-  problem_ids = problems_of(db, choice)
-  for done, problem_id in problem_ids {
+  for done, (id, everywhere) in chosen {
     invariant adds_up(total, rows) and every row in rows { is_counted_truly(db, choice, row) }
-    invariant every id: Text { has_row(rows, id) == is_under(db, id, problem_ids[..done]) }
+    invariant every other: Text { has_row(rows, other) == has_advice(chosen[..done], other) }
 
-    found = findings_for(db, known, problem_id, period)
-    for id, findings in found {
-      invariant adds_up(total, rows) and every row in rows { is_counted_truly(db, choice, row) }
-      invariant every other: Text {
-        is_done = found.has(other) and not _rest.has(other)
-        has_row(rows, other) == (is_done or is_under(db, other, problem_ids[..done]))
-      }
-
-      chosen = findings.in_village(village)
-      rows.push(result_row(db, id, chosen))
-      total.add(chosen)
-    }
+    findings = everywhere.in_village(village)
+    rows.push(result_row(db, id, findings))
+    total.add(findings)
   }
 
   Overview { total: total.score(), rows }
@@ -101,31 +91,37 @@ pub fn breakdowns(db: State, choice: Choice) -> List<Breakdown> {
     every id: Text { has_breakdown(result, id) == is_listed(db, id, choice) }
   }
 
-  (period, known) = (choice.period(), Villages(db))
-  var all = List<Breakdown>()
-  problem_ids = problems_of(db, choice)
-  for done, problem_id in problem_ids {
-    invariant every it in all { is_true_breakdown(db, choice, it) }
-    invariant every id: Text {
-      has_breakdown(all, id) == is_under(db, id, problem_ids[..done])
-    }
-
-    found = findings_for(db, known, problem_id, period)
-    for id, findings in found {
-      invariant every it in all { is_true_breakdown(db, choice, it) }
-      invariant every other: Text {
-        is_done = found.has(other) and not _rest.has(other)
-        has_breakdown(all, other) == (is_done or is_under(db, other, problem_ids[..done]))
-      }
-
-      all.push(break_down(db, known, choice, id, findings))
-    }
-  }
-
-  all
+  known = Villages(db)
+  chosen_advice(db, known, choice)
+    .map(((id, findings)) => break_down(db, known, choice, id, findings))
 }
 
-// `findings` are those for the choice's days, in every village.
+// Gives the id of each recommendation that Results lists, in its usual order, with the findings for
+// the chosen days in every village.
+fn chosen_advice(db: State, known: Villages, choice: Choice) -> List<(Text, Findings)> {
+  claim if succeeds {
+    every (id, findings) in result { are_found_truly(db, choice, id, findings) }
+  }
+
+  claim if succeeds {
+    every id: Text { has_advice(result, id) == is_listed(db, id, choice) }
+  }
+
+  period = choice.period()
+  var chosen = List<(Text, Findings)>()
+  problem_ids = problems_of(db, choice)
+  for done, problem_id in problem_ids {
+    invariant every (id, findings) in chosen { are_found_truly(db, choice, id, findings) }
+    invariant every id: Text {
+      has_advice(chosen, id) == is_under(db, id, problem_ids[..done])
+    }
+
+    chosen.append(findings_for(db, known, problem_id, period).into_list())
+  }
+
+  chosen
+}
+
 fn break_down(
   db: State,
   known: Villages,
@@ -133,12 +129,7 @@ fn break_down(
   id: Str,
   findings: Findings,
 ) -> Breakdown {
-  proved require every figure: Figure {
-    every village: Text? {
-      findings.figure_at(figure, village)
-        == counted_within(db, id, figure, days_in(choice), village)
-    }
-  }
+  proved require are_found_truly(db, choice, id, findings)
 
   claim if succeeds {
     result.row.id == id and is_true_breakdown(db, choice, result)
@@ -227,6 +218,16 @@ fn village_row(village: Str, name: Str, givings: List<Giving>) -> VillageRow {
 
 // ## For the claims
 
+// Whether these are the advice's findings for the choice's days, in every village.
+spec fn are_found_truly(db: State, choice: Choice, id: Str, findings: Findings) -> Bool {
+  every figure: Figure {
+    every village: Text? {
+      findings.figure_at(figure, village)
+        == counted_within(db, id, figure, days_in(choice), village)
+    }
+  }
+}
+
 spec fn is_counted_truly(db: State, choice: Choice, row: ResultRow) -> Bool {
   every figure: Figure {
     row.score.figure(figure) == counted_for(db, row.id, figure, choice)
@@ -265,6 +266,10 @@ spec fn adds_up(total: Findings, rows: [ResultRow]) -> Bool {
 }
 
 spec fn has_row(rows: [ResultRow], id: Str) -> Bool { rows.count(row => row.id == id) > 0 }
+
+spec fn has_advice(chosen: [(Text, Findings)], id: Str) -> Bool {
+  chosen.count(it => it.0 == id) > 0
+}
 
 spec fn is_under(db: State, id: Str, problem_ids: [Text]) -> Bool {
   db.recommendations.row(id) is some(listed) and problem_ids.has(listed.problem_id)
