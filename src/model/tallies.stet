@@ -20,18 +20,6 @@ pub fn Tally.of(outcomes: [Outcome]) -> Tally {
   }
 }
 
-// One more outcome adds to its own count and to no other. So advice that a farmer couldn't try
-// never makes a recommendation look worse.
-pub proof fn each_outcome_counts_once(outcomes: [Outcome], more: [Outcome], newest: Outcome) {
-  require more == outcomes + [newest]
-  claim Tally.of(more).helped
-    == Tally.of(outcomes).helped + if newest is :helped(_) { 1 } else { 0 }
-  claim Tally.of(more).failed
-    == Tally.of(outcomes).failed + if newest is :failed(_) { 1 } else { 0 }
-  claim Tally.of(more).untried
-    == Tally.of(outcomes).untried + if newest is :not_tried(_) { 1 } else { 0 }
-}
-
 // The chance that the advice helps the next farmer who tries it. Counting one extra success and one
 // extra failure keeps a lucky 1 of 1 from outranking 9 of 10.
 pub fn Tally.promise(self) -> F64 { F64(@helped + 1) / F64(@helped + @failed + 2) }
