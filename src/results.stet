@@ -2,6 +2,7 @@
 import fields
 import server/backend { User }
 import ../share/names
+import ../share/periods { Period }
 import ./access
 import ./choices { Choice }
 import ./field_reports { FieldReport }
@@ -48,7 +49,8 @@ export query overview(_user: User, db: State, choice: Choice) -> Overview {
     every id: Text { has_row(result.rows, id) == is_listed(db, id, choice) }
   }
 
-  (village, chosen) = (choice.village_key(), chosen_advice(db, Villages(db), choice))
+  (period, village, known) = (choice.period(), choice.village_key(), Villages(db))
+  chosen = chosen_advice(db, known, choice, period)
   var rows = List<ResultRow>(), total = Findings {}
   for done, (id, everywhere) in chosen {
     invariant adds_up(total, rows) and every row in rows { is_counted_truly(db, choice, row) }
@@ -91,27 +93,26 @@ pub fn breakdowns(db: State, choice: Choice) -> List<Breakdown> {
     every id: Text { has_breakdown(result, id) == is_listed(db, id, choice) }
   }
 
-  known = Villages(db)
-  chosen_advice(db, known, choice)
+  (period, known) = (choice.period(), Villages(db))
+  chosen_advice(db, known, choice, period)
     .map(((id, findings)) => break_down(db, known, choice, id, findings))
 }
 
 // Gives the id of each recommendation that Results lists, in its usual order, with the findings for
-// the chosen days in every village.
-fn chosen_advice(db: State, known: Villages, choice: Choice) -> List<(Text, Findings)> {
-  claim if succeeds {
-    every (id, findings) in result { are_found_truly(db, choice, id, findings) }
-  }
+// the period in every village.
+fn chosen_advice(
+  db: State,
+  known: Villages,
+  choice: Choice,
+  period: Period,
+) -> List<(Text, Findings)> {
+  claim every (id, findings) in result { are_found_truly(db, period, id, findings) }
+  claim every id: Text { has_advice(result, id) == is_listed(db, id, choice) }
 
-  claim if succeeds {
-    every id: Text { has_advice(result, id) == is_listed(db, id, choice) }
-  }
-
-  period = choice.period()
   var chosen = List<(Text, Findings)>()
   problem_ids = problems_of(db, choice)
   for done, problem_id in problem_ids {
-    invariant every (id, findings) in chosen { are_found_truly(db, choice, id, findings) }
+    invariant every (id, findings) in chosen { are_found_truly(db, period, id, findings) }
     invariant every id: Text {
       has_advice(chosen, id) == is_under(db, id, problem_ids[..done])
     }
@@ -129,7 +130,7 @@ fn break_down(
   id: Str,
   findings: Findings,
 ) -> Breakdown {
-  proved require are_found_truly(db, choice, id, findings)
+  proved require are_found_truly(db, days_in(choice), id, findings)
 
   claim if succeeds {
     result.row.id == id and is_true_breakdown(db, choice, result)
@@ -218,12 +219,11 @@ fn village_row(village: Str, name: Str, givings: List<Giving>) -> VillageRow {
 
 // ## For the claims
 
-// Whether these are the advice's findings for the choice's days, in every village.
-spec fn are_found_truly(db: State, choice: Choice, id: Str, findings: Findings) -> Bool {
+// Whether these are the advice's findings for the period, in every village.
+spec fn are_found_truly(db: State, period: Period, id: Str, findings: Findings) -> Bool {
   every figure: Figure {
     every village: Text? {
-      findings.figure_at(figure, village)
-        == counted_within(db, id, figure, days_in(choice), village)
+      findings.figure_at(figure, village) == counted_within(db, id, figure, period, village)
     }
   }
 }
