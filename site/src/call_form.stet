@@ -1,15 +1,14 @@
 // The questions of a callback, in the order that they're asked. Each answer brings up the next.
 import calls
 import time { Date }
-import widgets/toasts
 import ../../share/barriers { Barrier }
 import ../../share/calendar { days_after }
-import ../../src/callbacks
 import ../../src/cases { CaseFile }
 import ../../src/model/attempts { Advice }
 import ../../src/model/casework { Note, Report }
 import ./advice_form { usual_days_to_act }
 import ./layout { Field }
+import ./recording { DayAskedField, another_day, needed, record_call }
 import ./words
 
 table Answer  | label: Str {
@@ -39,8 +38,7 @@ pub view CallForm(file: CaseFile, advice: Advice, known_day: Date?) {
 
   fn record(follow_up: FollowUp) {
     report = report_for(@answer, @acted_on, @has_waited, follow_up)
-    await Server.callbacks.record(@decision.seen, report, follow_up.note)
-    toasts.show("The call is recorded.", kind: :success)
+    await record_call(@decision.seen, report, follow_up.note)
   }
 
   // allow(unchecked-edit): a call adds to the case, and its revision catches any change.
@@ -116,15 +114,6 @@ view BarrierChoices() {
   <small class="muted">"This doesn't count as a failure of the advice."</small>
 }
 
-// It starts empty, since only the farmer can say which day.
-pub view DayAskedField() {
-  <Field label="The day they asked for" name="ring_on" type="date"/>
-}
-
-pub fn another_day(ring_on: Date?) -> Report {
-  :another_day(needed(ring_on, "Enter the day that they asked for."))
-}
-
 fn report_for(answer: Answer?, acted_on: Date?, has_waited: Bool, follow_up: FollowUp) -> Report {
   match needed(answer, "Say whether they've tried it.") {
     :no_answer => :no_answer
@@ -142,5 +131,3 @@ fn report_for(answer: Answer?, acted_on: Date?, has_waited: Bool, follow_up: Fol
     }
   }
 }
-
-fn needed<T: Copy>(answer: T?, reminder: Str) -> T { answer else fail calls.invalid(reminder) }

@@ -2,12 +2,11 @@
 import calls
 import time { Date }
 import widgets/dialog
-import widgets/toasts
 import ../../src/callbacks
 import ../../src/cases { CaseFile }
 import ../../src/model/casework { Closure, Note }
-import ./call_form { DayAskedField, another_day }
 import ./layout { FormButtons, FormDialog }
+import ./recording { DayAskedField, another_day, record_call }
 import ./words
 
 pub view CaseActions(file: CaseFile) {
@@ -23,8 +22,7 @@ pub view CaseActions(file: CaseFile) {
   }
 
   fn ring_another_day(ring_on: Date?, note: Note) {
-    await Server.callbacks.record(@decision.seen, another_day(ring_on), note)
-    toasts.show("The call is recorded.", kind: :success)
+    await record_call(@decision.seen, another_day(ring_on), note)
   }
 
   <div class="row">
