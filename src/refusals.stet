@@ -9,8 +9,8 @@ pub fn explain(refusal: Refusal) -> CallError {
     :failed_before => "That advice has already failed in this case, so it can't be given again."
     :no_advice => "This case isn't following any advice yet."
     :already_tried => "The farmer has tried this advice, so it can't be taken back."
-    :bad_call_day => "Choose a day to call back, from tomorrow to a year ahead."
-    :bad_day_asked => "Choose a day to ring, from tomorrow to 365 days ahead."
+    :day_out_of_range(:adviser) => "Choose a day to call back, from tomorrow to a year ahead."
+    :day_out_of_range(:farmer) => "Choose a day to ring, from tomorrow to 365 days ahead."
     :asked_too_soon(day) =>
       "The result can't show until {spelled(day)}. Choose that day or a later one."
     :acted_too_soon(day) => "The earliest day that they can have acted is {spelled(day)}."

@@ -54,13 +54,15 @@ pub type Report =
   | ended(Outcome)
   | another_day(ring_on: Date)
 
+// Who picked a callback's day. The adviser plans one, and the farmer can ask for another.
+pub type Chooser = adviser | farmer
+
 pub type Refusal =
   | already_advised
   | failed_before
   | no_advice
   | already_tried
-  | bad_call_day
-  | bad_day_asked
+  | day_out_of_range(chosen_by: Chooser)
   | asked_too_soon(result_day: Date)
   | acted_too_soon(earliest_day: Date)
   | acted_in_future
@@ -105,7 +107,7 @@ pub fn Case.advise(edit self, advice: Advice, call_on: Date) {
   }
 
   if @stage is not :needs_advice { fail Refusal.already_advised }
-  check_call_day(call_on, advice.given_on)
+  check_call_day(call_on, advice.given_on, chosen_by: :adviser)
   @move_to(:advised(advice), call_on)
 }
 
@@ -157,12 +159,12 @@ fn Case.miss_call(edit self, today: Date) {
 
 fn Case.put_off(edit self, call_on: Date, today: Date) {
   advice = @stage.advice() else fail Refusal.no_advice
-  check_call_day(call_on, today)
+  check_call_day(call_on, today, chosen_by: :adviser)
   @move_to(:advised(advice), call_on)
 }
 
 fn Case.ring_another_day(edit self, ring_on: Date, today: Date) {
-  if not is_call_day(ring_on, today) { fail Refusal.bad_day_asked }
+  check_call_day(ring_on, today, chosen_by: :farmer)
 
   // Even if the farmer asks, no callback is due before its result can show.
   if @stage is :acted(advice, acted_on) {
@@ -225,10 +227,8 @@ fn Case.move_to(edit self, take stage: Stage, due_on: Date) {
   @missed_calls = 0
 }
 
-fn is_call_day(day: Date, today: Date) -> Bool { 1 <= days_between(today, day) <= 365 }
-
-fn check_call_day(call_on: Date, today: Date) {
-  if not is_call_day(call_on, today) { fail Refusal.bad_call_day }
+fn check_call_day(call_on: Date, today: Date, chosen_by: Chooser) {
+  if not (1 <= days_between(today, call_on) <= 365) { fail Refusal.day_out_of_range(chosen_by) }
 }
 
 fn Case.check_acted_day(self, acted_on: Date, today: Date) {

@@ -35,7 +35,9 @@ test "a farmer can't have acted before the case was opened, or after today" {
 
 test "a callback is set from a day to a year ahead" {
   var case = advised_case()
-  expect case.record(:not_yet(march(each(3, 4, 370))), march(4)) fails Refusal.bad_call_day
+  expect case.record(:not_yet(march(each(3, 4, 370))), march(4)) fails Refusal.day_out_of_range(
+    :adviser
+  )
   case.record(:not_yet(march(369)), march(4))
   expect case.due_on == march(369)
 }
