@@ -1,18 +1,17 @@
 // Everything that an adviser does to a case.
 import calls { Seen }
-import time { Date, days_between }
+import time { Date }
 import server/backend { Staff, Tx }
 import ./access
+import ./answers { failures_in, has_its_effect, has_new_entry, is_at_work, is_fair }
 import ./cases { Revision }
 import ./model/attempts { Advice }
-import ./rules/case_rules { may_have_acted_on }
 import ./model/casework { Case, Closure, Hold, Note, Report }
 import ./model/history { Entry, Event }
-import ./ranking { adds_only_untried }
 import ./recommendations { Listing }
 import ./refusals
 import ./state { State }
-import ./sums { adds_no_outcome, keeps_advice }
+import ./sums { adds_no_outcome }
 
 // The farmer is on the phone, so whoever opens the case holds its callback.
 export mutation open(
@@ -93,6 +92,11 @@ export mutation record(
 ) {
   spec id = seen.value.id
 
+  // Refusing every call would keep the rules too, so this says exactly when one is accepted.
+  claim succeeds
+    == (is_at_work(old db, tx.user_id, seen)
+      and is_fair(report, (old db).cases.row(id), (old db).day_at(tx.now)))
+
   // The rules tie a case to its history, but can't see a request. This ties the history to that.
   claim if succeeds {
     has_new_entry(old db, db, id, Entry {
@@ -103,71 +107,16 @@ export mutation record(
     })
   }
 
+  claim if succeeds { has_its_effect(report, old db, db, id, db.day_at(tx.now)) }
+
   // Unless the farmer says that the advice failed, the case has no more failures than it had.
   claim if succeeds and report is not :ended(:failed(_)) {
     failures_in(db, id) == failures_in(old db, id)
   }
 
-  // ranking.stet shows that such a change leaves every other case's suggestions in their order.
-  claim if succeeds and report is :ended(:not_tried(_)) { adds_only_untried(old db, db, id) }
-
-  // While the waiting days run, the callback is saved for the day that they end.
-  claim if succeeds
-      and report is :acted(acted_on)
-      and (old db).cases.row(id)?.stage.advice() is some(told)
-      and days_between(acted_on, db.day_at(tx.now)) < told.guidance.wait_days {
-    db.cases.row(id) is some(saved)
-      and days_between(acted_on, saved.due_on) == told.guidance.wait_days
-  }
-
-  // Refusing every result would keep the rules too, so this says exactly when one is accepted.
-  claim if report is :ended(:helped(acted_on) | :failed(acted_on)) {
-    succeeds
-      == (is_at_work(old db, tx.user_id, seen)
-        and (old db).cases.row(id)?.stage.advice() is some(told)
-        and may_have_acted_on((old db).cases.row(id), acted_on)
-        and days_between(acted_on, (old db).day_at(tx.now)) >= told.guidance.wait_days)
-  }
-
-  // The same for the day that they acted, when there's no result yet.
-  claim if report is :acted(acted_on) {
-    succeeds
-      == (is_at_work(old db, tx.user_id, seen)
-        and may_have_acted_on((old db).cases.row(id), acted_on)
-        and days_between(acted_on, (old db).day_at(tx.now)) >= 0)
-  }
-
-  // A farmer can say that they couldn't try advice on any day.
-  claim if report is :ended(:not_tried(_)) {
-    succeeds
-      == (is_at_work(old db, tx.user_id, seen)
-        and (old db).cases.row(id)?.stage.advice() is not none)
-  }
-
-  // They can ask for any day in the next 365, unless it's before their result can show.
-  claim if report is :another_day(ring_on) {
-    succeeds
-      == (is_at_work(old db, tx.user_id, seen)
-        and 1 <= days_between((old db).day_at(tx.now), ring_on) <= 365
-        and if (old db).cases.row(id)?.stage is some(:acted(told, acted_on)) {
-          days_between(acted_on, ring_on) >= told.guidance.wait_days
-        })
-  }
-
-  // That moves the callback, ends the hold and starts the count of missed calls again, and no more.
-  claim if succeeds and report is :another_day(ring_on) {
-    (old db).cases.row(id) is some(was)
-      and db.cases.row(id) == Case { ..was, due_on: ring_on, hold: none, missed_calls: 0 }
-  }
-
-  // sums.stet shows that such a change leaves every figure as it was.
-  claim if succeeds and report is :another_day(_) { keeps_advice(old db, db, id) }
-
   var case = case_as_seen(db, tx, seen)
-  prove every day: Date {
-    may_have_acted_on(db.cases.row(id), day) == may_have_acted_on(case, day)
-  }
-
+  prove is_fair(report, db.cases.row(id), db.day_at(tx.now))
+    == is_fair(report, case, db.day_at(tx.now))
   case.record(report, db.day_at(tx.now)) catch refusal { fail refusals.explain(refusal) }
 
   // A farmer who now needs other advice is still on the phone, so the adviser keeps the callback.
@@ -249,24 +198,4 @@ fn add_entry(edit db: State, edit tx: Tx, id: Str, take event: Event, note: Note
 
   entry = Entry { day: db.day_at(tx.now), adviser_id: tx.user_id, event, note }
   db.entries.insert((id, tx.new_id()), entry)
-}
-
-// ## For the claims
-
-// Whether the adviser holds the case's callback, and their screen is up to date.
-spec fn is_at_work(db: State, adviser_id: Str, seen: Seen<Revision>) -> Bool {
-  db.cases.row(seen.value.id)?.hold?.adviser_id == adviser_id
-    and seen.value.entry_count == db.entries.count_under(seen.value.id)
-}
-
-spec fn has_new_entry(before: State, after: State, case_id: Str, entry: Entry) -> Bool {
-  any entry_id: Text {
-    before.entries.row((case_id, entry_id)) is none
-      and after.entries.row((case_id, entry_id)) == entry
-  }
-}
-
-spec fn failures_in(db: State, case_id: Str) -> Int {
-  case = db.cases.row(case_id) else return 0
-  case.attempts.count(attempt => attempt.outcome is :failed(_))
 }

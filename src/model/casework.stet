@@ -3,8 +3,9 @@
 import time { Date, days_between }
 import server/store
 import ../../share/calendar { days_after }
-import ./attempts { Advice, Attempt, Outcome, has_failed }
+import ../answers
 import ../rules/case_rules
+import ./attempts { Advice, Attempt, Outcome, has_failed }
 
 pub type Note = Text where it.char_count() <= 2_000, "Keep this to 2,000 characters."
 
@@ -120,17 +121,7 @@ pub fn Case.withdraw(edit self, today: Date) -> Advice {
 }
 
 pub fn Case.record(edit self, report: Report, today: Date) {
-  claim if report is :acted(day) {
-    succeeds == (case_rules.may_have_acted_on(old self, day) and days_between(day, today) >= 0)
-  }
-
-  claim if report is :another_day(day) {
-    succeeds
-      == (1 <= days_between(today, day) <= 365
-        and if old @stage is :acted(told, acted_on) {
-          days_between(acted_on, day) >= told.guidance.wait_days
-        })
-  }
+  claim succeeds == answers.is_fair(report, old self, today)
 
   match report {
     :no_answer => @miss_call(today)
