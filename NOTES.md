@@ -34,11 +34,11 @@ Finding things:
 Who may do what:
 
 16. A visitor sees nothing, and people join only by invitation.
-17. Each role can do what's listed for it and for those before it, and no more.
+17. Each role can do what's listed for it and for the roles before it, and nothing that's listed for a later one.
     - A **phone adviser** sees every farmer, case, recommendation and result. They add farmers and problems, open cases, take callbacks, give advice and record calls.
     - A **senior adviser** writes and retires recommendations, renames problems, frees other people's callbacks, and invites and disables phone advisers.
     - An **admin** gives out roles and sets the line's time zone.
-18. A phone adviser who holds none of a farmer's callbacks is sent none of their numbers, old or new, and can't correct their details.
+18. A phone adviser who holds none of a farmer's callbacks is sent none of their numbers, old or new.
 19. An invitation can't be used once its sender has been disabled, or demoted below what it takes to send it. README.md gives the limits of this.
 
 ## Other rules

@@ -17,7 +17,8 @@ import ./testing/days { march }
 import ./testing/office { write_sample_book }
 import ./testing/steps { add_farmer, give, give_up, guidance_for, ring }
 
-// The whole line works on the same book, so this tests the roles. It finds each export by itself.
+// Rule 16 and Rule 17. The whole line works on the same book, so this tests the roles. It finds
+// each export by itself.
 test "each route refuses those who may not use it" with scenarios {
   set_time_limit(5m)
   access_test.run(play, set_up_users, [:shared("/*")])

@@ -59,8 +59,8 @@ pub spec fn has_its_effect(
     // ranking.stet shows that such a change leaves every other case's suggestions in their order.
     :ended(:not_tried(_)) => adds_only_untried(before, after, case_id)
 
-    // This moves the callback, ends the hold and starts the count of missed calls again, and no
-    // more. sums.stet shows that such a change leaves every figure as it was.
+    // Rule 13. This moves the callback, ends the hold and starts the count of missed calls again,
+    // and no more. sums.stet shows that such a change leaves every figure as it was.
     :another_day(ring_on) => was is some(previous)
       and saved == Case { ..previous, due_on: ring_on, hold: none, missed_calls: 0 }
       and keeps_advice(before, after, case_id)

@@ -1,4 +1,4 @@
-// An invitation lasts only as long as its sender could send it.
+// Rule 19. An invitation lasts only as long as its sender could send it.
 import random
 import tasks
 import server/scenarios { TestClient, anonymous, checkpoint, kill, run_command, start }

@@ -1,4 +1,4 @@
-// The menu is at the side of a wide screen, and at the bottom of a phone's.
+// Rule 14. The menu is at the side of a wide screen, and at the bottom of a phone's.
 import test_tabs { BrowserTab, css }
 import server/scenarios
 import ./main { play }

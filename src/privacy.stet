@@ -1,5 +1,6 @@
-// Proves that a farmer's numbers make no difference to an adviser who may not see them. None of
-// this is run. It covers the three exports that get one, and main.stet claims that no other does.
+// Rule 18. Proves that a farmer's numbers make no difference to an adviser who may not see them.
+// None of this is run. It covers the three exports that get one, and main.stet claims that no other
+// does.
 import calls { Edit }
 import server/backend { Now, Tx, User }
 import server/private_rows { Private }

@@ -70,7 +70,7 @@ pub spec fn adds_only_untried(before: State, after: State, case_id: Text) -> Boo
     and identical(case.attempts, was.attempts + [newest])
 }
 
-// No advice gains a success or a failure by that.
+// Rule 1. No advice gains a success or a failure by that.
 pub proof fn untried_advice_is_no_result(before: State, after: State, case_id: Text, id: Text) {
   require adds_only_untried(before, after, case_id)
   claim counted(after, id, :helped) == counted(before, id, :helped)

@@ -83,7 +83,7 @@ export query detail(_user: User, db: State, id: Text, choice: Choice) -> Detail 
   }
 }
 
-// Gives the rows of `overview`, each with the villages of its `detail`.
+// Rule 12. The download gets the rows of `overview`, each with the villages of its `detail`.
 pub fn breakdowns(db: State, choice: Choice) -> List<Breakdown> {
   claim if succeeds {
     every it in result { is_true_breakdown(db, choice, it) }

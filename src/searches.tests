@@ -1,4 +1,4 @@
-// A search finds a name however either of them was typed or pasted.
+// Rule 15. A search finds a name however either of them was typed or pasted.
 import test_tabs { BrowserTab, css }
 import server/scenarios { wait }
 import ./main { play }

@@ -37,7 +37,8 @@ pub data Suggestions {
 
 // Offers the most promising advice first, and any that has a caution last.
 export query for_case(_user: User, db: State, id: Text) -> Suggestions {
-  // The farmer hears a title and not an id, so neither may be that of advice that has failed here.
+  // Rule 5. The farmer hears a title and not an id, so neither may be that of advice that has
+  // failed here.
   claim if succeeds and db.cases.row(id) is some(saved) {
     every offer in result.offered {
       every attempt in saved.attempts {

@@ -8,7 +8,7 @@ import ./model/casework { Case }
 import ./model/contacts { Farmer }
 import ./state { State }
 
-// Each time that advice was given counts under one heading, and under no other.
+// Rule 10. Each time that advice was given counts under one heading, and under no other.
 pub proof fn given_is_the_sum_of_the_rest(db: State, id: Text, period: Period, village: Text?) {
   claim counted_within(db, id, :given, period, village)
     == counted_within(db, id, :helped, period, village)
@@ -49,7 +49,7 @@ proof fn attempts_add_up(past: [Attempt], id: Text, period: Period) {
   if past.size > 0 { attempts_add_up(past[..past.size - 1], id, period) }
 }
 
-// Cutting a period in two, between any two days, loses nothing and counts nothing twice.
+// Rule 10. Cutting a period in two, between any two days, loses nothing and counts nothing twice.
 pub proof fn periods_add_up(
   db: State,
   id: Text,
@@ -78,7 +78,7 @@ pub spec fn adds_no_outcome(before: State, after: State, case_id: Text) -> Bool 
     and identical(case.attempts, was.attempts)
 }
 
-// Closing a case is such a change, so losing a farmer changes no success rate, anywhere.
+// Rule 11. Closing a case is such a change, so losing a farmer changes no success rate, anywhere.
 pub proof fn lost_advice_is_no_result(
   before: State,
   after: State,
@@ -109,7 +109,7 @@ pub spec fn keeps_advice(before: State, after: State, case_id: Text) -> Bool {
     and after.cases.row(case_id)?.closure == before.cases.row(case_id)?.closure
 }
 
-// Asking for another day is such a change, so it changes no figure, for any days or village.
+// Rule 13. Asking for another day is such a change, so it changes no figure, anywhere.
 pub proof fn another_day_changes_no_figure(
   before: State,
   after: State,

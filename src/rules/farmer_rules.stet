@@ -5,7 +5,7 @@ import ../model/corrections { Contact }
 import ../state { State }
 
 pub fn check(before: State, after: State, edit tx: Tx, is_senior: Bool, today: Date) {
-  // Rule 18.
+  // This has no number. It's under "Farmers' details" in NOTES.md.
   tx.guard_rule(
     "only a senior or a holder corrects a farmer",
     is_senior or all_corrected(before, after, id => before.is_calling(tx.user_id, id)),

@@ -42,7 +42,7 @@ pub fn check(before: State, after: State, edit tx: Tx, today: Date) {
   )
   proved require kept
 
-  // Rules 6 and 13.
+  // Rule 6.
   kept = tx.keeps_rule(
     "history tells what happened today",
     all_entries(before, after, (entry, was, case) => {
