@@ -122,6 +122,10 @@ pub fn Case.withdraw(edit self, today: Date) -> Advice {
 
 pub fn Case.record(edit self, report: Report, today: Date) {
   claim succeeds == answers.is_fair(report, old self, today)
+  claim if report is not :ended(:failed(_)) {
+    @attempts.count(it => it.outcome is :failed(_))
+      == (old @attempts).count(it => it.outcome is :failed(_))
+  }
 
   match report {
     :no_answer => @miss_call(today)
