@@ -1,6 +1,7 @@
 // Scenes run the real main on a simulated network, disk and clock.
 import server/rules
 import server/scenarios
+import ./testing/accounts { invited }  // so that stet eval has it
 
 // Starts the server and runs a scene.
 pub fn play(scene: fn()) {
